@@ -1,0 +1,55 @@
+# Notes
+
+## Open questions
+The brief is silent on these. Each has the answer that the app gives today.
+
+- **Can blue be overshot?** Yes. Past blue the steel turns gray, which nobody wants. Otherwise a
+  wanted blue could never be lost.
+- **Does a section have to be quenched to score?** No. It scores if it has the wanted color when the
+  bar is finished. Quenching is how you make sure of that.
+- **When is a bar finished?** When every section is quenched or gray, or after 12 rounds. Without
+  the limit, players who torch only quenched steel could go on forever.
+- **What if someone walks away?** After 90 seconds anyone else in the workshop may skip their turn.
+  The host may also scrap the bar, even one that they're losing, so choose a host whom you trust.
+
+## Rules that always hold
+### The steel
+- Everyone on a bar owns exactly two sections of it.
+- A torch adds three heat to its section and one to each side, and nothing anywhere else.
+- Heat never decreases.
+- A section's color follows the posted bands: bare 0–2, straw 3–6, brown 7–10, purple 11–14,
+  blue 15–18, and gray from 19.
+- A quenched section ignores all later heat, and stays quenched.
+- Only its owner may quench a section.
+- Nobody moves out of turn, and a turn is one move.
+- Only the host starts a bar, and a workshop has one bar in play at a time.
+- Wanted colors never change once they're dealt, and nor does a bar that has ended.
+- An exact match scores one point. Nothing else scores.
+
+### Who may see and do what
+- A **visitor** may read the rules, create an account and sign in.
+- **Anyone signed in** may open a workshop, and is then its host. They may join one if they have its
+  invitation code. They learn nothing about any other workshop.
+- A **member** sees their workshop's people, invitation code, bars and standings. They see their own
+  wanted colors, and nobody else's until that bar is finished.
+- The **host** also starts and scraps bars, adds apprentices, removes members and can hand over the
+  job. The host sees no more than any other member.
+- **Staff and admins** look after accounts. That gives them no way into a workshop.
+
+## Other rules that you'd notice
+- A workshop holds up to six, and a bar needs at least two.
+- Sections are dealt round like cards, so your two are never side by side. The first turn, and with
+  it the first section, passes to the next member with each bar.
+- Everyone is dealt one light color (straw or brown) and one dark (purple or blue), in either order.
+- Any section can be torched, even a quenched one, which still warms its neighbors.
+- Once both of your sections are quenched or gray, you take no more turns on that bar.
+- A move that was chosen on an out-of-date screen is refused, and never played on a later turn.
+- A scrapped bar scores nothing, and its wanted colors are never shown to the others.
+- Someone who joins during a bar watches it, and is dealt into the next.
+- Nobody leaves or is removed while they're on a bar that's in play. Their points stay in the
+  standings after they've gone.
+- Removing a person changes the invitation code, so that they can't come straight back.
+- If the host leaves, the person who has been there longest takes over. When the last person leaves,
+  the workshop is deleted with its bars.
+- An apprentice is played by the server, by the same rules, and knows only its own wanted colors.
+- Standings go by points, and equal points share a place.
