@@ -1,0 +1,139 @@
+// One bar: who owns what, whose turn it is, which moves are allowed and when it's finished.
+import ../share/limits { fewest_players, most_players, patience, rounds }
+import ../share/steel { Move, Section }
+
+pub type Status = in_play | finished | scrapped
+
+pub data Turn { round: Int, seat: Size, move: Move }
+
+// A seat is a place in `players`, which has their ids. `seat` is the one whose turn it is, and
+// `changed_at` is when that turn began or the bar ended.
+pub data Bar {
+  players: List<Text>,
+  sections: List<Section>,
+  status: Status = :in_play,
+  round: Int = 1,
+  seat: Size = 0,
+  history: List<Turn> = [],
+  changed_at: Moment,
+}
+  where fewest_players <= players.size <= most_players
+    and sections.size == 2 * players.size
+    and seat < players.size
+    and 1 <= round <= rounds
+
+pub fn Bar.new(players: [Text], now: Moment) -> Bar {
+  require fewest_players <= players.size <= most_players
+
+  Bar { players, sections: List.filled(2 * players.size, Section {}), changed_at: now }
+}
+
+// ## Who owns what
+
+// Sections are dealt round twice, like cards, so that a player's two are never side by side.
+pub fn Bar.seat_owning(self, position: Size) -> Size {
+  require position < @sections.size
+  claim result < @players.size and (position == result or position == result + @players.size)
+
+  if position < @players.size { position } else { position - @players.size }
+}
+
+pub fn Bar.owner_of(self, position: Size) -> Str { @players[@seat_owning(position)] }
+
+pub fn Bar.sections_of(self, seat: Size) -> (Section, Section) {
+  (@sections[seat], @sections[seat + @players.size])
+}
+
+// Returns the id of the player whose turn it is, or none if the bar has ended.
+pub fn Bar.torch_holder(self) -> Text? {
+  if @status == :in_play { @players[@seat] } else { none }
+}
+
+// ## Which moves are allowed
+
+pub table Refusal | message: Str {
+  has_ended       | "This bar has ended."
+  not_your_turn   | "It isn't your turn."
+  no_such_section | "This bar has no such section."
+  not_yours       | "Only its owner may quench a section."
+  is_quenched     | "That section is already quenched."
+  own_skip        | "You can't skip your own turn. Torch or quench a section."
+  too_soon        | "They still have time to think."
+}
+
+// Returns why this person may not make this move, or none if they may. A skip is made on behalf of
+// whoever is keeping the others waiting.
+pub fn Bar.refusal(self, person_id: Str, move: Move, now: Moment) -> Refusal? {
+  spec has_torch = @players[@seat] == person_id
+  claim (result is none)
+    == (@status == :in_play and match move {
+      :torch(position) => has_torch and 0 <= position < @sections.size
+      :quench(position) => has_torch
+        and (position == @seat or position == @seat + @players.size)
+        and not @sections[position].is_quenched
+      :skip => not has_torch and now - @changed_at >= patience
+    })
+
+  if @status != :in_play { return :has_ended }
+  is_their_turn = @players[@seat] == person_id
+  match move {
+    :skip if is_their_turn => :own_skip
+    :skip if now - @changed_at < patience => :too_soon
+    :torch(_) | :quench(_) if not is_their_turn => :not_your_turn
+    :torch(position) | :quench(position) if not (0 <= position < @sections.size) => :no_such_section
+    :quench(position) if @seat_owning(position) != @seat => :not_yours
+    :quench(position) if @sections[position].is_quenched => :is_quenched
+    else => none
+  }
+}
+
+// ## Playing
+
+// Returns the bar after a move that `refusal` has allowed.
+pub fn Bar.after(self, move: Move, now: Moment) -> Bar {
+  require @status == :in_play
+  claim result.players == @players and result.sections == steel.after_move(@sections, move)
+  claim result.status != :scrapped
+
+  // Play only goes forward, and there are only so many rounds, so every bar comes to an end.
+  claim result.status == :finished or (result.round, result.seat) > (@round, @seat)
+
+  // The torch never goes to someone who has nothing left to play for.
+  claim result.status == :finished or result.is_working(result.seat)
+
+  // Nobody who has something left to play for is cut short before the last round.
+  claim if result.status == :finished and @round < rounds {
+    every seat in 0..@players.size { not result.is_working(seat) }
+  }
+
+  played = Bar {
+    ..self,
+    sections: steel.after_move(@sections, move),
+    history: @history + [Turn { round: @round, seat: @seat, move }],
+    changed_at: now,
+  }
+
+  if played.first_working(@seat + 1) is some(seat) { return Bar { ..played, seat } }
+  if @round < rounds and played.first_working(0) is some(seat) {
+    return Bar { ..played, seat, round: @round + 1 }
+  }
+
+  Bar { ..played, status: :finished }
+}
+
+// A player takes turns while either of their sections is live.
+pub fn Bar.is_working(self, seat: Size) -> Bool {
+  (first, second) = @sections_of(seat)
+  first.is_live() or second.is_live()
+}
+
+fn Bar.first_working(self, from: Size) -> Size? {
+  claim if result is some(found) { from <= found < @players.size and @is_working(found) }
+  claim every seat in from..(result else @players.size) { not @is_working(seat) }
+
+  for seat in from..@players.size {
+    if @is_working(seat) { return seat }
+  }
+
+  none
+}

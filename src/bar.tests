@@ -1,0 +1,67 @@
+const start = Moment.epoch()
+
+// Ann owns positions 0 and 3, Bo 1 and 4, and Cy 2 and 5.
+fn bar_after(moves: [Move]) -> Bar {
+  var bar = Bar(["ann", "bo", "cy"], start)
+  for move in moves { bar = bar.after(move, start) }
+  bar
+}
+
+test "sections are dealt round twice" {
+  bar = bar_after([])
+  expect List.filled_by(6, i => Text(bar.owner_of(i))) == ["ann", "bo", "cy", "ann", "bo", "cy"]
+}
+
+test "the torch goes round, and then a new round begins" {
+  second = bar_after([:torch(0)])
+  expect second.torch_holder() == "bo" and second.round == 1
+  fourth = bar_after([:torch(0), :quench(1), :skip])
+  expect fourth.torch_holder() == "ann" and fourth.round == 2
+}
+
+test "each mistake is refused with its own reason" {
+  bar = bar_after([:quench(0), :skip, :skip])
+  expect bar.refusal("ann", each(:torch(0), :torch(5), :quench(3)), start) is none
+  expect bar.refusal(each("bo", "mal"), each(:torch(1), :quench(1)), start) == :not_your_turn
+  expect bar.refusal("ann", each(:torch(-1), :torch(6), :quench(6)), start) == :no_such_section
+  expect bar.refusal("ann", :quench(each(1, 2, 4, 5)), start) == :not_yours
+  expect bar.refusal("ann", :quench(0), start) == :is_quenched
+}
+
+test "a turn can be skipped after 90 seconds, but not by its own player" {
+  bar = bar_after([])
+  expect bar.refusal("bo", :skip, start + each(-1h, 89s)) == :too_soon
+  expect bar.refusal("bo", :skip, start + each(90s, 90000h)) is none
+  expect bar.refusal("ann", :skip, start + 1h) == :own_skip
+}
+
+test "someone who has quenched both sections takes no more turns" {
+  bar = bar_after([:quench(0), :skip, :skip, :quench(3), :skip, :skip])
+  expect bar.torch_holder() == "bo" and bar.round == 3
+}
+
+test "a bar is finished once every section is quenched or gray" {
+  var bar = bar_after([:quench(0), :quench(1), :quench(2), :quench(3), :quench(4)])
+  for _ in 0..6 { bar = bar.after(:torch(5), start) }
+  expect bar.sections[5].heat == 18 and bar.torch_holder() == "cy"
+  bar = bar.after(:torch(5), start)
+  expect bar.status == :finished and bar.refusal("cy", :quench(5), start) == :has_ended
+}
+
+test "a bar is finished after the last turn of round 12" {
+  expect bar_after(List.filled(35, Move.skip)).torch_holder() == "cy"
+  expect bar_after(List.filled(36, Move.skip)).status == :finished
+}
+
+type Choice = Int where 0 <= it < 12
+
+test "a bar's history replays to its steel" (choices: List<Choice>) {
+  var bar = bar_after([])
+  for choice in choices {
+    player = bar.torch_holder() else break
+    move: Move = if choice < 6 { :torch(choice) } else { :quench(choice - 6) }
+    if bar.refusal(player, move, start) is none { bar = bar.after(move, start) }
+  }
+
+  expect steel.replay(6, bar.history.map(turn => turn.move)) == bar.sections
+}

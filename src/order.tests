@@ -1,0 +1,17 @@
+fn points_at(first: Int, second: Int) -> Int {
+  Order { first: :brown, second: :blue }.points((Section { heat: first }, Section { heat: second }))
+}
+
+test "only an exact match scores, and only in its own section" {
+  expect points_at(each(7, 10), each(15, 18)) == 2
+  expect points_at(7, each(14, 19)) == 1
+  expect points_at(each(6, 11), 15) == 1
+  expect points_at(15, 7) == 0
+}
+
+test "every pairing of a light color and a dark one can be dealt, and nothing else" {
+  (light, dark) = (each(Color.straw, Color.brown), each(Color.purple, Color.blue))
+  expect possible.has(Order { first: light, second: dark })
+  expect possible.has(Order { first: dark, second: light })
+  expect possible.size == 8
+}
