@@ -16,10 +16,11 @@ pub type State {
   pub workshops: store.Table<Text, Workshop, store.InMemory, WorkshopIndexes> = store.Table(),
 }
 
-pub data WorkshopIndexes { member: store.Index<Text> }
+pub data WorkshopIndexes { code: store.Index<Text>, member: store.Index<Text> }
 
 pub WorkshopIndexes is store.Indexes<Text, Workshop> {
   fn add_keys(edit self, _id: Text, workshop: Workshop) {
+    @code.add_unique(workshop.code)
     for member_id in workshop.members { @member.add(member_id) }
   }
 }

@@ -1,7 +1,12 @@
 // These tests break each rule in `State.rules` on purpose. The mutations never do, so nothing else
 // would notice if a rule were weakened or removed.
 
-const anns_workshop = Workshop { name: "The Shed", host_id: "ann", members: ["ann", "bo"] }
+const anns_workshop = Workshop {
+  name: "The Shed",
+  code: "K7QM-2X9D",
+  host_id: "ann",
+  members: ["ann", "bo"],
+}
 
 // Returns whether the rules let `user_id` make this edit, starting from an empty State.
 fn is_allowed(user_id: Str, role: Int = 0, make_edit: fn(edit State)) -> Bool {

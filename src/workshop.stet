@@ -1,8 +1,16 @@
 // A workshop is a group of friends who play bar after bar together.
+import ../share/limits { most_players }
 
 // A form shows the message that follows the `where`.
 pub type WorkshopName = Text
   where not it.is_blank() and it.char_count() <= 40, "Enter a name of up to 40 characters."
 
 // `members` has their ids, in the order that they joined.
-pub data Workshop { name: WorkshopName, host_id: Text, members: List<Text> }
+pub data Workshop { name: WorkshopName, code: Text, host_id: Text, members: List<Text> }
+  where members.size <= most_players and members.has(host_id)
+
+pub fn Workshop.is_full(self) -> Bool { @members.size == most_players }
+
+pub fn Workshop.with_member(self, id: Text) -> Workshop {
+  Workshop { ..self, members: @members + [id] }
+}

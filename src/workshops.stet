@@ -1,7 +1,8 @@
-// Opening a workshop, and finding your own.
-import server/backend { Tx, User }
+// Opening a workshop, finding your own, and seeing who is in one.
+import server/backend { After, Tx, User }
 import ./access
 import ./account
+import ./invitation_code
 import ./state { State }
 import ./workshop { Workshop }
 
@@ -10,16 +11,45 @@ pub type WorkshopName = workshop.WorkshopName
 pub data Listed { key id: Text, name: Text, members: List<Text> }
 
 export query mine(user: User, db: State) -> List<Listed> {
-  access.workshops_of(db, user).map(((id, saved)) => Listed {
-    id,
-    name: saved.name,
-    members: saved.members.map(member_id => account.name_of(db, member_id)),
+  access.memberships(db, user).map(me => Listed {
+    id: me.workshop_id,
+    name: me.workshop.name,
+    members: me.workshop.members.map(id => account.name_of(db, id)),
   })
 }
 
-// Returns the new workshop's id.
-export mutation open(user: User, edit db: State, edit tx: Tx, name: WorkshopName) -> Text {
-  id = tx.new_id()
-  db.workshops.insert(id, Workshop { name, host_id: user.id, members: [user.id] })
-  id
+pub data Toolmaker { key id: Text, name: Text, is_you: Bool, is_host: Bool }
+pub data Details { id: Text, name: Text, code: Text, toolmakers: List<Toolmaker>, you_host: Bool }
+
+export query details(user: User, db: State, id: Text) -> Details {
+  me = access.member(db, user, id)
+  toolmakers = me.workshop.members.map(member_id => Toolmaker {
+    id: member_id,
+    name: account.name_of(db, member_id),
+    is_you: member_id == me.id,
+    is_host: member_id == me.workshop.host_id,
+  })
+
+  Details { id, name: me.workshop.name, code: me.workshop.code, toolmakers, you_host: me.is_host() }
+}
+
+// Returns the new workshop's id. A transaction can't draw a random code, so that comes first.
+export mutation open(_user: User, name: WorkshopName) -> After<Opening, Text> {
+  After(Opening { name, code: invitation_code.draw() })
+}
+
+data Opening { name: WorkshopName, code: Text }
+
+Opening is backend.Change {
+  fn save(self, user: User, edit db: State, edit tx: Tx) -> Text {
+    id = tx.new_id()
+    db.workshops.insert(id, Workshop {
+      name: @name,
+      code: @code,
+      host_id: user.id,
+      members: [user.id],
+    })
+
+    id
+  }
 }

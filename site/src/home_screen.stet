@@ -1,4 +1,6 @@
-// The first screen has your workshops, and a form to open another.
+// The first screen has your workshops, and forms to open or join another.
+import router
+import ../../src/membership
 import ../../src/workshops { Listed }
 import ./layout { Field, Shell }
 
@@ -14,13 +16,16 @@ view HomeScreen() at "/" in Shell {
         for listed in @mine { <WorkshopCard listed={listed}/> }
       </ul>
     }
-    <OpenForm/>
+    <div class="columns">
+      <OpenForm/>
+      <JoinForm/>
+    </div>
   </main>
 }
 
 view WorkshopCard(listed: Listed) {
   <li class="card workshop-card">
-    <h3>{listed.name}</h3>
+    <h3><a href="/workshops/{listed.id}">{listed.name}</a></h3>
     <p class="muted">{listed.members.join(", ")}</p>
   </li>
 }
@@ -29,8 +34,9 @@ view OpenForm() {
   <form
     class="card"
     on.submit={
-      _ = await Server.workshops.open(form)
+      id = await Server.workshops.open(form)
       form.reset()
+      router.push("/workshops/{id}")
     }
   >
     <h2>"Open a workshop"</h2>
@@ -42,5 +48,20 @@ view OpenForm() {
       autocomplete="off"
     />
     <button class="primary">"Open workshop"</button>
+  </form>
+}
+
+view JoinForm() {
+  <form
+    class="card"
+    on.submit={
+      id = await Server.membership.join(form)
+      form.reset()
+      router.push("/workshops/{id}")
+    }
+  >
+    <h2>"Join your friends"</h2>
+    <Field label="Invitation code" name="code" placeholder="K7QM-2X9D" required autocomplete="off"/>
+    <button>"Join workshop"</button>
   </form>
 }

@@ -1,0 +1,38 @@
+// Joining a workshop.
+import calls
+import server/backend { User }
+import ../share/limits { most_players }
+import ./access
+import ./account
+import ./state { State }
+import ./workshop { Workshop }
+
+// What someone who has a code sees before they join.
+pub data Invitation { workshop_name: Text, host: Text, members: List<Text>, is_member: Bool }
+
+export query invitation(user: User, db: State, code: Text) -> Invitation {
+  (_, saved) = access.invited_to(db, code)
+  Invitation {
+    workshop_name: saved.name,
+    host: account.name_of(db, saved.host_id),
+    members: saved.members.map(id => account.name_of(db, id)),
+    is_member: saved.members.has(user.id),
+  }
+}
+
+// Returns the workshop's id. Joining a second time changes nothing.
+export mutation join(user: User, edit db: State, code: Text) -> Text {
+  (id, saved) = access.invited_to(db, code)
+  if not saved.members.has(user.id) {
+    check_has_room(saved)
+    db.workshops.put(id, saved.with_member(user.id))
+  }
+
+  id
+}
+
+fn check_has_room(saved: Workshop) {
+  if saved.is_full() {
+    fail calls.invalid("This workshop is full. A bar has room for {most_players}.")
+  }
+}

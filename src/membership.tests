@@ -1,0 +1,68 @@
+import tasks
+import test_tabs { css, open_tab }
+import server/scenarios { anonymous, becomes_true }
+import ./account { join_by_form, joined }
+import ./friends { gather }
+import ./main { play }
+import ./workshops
+
+with scenarios
+
+test "a copied link takes a new friend through signing up, and into the workshop" with test_tabs {
+  play(() => {
+    shed = gather()
+    anns = shed.ann.open_tab(shed.address())
+    anns.click("Copy link")
+    link = anns.copied() else ""
+    expect link.starts_with("http") and link.ends_with("/join/{shed.code}")
+
+    dis = open_tab("/join/{shed.code}", browser: "phone")
+    join_by_form(dis, "Di")
+    expect dis.is_visible("You're invited to Ann's workshop.")
+    dis.click("Join workshop")
+    expect dis.address() == shed.address()
+    expect dis.texts(css(".toolmakers .name")) == ["Ann", "Bo", "Cy", "Di (you)"]
+    expect becomes_true(5s, () => anns.is_visible("Toolmakers 4 of 6"))
+  })
+}
+
+test "a code can be typed loosely, and a wrong one is explained" with test_tabs {
+  play(() => {
+    shed = gather()
+    tab = joined("Di").open_tab("/")
+    tab.type("Invitation code", "AAAA-AAAA")
+    tab.click("Join workshop")
+    expect tab.has_text(css("main"), "No workshop has that code.")
+    tab.type("Invitation code", shed.code.lower_ascii().replace("-", " "))
+    tab.click("Join workshop")
+    expect tab.address() == shed.address()
+  })
+}
+
+test "joining twice takes one place" {
+  play(() => {
+    shed = gather()
+    expect shed.bo.send(Server.membership.join(shed.code)) == shed.id
+    expect shed.names() == ["Ann", "Bo", "Cy"]
+  })
+}
+
+test "five people race for three places, and the other two are told that it's full" {
+  play(() => {
+    shed = gather()
+    racers = ["Di", "Ed", "Flo", "Gus", "Hal"].map(name => joined(name))
+    joining = Server.membership.join(shed.code)
+    replies = tasks.map_index(racers.size, i => racers[i].post_call(joining))
+    expect replies.count(reply => reply.status() == 200) == 3
+    expect replies.count(reply => reply.contains("This workshop is full.")) == 2
+    expect shed.names().size == 6
+  })
+}
+
+test "a stranger can't look into a workshop, and a visitor can't use its code" {
+  play(() => {
+    shed = gather()
+    expect joined("Mal").send(Server.workshops.details(shed.id)) fails e and e.kind is :not_found
+    expect anonymous().send(Server.membership.join(shed.code)) fails e and e.kind is :signed_out
+  })
+}
