@@ -2,7 +2,10 @@
 // test the user themselves.
 import calls
 import server/backend { User }
+import server/private_rows
+import ./bar { Bar }
 import ./invitation_code
+import ./order { Order }
 import ./state { State }
 import ./workshop { Workshop }
 
@@ -34,8 +37,46 @@ pub fn memberships(db: State, user: User) -> List<Member> {
 
 pub fn Member.is_host(self) -> Bool { @workshop.host_id == @id }
 
+// `deed` finishes the sentence "Only the host can".
+pub fn host(db: State, user: User, workshop_id: Str, deed: Str) -> Member {
+  me = member(db, user, workshop_id)
+  if not me.is_host() { fail calls.forbidden("Only the host can {deed}.") }
+  me
+}
+
 // Whoever has a workshop's code may look in at the door, and join. Returns its id too.
 pub fn invited_to(db: State, code: Str) -> (Text, Workshop) {
   db.workshops.find(it => it.code, invitation_code.tidy(code))
     else fail calls.not_found("No workshop has that code. Ask a friend who's in it for today's.")
+}
+
+// ## Bars
+// Every member may see all of a bar, apart from its orders.
+
+pub fn bar(db: State, me: Member, number: Int) -> Bar {
+  db.bars.get((me.workshop_id, number)) else fail calls.not_found("There's no such bar.")
+}
+
+// Returns its number too.
+pub fn latest_bar(db: State, me: Member) -> (Int, Bar)? {
+  number = db.bars.count_under(me.workshop_id)
+  (number, try db.bars.get((me.workshop_id, number)))
+}
+
+// Returns each seat's order, or none for those that are secret from this member.
+pub fn orders(db: State, me: Member, number: Int) -> List<Order?> {
+  saved = db.bars.get((me.workshop_id, number)) else return []
+  seats = List.filled_by(saved.players.size, seat => seat)
+  seats.map(seat => order_at(db, me, number, seat))
+}
+
+pub fn order_at(db: State, me: Member, number: Int, seat: Int) -> Order? {
+  // A member always sees their own order, and someone else's just when the bar is finished.
+  claim (result is not none)
+    == (db.orders.row((me.workshop_id, number, seat)) is some(row)
+      and (row.owner == me.id or db.bars.row((me.workshop_id, number))?.status == :finished))
+
+  stored = try db.orders.get((me.workshop_id, number, seat))
+  is_finished = db.bars.get((me.workshop_id, number))?.status == :finished
+  stored.read(private_rows.read_as(if is_finished { stored.owner } else { me.id }))
 }

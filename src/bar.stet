@@ -1,6 +1,7 @@
 // One bar: who owns what, whose turn it is, which moves are allowed and when it's finished.
 import ../share/limits { fewest_players, most_players, patience, rounds }
 import ../share/steel { Move, Section }
+import ./order { Order }
 
 pub type Status = in_play | finished | scrapped
 
@@ -136,4 +137,9 @@ fn Bar.first_working(self, from: Size) -> Size? {
   }
 
   none
+}
+
+// Returns what a player has scored, once the bar is finished and their order can be seen.
+pub fn Bar.points(self, seat: Size, order: Order?) -> Int? {
+  if @status == :finished { (try order).points(@sections_of(seat)) } else { none }
 }

@@ -1,6 +1,8 @@
 // The people that the scenes are about.
 import server/scenarios { TestClient }
 import ./account { joined }
+import ./bar_views { BarView }
+import ./bars
 import ./membership
 import ./workshops
 
@@ -27,4 +29,15 @@ pub fn Friends.welcome(self, name: Str) -> TestClient {
 
 pub fn Friends.names(self) -> List<Text> {
   @bo.send(Server.workshops.details(@id)).toolmakers.map(toolmaker => toolmaker.name)
+}
+
+// On the first bar, Ann owns positions 0 and 3, Bo 1 and 4, and Cy 2 and 5.
+pub fn at_first_bar() -> Friends {
+  shed = gather()
+  shed.ann.send(Server.bars.start(shed.id, 1))
+  shed
+}
+
+pub fn Friends.seen_by(self, member: TestClient) -> BarView {
+  member.send(Server.bar_views.latest(@id)) else panic("no bar has been started")
 }

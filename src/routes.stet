@@ -4,6 +4,8 @@ import server/http
 import ./account
 import ./account_mail
 import ./workshops
+import ./bar_views
+import ./bars
 import ./membership
 import ./people
 import ./reset
@@ -19,10 +21,12 @@ pub fn config() -> http.Config {
 // A file's add_routes serves its queries and mutations.
 pub fn add(edit router: backend.Router) {
   account.add_routes(edit router)
-  workshops.add_routes(edit router)
+  bar_views.add_routes(edit router)
+  bars.add_routes(edit router)
   membership.add_routes(edit router)
   people.add_routes(edit router)
   reset.add_routes(edit router)
+  workshops.add_routes(edit router)
   backend.add_sign_out(edit router, database)
   router.background(() => account_mail.send_codes(database))
   router.background(() => account_mail.send_links(database))

@@ -1,8 +1,11 @@
 // What the server saves, and the rules that it follows. Rows are held in memory, and each change is
 // synced to a log on disk before the reply is sent.
 import server/members
+import server/private_rows { Private }
 import server/saved_state
 import server/store
+import ./bar { Bar }
+import ./order { Order }
 import ./roles { Role }
 import ./workshop { Workshop }
 
@@ -14,6 +17,19 @@ pub type State {
   // By user id. Show these to others, and not email addresses.
   pub names: store.Table<Text, UserName> = store.Table(),
   pub workshops: store.Table<Text, Workshop, store.InMemory, WorkshopIndexes> = store.Table(),
+  pub bars: store.Table<BarKey, Bar> = store.Table(),
+
+  // By workshop id, bar number and seat. Each is owned by the player who was dealt it.
+  pub orders: store.Table<(Text, Int, Int), Private<Order>> = store.Table(),
+}
+
+// A workshop's id, and the bar's number in it, from 1.
+pub type BarKey = (Text, Int)
+
+// Whether this bar would follow on from the workshop's last, and that one has ended.
+pub fn State.is_next_bar(self, workshop_id: Str, number: Int) -> Bool {
+  if number < 1 or @bars.has((workshop_id, number)) { return false }
+  number == 1 or (@bars.get((workshop_id, number - 1)) is some(last) and last.status != :in_play)
 }
 
 pub data WorkshopIndexes { code: store.Index<Text>, member: store.Index<Text> }
@@ -48,7 +64,7 @@ pub State is saved_state.Stored {
   // This runs after every change, whichever mutation, job or sign-up made it. If a rule is broken,
   // nothing is saved. state.tests breaks each rule on purpose.
   fn rules(before: State, after: State, edit tx: saved_state.Tx) {
-    State { names, workshops } = after
+    State { names, workshops, bars, orders } = after
 
     only_own_name = names.all_changes(before.names, (member_id, _, _) => member_id == tx.user_id)
     tx.guard_rule(
@@ -62,5 +78,20 @@ pub State is saved_state.Stored {
 
     kept_hosts = tx.keeps_rule("whoever opens a workshop is its host", opened_by_host)
     proved require kept_hosts
+
+    started_by_host = bars.all_changes(before.bars, ((id, number), old_bar, _) => {
+      old_bar is not none
+        or (before.workshops.get(id)?.host_id == tx.user_id and before.is_next_bar(id, number))
+    })
+
+    kept_starts = tx.keeps_rule("only the host starts a bar, and one at a time", started_by_host)
+    proved require kept_starts
+
+    dealt_once = orders.all_changes(before.orders, ((id, number, _), _, _) => {
+      not before.bars.has((id, number))
+    })
+
+    kept_orders = tx.keeps_rule("wanted colors never change once a bar has begun", dealt_once)
+    proved require kept_orders
   }
 }

@@ -8,9 +8,24 @@ const anns_workshop = Workshop {
   members: ["ann", "bo"],
 }
 
-// Returns whether the rules let `user_id` make this edit, starting from an empty State.
+const start = Moment.epoch()
+const new_bar = Bar(["ann", "bo"], start)
+
+// Ann hosts the shed, where she and Bo are on their second bar. She has torched position 0 and he
+// has quenched position 1, so it's her turn again.
+fn sample_state() -> State {
+  var sample = State {}
+  sample.workshops.insert("shed", anns_workshop)
+  sample.bars.insert(("shed", 1), Bar { ..new_bar, status: :finished })
+  sample.bars.insert(("shed", 2), new_bar.after(:torch(0), start).after(:quench(1), start))
+  sample.orders.insert(("shed", 2, 0), Private("ann", order.possible[0]))
+  sample.workshops.insert("idle", Workshop { ..anns_workshop, code: "AAAA-AAAA" })
+  sample
+}
+
+// Returns whether the rules let `user_id` make this edit to the sample.
 fn is_allowed(user_id: Str, role: Int = 0, make_edit: fn(edit State)) -> Bool {
-  before = State {}
+  before = sample_state()
   var after = copy before, tx = saved_state.fake_tx(user_id, Moment.epoch(), role)
   make_edit(edit after)
   saved_state.run_rules(before, after, edit tx)
@@ -24,6 +39,19 @@ test "only staff can set someone else's name" {
 }
 
 test "whoever opens a workshop is its host" {
-  expect is_allowed("ann", current => current.workshops.put("new", anns_workshop))
-  expect not is_allowed("bo", current => current.workshops.put("new", anns_workshop))
+  opened = Workshop { ..anns_workshop, code: "BBBB-BBBB" }
+  expect is_allowed("ann", current => current.workshops.put("new", opened))
+  expect not is_allowed("bo", current => current.workshops.put("new", opened))
+}
+
+test "only the host starts a bar, and one at a time" {
+  expect is_allowed("ann", current => current.bars.put(("idle", 1), new_bar))
+  expect not is_allowed("bo", current => current.bars.put(("idle", 1), new_bar))
+  expect not is_allowed("ann", current => current.bars.put(("shed", each(0, 3, 4)), new_bar))
+}
+
+test "wanted colors never change once a bar has begun" {
+  easier = Private("ann", order.possible[1])
+  expect not is_allowed("ann", current => current.orders.put(("shed", 2, 0), easier))
+  expect not is_allowed("ann", current => current.orders.remove(("shed", 2, 0)))
 }

@@ -14,3 +14,11 @@ pub fn Workshop.is_full(self) -> Bool { @members.size == most_players }
 pub fn Workshop.with_member(self, id: Text) -> Workshop {
   Workshop { ..self, members: @members + [id] }
 }
+
+// The players of a bar, in turn order. Going first passes to the next member with each bar.
+pub fn Workshop.seating(self, bar_number: Int) -> List<Text> {
+  claim result.size == @members.size
+
+  first = (bar_number - 1).floor_mod(@members.size)
+  @members[first..] + @members[..first]
+}

@@ -1,0 +1,77 @@
+// A bar as one member sees it. Wanted colors only come from `access.orders`.
+import time
+import server/backend { Now, User }
+import ../share/colors { Color }
+import ../share/limits { patience }
+import ../share/steel { Section }
+import ./access { Member }
+import ./account
+import ./bar { Bar }
+import ./order { Order }
+import ./state { State }
+
+pub type Status = bar.Status
+pub type Turn = bar.Turn
+
+// `points` is none until the bar is finished.
+pub data Player { name: Text, is_you: Bool, is_working: Bool, points: Int? }
+
+// `seat` is its owner's place in `players`. `wanted` is none while it's someone else's secret.
+pub data SectionView { steel: Section, seat: Size, wanted: Color? }
+
+// `seat` has the torch while the bar is in play, and can be skipped once `time_to_think` is up.
+pub data BarView {
+  workshop_id: Text,
+  number: Int,
+  status: Status,
+  round: Int,
+  seat: Size,
+  time_to_think: time.Milliseconds,
+  players: List<Player>,
+  sections: List<SectionView>,
+  history: List<Turn>,
+}
+
+// Returns the bar that's in play, or else the last that was, or none before the first.
+export query latest(user: User, db: State, now: Now, id: Text) -> BarView? {
+  me = access.member(db, user, id)
+  (number, saved) = try access.latest_bar(db, me)
+  view_of(db, me, number, saved, now)
+}
+
+export query numbered(user: User, db: State, now: Now, id: Text, number: Int) -> BarView {
+  me = access.member(db, user, id)
+  view_of(db, me, number, access.bar(db, me, number), now)
+}
+
+fn view_of(db: State, me: Member, number: Int, saved: Bar, now: Moment) -> BarView {
+  orders = access.orders(db, me, number)
+  BarView {
+    workshop_id: me.workshop_id,
+    number,
+    status: saved.status,
+    round: saved.round,
+    seat: saved.seat,
+    time_to_think: max(0s, patience - (now - saved.changed_at)),
+    players: players_of(saved, saved.players.map(id => account.name_of(db, id)), me, orders),
+    sections: sections_of(saved, orders),
+    history: saved.history,
+  }
+}
+
+fn players_of(saved: Bar, names: [Text], me: Member, orders: [Order?]) -> List<Player> {
+  List.filled_by(names.size, seat => Player {
+    name: names[seat],
+    is_you: saved.players[seat] == me.id,
+    is_working: saved.is_working(seat),
+    points: saved.points(seat, orders[seat]),
+  })
+}
+
+fn sections_of(saved: Bar, orders: [Order?]) -> List<SectionView> {
+  List.filled_by(saved.sections.size, position => {
+    seat = saved.seat_owning(position)
+    wanted = orders[seat].map(it => if position == seat { it.first } else { it.second })
+    SectionView { steel: saved.sections[position], seat, wanted }
+  })
+}
