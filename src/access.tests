@@ -65,4 +65,5 @@ fn set_up_workshop(host: TestClient, name: Str) {
   code = host.send(Server.workshops.details(id)).code
   _ = joined("friend-{name}").send(Server.membership.join(code))
   host.send(Server.bars.start(id, 1))
+  host.send(Server.bars.play(id, 1, 0, :torch(0)))
 }

@@ -122,6 +122,8 @@ pub fn Bar.after(self, move: Move, now: Moment) -> Bar {
   Bar { ..played, status: :finished }
 }
 
+pub fn Bar.scrapped(self, now: Moment) -> Bar { Bar { ..self, status: :scrapped, changed_at: now } }
+
 // A player takes turns while either of their sections is live.
 pub fn Bar.is_working(self, seat: Size) -> Bool {
   (first, second) = @sections_of(seat)

@@ -1,8 +1,9 @@
-// Starting a bar.
+// Starting a bar, moving on it, and scrapping it.
 import calls
 import server/backend { After, Tx, User }
 import server/private_rows { Private }
 import ../share/limits { fewest_players, most_players }
+import ../share/steel { Move }
 import ./access
 import ./bar { Bar }
 import ./order { Order }
@@ -35,4 +36,31 @@ Deal is backend.Change {
       db.orders.insert((@workshop_id, @number, seat), Private(player_id, @orders[seat]))
     }
   }
+}
+
+// `moves_seen` is how many moves the player's screen showed. Without it, a move that was held up on
+// its way could be played on a later turn, against steel that they hadn't seen.
+export mutation play(
+  user: User,
+  edit db: State,
+  edit tx: Tx,
+  id: Text,
+  number: Int,
+  moves_seen: Int,
+  move: Move,
+) {
+  saved = access.bar(db, access.member(db, user, id), number)
+  if saved.status == :in_play and moves_seen != saved.history.size {
+    fail calls.invalid("Play has moved on since you chose that. Take another look at the bar.")
+  }
+
+  if saved.refusal(user.id, move, tx.now) is some(refusal) { fail calls.invalid(refusal.message) }
+  db.bars.put((id, number), saved.after(move, tx.now))
+}
+
+// Ends a bar with no score, as when a player has had to go.
+export mutation scrap(user: User, edit db: State, edit tx: Tx, id: Text, number: Int) {
+  saved = access.bar(db, access.host(db, user, id, "scrap a bar"), number)
+  if saved.status != :in_play { fail calls.invalid("This bar has already ended.") }
+  db.bars.put((id, number), saved.scrapped(tx.now))
 }

@@ -1,6 +1,7 @@
-import server/scenarios
+import tasks
+import server/scenarios { kill, start, wait }
 import ./account { joined }
-import ./friends { at_first_bar, gather }
+import ./friends { at_first_bar, gather, quench_all }
 import ./main { play }
 import ./bar_views
 import ./workshops
@@ -39,5 +40,105 @@ test "each player is sent their own wanted colors, and a latecomer none" {
     })
 
     expect shown == ["x--x--", "-x--x-", "--x--x", "------"]
+  })
+}
+
+test "the server refuses a move out of turn, on another's section, or from outside" {
+  play(() => {
+    shed = at_first_bar()
+    for other in [copy shed.bo, shed.welcome("Di")] {
+      expect shed.move(other, :torch(1)) fails e and e.message == "It isn't your turn."
+    }
+
+    expect shed.move(shed.ann, :quench(1)) fails e
+      and e.message == "Only its owner may quench a section."
+    expect shed.move(shed.ann, :torch(6)) fails e and e.message == "This bar has no such section."
+    expect joined("Mal").send(Server.bars.play(shed.id, 1, 0, :skip)) fails e
+      and e.kind is :not_found
+    expect shed.seen_by(shed.bo).history.is_empty()
+  })
+}
+
+test "a move that arrives a round late isn't played" {
+  play(() => {
+    shed = at_first_bar()
+    shed.take_turns([:torch(0), :torch(0), :torch(0)])
+    expect shed.ann.send(Server.bars.play(shed.id, 1, 0, :torch(0))) fails e
+      and e.message.starts_with("Play has moved on")
+    expect shed.heats() == [9, 3, 0, 0, 0, 0]
+  })
+}
+
+test "when a slow player moves just as two others skip them, one turn is used" {
+  play(() => {
+    shed = at_first_bar()
+    expect shed.move(shed.bo, :skip) fails e and e.message == "They still have time to think."
+    wait(90s)
+    simulate(only: [], () => {
+      racers = [
+        (copy shed.ann, Move.torch(0)),
+        (copy shed.bo, Move.skip),
+        (copy shed.cy, Move.skip),
+      ]
+      replies =
+        tasks.map_index(3, i => racers[i].0.post_call(Server.bars.play(shed.id, 1, 0, racers[i].1)))
+      expect replies.count(reply => reply.contains("Play has moved on")) == 2
+      expect shed.seen_by(shed.bo).history.size == 1
+    })
+  })
+}
+
+test "a torch is played once, even if the server crashes or its disk fails" {
+  play(() => {
+    shed = at_first_bar()
+    (same_call, torch) =
+      (shed.ann.with_header("idempotency-key", "k1"), Server.bars.play(shed.id, 1, 0, :torch(3)))
+    _ = simulate(() => same_call.post_call(torch))
+    same_call.send(torch)
+    expect shed.heats() == [0, 0, 1, 3, 1, 0]
+  })
+}
+
+test "a bar and its secrets are the same after a restart" {
+  play(() => {
+    shed = at_first_bar()
+    shed.take_turns([:torch(0), :quench(1)])
+    before = shed.seen_by(shed.cy)
+    kill()
+    start([])
+    expect shed.seen_by(shed.cy).sections == before.sections
+    shed.move(shed.cy, :torch(2))
+    expect shed.heats() == [3, 1, 3, 1, 0, 0]
+  })
+}
+
+test "finishing a bar shows every order, and the next player goes first on the next" {
+  play(() => {
+    shed = at_first_bar()
+    shed.take_turns(quench_all[..5])
+    expect shed.seen_by(shed.ann).sections.count(it => it.wanted is not none) == 2
+    shed.take_turns(quench_all[5..])
+    expect shed.seen_by(shed.ann).sections.all(it => it.wanted is not none)
+    expect shed.move(shed.cy, :torch(0)) fails e and e.message == "This bar has ended."
+    expect shed.ann.send(Server.bars.scrap(shed.id, 1)) fails e
+      and e.message == "This bar has already ended."
+
+    shed.ann.send(Server.bars.start(shed.id, 2))
+    second = shed.seen_by(shed.ann)
+    expect second.players.map(player => player.name) == ["Bo", "Cy", "Ann"]
+    expect second.sections.count(it => it.wanted is not none) == 2
+  })
+}
+
+test "only the host scraps a bar, which scores nothing and reveals nothing" {
+  play(() => {
+    shed = at_first_bar()
+    expect shed.bo.send(Server.bars.scrap(shed.id, 1)) fails e
+      and e.message == "Only the host can scrap a bar."
+    shed.ann.send(Server.bars.scrap(shed.id, 1))
+    scrapped = shed.seen_by(shed.ann)
+    expect scrapped.status == :scrapped and scrapped.players.all(player => player.points is none)
+    expect scrapped.sections.count(it => it.wanted is not none) == 2
+    shed.ann.send(Server.bars.start(shed.id, 2))
   })
 }

@@ -1,5 +1,6 @@
 // The people that the scenes are about.
 import server/scenarios { TestClient }
+import ../share/steel { Move }
 import ./account { joined }
 import ./bar_views { BarView }
 import ./bars
@@ -41,3 +42,26 @@ pub fn at_first_bar() -> Friends {
 pub fn Friends.seen_by(self, member: TestClient) -> BarView {
   member.send(Server.bar_views.latest(@id)) else panic("no bar has been started")
 }
+
+// Makes a move on the latest bar, from a screen that's up to date.
+pub fn Friends.move(self, player: TestClient, move: Move) {
+  shown = @seen_by(player)
+  player.send(Server.bars.play(@id, shown.number, shown.history.size, move))
+}
+
+// Has each move made by whoever has the torch.
+pub fn Friends.take_turns(self, moves: [Move]) {
+  for move in moves {
+    shown = @seen_by(@bo)
+    match shown.players[shown.seat].name {
+      "Ann" => @move(@ann, move)
+      "Bo" => @move(@bo, move)
+      else => @move(@cy, move)
+    }
+  }
+}
+
+pub fn Friends.heats(self) -> List<Int> { @seen_by(@bo).sections.map(it => Int(it.steel.heat)) }
+
+// Finishes a bar of three, if nothing on it is quenched yet and it's the first seat's turn.
+pub const quench_all: List<Move> = List.filled_by(6, position => Move.quench(position))

@@ -5,6 +5,7 @@ import server/private_rows { Private }
 import server/saved_state
 import server/store
 import ./bar { Bar }
+import ./bar_changes
 import ./order { Order }
 import ./roles { Role }
 import ./workshop { Workshop }
@@ -87,6 +88,33 @@ pub State is saved_state.Stored {
     kept_starts = tx.keeps_rule("only the host starts a bar, and one at a time", started_by_host)
     proved require kept_starts
 
+    never_cools = each_edit(before, after, (_, was, is_now) => bar_changes.keeps_heat(was, is_now))
+    kept_heat = tx.keeps_rule("heat never decreases", never_cools)
+    proved require kept_heat
+
+    stays_quenched =
+      each_edit(before, after, (_, was, is_now) => bar_changes.keeps_quenched(was, is_now))
+    kept_quenched = tx.keeps_rule("a quenched section ignores all later heat", stays_quenched)
+    proved require kept_quenched
+
+    owner_quenches = each_edit(before, after, (_, was, is_now) => {
+      bar_changes.is_quenched_only_by_owner(was, is_now, tx.user_id)
+    })
+
+    kept_owners = tx.keeps_rule("only its owner may quench a section", owner_quenches)
+    proved require kept_owners
+
+    is_fair = each_edit(before, after, (id, was, is_now) => {
+      workshop = before.workshops.get(id) else return false
+      (workshop.members.has(tx.user_id)
+          and bar_changes.is_fair_play(was, is_now, tx.user_id, tx.now))
+        or (workshop.host_id == tx.user_id and bar_changes.is_scrapping(was, is_now, tx.now))
+    })
+
+    kept_fair =
+      tx.keeps_rule("a bar only changes by an allowed move, or the host's scrapping it", is_fair)
+    proved require kept_fair
+
     dealt_once = orders.all_changes(before.orders, ((id, number, _), _, _) => {
       not before.bars.has((id, number))
     })
@@ -94,4 +122,13 @@ pub State is saved_state.Stored {
     kept_orders = tx.keeps_rule("wanted colors never change once a bar has begun", dealt_once)
     proved require kept_orders
   }
+}
+
+// Whether `is_allowed` is true of each bar that was edited. It's given the workshop's id, and the
+// bar before and after.
+fn each_edit(before: State, after: State, is_allowed: fn(Str, Bar, Bar) -> Bool) -> Bool {
+  after.bars.all_changes(before.bars, ((id, _), old_bar, new_bar) => match (old_bar, new_bar) {
+    (some(was), some(is_now)) => is_allowed(id, was, is_now)
+    else => true
+  })
 }

@@ -1,5 +1,6 @@
 // These tests break each rule in `State.rules` on purpose. The mutations never do, so nothing else
 // would notice if a rule were weakened or removed.
+import ../share/steel { Section }
 
 const anns_workshop = Workshop {
   name: "The Shed",
@@ -10,6 +11,7 @@ const anns_workshop = Workshop {
 
 const start = Moment.epoch()
 const new_bar = Bar(["ann", "bo"], start)
+const bar_in_play = new_bar.after(:torch(0), start).after(:quench(1), start)
 
 // Ann hosts the shed, where she and Bo are on their second bar. She has torched position 0 and he
 // has quenched position 1, so it's her turn again.
@@ -17,19 +19,34 @@ fn sample_state() -> State {
   var sample = State {}
   sample.workshops.insert("shed", anns_workshop)
   sample.bars.insert(("shed", 1), Bar { ..new_bar, status: :finished })
-  sample.bars.insert(("shed", 2), new_bar.after(:torch(0), start).after(:quench(1), start))
+  sample.bars.insert(("shed", 2), bar_in_play)
   sample.orders.insert(("shed", 2, 0), Private("ann", order.possible[0]))
   sample.workshops.insert("idle", Workshop { ..anns_workshop, code: "AAAA-AAAA" })
   sample
 }
 
-// Returns whether the rules let `user_id` make this edit to the sample.
-fn is_allowed(user_id: Str, role: Int = 0, make_edit: fn(edit State)) -> Bool {
+// Returns the first rule that `user_id` would break by making this edit to the sample, if any.
+fn broken_rule(user_id: Str, role: Int = 0, make_edit: fn(edit State)) -> Text? {
   before = sample_state()
-  var after = copy before, tx = saved_state.fake_tx(user_id, Moment.epoch(), role)
+  var after = copy before, tx = saved_state.fake_tx(user_id, start, role)
   make_edit(edit after)
   saved_state.run_rules(before, after, edit tx)
-  tx.broken_rule is none  // It's an Error, whose text() is the rule's message, or else its name.
+  tx.broken_rule.map(error => "{error.text()}")
+}
+
+fn is_allowed(user_id: Str, role: Int = 0, make_edit: fn(edit State)) -> Bool {
+  broken_rule(user_id, role, make_edit) is none
+}
+
+// The same as `broken_rule`, for replacing the bar that's in play.
+fn broken_by_saving(user_id: Str, changed: Bar) -> Text? {
+  broken_rule(user_id, current => current.bars.put(("shed", 2), changed))
+}
+
+fn with_section(position: Int, section: Section) -> Bar {
+  var sections = copy bar_in_play.sections
+  sections[position] = section
+  Bar { ..bar_in_play, sections }
 }
 
 test "only staff can set someone else's name" {
@@ -54,4 +71,35 @@ test "wanted colors never change once a bar has begun" {
   easier = Private("ann", order.possible[1])
   expect not is_allowed("ann", current => current.orders.put(("shed", 2, 0), easier))
   expect not is_allowed("ann", current => current.orders.remove(("shed", 2, 0)))
+}
+
+test "heat never decreases" {
+  expect broken_by_saving("ann", with_section(0, Section { heat: 2 })) == "heat never decreases"
+}
+
+test "a quenched section ignores all later heat" {
+  changed = each(Section { heat: 2, is_quenched: true }, Section { heat: 1 })
+  expect broken_by_saving("bo", with_section(1, changed))
+    == "a quenched section ignores all later heat"
+}
+
+test "only its owner may quench a section" {
+  expect broken_by_saving("ann", bar_in_play.after(:quench(2), start)) is none
+  expect broken_by_saving("ann", bar_in_play.after(:quench(3), start))
+    == "only its owner may quench a section"
+}
+
+test "a bar only changes by an allowed move, or the host's scrapping it" {
+  torched = bar_in_play.after(:torch(3), start)
+  expect broken_by_saving("ann", each(torched, bar_in_play.scrapped(start))) is none
+  expect broken_by_saving("bo", each(torched, bar_in_play.scrapped(start))) is not none
+
+  twice = torched.after(:torch(3), start)
+  revealed = Bar { ..bar_in_play, status: :finished }
+  expect broken_by_saving("ann", each(twice, revealed, with_section(0, Section { heat: 4 })))
+    is not none
+  expect not is_allowed(
+    "ann",
+    current => current.bars.put(("shed", 1), each(new_bar, new_bar.scrapped(start))),
+  )
 }
