@@ -14,3 +14,27 @@
 .sign-in-again > .row { order: -1 }
 .sign-in-again::backdrop { background: var(--background) }
 fieldset[name=code] { display: contents }
+
+/* The tempering colors, each with a color for the text on it. */
+.temper-bare { --temper: #b9c0c6; --on-temper: #16191c }
+.temper-straw { --temper: #e6c66b; --on-temper: #2a1f00 }
+.temper-brown { --temper: #96562a; --on-temper: #fff }
+.temper-purple { --temper: #84439f; --on-temper: #fff }
+.temper-blue { --temper: #2b62c9; --on-temper: #fff }
+.temper-gray { --temper: #565c61; --on-temper: #fff }
+
+:root {
+  --polish: repeating-linear-gradient(#fff1 0 1px, #0000 1px 3px), linear-gradient(#fff6, #fff1 22%, #0000 55%, #0005);
+}
+
+/* A bar that has been heated from one end, for decoration. */
+.blank-bar {
+  height: 4.5rem;
+  border-radius: 8px;
+  background: var(--polish), linear-gradient(90deg, #b9c0c6 8%, #e6c66b 30%, #96562a 52%, #84439f 72%, #2b62c9 92%);
+  box-shadow: 0 10px 18px -8px #000;
+}
+
+.bench { display: grid; grid-template-columns: minmax(0, 1fr); gap: 1rem }
+.bench > header { display: flex; flex-wrap: wrap; align-items: center; justify-content: space-between; gap: 0.75rem 1.5rem }
+.bench h2 { font-size: 1.625rem; overflow-wrap: anywhere }

@@ -1,0 +1,75 @@
+/* The bar lies across a wide screen, with each gauge rising from its steel. */
+.steel-bar { display: flex; --rise: column-reverse }
+.section, .bands { display: grid; grid-template: "gauge" 12.5rem "steel" 5rem "tag" auto / minmax(0, 1fr); align-items: stretch; gap: 0.625rem; padding-block: 0.625rem }
+.section { position: relative; flex: 1 1 0; min-width: 0; border-radius: var(--radius); font-weight: 400 }
+.section:has(input) { cursor: pointer }
+.section:has(input):hover { background: #ffffff0a }
+.section.aimed, .section.aimed:has(input):hover { background: #f59a3c22; box-shadow: inset 0 0 0 1px var(--primary) }
+.section:has(:focus-visible) { outline: 2px solid var(--ring); outline-offset: 2px }
+.section input { position: absolute }
+
+.gauge { grid-area: gauge }
+.gauge, .band { display: flex; flex-direction: var(--rise) }
+.section .gauge { width: min(2.75rem, 60%); justify-self: center }
+.band { flex-basis: 0; min-width: 0; min-height: 0; border-radius: 4px }
+.band.goal { outline: 2px solid var(--foreground); outline-offset: 2px }
+.band i { flex: 1; margin: 1.5px; border-radius: 2px; background: var(--temper); opacity: 0.16; transition: opacity 0.4s }
+.band i.reached { opacity: 1 }
+.band i.coming { opacity: 1; background: #f59a3c55; box-shadow: inset 0 0 0 1.5px #ffc985 }
+
+.bands { grid-template-columns: auto; padding-inline-end: 0.875rem; font-size: 0.8125rem; white-space: nowrap }
+.bands .band { flex-direction: row; align-items: center; justify-content: space-between; gap: 0.75rem; margin-block: 1px; padding-inline-start: 0.5rem; border-radius: 0; border-inline-start: 4px solid var(--temper) }
+.bands .number { color: var(--muted-foreground) }
+
+.steel {
+  grid-area: steel;
+  position: relative;
+  display: grid;
+  place-content: center;
+  text-align: center;
+  line-height: 1.15;
+  color: var(--on-temper);
+  background-color: var(--temper);
+  background-image: var(--polish);
+  box-shadow: inset -1px 0 #0005, inset 1px 0 #fff2, 0 10px 18px -8px #000;
+  transition: background-color 0.9s, color 0.9s;
+}
+.section:first-of-type .steel { border-start-start-radius: 8px; border-end-start-radius: 8px }
+.section:last-of-type .steel { border-start-end-radius: 8px; border-end-end-radius: 8px }
+.heat { font: 700 1.875rem/1.1 var(--font-heading); font-variant-numeric: lining-nums }
+.color { font-size: 0.8125rem; font-weight: 600 }
+.steel.quenched { box-shadow: inset 0 0 0 3px #bfeaff, inset 0 0 0 4px #0006, 0 10px 18px -8px #000 }
+.steel.torched { animation: flare 1.4s ease-out }
+@keyframes flare { from { filter: brightness(1.7); box-shadow: 0 0 2.5rem 0.5rem #ff8a2a; z-index: 1 } }
+@media (prefers-reduced-motion: reduce) { .steel.torched { animation: none } }
+
+.seal { position: absolute; inset: -0.5rem 0.25rem auto auto; display: grid; place-content: center; width: 1.5rem; height: 1.5rem; border-radius: 50%; color: #0b3550; background: #bfeaff; box-shadow: 0 1px 4px #0008 }
+.seal.flame { color: #4a1c00; background: #ffa94d }
+.seal :global(svg), .wanted :global(svg) { width: 0.875rem; height: 0.875rem; flex: none }
+
+.tag { grid-area: tag; display: grid; justify-items: center; align-content: start; gap: 0.375rem; min-width: 0; padding-inline: 0.25rem }
+.owner { max-width: 100%; overflow: hidden; text-overflow: ellipsis; white-space: nowrap; font-size: 0.875rem }
+.owner b { color: var(--muted-foreground); font-weight: 400 }
+.yours .owner { color: var(--primary-text); font-weight: 700 }
+.wanted { display: flex; align-items: center; gap: 0.125rem; padding: 0.125rem 0.5rem; border-radius: 1rem; font-size: 0.75rem; font-weight: 600; color: var(--on-temper); background: var(--temper) }
+.wanted.missed { text-decoration: line-through; opacity: 0.7 }
+.wanted.secret { color: var(--muted-foreground); background: none; outline: 1px dashed var(--input); outline-offset: -1px; font-weight: 400 }
+
+/* On a narrow screen it stands on end, so that twelve sections still fit. */
+@media (max-width: 60rem) {
+  .steel-bar { flex-direction: column; --rise: row }
+  .section, .bands { flex: none; grid-template: "tag steel gauge" auto / 4.75rem 3.75rem 1fr; gap: 0.5rem; padding: 0 0.375rem 0 0 }
+  .tag { align-content: center; justify-items: start; gap: 0.125rem }
+  .steel { height: 3.375rem }
+  .section .gauge { width: 100%; height: 1.375rem; align-self: center }
+  .band i { margin: 1px }
+  .band.goal { outline-offset: 1px }
+  .bands { font-size: 0.625rem; line-height: 1.3 }
+  .bands .band { flex-direction: column; gap: 0; margin: 0; padding: 0 0 0.125rem; border: 0; border-bottom: 3px solid var(--temper) }
+  .bands .band:is(:first-child, :last-child) > :first-child { visibility: hidden }
+  .heat { font-size: 1.375rem }
+  .color { font-size: 0.6875rem }
+  .seal { inset: 0.25rem -0.375rem auto auto; width: 1.25rem; height: 1.25rem }
+  .section:first-of-type .steel { border-radius: 8px 8px 0 0 }
+  .section:last-of-type .steel { border-radius: 0 0 8px 8px }
+}
