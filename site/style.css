@@ -38,3 +38,4 @@ fieldset[name=code] { display: contents }
 .bench { display: grid; grid-template-columns: minmax(0, 1fr); gap: 1rem }
 .bench > header { display: flex; flex-wrap: wrap; align-items: center; justify-content: space-between; gap: 0.75rem 1.5rem }
 .bench h2 { font-size: 1.625rem; overflow-wrap: anywhere }
+.bench.your-turn { border-color: var(--primary); box-shadow: 0 0 2.5rem -1rem var(--primary) }

@@ -1,8 +1,8 @@
 // The bar as each person sees it on their page.
 import test_tabs { css }
-import server/scenarios { becomes_true }
+import server/scenarios { becomes_true, wait }
 import ./account { joined }
-import ./friends { at_first_bar, gather }
+import ./friends { at_first_bar, gather, quench_all }
 import ./main { play }
 import ./workshops
 
@@ -52,5 +52,100 @@ test "a player sees the two colors that they want, and the rest are secret" {
     expect tab.texts(css(".wanted")) == ["Secret", first, "Secret", "Secret", second, "Secret"]
     expect tab.count(css(".goal")) == 2
     expect tab.count(css(".section:nth-of-type(5) .goal.temper-{wanted[1].name}")) == 1
+  })
+}
+
+test "a player sees what a torch would do, and then everyone sees it done" {
+  play(() => {
+    shed = at_first_bar()
+    (anns, bos) = (shed.ann.open_tab(shed.address()), shed.bo.open_tab(shed.address()))
+    expect anns.title() == "Your turn · The Shed" and bos.title() == "The Shed"
+    anns.click("Section 2")
+    expect anns.texts(css(".forecast li"))
+      == ["section 1 to 1, bare", "section 2 to 3, straw", "section 3 to 1, bare"]
+    expect anns.count(css(".coming")) == 5 and not anns.is_visible("Quench section 2")
+    bos.click("Section 2")
+    expect bos.is_disabled("Torch section 2") and bos.is_disabled("Quench section 2")
+
+    anns.click("Torch section 2")
+    expect shed.heats() == [1, 3, 1, 0, 0, 0] and anns.count(css(".coming")) == 0
+    expect becomes_true(5s, () => bos.is_visible("Ann torched your section 2."))
+    bos.click("Torch section 2")
+    expect becomes_true(5s, () => anns.is_visible("Cy has the torch"))
+    expect anns.texts(css(".moves span"))
+      == ["Bo torched their own section 2", "You torched Bo's section 2"]
+  })
+}
+
+test "quenching at the wrong color asks first" {
+  play(() => {
+    shed = at_first_bar()
+    tab = shed.ann.open_tab(shed.address())
+    tab.click("Section 4")
+    tab.click("Quench section 4")
+    expect tab.is_visible("Quench it at bare?")
+    tab.click("Cancel")
+    expect shed.seen_by(shed.ann).history.is_empty()
+    tab.click("Quench section 4")
+    tab.click("Quench anyway")
+    expect tab.texts(css(".steel"))[3] == "0 Bare quenched"
+  })
+}
+
+test "a torch is played once, whatever the network does" {
+  play(() => {
+    shed = at_first_bar()
+    tab = shed.ann.open_tab(shed.address())
+    tab.click("Section 1")
+    tab.set_network(each(:lost_request(1), :lost_reply(1), :repeat(5s)))
+    tab.click("Torch section 1")
+    wait(45s)
+    expect shed.heats() == [3, 1, 0, 0, 0, 0] and tab.is_visible("Bo has the torch")
+    expect not tab.has_text(css("body"), "Play has moved on")
+  })
+}
+
+test "a player whose move is overtaken by a skip is told so" {
+  play(() => {
+    shed = at_first_bar()
+    wait(30s)
+    (anns, bos) = (shed.ann.open_tab(shed.address()), shed.bo.open_tab(shed.address()))
+    wait(55s)
+    expect not bos.is_visible("Skip Ann's turn")
+    wait(6s)
+    expect not anns.is_visible("Skip Ann's turn")
+
+    anns.click("Section 1")
+    anns.set_network(:late_request(2s))
+    anns.click("Torch section 1")
+    bos.click("Skip Ann's turn")
+    expect becomes_true(5s, () => anns.has_text(css("body"), "Play has moved on"))
+    expect anns.is_visible("Your turn was skipped.") and shed.heats().sum() == 0
+    expect not anns.is_visible("Skip Bo's turn")
+  })
+}
+
+test "those who have no more turns are told why, and have nothing to press" {
+  play(() => {
+    shed = at_first_bar()
+    shed.take_turns(quench_all[..4])
+    (anns, dis) = (shed.ann.open_tab(shed.address()), shed.welcome("Di").open_tab(shed.address()))
+    expect anns.has_text(css(".bench"), "Both of your colors are fixed")
+    expect dis.has_text(css(".bench"), "You're watching this bar")
+    expect anns.count(css(".bench input")) == 0 and dis.count(css(".bench input")) == 0
+  })
+}
+
+test "the host scraps a bar, and starts another" {
+  play(() => {
+    shed = at_first_bar()
+    (anns, bos) = (shed.ann.open_tab(shed.address()), shed.bo.open_tab(shed.address()))
+    expect not bos.is_visible("Scrap bar")
+    anns.click("Scrap bar")
+    anns.click("Scrap it")
+    expect becomes_true(5s, () => bos.is_visible("The host scrapped this bar"))
+    expect bos.count(css(".secret")) == 4
+    anns.click("Start bar 2")
+    expect becomes_true(5s, () => bos.is_visible("Your turn"))
   })
 }

@@ -1,32 +1,49 @@
 // The bench holds a workshop's latest bar, and says what's to be done next.
 import icons { Icon }
+import widgets/dialog
 import ../../share/limits { fewest_players, rounds }
 import ../../src/bar_views { BarView }
 import ../../src/bars
 import ../../src/workshops { Details }
+import ./controls { Controls, SkipButton }
 import ./steel_bar { SteelBar }
+import ./wording
 
 pub view Bench(workshop: Details, latest: BarView?) {
-  <div class="card bench">
-    if latest is some(bar) {
-      <BarInPlay key={bar.number} bar={bar}/>
-    } else {
-      <div class="blank-bar"></div>
-      <header>
-        <hgroup>
-          <h2>"The steel is cold"</h2>
-          <p>
-            if workshop.toolmakers.size < fewest_players {
-              "It takes two to share a bar. Send a friend the invitation below."
-            } else {
-              "Everyone here will get two sections, and a secret color to reach in each."
-            }
-          </p>
-        </hgroup>
-        <StartButton workshop={workshop} number={1}/>
-      </header>
+  <div class="card bench" class.your-turn={latest is some(bar) and is_your_turn(bar)}>
+    match latest {
+      none => <ColdBench workshop={workshop}/>
+      some(bar) if bar.status == :in_play => <BarInPlay
+        key={bar.number}
+        bar={bar}
+        you_host={workshop.you_host}
+      />
+      some(bar) => <EndedBar bar={bar}>
+        <StartButton workshop={workshop} number={bar.number + 1}/>
+      </EndedBar>
     }
   </div>
+}
+
+pub fn is_your_turn(bar: BarView) -> Bool {
+  bar.status == :in_play and bar.players[bar.seat].is_you
+}
+
+view ColdBench(workshop: Details) {
+  <div class="blank-bar"></div>
+  <header>
+    <hgroup>
+      <h2>"The steel is cold"</h2>
+      <p>
+        if workshop.toolmakers.size < fewest_players {
+          "It takes two to share a bar. Send a friend the invitation below."
+        } else {
+          "Everyone here will get two sections, and a secret color to reach in each."
+        }
+      </p>
+    </hgroup>
+    <StartButton workshop={workshop} number={1}/>
+  </header>
 }
 
 view StartButton(workshop: Details, number: Int) {
@@ -44,14 +61,73 @@ view StartButton(workshop: Details, number: Int) {
   }
 }
 
-view BarInPlay(bar: BarView) {
-  live holder = bar.players[bar.seat]
+view BarInPlay(bar: BarView, you_host: Bool) {
+  var aim: Int? = none
+  live you = bar.players.first_where(player => player.is_you)
+  live is_working = @you?.is_working == true
 
   <header>
     <hgroup role="status">
-      <h2>if @holder.is_you { "Your turn" } else { "{@holder.name} has the torch" }</h2>
-      <p>"Bar {bar.number}, round {bar.round} of {rounds}"</p>
+      <h2>
+        if is_your_turn(bar) { "Your turn" } else { "{bar.players[bar.seat].name} has the torch" }
+      </h2>
+      <p>
+        if bar.history.last() is some(turn) {
+          "{wording.describe(bar, turn)}."
+        } else {
+          "The steel is bare."
+        }
+      </p>
     </hgroup>
+    <div class="row">
+      <SkipButton bar={bar}/>
+      <span class="badge" class.danger={bar.round >= rounds - 1}>
+        "Bar {bar.number}, round {bar.round} of {rounds}"
+      </span>
+      if you_host { <ScrapButton bar={bar}/> }
+    </div>
+  </header>
+  <SteelBar
+    bar={bar}
+    moves={bar.history.map(turn => turn.move)}
+    can_aim={@is_working}
+    aim={if @is_working { @aim } else { none }}
+    on.aim={@aim = value}
+  />
+  if @is_working {
+    <Controls bar={bar} aim={@aim} on.move={@aim = none}/>
+  } else if @you is none {
+    <p class="muted">"You're watching this bar, and will be dealt into the next."</p>
+  } else {
+    <p class="muted">"Both of your colors are fixed, so you can watch the others sweat."</p>
+  }
+}
+
+view ScrapButton(bar: BarView) {
+  <button
+    class="ghost small"
+    on.click={
+      is_sure = await dialog.confirm(
+        "Scrap bar {bar.number}?",
+        detail: "It will end for everyone, and nobody will score.",
+        accept: "Scrap it",
+        is_destructive: true,
+      )
+
+      if is_sure { await Server.bars.scrap(bar.workshop_id, bar.number) }
+    }
+  >
+    "Scrap bar"
+  </button>
+}
+
+view EndedBar(bar: BarView, children: view()) {
+  <header>
+    <hgroup role="status">
+      <h2>{wording.outcome(bar)}</h2>
+      <p>{wording.scores(bar)}</p>
+    </hgroup>
+    children()
   </header>
   <SteelBar bar={bar} moves={bar.history.map(turn => turn.move)} on.aim={}/>
 }

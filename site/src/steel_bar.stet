@@ -6,9 +6,19 @@ import ../../src/bar_views { BarView, SectionView }
 
 // `moves` are those to draw, so that a replay can stop part of the way. If `aim` is a section, the
 // gauges show what a torch there would add.
-pub view SteelBar(bar: BarView, moves: [Move], aim: Int? = none, can_aim: Bool = false, on.aim: Int) {
+pub view SteelBar(
+  bar: BarView,
+  moves: [Move],
+  aim: Int? = none,
+  can_aim: Bool = false,
+  on.aim: Int,
+) {
   live now = steel.replay(bar.sections.size, moves)
-  live next = if aim is some(position) { steel.after_move(@now, :torch(position)) } else { copy @now }
+  live next = if aim is some(position) {
+    steel.after_move(@now, :torch(position))
+  } else {
+    copy @now
+  }
 
   <div class="steel-bar" role={if can_aim { "radiogroup" } else { "group" }} aria-label="The bar">
     <Bands/>
@@ -28,7 +38,11 @@ pub view SteelBar(bar: BarView, moves: [Move], aim: Int? = none, can_aim: Bool =
           />
         }
         <Gauge heat={@now[position].heat} coming={@next[position].heat} wanted={section.wanted}/>
-        <Steel position={position} section={@now[position]} is_torched={moves.last() == Move.torch(position)}/>
+        <Steel
+          position={position}
+          section={@now[position]}
+          is_torched={moves.last() == Move.torch(position)}
+        />
         <span class="tag" id="tag-{position}">
           <span class="owner">
             <b>{position + 1}</b>
@@ -64,7 +78,11 @@ view Bands() {
 view Gauge(heat: Int, coming: Int, wanted: Color?) {
   <span class="gauge" aria-hidden="true">
     for color in Color.all {
-      <span class="band temper-{color.name}" class.goal={wanted == color} style.flex-grow={notches(color).size}>
+      <span
+        class="band temper-{color.name}"
+        class.goal={wanted == color}
+        style.flex-grow={notches(color).size}
+      >
         for notch in notches(color) {
           <i class.reached={notch <= heat} class.coming={heat < notch <= coming}></i>
         }
@@ -92,7 +110,11 @@ view Steel(position: Int, section: Section, is_torched: Bool) {
 
 view Wanted(wanted: Color?, color: Color) {
   if wanted is some(goal) {
-    <span class="wanted temper-{goal.name}" class.matched={color == goal} class.missed={Int(color) > Int(goal)}>
+    <span
+      class="wanted temper-{goal.name}"
+      class.matched={color == goal}
+      class.missed={Int(color) > Int(goal)}
+    >
       if color == goal { <Icon name={icons.check}/> }
       <span class="sr-only">"Wants "</span>
       {goal.label}

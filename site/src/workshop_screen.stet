@@ -3,16 +3,21 @@ import ../../src/bar_views
 import ../../src/workshops
 import ./bench { Bench }
 import ./layout { Shell }
+import ./move_log { MoveLog }
 import ./toolmakers { Toolmakers }
 
 view WorkshopScreen(id: Text) at "/workshops/{id}" in Shell {
   live workshop = await Server.workshops.details(id)
   live latest = await Server.bar_views.latest(id)
+  live is_your_turn = @latest is some(bar) and bench.is_your_turn(bar)
 
-  <title>{@workshop.name}</title>
+  <title>"{if @is_your_turn { "Your turn · " } else { "" }}{@workshop.name}"</title>
   <main class="flow">
     <h1>{@workshop.name}</h1>
     <Bench workshop={@workshop} latest={@latest}/>
-    <Toolmakers workshop={@workshop}/>
+    <div class="columns">
+      if @latest is some(bar) { <MoveLog bar={bar}/> }
+      <Toolmakers workshop={@workshop}/>
+    </div>
   </main>
 }

@@ -1,0 +1,114 @@
+// The buttons that make a move, and what each would do.
+import icons { Icon }
+import widgets/dialog
+import ../../share/steel { Move }
+import ../../src/bar_views { BarView }
+import ../../src/bars
+
+// A player may aim while they wait, to plan ahead.
+pub view Controls(bar: BarView, aim: Int?, on.move) {
+  live is_your_turn = bar.players[bar.seat].is_you
+
+  <div class="controls">
+    if aim is some(position) {
+      section = bar.sections[position]
+      <Forecast bar={bar} position={position}/>
+      <div class="row">
+        if bar.players[section.seat].is_you and not section.steel.is_quenched {
+          <button
+            class="quench"
+            disabled={not @is_your_turn}
+            on.click={
+              if await is_sure_of_quench(bar, position) {
+                await send(bar, :quench(position))
+                await on.move()
+              }
+            }
+          >
+            <Icon name={icons.droplet}/>
+            "Quench section {position + 1}"
+          </button>
+        }
+        <button
+          class="primary"
+          disabled={not @is_your_turn}
+          on.click={
+            await send(bar, :torch(position))
+            await on.move()
+          }
+        >
+          <Icon name={icons.flame}/>
+          "Torch section {position + 1}"
+        </button>
+      </div>
+    } else if @is_your_turn {
+      <p>"Pick any section to torch, or one of your own to quench."</p>
+    } else {
+      <p class="muted">"While you wait, pick a section to see what a torch would do."</p>
+    }
+  </div>
+}
+
+fn send(bar: BarView, move: Move) {
+  await Server.bars.play(bar.workshop_id, bar.number, bar.history.size, move)
+}
+
+// Quenching at the wrong color is allowed, but it's more often a slip than a bluff.
+fn is_sure_of_quench(bar: BarView, position: Int) -> Bool {
+  section = bar.sections[position]
+  wanted = section.wanted else return true
+  if wanted == section.steel.color() { return true }
+  await dialog.confirm(
+    "Quench it at {section.steel.color().name}?",
+    detail: "You want {wanted.name} in section {position + 1}, so it wouldn't score.",
+    accept: "Quench anyway",
+    is_destructive: true,
+  )
+}
+
+// Lists each section that a torch would warm.
+view Forecast(bar: BarView, position: Int) {
+  live torched = steel.after_move(bar.sections.map(it => it.steel), :torch(position))
+
+  <div class="forecast">
+    if @torched == bar.sections.map(it => it.steel) {
+      <p class="muted">"A torch there would change nothing."</p>
+    } else {
+      <small class="muted">"A torch there would take"</small>
+      <ul>
+        for i, section in bar.sections key i {
+          if @torched[i] == section.steel { continue }
+          color = @torched[i].color()
+          <li class="temper-{color.name}">
+            "section {i + 1} to {@torched[i].heat}, {color.name}"
+            if section.wanted == section.steel.color() and section.wanted != color {
+              <strong class="danger">" (past your color)"</strong>
+            } else if section.wanted == color {
+              <strong class="success">" (your color)"</strong>
+            }
+          </li>
+        }
+      </ul>
+    }
+  </div>
+}
+
+// Appears once the player with the torch has had their time to think.
+pub view SkipButton(bar: BarView) {
+  var is_due = false
+
+  task wait_for_them {
+    restart on bar.history.size
+
+    @is_due = false
+    await sleep(bar.time_to_think)
+    @is_due = true
+  }
+
+  if @is_due and not bar.players[bar.seat].is_you {
+    <button on.click={await send(bar, :skip)}>
+      <Icon name={icons.skip_forward}/>
+      "Skip {bar.players[bar.seat].name}'s turn"
+    </button>
+  }
+}

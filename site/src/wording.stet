@@ -1,0 +1,50 @@
+// How the page puts a bar's events into words.
+import ../../src/bar_views { BarView, Player, Turn }
+
+// Returns a sentence such as "Bo torched Ann's section 4".
+pub fn describe(bar: BarView, turn: Turn) -> Text {
+  player = bar.players[turn.seat]
+  match turn.move {
+    :torch(position) => "{subject(player)} torched {section_name(bar, turn, position)}"
+    :quench(position) => "{subject(player)} quenched section {position + 1}"
+    :skip if player.is_you => "Your turn was skipped"
+    :skip => "{player.name}'s turn was skipped"
+  }
+}
+
+fn subject(player: Player) -> Text {
+  if player.is_you { "You" } else { player.name }
+}
+
+fn section_name(bar: BarView, turn: Turn, position: Int) -> Text {
+  seat = bar.sections[position].seat
+  whose = match (seat == turn.seat, bar.players[seat].is_you) {
+    (true, true) => "your own"
+    (true, false) => "their own"
+    (false, true) => "your"
+    (false, false) => "{bar.players[seat].name}'s"
+  }
+
+  "{whose} section {position + 1}"
+}
+
+// Says how a bar ended, as in "Ann and Bo share the bar".
+pub fn outcome(bar: BarView) -> Text {
+  if bar.status == :scrapped { return "The host scrapped this bar" }
+  best = bar.players.filter_map(player => player.points).max() else 0
+  winners = bar.players.filter(player => player.points == best).map(player => player.name)
+  if best == 0 { return "Nobody matched a color" }
+  if winners.size == 1 { "{winners[0]} takes the bar" } else { "{listed(winners)} share the bar" }
+}
+
+// Gives each player's points, highest first.
+pub fn scores(bar: BarView) -> Text {
+  if bar.status == :scrapped { return "Nobody scores, and the wanted colors stay secret." }
+  ranked = bar.players.sorted_by(player => -(player.points else 0))
+  "Points: {ranked.map(player => "{player.name} {player.points else 0}").join(", ")}"
+}
+
+fn listed(names: [Text]) -> Text {
+  last = names.size - 1
+  "{names[..last].join(", ")} and {names[last]}"
+}
