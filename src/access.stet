@@ -63,6 +63,11 @@ pub fn latest_bar(db: State, me: Member) -> (Int, Bar)? {
   (number, try db.bars.get((me.workshop_id, number)))
 }
 
+// Returns the workshop's bars with their numbers, oldest first.
+pub fn bars(db: State, me: Member) -> List<(Int, Bar)> {
+  db.bars.all().under(me.workshop_id).to_list().map((((_, number), saved)) => (number, copy saved))
+}
+
 // Returns each seat's order, or none for those that are secret from this member.
 pub fn orders(db: State, me: Member, number: Int) -> List<Order?> {
   saved = db.bars.get((me.workshop_id, number)) else return []

@@ -49,9 +49,10 @@ fn set_up_users(name: Str) -> Customer {
   expect signed_out.post("/_calls/sign_out", "").status() == 204
   ((clerk, _), (leaver, leaver_id)) =
     (invited("clerk-{name}", :staff), invited("left-{name}", :staff))
-  set_up_workshop(user, name)
+  friend = joined("friend-{name}")
+  set_up_workshop(user, friend, name)
   Customer {
-    people: [user],
+    people: [user, friend],
     staff: [copy admin, copy clerk],  // They may see every user's data.
     staff_only: ["/_calls/people/*"],
     refused: [(signed_out, "/_calls/account/my_name"), (clerk, only_for_admins)],
@@ -59,11 +60,17 @@ fn set_up_users(name: Str) -> Customer {
   }
 }
 
-// Gives the user a workshop with a friend in it, and a bar in play.
-fn set_up_workshop(host: TestClient, name: Str) {
+// Gives the user a workshop with a friend in it, a finished bar and another in play.
+fn set_up_workshop(host: TestClient, friend: TestClient, name: Str) {
   id = host.send(Server.workshops.open("{name}'s shed"))
   code = host.send(Server.workshops.details(id)).code
-  _ = joined("friend-{name}").send(Server.membership.join(code))
+  _ = friend.send(Server.membership.join(code))
   host.send(Server.bars.start(id, 1))
-  host.send(Server.bars.play(id, 1, 0, :torch(0)))
+  for turn, player in [copy host, copy friend, copy host, copy friend] {
+    player.send(Server.bars.play(id, 1, turn, :quench(turn)))
+  }
+
+  host.send(Server.bars.start(id, 2))
+  friend.send(Server.bars.play(id, 2, 0, :torch(0)))
+  host.send(Server.bars.play(id, 2, 1, :torch(0)))
 }

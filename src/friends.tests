@@ -49,15 +49,45 @@ pub fn Friends.move(self, player: TestClient, move: Move) {
   player.send(Server.bars.play(@id, shown.number, shown.history.size, move))
 }
 
+fn Friends.in_seat(self, seat: Size) -> TestClient {
+  match @seen_by(@bo).players[seat].name {
+    "Ann" => @ann
+    "Bo" => @bo
+    else => @cy
+  }
+}
+
 // Has each move made by whoever has the torch.
 pub fn Friends.take_turns(self, moves: [Move]) {
-  for move in moves {
+  for move in moves { @move(@in_seat(@seen_by(@bo).seat), move) }
+}
+
+// Whether a section has the color that its owner wants.
+fn Friends.is_matched(self, position: Int) -> Bool {
+  section = copy @seen_by(@in_seat(position % 3)).sections[position]
+  section.wanted == section.steel.color()
+}
+
+pub fn Friends.heat_to_wanted(self, position: Int) {
+  while not @is_matched(position) { @take_turns([:torch(position)]) }
+}
+
+// Plays out a new bar of three so that just these positions match, which mustn't be side by side.
+// Everyone quenches their other sections while those are bare, and then they all help.
+pub fn Friends.finish_matching(self, positions: [Int]) {
+  loop {
     shown = @seen_by(@bo)
-    match shown.players[shown.seat].name {
-      "Ann" => @move(@ann, move)
-      "Bo" => @move(@bo, move)
-      else => @move(@cy, move)
+    if shown.status == :finished { return }
+    own = [shown.seat, shown.seat + 3].filter(it => not shown.sections[it].steel.is_quenched)
+    move: Move = if own.first_where(it => not positions.has(it)) is some(position) {
+      :quench(position)
+    } else if positions.first_where(it => not @is_matched(it)) is some(position) {
+      :torch(position)
+    } else {
+      :quench(own[0])
     }
+
+    @take_turns([move])
   }
 }
 

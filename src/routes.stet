@@ -9,6 +9,7 @@ import ./bars
 import ./membership
 import ./people
 import ./reset
+import ./standings
 import ./state { database }
 
 // To keep one user from filling the server, add `calls_per_tenant` (`stet doc OVERLOAD`).
@@ -26,6 +27,7 @@ pub fn add(edit router: backend.Router) {
   membership.add_routes(edit router)
   people.add_routes(edit router)
   reset.add_routes(edit router)
+  standings.add_routes(edit router)
   workshops.add_routes(edit router)
   backend.add_sign_out(edit router, database)
   router.background(() => account_mail.send_codes(database))

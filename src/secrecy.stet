@@ -4,6 +4,7 @@ import server/backend { Now, User }
 import server/private_rows { Private }
 import ./bar_views
 import ./order { Order }
+import ./standings
 import ./state { State }
 
 // Another order, and the place where it's to be put.
@@ -37,6 +38,16 @@ pub fn numbered_keeps_secrets(
   before = outcome(() => bar_views.numbered(user, db, now, id, number))
   swap_if_secret(edit db, user, swap)
   after = outcome(() => bar_views.numbered(user, db, now, id, number))
+  proof_only(identical(before, after))
+}
+
+pub fn standings_keep_secrets(edit db: State, user: User, id: Text, swap: Swap) -> ProofOnly<Bool>
+    fails nothing {
+  claim result
+
+  before = outcome(() => standings.list(user, db, id))
+  swap_if_secret(edit db, user, swap)
+  after = outcome(() => standings.list(user, db, id))
   proof_only(identical(before, after))
 }
 

@@ -1,14 +1,17 @@
 // A workshop's screen.
 import ../../src/bar_views
+import ../../src/standings
 import ../../src/workshops
 import ./bench { Bench }
 import ./layout { Shell }
 import ./move_log { MoveLog }
+import ./standings_table { StandingsTable }
 import ./toolmakers { Toolmakers }
 
 view WorkshopScreen(id: Text) at "/workshops/{id}" in Shell {
   live workshop = await Server.workshops.details(id)
   live latest = await Server.bar_views.latest(id)
+  live standings = await Server.standings.list(id)
   live is_your_turn = @latest is some(bar) and bench.is_your_turn(bar)
 
   <title>"{if @is_your_turn { "Your turn · " } else { "" }}{@workshop.name}"</title>
@@ -17,6 +20,7 @@ view WorkshopScreen(id: Text) at "/workshops/{id}" in Shell {
     <Bench workshop={@workshop} latest={@latest}/>
     <div class="columns">
       if @latest is some(bar) { <MoveLog bar={bar}/> }
+      <StandingsTable standings={@standings}/>
       <Toolmakers workshop={@workshop}/>
     </div>
   </main>

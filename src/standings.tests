@@ -1,0 +1,63 @@
+import test_tabs { css }
+import server/scenarios
+import ./friends { at_first_bar }
+import ./bars
+import ./main { play }
+
+with scenarios, test_tabs
+
+test "a finished bar shows who matched what" {
+  play(() => {
+    shed = at_first_bar()
+    shed.finish_matching([0, 3, 5])
+    tab = shed.bo.open_tab(shed.address())
+    expect tab.is_visible("Ann takes the bar") and tab.is_visible("Points: Ann 2, Cy 1, Bo 0")
+    expect tab.count(css(".secret")) == 0 and tab.count(css(".matched")) == 3
+    expect tab.count(css(".section:nth-of-type({each(1, 4, 6)}) .matched")) == 1
+  })
+}
+
+test "a tie is shared, and nobody takes a bar with no points" {
+  play(() => {
+    shed = at_first_bar()
+    shed.finish_matching([0, 2])
+    expect shed.bo.open_tab(shed.address()).is_visible("Ann and Cy share the bar")
+    shed.ann.send(Server.bars.start(shed.id, 2))
+    shed.finish_matching([])
+    expect shed.bo.open_tab(shed.address()).is_visible("Nobody matched a color")
+  })
+}
+
+test "the standings add up the finished bars, and equal points share a place" {
+  play(() => {
+    shed = at_first_bar()
+    expect shed.bo.open_tab(shed.address()).has_text(css(".standings"), "Finish a bar")
+    shed.finish_matching([2, 5])  // Cy matches both.
+    shed.ann.send(Server.bars.start(shed.id, 2))
+    shed.finish_matching([0])  // The seats are now Bo, Cy and Ann.
+    shed.ann.send(Server.bars.start(shed.id, 3))
+    shed.finish_matching([2])  // They're now Cy, Ann and Bo.
+
+    // Neither a match on a scrapped bar nor one on a bar that's in play counts.
+    shed.ann.send(Server.bars.start(shed.id, 4))
+    shed.heat_to_wanted(0)
+    shed.ann.send(Server.bars.scrap(shed.id, 4))
+    shed.ann.send(Server.bars.start(shed.id, 5))
+    shed.heat_to_wanted(0)
+
+    cells = shed.bo.open_tab(shed.address()).texts(css(".standings td"))
+    expect cells.chunks(5).map(row => row.join(" "))
+      == ["1 Bo (you) 2 0 3", "1 Cy 2 1 3", "3 Ann 0 0 3"]
+  })
+}
+
+test "a section that's the right color when the last round ends scores without a quench" {
+  play(() => {
+    shed = at_first_bar()
+    shed.take_turns([:torch(0), :quench(1)])
+    shed.heat_to_wanted(0)
+    while shed.seen_by(shed.bo).status == :in_play { shed.take_turns([:torch(5)]) }
+    tab = shed.bo.open_tab(shed.address())
+    expect tab.is_visible("Points: Ann 1, Bo 0, Cy 0")
+  })
+}
