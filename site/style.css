@@ -39,3 +39,10 @@ fieldset[name=code] { display: contents }
 .bench > header { display: flex; flex-wrap: wrap; align-items: center; justify-content: space-between; gap: 0.75rem 1.5rem }
 .bench h2 { font-size: 1.625rem; overflow-wrap: anywhere }
 .bench.your-turn { border-color: var(--primary); box-shadow: 0 0 2.5rem -1rem var(--primary) }
+
+/* A grid of cards, each of which is one big link. */
+.tiles { display: grid; grid-template-columns: repeat(auto-fill, minmax(min(var(--tile-width, 19rem), 100%), 1fr)); gap: 1rem; padding: 0; list-style: none }
+.tile { position: relative; display: grid; gap: 0.5rem; align-content: start; margin: 0; overflow-wrap: anywhere }
+.tile:hover { border-color: var(--primary) }
+.tile a { color: inherit; text-decoration: none }
+.tile a::after { content: ""; position: absolute; inset: 0 }

@@ -57,9 +57,11 @@ pub fn bar(db: State, me: Member, number: Int) -> Bar {
   db.bars.get((me.workshop_id, number)) else fail calls.not_found("There's no such bar.")
 }
 
+pub fn bar_count(db: State, me: Member) -> Int { db.bars.count_under(me.workshop_id) }
+
 // Returns its number too.
 pub fn latest_bar(db: State, me: Member) -> (Int, Bar)? {
-  number = db.bars.count_under(me.workshop_id)
+  number = bar_count(db, me)
   (number, try db.bars.get((me.workshop_id, number)))
 }
 

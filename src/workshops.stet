@@ -19,7 +19,15 @@ export query mine(user: User, db: State) -> List<Listed> {
 }
 
 pub data Toolmaker { key id: Text, name: Text, is_you: Bool, is_host: Bool }
-pub data Details { id: Text, name: Text, code: Text, toolmakers: List<Toolmaker>, you_host: Bool }
+
+pub data Details {
+  id: Text,
+  name: Text,
+  code: Text,
+  toolmakers: List<Toolmaker>,
+  you_host: Bool,
+  bar_count: Int,
+}
 
 export query details(user: User, db: State, id: Text) -> Details {
   me = access.member(db, user, id)
@@ -30,7 +38,14 @@ export query details(user: User, db: State, id: Text) -> Details {
     is_host: member_id == me.workshop.host_id,
   })
 
-  Details { id, name: me.workshop.name, code: me.workshop.code, toolmakers, you_host: me.is_host() }
+  Details {
+    id,
+    name: me.workshop.name,
+    code: me.workshop.code,
+    toolmakers,
+    you_host: me.is_host(),
+    bar_count: access.bar_count(db, me),
+  }
 }
 
 // Returns the new workshop's id. A transaction can't draw a random code, so that comes first.

@@ -8,7 +8,7 @@ test "the first screen lists your own workshops, newest first" with scenarios, t
     _ = joined("bo").send(Server.workshops.open("Bo's Garage"))
     tab = open_tab("/")
     join_by_form(tab, "ann")
-    expect tab.count(css(".workshop-card")) == 0
+    expect tab.count(css(".tile")) == 0
     for name in ["The Shed", "Friday Forge"] {
       tab.visit("/")
       tab.type("Workshop name", name)
@@ -16,7 +16,7 @@ test "the first screen lists your own workshops, newest first" with scenarios, t
     }
 
     tab.visit("/")
-    expect tab.texts(css(".workshop-card h3")) == ["Friday Forge", "The Shed"]
+    expect tab.texts(css(".tile h3")) == ["Friday Forge", "The Shed"]
   })
 }
 

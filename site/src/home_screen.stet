@@ -12,7 +12,7 @@ view HomeScreen() at "/" in Shell {
     if @mine.is_empty() {
       <p class="empty">"You aren't in a workshop yet. Open one, and invite your friends."</p>
     } else {
-      <ul class="workshop-cards">
+      <ul class="tiles">
         for listed in @mine { <WorkshopCard listed={listed}/> }
       </ul>
     }
@@ -24,7 +24,7 @@ view HomeScreen() at "/" in Shell {
 }
 
 view WorkshopCard(listed: Listed) {
-  <li class="card workshop-card">
+  <li class="card tile">
     <h3><a href="/workshops/{listed.id}">{listed.name}</a></h3>
     <p class="muted">{listed.members.join(", ")}</p>
   </li>

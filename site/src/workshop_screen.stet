@@ -5,6 +5,7 @@ import ../../src/workshops
 import ./bench { Bench }
 import ./layout { Shell }
 import ./move_log { MoveLog }
+import ./past_bars { PastBars }
 import ./standings_table { StandingsTable }
 import ./toolmakers { Toolmakers }
 
@@ -23,5 +24,6 @@ view WorkshopScreen(id: Text) at "/workshops/{id}" in Shell {
       <StandingsTable standings={@standings}/>
       <Toolmakers workshop={@workshop}/>
     </div>
+    if @latest is some(bar) { <PastBars latest={bar}/> }
   </main>
 }
