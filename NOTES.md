@@ -7,7 +7,7 @@ The brief is silent on these. Each has the answer that the app gives today.
   wanted blue could never be lost.
 - **Does a section have to be quenched to score?** No. It scores if it has the wanted color when the
   bar is finished. Quenching is how you make sure of that.
-- **When is a bar finished?** When every section is quenched or gray, or after 12 rounds. Without
+- **When is a bar finished?** When every section is quenched or gray, or after 10 rounds. Without
   the limit, players who torch only quenched steel could go on forever.
 - **What if someone walks away?** After 90 seconds anyone else in the workshop may skip their turn.
   The host may also scrap the bar, even one that they're losing, so choose a host whom you trust.
@@ -17,8 +17,8 @@ The brief is silent on these. Each has the answer that the app gives today.
 - Everyone on a bar owns exactly two sections of it.
 - A torch adds three heat to its section and one to each side, and nothing anywhere else.
 - Heat never decreases.
-- A section's color follows the posted bands: bare 0–2, straw 3–6, brown 7–10, purple 11–14,
-  blue 15–18, and gray from 19.
+- A section's color follows the posted bands: bare 0–2, straw 3–5, brown 6–8, purple 9–11,
+  blue 12–14, and gray from 15.
 - A quenched section ignores all later heat, and stays quenched.
 - Only its owner may quench a section.
 - Nobody moves out of turn, and a turn is one move.

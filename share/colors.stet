@@ -2,28 +2,29 @@
 
 pub type Heat = Int where 0 <= it
 
-// Each band runs from its `coolest` heat up to the next band. A band that can be wanted is four
-// wide, so a section at the very bottom of one survives a direct torch, and no other does.
+// Each band runs from its `coolest` heat up to the next band. The bands are three wide, so a
+// direct torch always moves a section on by exactly one color, and no match is safe until it's
+// quenched.
 pub table Color | label: Str | coolest: Int {
   bare          | "Bare"     | 0
   straw         | "Straw"    | 3
-  brown         | "Brown"    | 7
-  purple        | "Purple"   | 11
-  blue          | "Blue"     | 15
-  gray          | "Gray"     | 19
+  brown         | "Brown"    | 6
+  purple        | "Purple"   | 9
+  blue          | "Blue"     | 12
+  gray          | "Gray"     | 15
 }
 
 // Gray has no upper limit.
 pub table Color.hottest(self) -> Int? {
   :bare   => 2
-  :straw  => 6
-  :brown  => 10
-  :purple => 14
-  :blue   => 18
+  :straw  => 5
+  :brown  => 8
+  :purple => 11
+  :blue   => 14
   :gray   => none
 }
 
-// The band as it's posted, such as "3–6".
+// The band as it's posted, such as "3–5".
 pub fn Color.band(self) -> Text {
   if @hottest() is some(hottest) { "{@coolest}–{hottest}" } else { "{@coolest}+" }
 }
@@ -36,10 +37,10 @@ pub fn color_at(heat: Heat) -> Color {
 
   match heat {
     0..=2 => :bare
-    3..=6 => :straw
-    7..=10 => :brown
-    11..=14 => :purple
-    15..=18 => :blue
+    3..=5 => :straw
+    6..=8 => :brown
+    9..=11 => :purple
+    12..=14 => :blue
     else => :gray
   }
 }

@@ -2,8 +2,8 @@
 pub const fewest_players = 2
 pub const most_players = 6
 
-// The hardest order, brown and blue, takes eight torches and two quenches with no help.
-pub const rounds = 12
+// The hardest order, brown and blue, takes six torches and two quenches with no help.
+pub const rounds = 10
 
 // How long someone may hold the torch before the others can skip their turn.
 pub const patience = 90s

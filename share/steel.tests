@@ -15,7 +15,7 @@ test "a quenched section ignores heat, but a torch on it still warms its neighbo
 }
 
 test "a section is live until it's quenched or gray" {
-  expect Section { heat: 18 }.is_live()
-  expect not Section { heat: 19 }.is_live()
+  expect Section { heat: 14 }.is_live()
+  expect not Section { heat: 15 }.is_live()
   expect not Section { heat: 0, is_quenched: true }.is_live()
 }

@@ -42,15 +42,15 @@ test "someone who has quenched both sections takes no more turns" {
 
 test "a bar is finished once every section is quenched or gray" {
   var bar = bar_after([:quench(0), :quench(1), :quench(2), :quench(3), :quench(4)])
-  for _ in 0..6 { bar = bar.after(:torch(5), start) }
-  expect bar.sections[5].heat == 18 and bar.torch_holder() == "cy"
+  for _ in 0..4 { bar = bar.after(:torch(5), start) }
+  expect bar.sections[5].heat == 12 and bar.torch_holder() == "cy"
   bar = bar.after(:torch(5), start)
   expect bar.status == :finished and bar.refusal("cy", :quench(5), start) == :has_ended
 }
 
-test "a bar is finished after the last turn of round 12" {
-  expect bar_after(List.filled(35, Move.skip)).torch_holder() == "cy"
-  expect bar_after(List.filled(36, Move.skip)).status == :finished
+test "a bar is finished after the last turn of round 10" {
+  expect bar_after(List.filled(29, Move.skip)).torch_holder() == "cy"
+  expect bar_after(List.filled(30, Move.skip)).status == :finished
 }
 
 type Choice = Int where 0 <= it < 12

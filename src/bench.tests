@@ -14,7 +14,7 @@ test "the host starts a bar, and it appears for everyone" {
     (anns, bos) = (shed.ann.open_tab(shed.address()), shed.bo.open_tab(shed.address()))
     expect bos.is_visible("Waiting for Ann to start bar 1") and not bos.is_visible("Start bar 1")
     anns.click("Start bar 1")
-    expect anns.is_visible("Your turn") and anns.is_visible("Bar 1, round 1 of 12")
+    expect anns.is_visible("Your turn") and anns.is_visible("Bar 1, round 1 of 10")
     expect becomes_true(5s, () => bos.is_visible("Ann has the torch"))
     expect bos.texts(css(".owner")) == ["1 Ann", "2 You", "3 Cy", "4 Ann", "5 You", "6 Cy"]
   })
@@ -34,12 +34,12 @@ test "the bar shows the posted bands, and each section's heat and color" {
     shed.take_turns([:torch(1), :torch(1), :torch(2), :quench(0), :torch(0)])
     tab = shed.cy.open_tab(shed.address())
     expect tab.texts(css(".bands .band"))
-      == ["Bare 0–2", "Straw 3–6", "Brown 7–10", "Purple 11–14", "Blue 15–18", "Gray 19+"]
+      == ["Bare 0–2", "Straw 3–5", "Brown 6–8", "Purple 9–11", "Blue 12–14", "Gray 15+"]
     expect tab.texts(css(".steel"))
       == ["2 Bare quenched", "8 Brown", "5 Straw", "1 Bare", "0 Bare", "0 Bare"]
     expect tab.count(css(".section:nth-of-type(2) .reached")) == 8
-    expect tab.count(css(".section:nth-of-type(2) .temper-brown .reached")) == 2
-    expect tab.is_visible("Bar 1, round 2 of 12")
+    expect tab.count(css(".section:nth-of-type(2) .temper-brown .reached")) == 3
+    expect tab.is_visible("Bar 1, round 2 of 10")
   })
 }
 

@@ -29,5 +29,5 @@ pub fn Order.points(self, sections: (Section, Section)) -> Int {
 }
 
 spec fn is_in_band(section: Section, wanted: Color) -> Bool {
-  wanted.coolest <= section.heat < wanted.coolest + 4
+  wanted.coolest <= section.heat < wanted.coolest + 3
 }

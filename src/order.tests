@@ -3,10 +3,10 @@ fn points_at(first: Int, second: Int) -> Int {
 }
 
 test "only an exact match scores, and only in its own section" {
-  expect points_at(each(7, 10), each(15, 18)) == 2
-  expect points_at(7, each(14, 19)) == 1
-  expect points_at(each(6, 11), 15) == 1
-  expect points_at(15, 7) == 0
+  expect points_at(each(6, 8), each(12, 14)) == 2
+  expect points_at(7, each(11, 15)) == 1
+  expect points_at(each(5, 9), 12) == 1
+  expect points_at(12, 7) == 0
 }
 
 test "every pairing of a light color and a dark one can be dealt, and nothing else" {
