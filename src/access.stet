@@ -1,12 +1,12 @@
 // Who may see and do what. Queries and mutations get their rows from these functions, and don't
 // test the user themselves.
 import calls
-import server/backend { User }
+import server/backend { Tx, User }
 import server/private_rows
 import ./bar { Bar }
 import ./invitation_code
 import ./order { Order }
-import ./state { State }
+import ./state { BarKey, State }
 import ./workshop { Workshop }
 
 // Someone who belongs to a workshop. Only this module can make one, so a function that takes one
@@ -86,4 +86,13 @@ pub fn order_at(db: State, me: Member, number: Int, seat: Int) -> Order? {
   stored = try db.orders.get((me.workshop_id, number, seat))
   is_finished = db.bars.get((me.workshop_id, number))?.status == :finished
   stored.read(private_rows.read_as(if is_finished { stored.owner } else { me.id }))
+}
+
+// Returns a seat's order if it belongs to whoever this change is for. An apprentice plays from
+// this.
+pub fn own_order(db: State, tx: Tx, key: BarKey, seat: Int) -> Order? {
+  claim if result is not none { db.orders.row((key.0, key.1, seat))?.owner == tx.user_id }
+
+  stored = try db.orders.get((key.0, key.1, seat))
+  stored.read(private_rows.read_as(tx.user_id))
 }

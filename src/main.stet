@@ -19,7 +19,7 @@ import ./secrecy  // so that its proofs are part of the program
 import ./state { database }
 
 // Nothing else can look inside a saved order.
-claim never uses private_rows.read_as except [access.order_at]
+claim never uses private_rows.read_as except [access.order_at, access.own_order]
 
 fn main() {
   system.private_file_modes()  // so that this machine's other users can't read what it saves

@@ -1,9 +1,10 @@
-// Joining a workshop.
+// Joining a workshop, and filling its places with apprentices.
 import calls
 import server/backend { User }
 import ../share/limits { most_players }
 import ./access
 import ./account
+import ./apprentice
 import ./state { State }
 import ./workshop { Workshop }
 
@@ -29,6 +30,15 @@ export mutation join(user: User, edit db: State, code: Text) -> Text {
   }
 
   id
+}
+
+export mutation add_apprentice(user: User, edit db: State, id: Text) {
+  saved = access.host(db, user, id, "add an apprentice").workshop
+  check_has_room(saved)
+  newcomer = apprentice.ids.first_where(it => not saved.members.has(it))
+    else panic("there's an apprentice for every place but the host's")
+
+  db.workshops.put(id, saved.with_member(newcomer))
 }
 
 fn check_has_room(saved: Workshop) {

@@ -4,6 +4,7 @@ import server/http
 import ./account
 import ./account_mail
 import ./workshops
+import ./apprentice_turns
 import ./bar_views
 import ./bars
 import ./membership
@@ -30,6 +31,7 @@ pub fn add(edit router: backend.Router) {
   standings.add_routes(edit router)
   workshops.add_routes(edit router)
   backend.add_sign_out(edit router, database)
+  apprentice_turns.start(edit router)
   router.background(() => account_mail.send_codes(database))
   router.background(() => account_mail.send_links(database))
 }

@@ -4,6 +4,7 @@ import server/members
 import server/private_rows { Private }
 import server/saved_state
 import server/store
+import ./apprentice
 import ./bar { Bar }
 import ./bar_changes
 import ./order { Order }
@@ -18,7 +19,7 @@ pub type State {
   // By user id. Show these to others, and not email addresses.
   pub names: store.Table<Text, UserName> = store.Table(),
   pub workshops: store.Table<Text, Workshop, store.InMemory, WorkshopIndexes> = store.Table(),
-  pub bars: store.Table<BarKey, Bar> = store.Table(),
+  pub bars: store.Table<BarKey, Bar, store.InMemory, BarIndexes> = store.Table(),
 
   // By workshop id, bar number and seat. Each is owned by the player who was dealt it.
   pub orders: store.Table<(Text, Int, Int), Private<Order>> = store.Table(),
@@ -39,6 +40,16 @@ pub WorkshopIndexes is store.Indexes<Text, Workshop> {
   fn add_keys(edit self, _id: Text, workshop: Workshop) {
     @code.add_unique(workshop.code)
     for member_id in workshop.members { @member.add(member_id) }
+  }
+}
+
+pub data BarIndexes { apprentice_turn: store.Due }
+
+pub BarIndexes is store.Indexes<BarKey, Bar> {
+  fn add_keys(edit self, _key: BarKey, bar: Bar) {
+    if bar.torch_holder() is some(id) and apprentice.is_apprentice(id) {
+      @apprentice_turn.add(bar.changed_at + apprentice.thinking_time)
+    }
   }
 }
 

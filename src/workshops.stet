@@ -2,6 +2,7 @@
 import server/backend { After, Tx, User }
 import ./access
 import ./account
+import ./apprentice
 import ./invitation_code
 import ./state { State }
 import ./workshop { Workshop }
@@ -18,7 +19,7 @@ export query mine(user: User, db: State) -> List<Listed> {
   })
 }
 
-pub data Toolmaker { key id: Text, name: Text, is_you: Bool, is_host: Bool }
+pub data Toolmaker { key id: Text, name: Text, is_you: Bool, is_host: Bool, is_apprentice: Bool }
 
 pub data Details {
   id: Text,
@@ -36,6 +37,7 @@ export query details(user: User, db: State, id: Text) -> Details {
     name: account.name_of(db, member_id),
     is_you: member_id == me.id,
     is_host: member_id == me.workshop.host_id,
+    is_apprentice: apprentice.is_apprentice(member_id),
   })
 
   Details {

@@ -36,7 +36,7 @@ view ColdBench(workshop: Details) {
       <h2>"The steel is cold"</h2>
       <p>
         if workshop.toolmakers.size < fewest_players {
-          "It takes two to share a bar. Send a friend the invitation below."
+          "It takes two to share a bar. Invite a friend, or add an apprentice for the computer to play."
         } else {
           "Everyone here will get two sections, and a secret color to reach in each."
         }

@@ -4,6 +4,7 @@ import browser { window }
 import icons { Icon }
 import widgets/toasts
 import ../../share/limits { most_players }
+import ../../src/membership
 import ../../src/workshops { Details, Toolmaker }
 
 pub view Toolmakers(workshop: Details) {
@@ -14,7 +15,15 @@ pub view Toolmakers(workshop: Details) {
     <ul class="list">
       for toolmaker in workshop.toolmakers { <ToolmakerRow toolmaker={toolmaker}/> }
     </ul>
-    if workshop.toolmakers.size < most_players { <Invitation code={workshop.code}/> }
+    if workshop.toolmakers.size < most_players {
+      <Invitation code={workshop.code}/>
+      if workshop.you_host {
+        <button on.click={await Server.membership.add_apprentice(workshop.id)}>
+          <Icon name={icons.bot}/>
+          "Add an apprentice"
+        </button>
+      }
+    }
   </section>
 }
 
@@ -26,6 +35,7 @@ view ToolmakerRow(toolmaker: Toolmaker) {
       if toolmaker.is_you { <span class="muted">" (you)"</span> }
     </div>
     if toolmaker.is_host { <span class="badge">"Host"</span> }
+    if toolmaker.is_apprentice { <span class="badge">"Apprentice"</span> }
   </li>
 }
 

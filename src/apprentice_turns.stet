@@ -1,0 +1,34 @@
+// Plays each apprentice's turn when it comes due, including any that came due while the server was
+// down.
+import server/backend
+import server/jobs
+import server/saved_state { Operator, Tx }
+import ./access
+import ./state { BarKey, database, State }
+import ./strategy
+
+pub fn start(edit router: backend.Router) {
+  database.background(edit router, operator => {
+    jobs.when_due(
+      database,
+      db => db.bars.times(it => it.apprentice_turn),
+      (db, tx, key) => take_turn(edit db, edit tx, operator, key),
+    )
+  })
+}
+
+// The change counts as the apprentice's own, so it's held to the same rules as a person's move.
+fn take_turn(edit db: State, edit tx: Tx, operator: Operator, key: BarKey) {
+  saved = db.bars.get(key) else panic("a bar that's due is there")
+  player_id = saved.torch_holder() else panic("a bar that's due is in play")
+  if not (db.workshops.get(key.0) is some(workshop) and workshop.members.has(player_id)) {
+    panic("nobody leaves while they're on a bar that's in play")
+  }
+
+  tx.act_for(operator, player_id)
+  order = access.own_order(db, tx, key, saved.seat) else panic("every seat is dealt an order")
+
+  // The millisecond is as good as a coin, which a transaction can't toss.
+  move = strategy.choose(saved, order, tx.now.ms() % 2 == 0)
+  db.bars.put(key, saved.after(move, tx.now))
+}
