@@ -2,6 +2,8 @@ import server/access_test { Customer }
 import server/scenarios { TestClient, anonymous }
 import server/two_worlds
 import ./account { joined, signed_in }
+import ./apprentice
+import ./departures
 import ./main { play }
 import ./people { invited }
 import ./workshops
@@ -73,4 +75,6 @@ fn set_up_workshop(host: TestClient, friend: TestClient, name: Str) {
   host.send(Server.bars.start(id, 2))
   friend.send(Server.bars.play(id, 2, 0, :torch(0)))
   host.send(Server.bars.play(id, 2, 1, :torch(0)))
+  for _ in 0..2 { host.send(Server.membership.add_apprentice(id)) }
+  host.send(Server.departures.remove(id, apprentice.ids[0]))
 }

@@ -91,6 +91,24 @@ pub State is saved_state.Stored {
     kept_hosts = tx.keeps_rule("whoever opens a workshop is its host", opened_by_host)
     proved require kept_hosts
 
+    host_decides = workshops.all_changes(before.workshops, (_, old_workshop, workshop) => {
+      was = old_workshop else return true
+      was.host_id == tx.user_id
+        or workshop == was.without(tx.user_id)
+        or (not was.is_full() and workshop == was.with_member(tx.user_id))
+    })
+
+    kept_members = tx.keeps_rule(
+      "only the host changes a workshop, apart from joining and leaving it",
+      host_decides,
+    )
+    proved require kept_members
+
+    bars_stay =
+      bars.all_changes(before.bars, ((id, _), _, bar) => bar is not none or not workshops.has(id))
+    kept_bars = tx.keeps_rule("a bar is only deleted with its workshop", bars_stay)
+    proved require kept_bars
+
     started_by_host = bars.all_changes(before.bars, ((id, number), old_bar, _) => {
       old_bar is not none
         or (before.workshops.get(id)?.host_id == tx.user_id and before.is_next_bar(id, number))
@@ -126,8 +144,8 @@ pub State is saved_state.Stored {
       tx.keeps_rule("a bar only changes by an allowed move, or the host's scrapping it", is_fair)
     proved require kept_fair
 
-    dealt_once = orders.all_changes(before.orders, ((id, number, _), _, _) => {
-      not before.bars.has((id, number))
+    dealt_once = orders.all_changes(before.orders, ((id, number, _), _, order) => {
+      not before.bars.has((id, number)) or (order is none and not workshops.has(id))
     })
 
     kept_orders = tx.keeps_rule("wanted colors never change once a bar has begun", dealt_once)

@@ -61,6 +61,26 @@ test "whoever opens a workshop is its host" {
   expect not is_allowed("bo", current => current.workshops.put("new", opened))
 }
 
+test "only the host changes a workshop, apart from joining and leaving it" {
+  (with_cy, bos) = (anns_workshop.with_member("cy"), Workshop { ..anns_workshop, host_id: "bo" })
+  expect is_allowed(each("ann", "cy"), current => current.workshops.put("shed", with_cy))
+  expect not is_allowed("bo", current => current.workshops.put("shed", each(with_cy, bos)))
+  expect not is_allowed("bo", current => current.workshops.remove("idle"))
+
+  without_bo = Workshop { ..anns_workshop, members: ["ann"] }
+  expect is_allowed("bo", current => current.workshops.put("shed", without_bo))
+  expect not is_allowed("cy", current => current.workshops.put("shed", without_bo))
+}
+
+test "a bar is only deleted with its workshop" {
+  expect not is_allowed("ann", current => current.bars.remove(("shed", 1)))
+  expect is_allowed("ann", current => {
+    current.workshops.remove("shed")
+    current.bars.clear()
+    current.orders.clear()
+  })
+}
+
 test "only the host starts a bar, and one at a time" {
   expect is_allowed("ann", current => current.bars.put(("idle", 1), new_bar))
   expect not is_allowed("bo", current => current.bars.put(("idle", 1), new_bar))

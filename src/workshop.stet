@@ -1,5 +1,6 @@
 // A workshop is a group of friends who play bar after bar together.
 import ../share/limits { most_players }
+import ./apprentice
 
 // A form shows the message that follows the `where`.
 pub type WorkshopName = Text
@@ -13,6 +14,15 @@ pub fn Workshop.is_full(self) -> Bool { @members.size == most_players }
 
 pub fn Workshop.with_member(self, id: Text) -> Workshop {
   Workshop { ..self, members: @members + [id] }
+}
+
+// If it's the host who goes, the person who has been there longest takes over. Returns none if
+// there would be nobody left but apprentices.
+pub fn Workshop.without(self, id: Str) -> Workshop? {
+  members = @members.filter(member => member != id)
+  if id != @host_id { return Workshop { ..self, members } }
+  host_id = try members.first_where(member => not apprentice.is_apprentice(member))
+  Workshop { ..self, host_id, members }
 }
 
 // The players of a bar, in turn order. Going first passes to the next member with each bar.

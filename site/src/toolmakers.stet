@@ -6,6 +6,7 @@ import widgets/toasts
 import ../../share/limits { most_players }
 import ../../src/membership
 import ../../src/workshops { Details, Toolmaker }
+import ./departures { MemberMenu }
 
 pub view Toolmakers(workshop: Details) {
   <section class="stack toolmakers">
@@ -13,7 +14,13 @@ pub view Toolmakers(workshop: Details) {
       "Toolmakers " <small class="muted">"{workshop.toolmakers.size} of {most_players}"</small>
     </h2>
     <ul class="list">
-      for toolmaker in workshop.toolmakers { <ToolmakerRow toolmaker={toolmaker}/> }
+      for toolmaker in workshop.toolmakers {
+        <ToolmakerRow toolmaker={toolmaker}>
+          if workshop.you_host and not toolmaker.is_you {
+            <MemberMenu workshop_id={workshop.id} member={toolmaker}/>
+          }
+        </ToolmakerRow>
+      }
     </ul>
     if workshop.toolmakers.size < most_players {
       <Invitation code={workshop.code}/>
@@ -27,7 +34,7 @@ pub view Toolmakers(workshop: Details) {
   </section>
 }
 
-view ToolmakerRow(toolmaker: Toolmaker) {
+view ToolmakerRow(toolmaker: Toolmaker, children: view()) {
   <li>
     <Avatar name={toolmaker.name}/>
     <div class="name">
@@ -36,6 +43,7 @@ view ToolmakerRow(toolmaker: Toolmaker) {
     </div>
     if toolmaker.is_host { <span class="badge">"Host"</span> }
     if toolmaker.is_apprentice { <span class="badge">"Apprentice"</span> }
+    children()
   </li>
 }
 

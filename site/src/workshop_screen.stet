@@ -3,6 +3,7 @@ import ../../src/bar_views
 import ../../src/standings
 import ../../src/workshops
 import ./bench { Bench }
+import ./departures { LeaveButton }
 import ./layout { Shell }
 import ./move_log { MoveLog }
 import ./past_bars { PastBars }
@@ -17,7 +18,10 @@ view WorkshopScreen(id: Text) at "/workshops/{id}" in Shell {
 
   <title>"{if @is_your_turn { "Your turn · " } else { "" }}{@workshop.name}"</title>
   <main class="flow">
-    <h1>{@workshop.name}</h1>
+    <header>
+      <h1>{@workshop.name}</h1>
+      <LeaveButton workshop={@workshop}/>
+    </header>
     <Bench workshop={@workshop} latest={@latest}/>
     <div class="columns">
       if @latest is some(bar) { <MoveLog bar={bar}/> }

@@ -1,0 +1,63 @@
+// Leaving a workshop, removing someone from it, and handing over the host's job.
+import calls
+import server/backend { After, Tx, User }
+import ./access { Member }
+import ./apprentice
+import ./invitation_code
+import ./state { State }
+import ./workshop { Workshop }
+
+export mutation leave(user: User, edit db: State, id: Text) {
+  me = access.member(db, user, id)
+  if is_on_bar(db, me, me.id) {
+    fail calls.invalid("You're on the bar that's in play. You can leave once it has ended.")
+  }
+
+  if me.workshop.without(me.id) is some(rest) {
+    db.workshops.put(id, rest)
+  } else {
+    db.workshops.remove(id)
+    _ = db.bars.remove_range(:under(id))
+    _ = db.orders.remove_range(:under(id))
+  }
+}
+
+// A transaction can't draw the new invitation code, so that comes first.
+export mutation remove(_user: User, id: Text, member_id: Text) -> After<Removal, ()> {
+  After(Removal { workshop_id: id, member_id, new_code: invitation_code.draw() })
+}
+
+data Removal { workshop_id: Text, member_id: Text, new_code: Text }
+
+Removal is backend.Change {
+  fn save(self, user: User, edit db: State, edit _tx: Tx) {
+    host = access.host(db, user, @workshop_id, "remove someone")
+    check_is_other_member(host, @member_id)
+    if is_on_bar(db, host, @member_id) {
+      fail calls.invalid("They're on the bar that's in play. Finish it or scrap it first.")
+    }
+
+    rest = host.workshop.without(@member_id) else panic("the host is still there")
+    code = if apprentice.is_apprentice(@member_id) { rest.code } else { @new_code }
+    db.workshops.put(@workshop_id, Workshop { ..rest, code })
+  }
+}
+
+export mutation hand_over(user: User, edit db: State, id: Text, member_id: Text) {
+  host = access.host(db, user, id, "choose a new host")
+  check_is_other_member(host, member_id)
+  if apprentice.is_apprentice(member_id) { fail calls.invalid("An apprentice can't be the host.") }
+  db.workshops.put(id, Workshop { ..host.workshop, host_id: member_id })
+}
+
+fn check_is_other_member(host: Member, member_id: Str) {
+  if member_id == host.id { fail calls.invalid("Choose someone other than yourself.") }
+  if not host.workshop.members.has(member_id) {
+    fail calls.invalid("They're no longer in this workshop.")
+  }
+}
+
+fn is_on_bar(db: State, me: Member, member_id: Str) -> Bool {
+  (_, latest) = access.latest_bar(db, me) else return false
+  latest.status == :in_play and latest.players.has(member_id)
+}

@@ -1,0 +1,104 @@
+import test_tabs { css }
+import server/scenarios { becomes_true }
+import ./bars
+import ./friends { Friends, at_first_bar, gather }
+import ./main { play }
+import ./membership
+import ./standings
+import ./workshops
+
+with scenarios
+
+fn id_of(shed: Friends, name: Str) -> Text {
+  toolmakers = shed.ann.send(Server.workshops.details(shed.id)).toolmakers
+  toolmakers.first_where(it => it.name == name)?.id else panic("they aren't in the workshop")
+}
+
+test "someone who is removed loses sight of the workshop, and their code stops working"
+    with test_tabs {
+  play(() => {
+    shed = gather()
+    (anns, cys) = (shed.ann.open_tab(shed.address()), shed.cy.open_tab(shed.address()))
+    expect not cys.is_visible("Options for Bo")
+    anns.click("Options for Cy")
+    anns.click("Remove")
+    anns.click("Remove Cy")
+    expect shed.names() == ["Ann", "Bo"]
+    expect becomes_true(5s, () => cys.has_text(css("body"), "You aren't in this workshop."))
+    expect shed.cy.send(Server.membership.join(shed.code)) fails e and e.kind is :not_found
+    expect shed.cy.send(Server.membership.join(anns.texts(css(".invitation code"))[0])) == shed.id
+  })
+}
+
+test "the host hands over, and loses the host's buttons" with test_tabs {
+  play(() => {
+    shed = gather()
+    tab = shed.ann.open_tab(shed.address())
+    tab.click("Options for Cy")
+    tab.click("Make host")
+    tab.click("Hand over")
+    expect tab.is_visible("Waiting for Cy to start bar 1")
+      and not tab.is_visible("Add an apprentice")
+    expect shed.ann.send(Server.bars.start(shed.id, 1)) fails e and e.kind is :forbidden
+    shed.cy.send(Server.bars.start(shed.id, 1))
+  })
+}
+
+test "when the host leaves, the next person takes over, and their points stay" with test_tabs {
+  play(() => {
+    shed = at_first_bar()
+    shed.finish_matching([0])
+    tab = shed.ann.open_tab(shed.address())
+    tab.click("Leave workshop")
+    tab.click("Leave")
+    expect tab.address() == "/" and tab.count(css(".tile")) == 0
+    best = copy shed.bo.send(Server.standings.list(shed.id))[0]
+    expect best.name == "Ann" and best.points == 1
+    shed.bo.send(Server.bars.start(shed.id, 2))
+  })
+}
+
+test "a workshop goes when its last person does, whatever apprentices are left" {
+  play(() => {
+    shed = at_first_bar()
+    shed.ann.send(Server.membership.add_apprentice(shed.id))
+    shed.ann.send(Server.bars.scrap(shed.id, 1))
+    for member in [copy shed.ann, shed.bo, shed.cy] {
+      member.send(Server.departures.leave(shed.id))
+    }
+
+    expect shed.bo.send(Server.membership.join(shed.code)) fails e and e.kind is :not_found
+  })
+}
+
+test "nobody leaves or is removed from a bar that's in play, but an onlooker may go" {
+  play(() => {
+    shed = at_first_bar()
+    expect shed.bo.send(Server.departures.leave(shed.id)) fails e
+      and e.message.starts_with("You're on the bar")
+    expect shed.ann.send(Server.departures.remove(shed.id, id_of(shed, "Bo"))) fails e
+      and e.message.starts_with("They're on the bar")
+    shed.welcome("Di").send(Server.departures.leave(shed.id))
+    expect shed.names() == ["Ann", "Bo", "Cy"]
+  })
+}
+
+test "only the host removes or promotes, and only another member" {
+  play(() => {
+    shed = gather()
+    shed.ann.send(Server.membership.add_apprentice(shed.id))
+    (ann_id, bo_id, cinder_id) = (id_of(shed, "Ann"), id_of(shed, "Bo"), id_of(shed, "Cinder"))
+    expect shed.bo.send(Server.departures.remove(shed.id, ann_id)) fails e and e.kind is :forbidden
+    expect shed.bo.send(Server.departures.hand_over(shed.id, bo_id)) fails e
+      and e.kind is :forbidden
+    for id in [ann_id, "a-stranger"] {
+      expect shed.ann.send(Server.departures.remove(shed.id, id)) fails e and e.kind is :invalid
+      expect shed.ann.send(Server.departures.hand_over(shed.id, id)) fails e and e.kind is :invalid
+    }
+
+    expect shed.ann.send(Server.departures.hand_over(shed.id, cinder_id)) fails e
+      and e.message == "An apprentice can't be the host."
+    shed.ann.send(Server.departures.remove(shed.id, cinder_id))
+    expect shed.ann.send(Server.workshops.details(shed.id)).code == shed.code
+  })
+}
