@@ -17,6 +17,7 @@ test "a copied link takes a new friend through signing up, and into the workshop
     expect link.starts_with("http") and link.ends_with("/join/{shed.code}")
 
     dis = open_tab("/join/{shed.code}", browser: "phone")
+    expect dis.has_text(css("main"), "A friend has invited you.")
     join_by_form(dis, "Di")
     expect dis.is_visible("You're invited to Ann's workshop.")
     dis.click("Join workshop")

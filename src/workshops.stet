@@ -9,13 +9,25 @@ import ./workshop { Workshop }
 
 pub type WorkshopName = workshop.WorkshopName
 
-pub data Listed { key id: Text, name: Text, members: List<Text> }
+// `torch_holder` is the name of whoever's turn it is, if a bar is in play.
+pub data Listed {
+  key id: Text,
+  name: Text,
+  members: List<Text>,
+  torch_holder: Text?,
+  is_your_turn: Bool,
+}
 
 export query mine(user: User, db: State) -> List<Listed> {
-  access.memberships(db, user).map(me => Listed {
-    id: me.workshop_id,
-    name: me.workshop.name,
-    members: me.workshop.members.map(id => account.name_of(db, id)),
+  access.memberships(db, user).map(me => {
+    holder_id = if access.latest_bar(db, me) is some((_, bar)) { bar.torch_holder() } else { none }
+    Listed {
+      id: me.workshop_id,
+      name: me.workshop.name,
+      members: me.workshop.members.map(id => account.name_of(db, id)),
+      torch_holder: holder_id.map(id => account.name_of(db, id)),
+      is_your_turn: holder_id == me.id,
+    }
   })
 }
 

@@ -1,6 +1,7 @@
 import test_tabs { css, open_tab }
-import server/scenarios
+import server/scenarios { becomes_true }
 import ./account { join_by_form, joined }
+import ./friends { at_first_bar }
 import ./main { play }
 
 test "the first screen lists your own workshops, newest first" with scenarios, test_tabs {
@@ -26,5 +27,27 @@ test "a workshop needs a name" with scenarios, test_tabs {
     tab.type("Workshop name", " ")
     tab.click("Open workshop")
     expect tab.is_visible("Enter a name of up to 40 characters.")
+  })
+}
+
+test "each workshop's card says who is in it, and whose turn it is" with scenarios, test_tabs {
+  play(() => {
+    shed = at_first_bar()
+    _ = shed.bo.send(Server.workshops.open("Bo's Garage"))
+    tab = shed.bo.open_tab("/")
+    expect tab.texts(css(".tile p")) == ["Bo", "No bar in play", "Ann, Bo, Cy", "Ann has the torch"]
+    shed.take_turns([:torch(0)])
+    expect becomes_true(5s, () => tab.is_visible("Your turn"))
+  })
+}
+
+test "a visitor and a player can both read the rules" with scenarios, test_tabs {
+  play(() => {
+    (visitors, anns) = (open_tab("/", browser: "phone"), joined("ann").open_tab("/"))
+    anns.click("Rules")
+    for tab in [visitors, anns] {
+      expect tab.texts(css(".posted li"))
+        == ["Bare 0–2", "Straw 3–5", "Brown 6–8", "Purple 9–11", "Blue 12–14", "Gray 15+"]
+    }
   })
 }

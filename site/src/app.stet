@@ -1,6 +1,7 @@
 // The page. Each screen is a view with an address. To add one, write it in a file of its own and
 // import that file here.
 import calls { CallError }
+import router
 import site
 import ./layout { Layout }
 import ./account_screen
@@ -9,7 +10,7 @@ import ./join_screen
 import ./people_screen
 import ./replay_screen
 import ./reset_screens
-import ./sign_in { SignInForm }
+import ./rules { Welcome }
 import ./workshop_screen
 
 // The page's settings, which an ordinary app leaves as they are.
@@ -20,7 +21,7 @@ const config = site.Config {}
 view ErrorPage(error: CallError) at else in Layout {
   // If a session has just ended, the layout is already offering a sign-in.
   if error.kind is :signed_out and not Server.session_ended {
-    <main class="flow narrow"><SignInForm/></main>
+    <Welcome is_invited={router.segments().first() == "join"}/>
   } else {
     <main class="flow narrow">
       <h1>{error.message}</h1>

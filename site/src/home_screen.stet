@@ -10,7 +10,9 @@ view HomeScreen() at "/" in Shell {
   <main class="flow">
     <h1>"Your workshops"</h1>
     if @mine.is_empty() {
-      <p class="empty">"You aren't in a workshop yet. Open one, and invite your friends."</p>
+      <p class="empty">
+        "You aren't in a workshop yet. Open one and invite your friends, or practice against an apprentice."
+      </p>
     } else {
       <ul class="tiles">
         for listed in @mine { <WorkshopCard listed={listed}/> }
@@ -27,6 +29,13 @@ view WorkshopCard(listed: Listed) {
   <li class="card tile">
     <h3><a href="/workshops/{listed.id}">{listed.name}</a></h3>
     <p class="muted">{listed.members.join(", ")}</p>
+    <p>
+      match listed.torch_holder {
+        some(_) if listed.is_your_turn => <span class="badge primary">"Your turn"</span>
+        some(name) => <span class="badge">"{name} has the torch"</span>
+        none => <span class="badge">"No bar in play"</span>
+      }
+    </p>
   </li>
 }
 

@@ -29,6 +29,7 @@ pub view Shell(children: view()) in Layout {
     <header>
       <a class="brand" href="/"><Icon name={icons.flame}/>"From Straw to Blue"</a>
       <div class="row end">
+        <a class="button ghost small" href="/rules">"Rules"</a>
         <a class="account" href="/account" aria-label="Your account">
           <Avatar name={@name}/>
           <span class="wide-only">{@name}</span>

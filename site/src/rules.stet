@@ -1,0 +1,68 @@
+// How to play. A visitor reads this beside the sign-in form, and a player on a screen of its own.
+import icons { Icon }
+import ../../share/colors { Color }
+import ../../share/limits { fewest_players, most_players, rounds }
+import ./layout { Shell }
+import ./sign_in { SignInForm }
+
+view RulesScreen() at "/rules" in Shell {
+  <title>"How to play"</title>
+  <main class="flow">
+    <h1>"How to play"</h1>
+    <Rules/>
+  </main>
+}
+
+pub view Welcome(is_invited: Bool) {
+  <main class="flow">
+    <div class="welcome">
+      <hgroup>
+        <h1>"From Straw to Blue"</h1>
+        <p>
+          "A game of nerve for {fewest_players} to {most_players} toolmakers and one steel bar. Heating your own section warms your neighbors', and a color once reached can't be taken back."
+        </p>
+        if is_invited {
+          <p class="alert">
+            "A friend has invited you. Sign in or create an account to join them."
+          </p>
+        }
+      </hgroup>
+      <SignInForm/>
+    </div>
+    <Rules/>
+  </main>
+}
+
+view Rules() {
+  <ol class="posted" aria-label="The colors, by heat">
+    for color in Color.all {
+      <li class="temper-{color.name}"><b>{color.label}</b>" {color.band()}"</li>
+    }
+  </ol>
+  <div class="rules">
+    <article>
+      <h2><Icon name={icons.eye_off}/>"Keep a secret"</h2>
+      <p>
+        "You own two sections of the bar, and need a particular color in each. Nobody else knows which until the bar is finished."
+      </p>
+    </article>
+    <article>
+      <h2><Icon name={icons.flame}/>"Torch…"</h2>
+      <p>
+        "On your turn, torch any section, whoever owns it. It gains three heat, and each side gains one. Heat never goes down."
+      </p>
+    </article>
+    <article>
+      <h2><Icon name={icons.droplet}/>"…or quench"</h2>
+      <p>
+        "Or spend the turn quenching one of your own, which then ignores all heat. But first it has to survive everyone else's turn."
+      </p>
+    </article>
+    <article>
+      <h2><Icon name={icons.trophy}/>"Match exactly"</h2>
+      <p>
+        "You play until both of yours are quenched or gray. When everyone's are, or after {rounds} rounds, each exact match scores a point."
+      </p>
+    </article>
+  </div>
+}
