@@ -5,6 +5,9 @@
 
 :root { --font-heading: "Iowan Old Style", Charter, Georgia, "Liberation Serif", serif }
 
+.list > li:has(> .avatar) { align-items: center; gap: 0.75rem }
+main.flow section { border-top-color: var(--border) }
+
 .account { display: flex; align-items: center; gap: 0.5rem; color: inherit; text-decoration: none }
 
 .sign-in { width: 100%; max-width: 24rem; margin-inline: auto }
@@ -37,12 +40,14 @@ fieldset[name=code] { display: contents }
 
 .bench { display: grid; grid-template-columns: minmax(0, 1fr); gap: 1rem }
 .bench > header { display: flex; flex-wrap: wrap; align-items: center; justify-content: space-between; gap: 0.75rem 1.5rem }
-.bench h2 { font-size: 1.625rem; overflow-wrap: anywhere }
+.bench:focus { outline: none }
+.bench h2 { font: 700 1.75rem/1.2 var(--font-heading); overflow-wrap: anywhere }
 .bench.your-turn { border-color: var(--primary); box-shadow: 0 0 2.5rem -1rem var(--primary) }
 
 /* A grid of cards, each of which is one big link. */
 .tiles { display: grid; grid-template-columns: repeat(auto-fill, minmax(min(var(--tile-width, 19rem), 100%), 1fr)); gap: 1rem; padding: 0; list-style: none }
 .tile { position: relative; display: grid; gap: 0.5rem; align-content: start; margin: 0; overflow-wrap: anywhere }
+.tile h3 { font: 700 1.25rem var(--font-heading) }
 .tile:hover { border-color: var(--primary) }
 .tile a { color: inherit; text-decoration: none }
 .tile a::after { content: ""; position: absolute; inset: 0 }

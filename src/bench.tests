@@ -50,6 +50,9 @@ test "a player sees the two colors that they want, and the rest are secret" {
     tab = shed.bo.open_tab(shed.address())
     (first, second) = ("Wants {wanted[0].label}", "Wants {wanted[1].label}")
     expect tab.texts(css(".wanted")) == ["Secret", first, "Secret", "Secret", second, "Secret"]
+    expect tab.is_visible(
+      "You want {wanted[0].name} in section 2, and {wanted[1].name} in section 5."
+    )
     expect tab.count(css(".goal")) == 2
     expect tab.count(css(".section:nth-of-type(5) .goal.temper-{wanted[1].name}")) == 1
   })
@@ -62,7 +65,7 @@ test "a player sees what a torch would do, and then everyone sees it done" {
     expect anns.title() == "Your turn · The Shed" and bos.title() == "The Shed"
     anns.click("Section 2")
     expect anns.texts(css(".forecast li"))
-      == ["section 1 to 1, bare", "section 2 to 3, straw", "section 3 to 1, bare"]
+      == ["Section 1: 0 → 1 bare", "Section 2: 0 → 3 straw", "Section 3: 0 → 1 bare"]
     expect anns.count(css(".coming")) == 5 and not anns.is_visible("Quench section 2")
     bos.click("Section 2")
     expect bos.is_disabled("Torch section 2") and bos.is_disabled("Quench section 2")
@@ -77,6 +80,31 @@ test "a player sees what a torch would do, and then everyone sees it done" {
   })
 }
 
+test "a match is ticked, a torch past it is warned of, and it's quenched with no question" {
+  play(() => {
+    shed = at_first_bar()
+    shed.heat_to_wanted(0)
+    while shed.seen_by(shed.ann).seat != 0 { shed.take_turns([:torch(5)]) }
+    tab = shed.ann.open_tab(shed.address())
+    tab.click("Section 1")
+    expect tab.count(css(".matched")) == 1
+      and tab.texts(css(".forecast strong")) == ["(past your color)"]
+    tab.click("Quench section 1")
+    expect tab.is_visible("You quenched section 1.") and tab.count(css(".matched")) == 1
+  })
+}
+
+test "a color that has been overshot is marked as missed" {
+  play(() => {
+    shed = at_first_bar()
+    shed.heat_to_wanted(0)
+    tab = shed.ann.open_tab(shed.address())
+    expect tab.count(css(".missed")) == 0
+    shed.take_turns([:torch(0)])
+    expect becomes_true(5s, () => tab.count(css(".section:first-of-type .missed")) == 1)
+  })
+}
+
 test "quenching at the wrong color asks first" {
   play(() => {
     shed = at_first_bar()
@@ -88,7 +116,7 @@ test "quenching at the wrong color asks first" {
     expect shed.seen_by(shed.ann).history.is_empty()
     tab.click("Quench section 4")
     tab.click("Quench anyway")
-    expect tab.texts(css(".steel"))[3] == "0 Bare quenched"
+    expect tab.texts(css(".steel"))[3] == "0 Bare quenched" and tab.count(css(".missed")) == 1
   })
 }
 
@@ -130,7 +158,7 @@ test "those who have no more turns are told why, and have nothing to press" {
     shed = at_first_bar()
     shed.take_turns(quench_all[..4])
     (anns, dis) = (shed.ann.open_tab(shed.address()), shed.welcome("Di").open_tab(shed.address()))
-    expect anns.has_text(css(".bench"), "Both of your colors are fixed")
+    expect anns.has_text(css(".bench"), "Both of your sections are quenched or gray")
     expect dis.has_text(css(".bench"), "You're watching this bar")
     expect anns.count(css(".bench input")) == 0 and dis.count(css(".bench input")) == 0
   })

@@ -1,5 +1,6 @@
 // Opening a workshop, finding your own, and seeing who is in one.
 import server/backend { After, Tx, User }
+import ../share/colors { Color }
 import ./access
 import ./account
 import ./apprentice
@@ -9,22 +10,26 @@ import ./workshop { Workshop }
 
 pub type WorkshopName = workshop.WorkshopName
 
-// `torch_holder` is the name of whoever's turn it is, if a bar is in play.
+// `torch_holder` is the name of whoever's turn it is, if a bar is in play. `colors` are those of
+// the latest bar.
 pub data Listed {
   key id: Text,
   name: Text,
   members: List<Text>,
+  colors: List<Color>,
   torch_holder: Text?,
   is_your_turn: Bool,
 }
 
 export query mine(user: User, db: State) -> List<Listed> {
   access.memberships(db, user).map(me => {
-    holder_id = if access.latest_bar(db, me) is some((_, bar)) { bar.torch_holder() } else { none }
+    latest = access.latest_bar(db, me).map(((_, bar)) => copy bar)
+    holder_id = latest?.torch_holder()
     Listed {
       id: me.workshop_id,
       name: me.workshop.name,
       members: me.workshop.members.map(id => account.name_of(db, id)),
+      colors: latest?.sections.map(section => section.color()) else [],
       torch_holder: holder_id.map(id => account.name_of(db, id)),
       is_your_turn: holder_id == me.id,
     }

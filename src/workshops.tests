@@ -38,6 +38,7 @@ test "each workshop's card says who is in it, and whose turn it is" with scenari
     expect tab.texts(css(".tile p")) == ["Bo", "No bar in play", "Ann, Bo, Cy", "Ann has the torch"]
     shed.take_turns([:torch(0)])
     expect becomes_true(5s, () => tab.is_visible("Your turn"))
+    expect tab.count(css(".miniature i")) == 6 and tab.count(css(".miniature .temper-straw")) == 1
   })
 }
 

@@ -10,7 +10,7 @@ import ./steel_bar { SteelBar }
 import ./wording
 
 pub view Bench(workshop: Details, latest: BarView?) {
-  <div class="card bench" class.your-turn={latest is some(bar) and is_your_turn(bar)}>
+  <div class="card bench" tabindex="-1" class.your-turn={latest is some(bar) and is_your_turn(bar)}>
     match latest {
       none => <ColdBench workshop={workshop}/>
       some(bar) if bar.status == :in_play => <BarInPlay
@@ -33,7 +33,7 @@ view ColdBench(workshop: Details) {
   <div class="blank-bar"></div>
   <header>
     <hgroup>
-      <h2>"The steel is cold"</h2>
+      <h2>"Ready for the first bar"</h2>
       <p>
         if workshop.toolmakers.size < fewest_players {
           "It takes two to share a bar. Invite a friend, or add an apprentice for the computer to play."
@@ -99,7 +99,9 @@ view BarInPlay(bar: BarView, you_host: Bool) {
   } else if @you is none {
     <p class="muted">"You're watching this bar, and will be dealt into the next."</p>
   } else {
-    <p class="muted">"Both of your colors are fixed, so you can watch the others sweat."</p>
+    <p class="muted">
+      "Both of your sections are quenched or gray, so you can watch the others sweat."
+    </p>
   }
 }
 

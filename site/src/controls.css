@@ -13,6 +13,8 @@
 .quench:enabled { color: #0b3550; background: #bfeaff }
 .quench:enabled:hover { background: #dcf4ff }
 
+.goals { font-weight: 600 }
+
 .forecast { flex: 1 1 20rem }
 .forecast ul { display: flex; flex-wrap: wrap; gap: 0 1.25rem; margin: 0; padding: 0; list-style: none }
 .forecast li { margin: 0 }

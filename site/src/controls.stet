@@ -4,6 +4,7 @@ import widgets/dialog
 import ../../share/steel { Move }
 import ../../src/bar_views { BarView }
 import ../../src/bars
+import ./wording
 
 // A player may aim while they wait, to plan ahead.
 pub view Controls(bar: BarView, aim: Int?, on.move) {
@@ -41,10 +42,15 @@ pub view Controls(bar: BarView, aim: Int?, on.move) {
           "Torch section {position + 1}"
         </button>
       </div>
-    } else if @is_your_turn {
-      <p>"Pick any section to torch, or one of your own to quench."</p>
     } else {
-      <p class="muted">"While you wait, pick a section to see what a torch would do."</p>
+      <p class="goals">{wording.goals(bar)}</p>
+      <p class="muted">
+        if @is_your_turn {
+          "Pick any section to torch, or one of your own to quench."
+        } else {
+          "While you wait, pick a section to see what a torch would do."
+        }
+      </p>
     }
   </div>
 }
@@ -74,13 +80,14 @@ view Forecast(bar: BarView, position: Int) {
     if @torched == bar.sections.map(it => it.steel) {
       <p class="muted">"A torch there would change nothing."</p>
     } else {
-      <small class="muted">"A torch there would take"</small>
+      <small class="muted">"If you torch it"</small>
       <ul>
         for i, section in bar.sections key i {
           if @torched[i] == section.steel { continue }
           color = @torched[i].color()
           <li class="temper-{color.name}">
-            "section {i + 1} to {@torched[i].heat}, {color.name}"
+            <span class="muted">"Section {i + 1}: "</span>
+            "{section.steel.heat} → {@torched[i].heat} {color.name}"
             if section.wanted == section.steel.color() and section.wanted != color {
               <strong class="danger">" (past your color)"</strong>
             } else if section.wanted == color {

@@ -3,6 +3,7 @@ import router
 import ../../src/membership
 import ../../src/workshops { Listed }
 import ./layout { Field, Shell }
+import ./miniature { Miniature }
 
 view HomeScreen() at "/" in Shell {
   live mine = await Server.workshops.mine()
@@ -18,7 +19,7 @@ view HomeScreen() at "/" in Shell {
         for listed in @mine { <WorkshopCard listed={listed}/> }
       </ul>
     }
-    <div class="columns">
+    <div class="columns ways-in">
       <OpenForm/>
       <JoinForm/>
     </div>
@@ -28,6 +29,7 @@ view HomeScreen() at "/" in Shell {
 view WorkshopCard(listed: Listed) {
   <li class="card tile">
     <h3><a href="/workshops/{listed.id}">{listed.name}</a></h3>
+    <Miniature colors={listed.colors}/>
     <p class="muted">{listed.members.join(", ")}</p>
     <p>
       match listed.torch_holder {

@@ -1,5 +1,6 @@
 // The last few bars that have ended, each of which leads to its replay.
 import ../../src/bar_views { BarView }
+import ./miniature { Miniature }
 import ./wording
 
 const most_shown = 4
@@ -25,11 +26,10 @@ view PastBar(workshop_id: Text, number: Int) {
   <li class="card tile">
     <h3><a href="/workshops/{workshop_id}/bars/{number}">"Bar {number}"</a></h3>
     if @loaded is some(bar) {
-      <div class="miniature" class.scrapped={bar.status == :scrapped}>
-        for i, section in bar.sections key i {
-          <i class="temper-{section.steel.color().name}"></i>
-        }
-      </div>
+      <Miniature
+        colors={bar.sections.map(it => it.steel.color())}
+        class.scrapped={bar.status == :scrapped}
+      />
       <p class="muted">{wording.outcome(bar)}</p>
     }
   </li>

@@ -10,4 +10,4 @@
   border-top: 1px solid var(--border);
   background: var(--card);
 }
-.scrubber p { grid-column: 1 / -1; text-align: center }
+.scrubber p { grid-column: 1 / -1; max-width: none; text-align: center }

@@ -1,4 +1,5 @@
 .welcome { display: grid; grid-template-columns: repeat(auto-fit, minmax(min(21rem, 100%), 1fr)); align-items: center; gap: 2rem 3rem; padding-block: 1.5rem }
+.welcome :global(.sign-in) { margin-inline: auto 0 }
 .welcome hgroup { display: grid; gap: 1rem }
 .welcome h1 {
   width: fit-content;
@@ -13,5 +14,6 @@
 .posted li { flex: 1; display: grid; place-content: center; height: 5.5rem; margin: 0; text-align: center; color: var(--on-temper); background: var(--polish), var(--temper); box-shadow: inset -1px 0 #0005 }
 .posted b { font: 700 clamp(0.9375rem, 2.4vw, 1.5rem) var(--font-heading) }
 
-.rules { display: grid; grid-template-columns: repeat(auto-fit, minmax(14rem, 1fr)); gap: 1.5rem 2rem }
+.rules { margin-top: 2rem; display: grid; grid-template-columns: repeat(auto-fit, minmax(14rem, 1fr)); gap: 1.5rem 2rem }
+.rules article { margin: 0; padding: 0 }
 .rules h2 { display: flex; align-items: center; gap: 0.5rem; margin-bottom: 0.5rem; color: var(--primary-text) }

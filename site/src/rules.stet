@@ -1,7 +1,7 @@
 // How to play. A visitor reads this beside the sign-in form, and a player on a screen of its own.
 import icons { Icon }
 import ../../share/colors { Color }
-import ../../share/limits { fewest_players, most_players, rounds }
+import ../../share/limits { fewest_players, most_players, patience, rounds }
 import ./layout { Shell }
 import ./sign_in { SignInForm }
 
@@ -10,6 +10,21 @@ view RulesScreen() at "/rules" in Shell {
   <main class="flow">
     <h1>"How to play"</h1>
     <Rules/>
+    <section>
+      <h2>"Finer points"</h2>
+      <ul>
+        <li>"You always want one light color, straw or brown, and one dark, purple or blue."</li>
+        <li>
+          "Torching a quenched section still warms each side, which is a way to add just one."
+        </li>
+        <li>"A section doesn't have to be quenched to score, if it lasts until the end."</li>
+        <li>"Turns go along the bar, and a different toolmaker goes first on each bar."</li>
+        <li>
+          "If someone holds the torch for {patience.ms() / 1000} seconds, the others may skip their turn."
+        </li>
+        <li>"An apprentice is played by the computer. It doesn't know what you want either."</li>
+      </ul>
+    </section>
   </main>
 }
 

@@ -12,10 +12,10 @@
 .gauge, .band { display: flex; flex-direction: var(--rise) }
 .section .gauge { width: min(2.75rem, 60%); justify-self: center }
 .band { flex-basis: 0; min-width: 0; min-height: 0; border-radius: 4px }
-.band.goal { outline: 2px solid var(--foreground); outline-offset: 2px }
-.band i { flex: 1; margin: 1.5px; border-radius: 2px; background: var(--temper); opacity: 0.16; transition: opacity 0.4s }
+.band.goal { outline: 2px solid var(--foreground); outline-offset: 0 }
+.band i { flex: 1; margin: 1.5px; border-radius: 2px; background: var(--temper); opacity: 0.2; transition: opacity 0.4s }
 .band i.reached { opacity: 1 }
-.band i.coming { opacity: 1; background: #f59a3c55; box-shadow: inset 0 0 0 1.5px #ffc985 }
+.band i.coming { opacity: 1; background: color-mix(in srgb, var(--temper) 45%, #0000); box-shadow: inset 0 0 0 1.5px #ffb05c }
 
 .bands { grid-template-columns: auto; padding-inline-end: 0.875rem; font-size: 0.8125rem; white-space: nowrap }
 .bands .band { flex-direction: row; align-items: center; justify-content: space-between; gap: 0.75rem; margin-block: 1px; padding-inline-start: 0.5rem; border-radius: 0; border-inline-start: 4px solid var(--temper) }
@@ -38,7 +38,7 @@
 .section:last-of-type .steel { border-start-end-radius: 8px; border-end-end-radius: 8px }
 .heat { font: 700 1.875rem/1.1 var(--font-heading); font-variant-numeric: lining-nums }
 .color { font-size: 0.8125rem; font-weight: 600 }
-.steel.quenched { box-shadow: inset 0 0 0 3px #bfeaff, inset 0 0 0 4px #0006, 0 10px 18px -8px #000 }
+.steel.quenched { box-shadow: inset 0 0 0 2px #bfeaff, inset 0 0 0 3px #0006, 0 10px 18px -8px #000 }
 .steel.torched { animation: flare 1.4s ease-out }
 @keyframes flare { from { filter: brightness(1.7); box-shadow: 0 0 2.5rem 0.5rem #ff8a2a; z-index: 1 } }
 @media (prefers-reduced-motion: reduce) { .steel.torched { animation: none } }
@@ -51,8 +51,8 @@
 .owner { max-width: 100%; overflow: hidden; text-overflow: ellipsis; white-space: nowrap; font-size: 0.875rem }
 .owner b { color: var(--muted-foreground); font-weight: 400 }
 .yours .owner { color: var(--primary-text); font-weight: 700 }
-.wanted { display: flex; align-items: center; gap: 0.125rem; padding: 0.125rem 0.5rem; border-radius: 1rem; font-size: 0.75rem; font-weight: 600; color: var(--on-temper); background: var(--temper) }
-.wanted.missed { text-decoration: line-through; opacity: 0.7 }
+.wanted { display: flex; align-items: center; gap: 0.1875rem; padding: 0.125rem 0.4375rem; border-radius: 1rem; font-size: 0.75rem; font-weight: 600; color: var(--on-temper); background: var(--temper) }
+.wanted.missed { color: var(--muted-foreground); background: none; box-shadow: inset 0 0 0 1.5px var(--temper) }
 .wanted.secret { color: var(--muted-foreground); background: none; outline: 1px dashed var(--input); outline-offset: -1px; font-weight: 400 }
 
 /* On a narrow screen it stands on end, so that twelve sections still fit. */
@@ -63,8 +63,7 @@
   .steel { height: 3.375rem }
   .section .gauge { width: 100%; height: 1.375rem; align-self: center }
   .band i { margin: 1px }
-  .band.goal { outline-offset: 1px }
-  .bands { font-size: 0.625rem; line-height: 1.3 }
+  .bands { font-size: 0.625rem; line-height: 1.3; letter-spacing: -0.03em }
   .bands .band { flex-direction: column; gap: 0; margin: 0; padding: 0 0 0.125rem; border: 0; border-bottom: 3px solid var(--temper) }
   .bands .band:is(:first-child, :last-child) > :first-child { visibility: hidden }
   .heat { font-size: 1.375rem }

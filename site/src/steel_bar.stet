@@ -48,7 +48,7 @@ pub view SteelBar(
             <b>{position + 1}</b>
             " {if owner.is_you { "You" } else { owner.name }}"
           </span>
-          <Wanted wanted={section.wanted} color={@now[position].color()}/>
+          <Wanted wanted={section.wanted} section={@now[position]}/>
         </span>
       </label>
     }
@@ -108,14 +108,14 @@ view Steel(position: Int, section: Section, is_torched: Bool) {
   </span>
 }
 
-view Wanted(wanted: Color?, color: Color) {
+view Wanted(wanted: Color?, section: Section) {
   if wanted is some(goal) {
-    <span
-      class="wanted temper-{goal.name}"
-      class.matched={color == goal}
-      class.missed={Int(color) > Int(goal)}
-    >
-      if color == goal { <Icon name={icons.check}/> }
+    is_matched = section.color() == goal
+    is_missed = not is_matched and (section.is_quenched or section.heat > goal.coolest)
+    <span class="wanted temper-{goal.name}" class.matched={is_matched} class.missed={is_missed}>
+      <Icon
+        name={if is_matched { icons.check } else if is_missed { icons.x } else { icons.target }}
+      />
       <span class="sr-only">"Wants "</span>
       {goal.label}
     </span>

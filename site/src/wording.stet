@@ -28,6 +28,16 @@ fn section_name(bar: BarView, turn: Turn, position: Int) -> Text {
   "{whose} section {position + 1}"
 }
 
+// Reminds a player of their order, while it's the only one that they can see.
+pub fn goals(bar: BarView) -> Text {
+  var goals = List<Text>()
+  for position, section in bar.sections {
+    if section.wanted is some(color) { goals.push("{color.name} in section {position + 1}") }
+  }
+
+  "You want {goals.join(", and ")}."
+}
+
 // Says how a bar ended, as in "Ann and Bo share the bar".
 pub fn outcome(bar: BarView) -> Text {
   if bar.status == :scrapped { return "The host scrapped this bar" }

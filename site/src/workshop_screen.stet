@@ -24,8 +24,10 @@ view WorkshopScreen(id: Text) at "/workshops/{id}" in Shell {
     </header>
     <Bench workshop={@workshop} latest={@latest}/>
     <div class="columns">
-      if @latest is some(bar) { <MoveLog bar={bar}/> }
-      <StandingsTable standings={@standings}/>
+      if @latest is some(bar) {
+        <MoveLog bar={bar}/>
+        <StandingsTable standings={@standings}/>
+      }
       <Toolmakers workshop={@workshop}/>
     </div>
     if @latest is some(bar) { <PastBars latest={bar}/> }

@@ -1,0 +1,1 @@
+.ways-in { margin-top: 2.5rem }
