@@ -1,4 +1,5 @@
 import server/access_test { Customer }
+import server/request_search
 import server/scenarios { TestClient, anonymous }
 import server/two_worlds
 import ./account { joined, signed_in }
@@ -11,8 +12,7 @@ import ./membership
 import ./bars
 
 // This fails if a user can see or change what's another's, or use what's only for staff. It finds
-// each export by itself, so keep it when you replace the example. If the app is meant to share
-// something, list that here.
+// each export by itself. What the app is meant to share is listed here.
 test "each route keeps users apart" with scenarios {
   set_time_limit(5m)
   access_test.run(play, set_up_users, [
@@ -23,8 +23,7 @@ test "each route keeps users apart" with scenarios {
 }
 
 // The test above lets a `:shared` route send anything. This one plays a scene twice, changing only
-// a secret, and fails if any route then sends an outsider something different. Copy it for each
-// thing that your app hides, such as a private title or a bid.
+// a secret, and fails if any route then sends an outsider something different.
 test "only staff can tell what a member's email address is" with scenarios {
   set_time_limit(5m)
   two_worlds.run(play, worlds => {
@@ -77,4 +76,12 @@ fn set_up_workshop(host: TestClient, friend: TestClient, name: Str) {
   host.send(Server.bars.play(id, 2, 1, :torch(0)))
   for _ in 0..2 { host.send(Server.membership.add_apprentice(id)) }
   host.send(Server.departures.remove(id, apprentice.ids[0]))
+  toolmakers = host.send(Server.workshops.details(id)).toolmakers
+  host.send(Server.departures.hand_over(id, toolmakers[1].id))
+  friend.send(Server.departures.hand_over(id, toolmakers[0].id))
+}
+
+test "no request breaks a rule or panics" (seed: request_search.Seed) with scenarios {
+  set_time_limit(10m)
+  request_search.run(play, seed, set_up_users)
 }

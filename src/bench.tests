@@ -120,6 +120,36 @@ test "quenching at the wrong color asks first" {
   })
 }
 
+test "a quench that's confirmed a round late isn't played on the new turn" {
+  play(() => {
+    shed = at_first_bar()
+    tab = shed.ann.open_tab(shed.address())
+    tab.click("Section 1")
+    tab.click("Quench section 1")
+    wait(90s)
+    shed.move(shed.bo, :skip)
+    shed.take_turns([:torch(1), :torch(1)])
+    wait(5s)
+    tab.click("Quench anyway")
+    expect tab.has_text(css("body"), "Play has moved on") and tab.count(css(".quenched")) == 0
+  })
+}
+
+test "a bar can be played with the keyboard, and the same section picked turn after turn" {
+  play(() => {
+    shed = at_first_bar()
+    tab = shed.ann.open_tab(shed.address())
+    for _ in 0..2 {
+      expect becomes_true(5s, () => tab.is_visible("Your turn"))
+      tab.press_in("Section 2", "space")
+      tab.press_in("Torch section 2", "enter")
+      shed.take_turns([:torch(5), :torch(5)])
+    }
+
+    expect shed.heats() == [2, 6, 2, 0, 4, 12]
+  })
+}
+
 test "a torch is played once, whatever the network does" {
   play(() => {
     shed = at_first_bar()
