@@ -29,6 +29,10 @@ pub fn Bar.new(players: [Text], now: Moment) -> Bar {
   Bar { players, sections: List.filled(2 * players.size, Section {}), changed_at: now }
 }
 
+pub fn Bar.is_untouched(self) -> Bool {
+  @status == :in_play and @history.is_empty() and @sections.all(section => section == Section {})
+}
+
 // ## Who owns what
 
 // Sections are dealt round twice, like cards, so that a player's two are never side by side.

@@ -6,7 +6,7 @@ import server/saved_state
 import server/store
 import ./apprentice
 import ./bar { Bar }
-import ./bar_changes
+import ./changes
 import ./order { Order }
 import ./roles { Role }
 import ./workshop { Workshop }
@@ -76,7 +76,7 @@ pub State is saved_state.Stored {
   // This runs after every change, whichever mutation, job or sign-up made it. If a rule is broken,
   // nothing is saved. state.tests breaks each rule on purpose.
   fn rules(before: State, after: State, edit tx: saved_state.Tx) {
-    State { names, workshops, bars, orders } = after
+    State { names, workshops: _, bars: _, orders: _ } = after
 
     only_own_name = names.all_changes(before.names, (member_id, _, _) => member_id == tx.user_id)
     tx.guard_rule(
@@ -84,80 +84,51 @@ pub State is saved_state.Stored {
       only_own_name or tx.role >= Role.staff.rank(),
     )
 
-    opened_by_host = workshops.all_changes(before.workshops, (_, old_workshop, workshop) => {
-      old_workshop is not none or workshop?.host_id == tx.user_id
-    })
-
-    kept_hosts = tx.keeps_rule("whoever opens a workshop is its host", opened_by_host)
+    kept_hosts =
+      tx.keeps_rule("whoever opens a workshop is its host", changes.opener_hosts(before, after, tx))
     proved require kept_hosts
-
-    host_decides = workshops.all_changes(before.workshops, (_, old_workshop, workshop) => {
-      was = old_workshop else return true
-      was.host_id == tx.user_id
-        or workshop == was.without(tx.user_id)
-        or (not was.is_full() and workshop == was.with_member(tx.user_id))
-    })
 
     kept_members = tx.keeps_rule(
       "only the host changes a workshop, apart from joining and leaving it",
-      host_decides,
+      changes.host_runs_workshop(before, after, tx),
     )
     proved require kept_members
 
-    bars_stay =
-      bars.all_changes(before.bars, ((id, _), _, bar) => bar is not none or not workshops.has(id))
-    kept_bars = tx.keeps_rule("a bar is only deleted with its workshop", bars_stay)
-    proved require kept_bars
-
-    started_by_host = bars.all_changes(before.bars, ((id, number), old_bar, _) => {
-      old_bar is not none
-        or (before.workshops.get(id)?.host_id == tx.user_id and before.is_next_bar(id, number))
-    })
-
-    kept_starts = tx.keeps_rule("only the host starts a bar, and one at a time", started_by_host)
+    kept_starts = tx.keeps_rule(
+      "only the host starts a bar, and one at a time",
+      changes.host_starts_bars(before, after, tx),
+    )
     proved require kept_starts
 
-    never_cools = each_edit(before, after, (_, was, is_now) => bar_changes.keeps_heat(was, is_now))
-    kept_heat = tx.keeps_rule("heat never decreases", never_cools)
+    kept_bars =
+      tx.keeps_rule("a bar is only deleted with its workshop", changes.bars_stay(before, after))
+    proved require kept_bars
+
+    kept_orders = tx.keeps_rule(
+      "wanted colors are dealt to their player as a bar begins, and never change",
+      changes.orders_are_dealt_once(before, after),
+    )
+    proved require kept_orders
+
+    kept_heat = tx.keeps_rule("heat never decreases", changes.heat_stays(before, after))
     proved require kept_heat
 
-    stays_quenched =
-      each_edit(before, after, (_, was, is_now) => bar_changes.keeps_quenched(was, is_now))
-    kept_quenched = tx.keeps_rule("a quenched section ignores all later heat", stays_quenched)
+    kept_quenched = tx.keeps_rule(
+      "a quenched section ignores all later heat",
+      changes.quenched_stays(before, after),
+    )
     proved require kept_quenched
 
-    owner_quenches = each_edit(before, after, (_, was, is_now) => {
-      bar_changes.is_quenched_only_by_owner(was, is_now, tx.user_id)
-    })
-
-    kept_owners = tx.keeps_rule("only its owner may quench a section", owner_quenches)
+    kept_owners = tx.keeps_rule(
+      "only its owner may quench a section",
+      changes.owner_quenches(before, after, tx),
+    )
     proved require kept_owners
 
-    is_fair = each_edit(before, after, (id, was, is_now) => {
-      workshop = before.workshops.get(id) else return false
-      (workshop.members.has(tx.user_id)
-          and bar_changes.is_fair_play(was, is_now, tx.user_id, tx.now))
-        or (workshop.host_id == tx.user_id and bar_changes.is_scrapping(was, is_now, tx.now))
-    })
-
-    kept_fair =
-      tx.keeps_rule("a bar only changes by an allowed move, or the host's scrapping it", is_fair)
+    kept_fair = tx.keeps_rule(
+      "a bar only changes by an allowed move, or the host's scrapping it",
+      changes.play_is_fair(before, after, tx),
+    )
     proved require kept_fair
-
-    dealt_once = orders.all_changes(before.orders, ((id, number, _), _, order) => {
-      not before.bars.has((id, number)) or (order is none and not workshops.has(id))
-    })
-
-    kept_orders = tx.keeps_rule("wanted colors never change once a bar has begun", dealt_once)
-    proved require kept_orders
   }
-}
-
-// Whether `is_allowed` is true of each bar that was edited. It's given the workshop's id, and the
-// bar before and after.
-fn each_edit(before: State, after: State, is_allowed: fn(Str, Bar, Bar) -> Bool) -> Bool {
-  after.bars.all_changes(before.bars, ((id, _), old_bar, new_bar) => match (old_bar, new_bar) {
-    (some(was), some(is_now)) => is_allowed(id, was, is_now)
-    else => true
-  })
 }

@@ -84,10 +84,17 @@ test "a bar is only deleted with its workshop" {
 test "only the host starts a bar, and one at a time" {
   expect is_allowed("ann", current => current.bars.put(("idle", 1), new_bar))
   expect not is_allowed("bo", current => current.bars.put(("idle", 1), new_bar))
+  expect not is_allowed("ann", current => current.bars.put(("idle", 1), bar_in_play))
   expect not is_allowed("ann", current => current.bars.put(("shed", each(0, 3, 4)), new_bar))
 }
 
-test "wanted colors never change once a bar has begun" {
+test "wanted colors are dealt to their player as a bar begins, and never change" {
+  owner = each("ann", "bo")
+  expect (owner == "bo") == is_allowed("ann", current => {
+    current.bars.put(("idle", 1), new_bar)
+    current.orders.put(("idle", 1, 1), Private(owner, order.possible[0]))
+  })
+
   easier = Private("ann", order.possible[1])
   expect not is_allowed("ann", current => current.orders.put(("shed", 2, 0), easier))
   expect not is_allowed("ann", current => current.orders.remove(("shed", 2, 0)))

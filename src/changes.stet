@@ -1,0 +1,106 @@
+// How the saved rows may change. `State.rules` holds every mutation and job to each of these.
+import server/saved_state { Tx }
+import ../share/steel { Section }
+import ./bar { Bar }
+import ./state { State }
+
+// ## Workshops
+
+pub fn opener_hosts(before: State, after: State, tx: Tx) -> Bool {
+  after.workshops.all_changes(before.workshops, (_, old_workshop, workshop) => {
+    old_workshop is not none or workshop?.host_id == tx.user_id
+  })
+}
+
+pub fn host_runs_workshop(before: State, after: State, tx: Tx) -> Bool {
+  after.workshops.all_changes(before.workshops, (_, old_workshop, workshop) => {
+    was = old_workshop else return true
+    was.host_id == tx.user_id
+      or workshop == was.without(tx.user_id)
+      or (not was.is_full() and workshop == was.with_member(tx.user_id))
+  })
+}
+
+// ## Starting and keeping bars
+
+pub fn host_starts_bars(before: State, after: State, tx: Tx) -> Bool {
+  after.bars.all_changes(before.bars, ((id, number), old_bar, new_bar) => {
+    if old_bar is not none { return true }
+    before.workshops.get(id)?.host_id == tx.user_id
+      and before.is_next_bar(id, number)
+      and new_bar is some(bar)
+      and bar.is_untouched()
+  })
+}
+
+pub fn bars_stay(before: State, after: State) -> Bool {
+  after.bars.all_changes(
+    before.bars,
+    ((id, _), _, bar) => bar is not none or not after.workshops.has(id),
+  )
+}
+
+pub fn orders_are_dealt_once(before: State, after: State) -> Bool {
+  after.orders.all_changes(before.orders, ((id, number, seat), _, order) => {
+    dealt = order else return not after.workshops.has(id)
+    bar = after.bars.get((id, number)) else return false
+    not before.bars.has((id, number)) and bar.players.get(seat) == dealt.owner
+  })
+}
+
+// ## Playing
+// The first three don't use the code that plays a move, so they can't share its mistakes.
+
+pub fn heat_stays(before: State, after: State) -> Bool {
+  each_section(before, after, (_, was, is_now) => is_now.heat >= was.heat)
+}
+
+pub fn quenched_stays(before: State, after: State) -> Bool {
+  each_section(before, after, (_, was, is_now) => not was.is_quenched or is_now == was)
+}
+
+pub fn owner_quenches(before: State, after: State, tx: Tx) -> Bool {
+  each_section(
+    before,
+    after,
+    (owner_id, was, is_now) => is_now.is_quenched == was.is_quenched or owner_id == tx.user_id,
+  )
+}
+
+pub fn play_is_fair(before: State, after: State, tx: Tx) -> Bool {
+  each_bar(before, after, (id, was, is_now) => {
+    workshop = before.workshops.get(id) else return false
+    is_scrapping = was.status == :in_play and is_now == was.scrapped(tx.now)
+    (workshop.host_id == tx.user_id and is_scrapping)
+      or (workshop.members.has(tx.user_id) and is_one_move(was, is_now, tx))
+  })
+}
+
+fn is_one_move(was: Bar, is_now: Bar, tx: Tx) -> Bool {
+  turn = is_now.history.last() else return false
+  was.refusal(tx.user_id, turn.move, tx.now) is none and is_now == was.after(turn.move, tx.now)
+}
+
+// Tests each bar that was edited. `is_allowed` gets its workshop's id, and it before and after.
+fn each_bar(before: State, after: State, is_allowed: fn(Str, Bar, Bar) -> Bool) -> Bool {
+  after.bars.all_changes(before.bars, ((id, _), old_bar, new_bar) => match (old_bar, new_bar) {
+    (some(was), some(is_now)) => is_allowed(id, was, is_now)
+    else => true
+  })
+}
+
+// Tests each section of those bars. `is_allowed` gets its owner's id, and it before and after.
+fn each_section(
+  before: State,
+  after: State,
+  is_allowed: fn(Str, Section, Section) -> Bool,
+) -> Bool {
+  each_bar(before, after, (_, was, is_now) => {
+    if is_now.players != was.players { return false }
+    for position, section in was.sections {
+      if not is_allowed(was.owner_of(position), section, is_now.sections[position]) { return false }
+    }
+
+    true
+  })
+}
