@@ -1,6 +1,7 @@
 // The bar as each person sees it on their page.
 import test_tabs { css }
 import server/scenarios { becomes_true, wait }
+import ../share/steel { Move }
 import ./account { joined }
 import ./friends { at_first_bar, gather, quench_all }
 import ./main { play }
@@ -40,6 +41,7 @@ test "the bar shows the posted bands, and each section's heat and color" {
     expect tab.count(css(".section:nth-of-type(2) .reached")) == 8
     expect tab.count(css(".section:nth-of-type(2) .temper-brown .reached")) == 3
     expect tab.is_visible("Bar 1, round 2 of 10")
+    expect tab.texts(css(".moves small")) == ["Round 2", "Round 2", "Round 1", "Round 1", "Round 1"]
   })
 }
 
@@ -91,6 +93,19 @@ test "a match is ticked, a torch past it is warned of, and it's quenched with no
       and tab.texts(css(".forecast strong")) == ["(past your color)"]
     tab.click("Quench section 1")
     expect tab.is_visible("You quenched section 1.") and tab.count(css(".matched")) == 1
+  })
+}
+
+test "the forecast says when a torch would reach your color, or do nothing" {
+  play(() => {
+    shed = at_first_bar()
+    wanted = shed.seen_by(shed.bo).sections[4].wanted else panic("it's his own")
+    shed.take_turns([:quench(0), :quench(1)] + List.filled(wanted.coolest / 3 - 1, Move.torch(4)))
+    tab = shed.bo.open_tab(shed.address())
+    tab.click("Section 5")
+    expect tab.texts(css(".forecast strong")) == ["(your color)"]
+    tab.click("Section 1")
+    expect tab.is_visible("A torch there would change nothing.")
   })
 }
 

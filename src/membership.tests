@@ -20,6 +20,7 @@ test "a copied link takes a new friend through signing up, and into the workshop
     expect dis.has_text(css("main"), "A friend has invited you.")
     join_by_form(dis, "Di")
     expect dis.is_visible("You're invited to Ann's workshop.")
+    expect dis.texts(css("main li div")) == ["Ann", "Bo", "Cy"]
     dis.click("Join workshop")
     expect dis.address() == shed.address()
     expect dis.texts(css(".toolmakers .name")) == ["Ann", "Bo", "Cy", "Di (you)"]

@@ -23,6 +23,9 @@ test "a tie is shared, and nobody takes a bar with no points" {
     shed.finish_matching([0, 2])
     expect shed.bo.open_tab(shed.address()).is_visible("Ann and Cy share the bar")
     shed.ann.send(Server.bars.start(shed.id, 2))
+    shed.finish_matching([0, 2, 4])
+    expect shed.bo.open_tab(shed.address()).is_visible("Bo, Cy and Ann share the bar")
+    shed.ann.send(Server.bars.start(shed.id, 3))
     shed.finish_matching([])
     expect shed.bo.open_tab(shed.address()).is_visible("Nobody matched a color")
   })
@@ -58,6 +61,7 @@ test "a section that's the right color when the last round ends scores without a
     shed.heat_to_wanted(0)
     while shed.seen_by(shed.bo).status == :in_play { shed.take_turns([:torch(5)]) }
     tab = shed.bo.open_tab(shed.address())
-    expect tab.is_visible("Points: Ann 1, Bo 0, Cy 0")
+    expect tab.is_visible("Points: Ann 1, Bo 0, Cy 0") and tab.count(css(".quenched")) == 1
+    expect tab.texts(css(".moves small"))[0] == "Round 10"
   })
 }
