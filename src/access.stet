@@ -46,8 +46,9 @@ pub fn host(db: State, user: User, workshop_id: Str, deed: Str) -> Member {
 
 // Whoever has a workshop's code may look in at the door, and join. Returns its id too.
 pub fn invited_to(db: State, code: Str) -> (Text, Workshop) {
-  db.workshops.find(it => it.code, invitation_code.tidy(code))
-    else fail calls.not_found("No workshop has that code. Ask a friend who's in it for today's.")
+  db.workshops.find(it => it.code, invitation_code.tidy(code)) else fail calls.not_found(
+    "No workshop has that code. It may have changed, so ask your friend for it again."
+  )
 }
 
 // ## Bars

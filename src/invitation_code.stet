@@ -10,12 +10,15 @@ pub fn draw() -> Text {
   tidy(letters)
 }
 
-// Puts what someone typed in the form that's saved, whatever its case, spaces and hyphens.
+// Puts what someone typed in the form that's saved, whatever its case, spaces and hyphens. A
+// whole invitation link works too.
 pub fn tidy(typed: Str) -> Text {
-  letters = typed.trim().upper_ascii().replace("-", "").replace(" ", "")
+  code = typed.cut_last('/').1 else typed
+  letters = code.trim().upper_ascii().replace("-", "").replace(" ", "")
   front = letters.first_bytes(4)
   "{front}-{letters[front.size..]}"
 }
 
 expect tidy(each("K7QM-2X9D", "k7qm2x9d", " k7qm 2x9d\n")) == "K7QM-2X9D"
+expect tidy("https://app.example/join/K7QM-2X9D") == "K7QM-2X9D"
 expect tidy("") == "-" and tidy("aéé") == "Aé-é"
