@@ -1,4 +1,5 @@
 // One bar: who owns what, whose turn it is, which moves are allowed and when it's finished.
+import ../share/colors { Color }
 import ../share/limits { fewest_players, most_players, patience, rounds }
 import ../share/steel { Move, Section }
 import ./order { Order }
@@ -126,10 +127,18 @@ pub fn Bar.after(self, move: Move, now: Moment) -> Bar {
   Bar { ..played, status: :finished }
 }
 
-pub fn Bar.scrapped(self, now: Moment) -> Bar { Bar { ..self, status: :scrapped, changed_at: now } }
+pub fn Bar.scrapped(self, now: Moment) -> Bar {
+  claim result.status == :scrapped and result.sections == @sections
+
+  Bar { ..self, status: :scrapped, changed_at: now }
+}
 
 // A player takes turns while either of their sections is live.
 pub fn Bar.is_working(self, seat: Size) -> Bool {
+  claim result == any position in [seat, seat + @players.size] {
+    not @sections[position].is_quenched and @sections[position].heat < Color.gray.coolest
+  }
+
   (first, second) = @sections_of(seat)
   first.is_live() or second.is_live()
 }

@@ -30,6 +30,10 @@ pub type BarKey = (Text, Int)
 
 // Whether this bar would follow on from the workshop's last, and that one has ended.
 pub fn State.is_next_bar(self, workshop_id: Str, number: Int) -> Bool {
+  claim if result and number != 1 {
+    @bars.row((workshop_id, number - 1))?.status is some(:finished | :scrapped)
+  }
+
   if number < 1 or @bars.has((workshop_id, number)) { return false }
   number == 1 or (@bars.get((workshop_id, number - 1)) is some(last) and last.status != :in_play)
 }

@@ -13,12 +13,28 @@ pub data Workshop { name: WorkshopName, code: Text, host_id: Text, members: List
 pub fn Workshop.is_full(self) -> Bool { @members.size == most_players }
 
 pub fn Workshop.with_member(self, id: Text) -> Workshop {
+  claim result.host_id == @host_id and result.code == @code and result.name == @name
+  claim every other: Text {
+    result.members.has(other) == (@members.has(other) or other == id)
+  }
+
   Workshop { ..self, members: @members + [id] }
 }
 
 // If it's the host who goes, the person who has been there longest takes over. Returns none if
 // there would be nobody left but apprentices.
 pub fn Workshop.without(self, id: Str) -> Workshop? {
+  // Anyone else's going changes nothing but their own place.
+  claim if id != @host_id {
+    result is some(rest) and rest.host_id == @host_id and rest.code == @code and rest.name == @name
+  }
+
+  claim if result is some(rest) {
+    every other: Text {
+      rest.members.has(other) == (@members.has(other) and other != id)
+    }
+  }
+
   members = @members.filter(member => member != id)
   if id != @host_id { return Workshop { ..self, members } }
   host_id = try members.first_where(member => not apprentice.is_apprentice(member))
