@@ -13,6 +13,7 @@
 .quench:enabled { color: #0b3550; background: #bfeaff }
 .quench:enabled:hover { background: #dcf4ff }
 
+.controls p { margin: 0 }
 .goals { font-weight: 600 }
 
 .forecast { flex: 1 1 20rem }
