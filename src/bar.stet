@@ -101,11 +101,25 @@ pub fn Bar.after(self, move: Move, now: Moment) -> Bar {
   claim result.players == @players and result.sections == steel.after_move(@sections, move)
   claim result.status != :scrapped
 
+  // The history gains just this move, and the next player's time to think starts now.
+  claim result.history == @history + [Turn { round: @round, seat: @seat, move }]
+  claim result.changed_at == now
+
   // Play only goes forward, and there are only so many rounds, so every bar comes to an end.
   claim result.status == :finished or (result.round, result.seat) > (@round, @seat)
+  claim result.round == @round or (result.round == @round + 1 and result.status == :in_play)
 
   // The torch never goes to someone who has nothing left to play for.
   claim result.status == :finished or result.is_working(result.seat)
+
+  // Nobody who has something left to play for misses a turn, in any round up to the last.
+  claim every round in 1..=rounds {
+    every seat in 0..@players.size {
+      if (round, seat) > (@round, @seat) and result.is_working(seat) {
+        result.status == :in_play and (result.round, result.seat) <= (round, seat)
+      }
+    }
+  }
 
   // Nobody who has something left to play for is cut short before the last round.
   claim if result.status == :finished and @round < rounds {
@@ -129,6 +143,7 @@ pub fn Bar.after(self, move: Move, now: Moment) -> Bar {
 
 pub fn Bar.scrapped(self, now: Moment) -> Bar {
   claim result.status == :scrapped and result.sections == @sections
+  claim result.players == @players and result.history == @history
 
   Bar { ..self, status: :scrapped, changed_at: now }
 }

@@ -35,9 +35,23 @@ test "a turn can be skipped after 90 seconds, but not by its own player" {
   expect bar.refusal("ann", :skip, start + 1h) == :own_skip
 }
 
+test "each move is logged, and gives the next player their own 90 seconds" {
+  bar = bar_after([:torch(4), :skip, :quench(2)]).after(:torch(1), start + 80s)
+  expect bar.history.map(turn => (turn.round, Int(turn.seat))) == [(1, 0), (1, 1), (1, 2), (2, 0)]
+  expect bar.history.map(turn => turn.move) == [:torch(4), :skip, :quench(2), :torch(1)]
+  expect bar.refusal("cy", :skip, start + 169s) == :too_soon
+  expect bar.refusal("cy", :skip, start + 170s) is none
+}
+
 test "someone who has quenched both sections takes no more turns" {
   bar = bar_after([:quench(0), :skip, :skip, :quench(3), :skip, :skip])
   expect bar.torch_holder() == "bo" and bar.round == 3
+}
+
+test "the torch passes over someone whose last section has just been burnt gray" {
+  before = bar_after([:torch(4), :quench(1), :torch(4), :torch(4), :torch(4), :skip])
+  expect before.after(:skip, start).torch_holder() == "bo"
+  expect before.after(:torch(4), start).torch_holder() == "cy"
 }
 
 test "a bar is finished once every section is quenched or gray" {
