@@ -31,7 +31,9 @@ pub fn Bar.new(players: [Text], now: Moment) -> Bar {
 }
 
 pub fn Bar.is_untouched(self) -> Bool {
-  @status == :in_play and @history.is_empty() and @sections.all(section => section == Section {})
+  (@status, @round, @seat) == (Status.in_play, 1, 0)
+    and @history.is_empty()
+    and @sections.all(section => section == Section {})
 }
 
 // ## Who owns what

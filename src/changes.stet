@@ -30,6 +30,17 @@ pub fn host_starts_bars(before: State, after: State, tx: Tx) -> Bool {
       and before.is_next_bar(id, number)
       and new_bar is some(bar)
       and bar.is_untouched()
+      and bar.changed_at == tx.now
+  })
+}
+
+// This doesn't use `Workshop.seating`, so it can't share its mistakes.
+pub fn members_are_seated(before: State, after: State) -> Bool {
+  after.bars.all_changes(before.bars, ((id, _), old_bar, new_bar) => {
+    (none, some(bar)) = (old_bar, new_bar) else return true
+    workshop = before.workshops.get(id) else return false
+    bar.players.size == workshop.members.size
+      and workshop.members.all(member => bar.players.has(member))
   })
 }
 

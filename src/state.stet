@@ -7,6 +7,7 @@ import server/store
 import ./apprentice
 import ./bar { Bar }
 import ./changes
+import ./consistency
 import ./order { Order }
 import ./roles { Role }
 import ./workshop { Workshop }
@@ -104,6 +105,12 @@ pub State is saved_state.Stored {
     )
     proved require kept_starts
 
+    kept_seats = tx.keeps_rule(
+      "a new bar has one seat for each member",
+      changes.members_are_seated(before, after),
+    )
+    proved require kept_seats
+
     kept_bars =
       tx.keeps_rule("a bar is only deleted with its workshop", changes.bars_stay(before, after))
     proved require kept_bars
@@ -134,5 +141,19 @@ pub State is saved_state.Stored {
       changes.play_is_fair(before, after, tx),
     )
     proved require kept_fair
+
+    // Every mutation and job leaves the rows valid by itself, without `invariants` to stop it.
+    if not tx.skips_proof {
+      proved require if consistency.is_valid(before) { consistency.is_valid(after) }
+    }
+  }
+
+  // This runs after every change too, and on all the rows when a new release starts.
+  fn invariants(before: State, after: State, edit checks: saved_state.Checks) {
+    checks.guard_rule("nobody is in a workshop twice", consistency.members_differ(before, after))
+
+    proved require if consistency.is_valid(before) and checks.have_passed() {
+      consistency.is_valid(after)
+    }
   }
 }

@@ -1,5 +1,5 @@
-// These tests break each rule in `State.rules` on purpose. The mutations never do, so nothing else
-// would notice if a rule were weakened or removed.
+// These tests break each rule in `State.rules` and `State.invariants` on purpose. The mutations
+// never do, so nothing else would notice if a rule were weakened or removed.
 import ../share/steel { Section }
 
 const anns_workshop = Workshop {
@@ -41,6 +41,11 @@ fn is_allowed(user_id: Str, role: Int = 0, make_edit: fn(edit State)) -> Bool {
 // The same as `broken_rule`, for replacing the bar that's in play.
 fn broken_by_saving(user_id: Str, changed: Bar) -> Text? {
   broken_rule(user_id, current => current.bars.put(("shed", 2), changed))
+}
+
+// The same as `broken_rule`, for Ann's starting the first bar of her idle workshop.
+fn broken_by_starting(started: Bar) -> Text? {
+  broken_rule("ann", current => current.bars.put(("idle", 1), started))
 }
 
 fn with_section(position: Int, section: Section) -> Bar {
@@ -86,6 +91,28 @@ test "only the host starts a bar, and one at a time" {
   expect not is_allowed("bo", current => current.bars.put(("idle", 1), new_bar))
   expect not is_allowed("ann", current => current.bars.put(("idle", 1), bar_in_play))
   expect not is_allowed("ann", current => current.bars.put(("shed", each(0, 3, 4)), new_bar))
+}
+
+test "a bar starts with the first turn of round 1, and all of that turn's time" {
+  started = each(
+    Bar { ..new_bar, round: 2 },
+    Bar { ..new_bar, seat: 1 },
+    Bar { ..new_bar, changed_at: start + 1s },
+  )
+
+  expect broken_by_starting(started) == "only the host starts a bar, and one at a time"
+}
+
+test "a new bar has one seat for each member" {
+  expect broken_by_starting(Bar(["bo", "ann"], start)) is none
+  players: List<Text> = each(["ann", "ann"], ["ann", "cy"], ["ann", "bo", "ann"])
+  expect broken_by_starting(Bar(players, start)) == "a new bar has one seat for each member"
+}
+
+test "nobody is in a workshop twice" {
+  twice = anns_workshop.with_member("bo")
+  expect broken_rule("bo", current => current.workshops.put("shed", twice))
+    == "nobody is in a workshop twice"
 }
 
 test "wanted colors are dealt to their player as a bar begins, and never change" {

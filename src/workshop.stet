@@ -44,6 +44,10 @@ pub fn Workshop.without(self, id: Str) -> Workshop? {
 // The players of a bar, in turn order. Going first passes to the next member with each bar.
 pub fn Workshop.seating(self, bar_number: Int) -> List<Text> {
   claim result.size == @members.size
+  claim is_permutation(result, @members)
+  claim every seat in 0..@members.size {
+    result[seat] == @members[(bar_number - 1 + seat).floor_mod(@members.size)]
+  }
 
   first = (bar_number - 1).floor_mod(@members.size)
   @members[first..] + @members[..first]

@@ -1,0 +1,12 @@
+const shed = Workshop {
+  name: "Shed",
+  code: "K7QM-2X9D",
+  host_id: "bo",
+  members: ["ann", "bo", "cy"],
+}
+
+test "the first turn passes to the next member with each bar" {
+  expect shed.seating(each(1, 4, 1000)) == ["ann", "bo", "cy"]
+  expect shed.seating(2) == ["bo", "cy", "ann"]
+  expect shed.seating(3) == ["cy", "ann", "bo"]
+}
