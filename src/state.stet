@@ -148,9 +148,20 @@ pub State is saved_state.Stored {
     }
   }
 
-  // This runs after every change too, and on all the rows when a new release starts.
+  // A new release runs this on the rows that it finds, with an empty `before`, and won't start if
+  // they're invalid. After that the proof above keeps them valid, so a change needn't walk them.
   fn invariants(before: State, after: State, edit checks: saved_state.Checks) {
-    checks.guard_rule("nobody is in a workshop twice", consistency.members_differ(before, after))
+    if before.workshops.size() == 0 {
+      (ids, keys) = (after.workshops.all().keys(), after.bars.all().keys())
+      checks.guard_rule(
+        "nobody is in a workshop twice",
+        ids.all(id => consistency.members_differ(after, id)),
+      )
+      checks.guard_rule(
+        "every seat has its player's order",
+        keys.all(key => consistency.is_dealt(after, key)),
+      )
+    }
 
     proved require if consistency.is_valid(before) and checks.have_passed() {
       consistency.is_valid(after)

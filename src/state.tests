@@ -1,5 +1,5 @@
-// These tests break each rule in `State.rules` and `State.invariants` on purpose. The mutations
-// never do, so nothing else would notice if a rule were weakened or removed.
+// These tests break each rule in `State.rules` on purpose. The mutations never do, so nothing else
+// would notice if a rule were weakened or removed.
 import ../share/steel { Section }
 
 const anns_workshop = Workshop {
@@ -15,12 +15,17 @@ const bar_in_play = new_bar.after(:torch(0), start).after(:quench(1), start)
 
 // Ann hosts the shed, where she and Bo are on their second bar. She has torched position 0 and he
 // has quenched position 1, so it's her turn again.
-fn sample_state() -> State {
+pub fn sample_state() -> State {
   var sample = State {}
   sample.workshops.insert("shed", anns_workshop)
   sample.bars.insert(("shed", 1), Bar { ..new_bar, status: :finished })
   sample.bars.insert(("shed", 2), bar_in_play)
-  sample.orders.insert(("shed", 2, 0), Private("ann", order.possible[0]))
+  for number in 1..=2 {
+    for seat, player_id in new_bar.players {
+      sample.orders.insert(("shed", number, seat), Private(player_id, order.possible[0]))
+    }
+  }
+
   sample.workshops.insert("idle", Workshop { ..anns_workshop, code: "AAAA-AAAA" })
   sample
 }
@@ -107,12 +112,6 @@ test "a new bar has one seat for each member" {
   expect broken_by_starting(Bar(["bo", "ann"], start)) is none
   players: List<Text> = each(["ann", "ann"], ["ann", "cy"], ["ann", "bo", "ann"])
   expect broken_by_starting(Bar(players, start)) == "a new bar has one seat for each member"
-}
-
-test "nobody is in a workshop twice" {
-  twice = anns_workshop.with_member("bo")
-  expect broken_rule("bo", current => current.workshops.put("shed", twice))
-    == "nobody is in a workshop twice"
 }
 
 test "wanted colors are dealt to their player as a bar begins, and never change" {
