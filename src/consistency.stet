@@ -4,7 +4,9 @@ import ./state { BarKey, State }
 
 pub spec fn is_valid(db: State) -> Bool {
   (every id: Text { has_no_member_twice(db, id) })
-    and (every key: BarKey { has_every_order(db, key) })
+    and (every key: BarKey {
+      has_every_order(db, key) and has_its_number(db, key) and has_its_players(db, key)
+    })
 }
 
 pub proof fn new_state_is_valid() { claim is_valid(State {}) }
@@ -24,6 +26,44 @@ pub fn members_differ(db: State, id: Str) -> Bool {
   }
 
   true
+}
+
+// A bar belongs to a workshop, and while it's in play, its players are still members.
+spec fn has_its_players(db: State, key: BarKey) -> Bool {
+  if db.bars.row(key) is some(bar) {
+    db.workshops.row(key.0) is some(workshop)
+      and if bar.status == :in_play {
+        every player_id in bar.players { workshop.members.has(player_id) }
+      }
+  }
+}
+
+pub fn players_are_members(db: State, key: BarKey) -> Bool {
+  claim result == has_its_players(db, key)
+
+  bar = db.bars.get(key) else return true
+  workshop = db.workshops.get(key.0) else return false
+  bar.status != :in_play or bar.players.all(player_id => workshop.members.has(player_id))
+}
+
+// ## Numbers
+
+// The latest bar is found by counting a workshop's bars, and no other can be in play.
+spec fn has_its_number(db: State, key: BarKey) -> Bool {
+  (id, number) = key
+  count = db.bars.count_in(:under(id))
+  if db.bars.row(key) is some(bar) {
+    1 <= number <= count and (number == count or bar.status != :in_play)
+  }
+}
+
+pub fn is_in_sequence(db: State, key: BarKey) -> Bool {
+  claim result == has_its_number(db, key)
+
+  (id, number) = key
+  bar = db.bars.get(key) else return true
+  count = db.bars.count_under(id)
+  1 <= number <= count and (number == count or bar.status != :in_play)
 }
 
 // ## Orders

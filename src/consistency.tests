@@ -21,6 +21,26 @@ test "nobody is in a workshop twice" {
   expect not members_differ(with_members(["ann", "bo", each("ann", "bo")]), "shed")
 }
 
+test "a player stays in the workshop while their bar is in play" {
+  expect players_are_members(with_members(["cy", "bo", "ann"]), ("shed", 2))
+  without_bo = with_members(["ann", "cy"])
+  expect players_are_members(without_bo, ("shed", 1))
+  expect not players_are_members(without_bo, ("shed", 2))
+}
+
+test "no bar outlasts its workshop" {
+  expect not players_are_members(edited(db => db.workshops.remove("shed")), ("shed", each(1, 2)))
+}
+
+test "bars are numbered from 1, and only the latest is in play" {
+  expect is_in_sequence(sample_state(), ("shed", each(1, 2)))
+  in_play = sample_state().bars.get(("shed", 2)) else panic("the sample has a second bar")
+  expect not is_in_sequence(edited(db => db.bars.put(("shed", 3), in_play)), ("shed", 2))
+  number = each(0, 2)
+  ended = in_play.scrapped(in_play.changed_at)
+  expect not is_in_sequence(edited(db => db.bars.put(("idle", number), ended)), ("idle", number))
+}
+
 test "every seat has its player's order, on a finished bar too" {
   (number, seat) = (each(1, 2), each(0, 1))
   expect is_dealt(sample_state(), ("shed", number))

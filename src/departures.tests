@@ -1,5 +1,6 @@
+import tasks
 import test_tabs { css }
-import server/scenarios { becomes_true }
+import server/scenarios { becomes_true, stored_rows }
 import ./bars
 import ./friends { Friends, at_first_bar, gather }
 import ./main { play }
@@ -63,11 +64,13 @@ test "a workshop goes when its last person does, whatever apprentices are left" 
     shed = at_first_bar()
     shed.ann.send(Server.membership.add_apprentice(shed.id))
     shed.ann.send(Server.bars.scrap(shed.id, 1))
+    expect ["workshops", "bars", "orders"].map(name => Int(stored_rows(name).size)) == [1, 1, 3]
     for member in [copy shed.ann, shed.bo, shed.cy] {
       member.send(Server.departures.leave(shed.id))
     }
 
     expect shed.bo.send(Server.membership.join(shed.code)) fails e and e.kind is :not_found
+    expect ["workshops", "bars", "orders"].all(name => stored_rows(name).is_empty())
   })
 }
 
@@ -80,6 +83,24 @@ test "nobody leaves or is removed from a bar that's in play, but an onlooker may
       and e.message.starts_with("They're on the bar")
     shed.welcome("Di").send(Server.departures.leave(shed.id))
     expect shed.names() == ["Ann", "Bo", "Cy"]
+  })
+}
+
+test "someone who leaves just as a bar starts is either dealt in and kept, or gone" {
+  play(() => {
+    shed = gather()
+    simulate(only: [], () => {
+      replies = tasks.map_index(2, i => if i == 0 {
+        shed.cy.post_call(Server.departures.leave(shed.id))
+      } else {
+        shed.ann.post_call(Server.bars.start(shed.id, 1))
+      })
+
+      is_kept = replies[0].contains("You're on the bar")
+      expected: List<Text> = if is_kept { ["Ann", "Bo", "Cy"] } else { ["Ann", "Bo"] }
+      expect shed.names() == expected
+      expect shed.seen_by(shed.bo).players.map(player => player.name) == expected
+    })
   })
 }
 

@@ -35,7 +35,10 @@ pub fn State.is_next_bar(self, workshop_id: Str, number: Int) -> Bool {
     @bars.row((workshop_id, number - 1))?.status is some(:finished | :scrapped)
   }
 
-  if number < 1 or @bars.has((workshop_id, number)) { return false }
+  if number != @bars.count_under(workshop_id) + 1 or @bars.has((workshop_id, number)) {
+    return false
+  }
+
   number == 1 or (@bars.get((workshop_id, number - 1)) is some(last) and last.status != :in_play)
 }
 
@@ -156,6 +159,14 @@ pub State is saved_state.Stored {
       checks.guard_rule(
         "nobody is in a workshop twice",
         ids.all(id => consistency.members_differ(after, id)),
+      )
+      checks.guard_rule(
+        "a player stays in the workshop while their bar is in play",
+        keys.all(key => consistency.players_are_members(after, key)),
+      )
+      checks.guard_rule(
+        "bars are numbered from 1, and only the latest is in play",
+        keys.all(key => consistency.is_in_sequence(after, key)),
       )
       checks.guard_rule(
         "every seat has its player's order",
