@@ -42,7 +42,33 @@ fn Section.after(self, move: Move, position: Size) -> Section {
 
 // The steel of a new bar, after these moves.
 pub fn replay(size: Size, moves: [Move]) -> List<Section> {
+  claim result.size == size and follows_from(result, moves)
+
   var sections = List.filled(size, Section {})
-  for move in moves { sections = after_move(sections, move) }
+  for done, move in moves {
+    invariant sections.size == size and follows_from(sections, moves[..done])
+
+    sections = after_move(sections, move)
+  }
+
   sections
+}
+
+// Whether these moves turn a bare bar into this steel.
+pub spec fn follows_from(sections: [Section], moves: [Move]) -> Bool {
+  every i, section in sections {
+    section.heat == heat_from(moves, i) and section.is_quenched == moves.has(:quench(i))
+  }
+}
+
+// A section's heat is what the torches on it and beside it added before it was quenched.
+spec fn heat_from(moves: [Move], position: Int) -> Int {
+  last = moves.last() else return 0
+  earlier = moves[..moves.size - 1]
+  heat_from(earlier, position) + match last {
+    _ if earlier.has(:quench(position)) => 0
+    :torch(aim) if aim == position => 3
+    :torch(aim) if aim == position - 1 or aim == position + 1 => 1
+    else => 0
+  }
 }

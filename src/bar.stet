@@ -26,6 +26,7 @@ pub data Bar {
 
 pub fn Bar.new(players: [Text], now: Moment) -> Bar {
   require fewest_players <= players.size <= most_players
+  claim result.follows_history()
 
   Bar { players, sections: List.filled(2 * players.size, Section {}), changed_at: now }
 }
@@ -34,6 +35,12 @@ pub fn Bar.is_untouched(self) -> Bool {
   (@status, @round, @seat) == (Status.in_play, 1, 0)
     and @history.is_empty()
     and @sections.all(section => section == Section {})
+}
+
+// The page draws the steel from the history, so the two have to agree.
+pub spec fn Bar.follows_history(self) -> Bool {
+  opaque
+  steel.follows_from(@sections, @history.map(turn => turn.move))
 }
 
 // ## Who owns what
@@ -106,6 +113,7 @@ pub fn Bar.after(self, move: Move, now: Moment) -> Bar {
   // The history gains just this move, and the next player's time to think starts now.
   claim result.history == @history + [Turn { round: @round, seat: @seat, move }]
   claim result.changed_at == now
+  claim if @follows_history() { result.follows_history() }
 
   // Play only goes forward, and there are only so many rounds, so every bar comes to an end.
   claim result.status == :finished or (result.round, result.seat) > (@round, @seat)
@@ -146,6 +154,7 @@ pub fn Bar.after(self, move: Move, now: Moment) -> Bar {
 pub fn Bar.scrapped(self, now: Moment) -> Bar {
   claim result.status == :scrapped and result.sections == @sections
   claim result.players == @players and result.history == @history
+  claim result.follows_history() == @follows_history()
 
   Bar { ..self, status: :scrapped, changed_at: now }
 }

@@ -1,11 +1,15 @@
 // How the saved rows agree with one another. It's proved that every change keeps `is_valid` true.
 // Each part of it also has a function that tests a row, for when a new release starts.
+import ../share/steel
 import ./state { BarKey, State }
 
 pub spec fn is_valid(db: State) -> Bool {
   (every id: Text { has_no_member_twice(db, id) })
     and (every key: BarKey {
-      has_every_order(db, key) and has_its_number(db, key) and has_its_players(db, key)
+      has_every_order(db, key)
+        and has_its_number(db, key)
+        and has_its_players(db, key)
+        and has_true_history(db, key)
     })
 }
 
@@ -83,4 +87,17 @@ pub fn is_dealt(db: State, key: BarKey) -> Bool {
   }
 
   true
+}
+
+// ## Histories
+
+spec fn has_true_history(db: State, key: BarKey) -> Bool {
+  if db.bars.row(key) is some(bar) { bar.follows_history() }
+}
+
+pub fn replays_to_its_steel(db: State, key: BarKey) -> Bool {
+  claim result == has_true_history(db, key)
+
+  bar = db.bars.get(key) else return true
+  steel.replay(bar.sections.size, bar.history.map(turn => turn.move)) == bar.sections
 }

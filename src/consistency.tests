@@ -51,3 +51,13 @@ test "every seat has its player's order, on a finished bar too" {
     ("shed", number),
   )
 }
+
+test "a bar's history replays to its steel" {
+  expect replays_to_its_steel(sample_state(), ("shed", each(1, 2)))
+  kept = each(0, 1)
+  forgetful = edited(db => {
+    _ = db.bars.update(("shed", 2), bar => bar.history.truncate(kept))
+  })
+
+  expect not replays_to_its_steel(forgetful, ("shed", 2))
+}

@@ -172,6 +172,10 @@ pub State is saved_state.Stored {
         "every seat has its player's order",
         keys.all(key => consistency.is_dealt(after, key)),
       )
+      checks.guard_rule(
+        "a bar's history replays to its steel",
+        keys.all(key => consistency.replays_to_its_steel(after, key)),
+      )
     }
 
     proved require if consistency.is_valid(before) and checks.have_passed() {
