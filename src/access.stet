@@ -17,9 +17,13 @@ pub check Member {
   pub readonly workshop: Workshop,
 }
 
+pub spec fn is_member(db: State, person_id: Str, workshop_id: Str) -> Bool {
+  db.workshops.row(workshop_id) is some(saved) and saved.members.has(person_id)
+}
+
 // A stranger gets the same answer as for a workshop that doesn't exist.
 pub fn member(db: State, user: User, workshop_id: Str) -> Member {
-  claim succeeds == (db.workshops.row(workshop_id) is some(saved) and saved.members.has(user.id))
+  claim succeeds == is_member(db, user.id, workshop_id)
   claim if succeeds { result.id == user.id and result.workshop_id == workshop_id }
 
   if db.workshops.get(workshop_id) is some(workshop) and workshop.members.has(user.id) {
@@ -83,10 +87,18 @@ pub fn order_at(db: State, me: Member, number: Int, seat: Int) -> Order? {
   claim (result is not none)
     == (db.orders.row((me.workshop_id, number, seat)) is some(row)
       and (row.owner == me.id or db.bars.row((me.workshop_id, number))?.status == :finished))
+  claim result == visible_order(db, me.id, (me.workshop_id, number), seat)
 
   stored = try db.orders.get((me.workshop_id, number, seat))
   is_finished = db.bars.get((me.workshop_id, number))?.status == :finished
   stored.read(private_rows.read_as(if is_finished { stored.owner } else { me.id }))
+}
+
+// The order that was dealt to a seat, if this person may see it.
+pub spec fn visible_order(db: State, person_id: Str, key: BarKey, seat: Int) -> Order? {
+  row = try db.orders.row((key.0, key.1, seat))
+  if row.owner != person_id and db.bars.row(key)?.status != :finished { return none }
+  row.read(private_rows.read_as(row.owner))
 }
 
 // Returns a seat's order if it belongs to whoever this change is for. An apprentice plays from

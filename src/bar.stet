@@ -2,7 +2,7 @@
 import ../share/colors { Color }
 import ../share/limits { fewest_players, most_players, patience, rounds }
 import ../share/steel { Move, Section }
-import ./order { Order }
+import ./order { Order, is_in_band }
 
 pub type Status = in_play | finished | scrapped
 
@@ -180,7 +180,26 @@ fn Bar.first_working(self, from: Size) -> Size? {
   none
 }
 
+// The color that a section's owner wants in it. An order's first color is for the one on the left.
+pub spec fn Bar.wanted_at(self, position: Int, order: Order) -> Color {
+  if position < @players.size { order.first } else { order.second }
+}
+
+// How many of the sections that a seat owns are in the band that's wanted there.
+pub spec fn Bar.matches(self, seat: Int, order: Order) -> Int {
+  [seat, seat + @players.size].count(
+    position => is_in_band(@sections[position], @wanted_at(position, order))
+  )
+}
+
 // Returns what a player has scored, once the bar is finished and their order can be seen.
 pub fn Bar.points(self, seat: Size, order: Order?) -> Int? {
+  claim result
+    == if @status == :finished and order is some(known) {
+      some(@matches(seat, known))
+    } else {
+      none
+    }
+
   if @status == :finished { (try order).points(@sections_of(seat)) } else { none }
 }

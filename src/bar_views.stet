@@ -8,7 +8,7 @@ import ./access { Member }
 import ./account
 import ./bar { Bar }
 import ./order { Order }
-import ./state { State }
+import ./state { BarKey, State }
 
 pub type Status = bar.Status
 pub type Turn = bar.Turn
@@ -34,14 +34,51 @@ pub data BarView {
 
 // Returns the bar that's in play, or else the last that was, or none before the first.
 export query latest(user: User, db: State, now: Now, id: Text) -> BarView? {
+  claim succeeds == access.is_member(db, user.id, id)
+  claim if succeeds {
+    count = db.bars.count_in(:under(id))
+    if result is some(shown) {
+      shows(shown, db, user.id, (id, count), now)
+    } else {
+      db.bars.row((id, count)) is none
+    }
+  }
+
   me = access.member(db, user, id)
   (number, saved) = try access.latest_bar(db, me)
   view_of(db, me, number, saved, now)
 }
 
 export query numbered(user: User, db: State, now: Now, id: Text, number: Int) -> BarView {
+  claim succeeds == (access.is_member(db, user.id, id) and db.bars.row((id, number)) is not none)
+  claim if succeeds { shows(result, db, user.id, (id, number), now) }
+
   me = access.member(db, user, id)
   view_of(db, me, number, access.bar(db, me, number), now)
+}
+
+// Whether this is the saved bar, with just the orders that the viewer may see.
+spec fn shows(shown: BarView, db: State, viewer_id: Str, key: BarKey, now: Moment) -> Bool {
+  saved = db.bars.row(key) else return false
+  (shown.workshop_id, shown.number) == key
+    and (shown.status, shown.round, shown.seat) == (saved.status, saved.round, saved.seat)
+    and shown.history == saved.history
+    and (shown.time_to_think == 0s) == (now - saved.changed_at >= patience)
+    and shown.sections.size == saved.sections.size
+    and shown.players.size == saved.players.size
+    and (every position, section in shown.sections {
+      order = access.visible_order(db, viewer_id, key, section.seat)
+      section.steel == saved.sections[position]
+        and section.seat == saved.seat_owning(position)
+        and section.wanted == order.map(it => saved.wanted_at(position, it))
+    })
+    and (every seat, player in shown.players {
+      order = access.visible_order(db, viewer_id, key, seat)
+      player.name == account.name_of(db, saved.players[seat])
+        and player.is_you == (saved.players[seat] == viewer_id)
+        and player.is_working == saved.is_working(seat)
+        and player.points == saved.points(seat, order)
+    })
 }
 
 fn view_of(db: State, me: Member, number: Int, saved: Bar, now: Moment) -> BarView {

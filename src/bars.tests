@@ -43,6 +43,19 @@ test "each player is sent their own wanted colors, and a latecomer none" {
   })
 }
 
+test "the colors that a player was shown are the ones revealed, on the same sections" {
+  play(() => {
+    shed = at_first_bar()
+    owners = [copy shed.ann, shed.bo, shed.cy]
+    wanted =
+      List.filled_by(6, position => shed.seen_by(owners[position % 3]).sections[position].wanted)
+    shed.take_turns(quench_all)
+    shed.ann.send(Server.bars.start(shed.id, 2))
+    revealed = shed.welcome("Di").send(Server.bar_views.numbered(shed.id, 1))
+    expect revealed.sections.map(section => section.wanted) == wanted
+  })
+}
+
 test "the server refuses a move out of turn, on another's section, or from outside" {
   play(() => {
     shed = at_first_bar()

@@ -28,6 +28,6 @@ pub fn Order.points(self, sections: (Section, Section)) -> Int {
   Int(sections.0.color() == @first) + Int(sections.1.color() == @second)
 }
 
-spec fn is_in_band(section: Section, wanted: Color) -> Bool {
+pub spec fn is_in_band(section: Section, wanted: Color) -> Bool {
   wanted.coolest <= section.heat < wanted.coolest + 3
 }
