@@ -72,6 +72,13 @@ pub fn latest_bar(db: State, me: Member) -> (Int, Bar)? {
 
 // Returns the workshop's bars with their numbers, oldest first.
 pub fn bars(db: State, me: Member) -> List<(Int, Bar)> {
+  claim every (number, saved) in result { db.bars.row((me.workshop_id, number)) == saved }
+  claim every number: Int {
+    if db.bars.row((me.workshop_id, number)) is not none { result.any(it => it.0 == number) }
+  }
+
+  claim result.all_distinct(it => it.0)
+
   db.bars.all().under(me.workshop_id).to_list().map((((_, number), saved)) => (number, copy saved))
 }
 

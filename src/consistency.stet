@@ -1,6 +1,7 @@
 // How the saved rows agree with one another. It's proved that every change keeps `is_valid` true.
 // Each part of it also has a function that tests a row, for when a new release starts.
 import ../share/steel
+import ./access
 import ./state { BarKey, State }
 
 pub spec fn is_valid(db: State) -> Bool {
@@ -87,6 +88,14 @@ pub fn is_dealt(db: State, key: BarKey) -> Bool {
   }
 
   true
+}
+
+// So a player is never without their order, and the standings never lack one.
+pub proof fn orders_can_be_seen(db: State, person_id: Str, key: BarKey, seat: Size) {
+  claim if is_valid(db) and db.bars.row(key) is some(bar) and seat < bar.players.size {
+    (access.visible_order(db, person_id, key, seat) is not none)
+      == (bar.players[seat] == person_id or bar.status == :finished)
+  }
 }
 
 // ## Histories

@@ -2,7 +2,10 @@ import test_tabs { css }
 import server/scenarios
 import ./friends { at_first_bar }
 import ./bars
+import ./departures
 import ./main { play }
+import ./membership
+import ./workshops
 
 with scenarios, test_tabs
 
@@ -51,6 +54,32 @@ test "the standings add up the finished bars, and equal points share a place" {
     cells = shed.bo.open_tab(shed.address()).texts(css(".standings td"))
     expect cells.chunks(5).map(row => row.join(" "))
       == ["1 Bo (you) 2 0 3", "1 Cy 2 1 3", "3 Ann 0 0 3"]
+  })
+}
+
+test "the standings count only the bars that each person was on, in this workshop" {
+  play(() => {
+    shed = at_first_bar()
+    shed.finish_matching([1, 4])  // Bo matches both.
+    di = shed.welcome("Di")
+    shed.ann.send(Server.departures.leave(shed.id))
+    shed.bo.send(Server.bars.start(shed.id, 2))
+    for position, player in [
+      copy shed.cy,
+      copy di,
+      copy shed.bo,
+      copy shed.cy,
+      copy di,
+      copy shed.bo,
+    ] {
+      shed.move(player, :quench(position))
+    }
+
+    garage_id = shed.bo.send(Server.workshops.open("Bo's Garage"))
+    expect shed.bo.send(Server.standings.list(garage_id)).is_empty()
+    expect di.send(Server.standings.list(shed.id))
+        .map(it => "{it.place} {it.name} {it.points} {it.pairs} {it.bars}")
+      == ["1 Bo 2 1 2", "2 Ann 0 0 1", "2 Cy 0 0 2", "2 Di 0 0 1"]
   })
 }
 
