@@ -4,6 +4,7 @@ import ./account { joined }
 import ./friends { at_first_bar, gather, quench_all }
 import ./main { play }
 import ./bar_views
+import ./order
 import ./workshops
 
 with scenarios
@@ -40,6 +41,22 @@ test "each player is sent their own wanted colors, and a latecomer none" {
     })
 
     expect shown == ["x--x--", "-x--x-", "--x--x", "------"]
+  })
+}
+
+// If two seats shared a draw, each player would know the other's order from their own.
+test "each of six seats gets an order that was drawn for it alone" {
+  play(() => {
+    shed = gather()
+    players = [copy shed.ann, copy shed.bo, copy shed.cy]
+      + ["Di", "Ed", "Flo"].map(name => shed.welcome(name))
+    drawn = [7, 0, 5, 2, 6, 3].map(index => order.possible[index])
+    _ = shed.deal(1, drawn)
+    for seat, player in players {
+      sections = shed.seen_by(player).sections
+      expect sections[seat].wanted == drawn[seat].first
+      expect sections[seat + 6].wanted == drawn[seat].second
+    }
   })
 }
 

@@ -2,18 +2,13 @@ import tasks
 import test_tabs { css }
 import server/scenarios { becomes_true, stored_rows }
 import ./bars
-import ./friends { Friends, at_first_bar, gather }
+import ./friends { at_first_bar, gather }
 import ./main { play }
 import ./membership
 import ./standings
 import ./workshops
 
 with scenarios
-
-fn id_of(shed: Friends, name: Str) -> Text {
-  toolmakers = shed.ann.send(Server.workshops.details(shed.id)).toolmakers
-  toolmakers.first_where(it => it.name == name)?.id else panic("they aren't in the workshop")
-}
 
 test "someone who is removed loses sight of the workshop, and their code stops working"
     with test_tabs {
@@ -79,7 +74,7 @@ test "nobody leaves or is removed from a bar that's in play, but an onlooker may
     shed = at_first_bar()
     expect shed.bo.send(Server.departures.leave(shed.id)) fails e
       and e.message.starts_with("You're on the bar")
-    expect shed.ann.send(Server.departures.remove(shed.id, id_of(shed, "Bo"))) fails e
+    expect shed.ann.send(Server.departures.remove(shed.id, shed.id_of("Bo"))) fails e
       and e.message.starts_with("They're on the bar")
     shed.welcome("Di").send(Server.departures.leave(shed.id))
     expect shed.names() == ["Ann", "Bo", "Cy"]
@@ -108,7 +103,7 @@ test "only the host removes or promotes, and only another member" {
   play(() => {
     shed = gather()
     shed.ann.send(Server.membership.add_apprentice(shed.id))
-    (ann_id, bo_id, cinder_id) = (id_of(shed, "Ann"), id_of(shed, "Bo"), id_of(shed, "Cinder"))
+    (ann_id, bo_id, cinder_id) = (shed.id_of("Ann"), shed.id_of("Bo"), shed.id_of("Cinder"))
     expect shed.bo.send(Server.departures.remove(shed.id, ann_id)) fails e and e.kind is :forbidden
     expect shed.bo.send(Server.departures.hand_over(shed.id, bo_id)) fails e
       and e.kind is :forbidden

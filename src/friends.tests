@@ -1,10 +1,11 @@
 // The people that the scenes are about.
-import server/scenarios { TestClient }
+import server/scenarios { Reply, TestClient }
 import ../share/steel { Move }
 import ./account { joined }
 import ./bar_views { BarView }
 import ./bars
 import ./membership
+import ./order { Order }
 import ./workshops
 
 // Ann hosts The Shed, and Bo joined it before Cy.
@@ -32,11 +33,25 @@ pub fn Friends.names(self) -> List<Text> {
   @bo.send(Server.workshops.details(@id)).toolmakers.map(toolmaker => toolmaker.name)
 }
 
+pub fn Friends.id_of(self, name: Str) -> Text {
+  toolmakers = @ann.send(Server.workshops.details(@id)).toolmakers
+  toolmakers.first_where(it => it.name == name)?.id else panic("they aren't in the workshop")
+}
+
 // On the first bar, Ann owns positions 0 and 3, Bo 1 and 4, and Cy 2 and 5.
 pub fn at_first_bar() -> Friends {
   shed = gather()
   shed.ann.send(Server.bars.start(shed.id, 1))
   shed
+}
+
+// Has Ann start a bar, and loads the server's random draws so that the seats get these orders.
+pub fn Friends.deal(self, number: Int, orders: [Order]) -> Reply {
+  for wanted in orders {
+    Random.below.answer_next(order.possible.find(wanted) else panic("that order is never dealt"))
+  }
+
+  @ann.post_call(Server.bars.start(@id, number))
 }
 
 pub fn Friends.seen_by(self, member: TestClient) -> BarView {

@@ -15,3 +15,8 @@ test "every pairing of a light color and a dark one can be dealt, and nothing el
   expect possible.has(Order { first: dark, second: light })
   expect possible.size == 8
 }
+
+test "a draw can give any of them" {
+  drawn = List.filled_by(400, _ => draw())
+  expect possible.all(it => drawn.has(it))
+}

@@ -1,13 +1,16 @@
-import server/scenarios { Reply, anonymous }
+import server/scenarios { Reply, TestClient, anonymous }
 import server/two_worlds
+import ../share/steel { Move }
 import ./account { joined, signed_in }
 import ./bars
+import ./departures
 import ./friends { Friends, gather }
 import ./main { play }
 import ./membership
+import ./order { Order }
 
-// The proofs cover the queries that they name. This covers every route, including any that's added
-// later, but only for people who aren't on the bar, since a new deal changes every player's order.
+// The proofs cover the routes that they name. These tests cover every route, including any that's
+// added later. In this one the whole deal differs, so it's for people who aren't on the bar.
 test "nothing that an onlooker can call depends on the orders that were dealt" with scenarios {
   set_time_limit(5m)
   two_worlds.run(play, worlds => {
@@ -28,4 +31,54 @@ test "nothing that an onlooker can call depends on the orders that were dealt" w
 fn deal(shed: Friends, numbers: [Int]) -> Reply {
   replies = numbers.map(number => shed.ann.post_call(Server.bars.start(shed.id, number)))
   replies.first_where(reply => reply.status() < 300) else panic("bar 1 wasn't started")
+}
+
+// Here only Bo's order differs. He ends up with a quenched match and a live one in the first world,
+// and with neither in the second.
+test "nothing that a rival or the host can call depends on another player's order" with scenarios {
+  set_time_limit(5m)
+  is_scrapped = each(false, true)
+  two_worlds.run(play, worlds => {
+    shed = gather()
+    others = Order { first: :brown, second: :blue }
+    _ = worlds.secretly_either(
+      owner: shed.bo,
+      outsiders: [copy shed.ann, copy shed.cy],
+      () => shed.deal(1, [others, Order { first: :straw, second: :purple }, others]),
+      () => shed.deal(1, [others, Order { first: :blue, second: :brown }, others]),
+    )
+
+    for move in [Move.torch(1), :quench(1), :torch(4), :torch(4), :torch(4), :torch(0)] {
+      draw_refusals(shed, shed.ann)
+      draw_refusals(shed, shed.cy)
+      shed.take_turns([move])
+    }
+
+    draw_refusals(shed, shed.ann)
+    _ = shed.welcome("Di")
+    shed.ann.send(Server.departures.hand_over(shed.id, shed.id_of("Cy")))
+    shed.cy.send(Server.departures.remove(shed.id, shed.id_of("Di")))
+    shed.cy.send(Server.departures.hand_over(shed.id, shed.id_of("Ann")))
+    if is_scrapped { shed.ann.send(Server.bars.scrap(shed.id, 1)) }
+  })
+}
+
+// The writes that two_worlds makes up seldom get past the count of moves, so this sends those that
+// do, and the others that are refused while a bar is in play.
+fn draw_refusals(shed: Friends, prier: TestClient) {
+  shown = shed.seen_by(prier)
+  var moves: List<Move> = [:quench(1), :quench(4), :torch(6), :skip]
+  if not shown.players[shown.seat].is_you { moves.extend([:torch(1), :torch(4)]) }
+  for move in moves { expect shed.move(prier, move) fails e and e.kind is :invalid }
+
+  refused = [
+    Server.bars.play(shed.id, 1, shown.history.size + 1, :torch(1)),
+    Server.bars.start(shed.id, 2),
+    Server.departures.leave(shed.id),
+    Server.departures.remove(shed.id, shed.id_of("Bo")),
+  ]
+
+  for call in refused {
+    expect prier.send(call) fails e and e.kind is :invalid | :forbidden
+  }
 }
