@@ -17,9 +17,9 @@ export mutation start(_user: User, id: Text, number: Int) -> After<Deal, ()> {
   After(Deal { workshop_id: id, number, orders })
 }
 
-data Deal { workshop_id: Text, number: Int, orders: List<Order> }
+pub data Deal { workshop_id: Text, number: Int, orders: List<Order> }
 
-Deal is backend.Change {
+pub Deal is backend.Change {
   fn save(self, user: User, edit db: State, edit tx: Tx) {
     host = access.host(db, user, @workshop_id, "start a bar")
     if not db.is_next_bar(@workshop_id, @number) {

@@ -27,9 +27,9 @@ export mutation remove(_user: User, id: Text, member_id: Text) -> After<Removal,
   After(Removal { workshop_id: id, member_id, new_code: invitation_code.draw() })
 }
 
-data Removal { workshop_id: Text, member_id: Text, new_code: Text }
+pub data Removal { workshop_id: Text, member_id: Text, new_code: Text }
 
-Removal is backend.Change {
+pub Removal is backend.Change {
   fn save(self, user: User, edit db: State, edit _tx: Tx) {
     host = access.host(db, user, @workshop_id, "remove someone")
     check_is_other_member(host, @member_id)

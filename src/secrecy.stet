@@ -1,14 +1,23 @@
-// Proofs that a secret order makes no difference to what anyone else is sent. Each asks a query,
-// swaps the order for another, and asks again. Nothing calls them.
-import server/backend { Now, User }
+// Proofs that a secret order makes no difference to what anyone else is sent. Each makes a call,
+// swaps the order for another, and calls again. Nothing calls them.
+import calls
+import error
+import server/backend { Now, Tx, User }
 import server/private_rows { Private }
+import ../share/steel { Move }
 import ./bar_views
+import ./bars
+import ./departures
+import ./membership
 import ./order { Order }
 import ./standings
 import ./state { State }
+import ./workshops
 
 // Another order, and the place where it's to be put.
 pub data Swap { workshop_id: Text, number: Int, seat: Int, order: Order }
+
+// ## Queries
 
 pub fn latest_keeps_secrets(
   edit db: State,
@@ -50,6 +59,96 @@ pub fn standings_keep_secrets(edit db: State, user: User, id: Text, swap: Swap) 
   after = outcome(() => standings.list(user, db, id))
   proof_only(identical(before, after))
 }
+
+pub fn workshops_keep_secrets(
+  edit db: State,
+  user: User,
+  id: Text,
+  code: Text,
+  swap: Swap,
+) -> ProofOnly<Bool> fails nothing {
+  claim result
+
+  before = (
+    outcome(() => workshops.mine(user, db)),
+    outcome(() => workshops.details(user, db, id)),
+    outcome(() => membership.invitation(user, db, code)),
+  )
+  swap_if_secret(edit db, user, swap)
+  after = (
+    outcome(() => workshops.mine(user, db)),
+    outcome(() => workshops.details(user, db, id)),
+    outcome(() => membership.invitation(user, db, code)),
+  )
+  proof_only(identical(before, after))
+}
+
+// ## Mutations
+
+pub type Write =
+  | open(workshops.Opening)
+  | play(id: Text, number: Int, moves_seen: Int, move: Move)
+  | scrap(id: Text, number: Int)
+  | start(bars.Deal)
+  | leave(id: Text)
+  | remove(departures.Removal)
+  | hand_over(id: Text, member_id: Text)
+  | join(code: Text)
+  | add_apprentice(id: Text)
+
+// The reply or refusal is the same, and so is every table that can be read without a check.
+pub fn writes_keep_secrets(
+  edit db: State,
+  user: User,
+  edit tx: Tx,
+  write: Write,
+  swap: Swap,
+) -> ProofOnly<Bool> fails nothing {
+  claim result
+
+  var other_tx = copy tx
+  (reply, saved) = attempt(copy db, edit tx, user, write)
+  swap_if_secret(edit db, user, swap)
+  (other_reply, other_saved) = attempt(copy db, edit other_tx, user, write)
+  proof_only(
+    identical(reply, other_reply)
+      and identical(saved.names, other_saved.names)
+      and identical(saved.workshops, other_saved.workshops)
+      and identical(saved.bars, other_saved.bars)
+  )
+}
+
+type WriteOutcome = saved(Text?) | refused(calls.CallError) | failed(error.Error)
+
+fn attempt(take db: State, edit tx: Tx, user: User, write: Write) -> (WriteOutcome, State) {
+  reply = make(edit db, edit tx, user, write) catch failure {
+    return match failure {
+      calls.CallError(refusal) => (:refused(refusal), db)
+      error.Error(cause) => (:failed(cause), db)
+    }
+  }
+
+  (:saved(reply), db)
+}
+
+fn make(edit db: State, edit tx: Tx, user: User, write: Write) -> Text? {
+  match write {
+    :open(opening) => return opening.save(user, edit db, edit tx)
+    :play(id, number, moves_seen, move) =>
+      bars.play(user, edit db, edit tx, id, number, moves_seen, move)
+    :scrap(id, number) => bars.scrap(user, edit db, edit tx, id, number)
+    :start(deal) => deal.save(user, edit db, edit tx)
+    :leave(id) => departures.leave(user, edit db, id)
+    :remove(removal) => removal.save(user, edit db, edit tx)
+    :hand_over(id, member_id) => departures.hand_over(user, edit db, id, member_id)
+    :join(code) => return membership.join(user, edit db, code)
+    :add_apprentice(id) => membership.add_apprentice(user, edit db, id)
+  }
+
+  none
+}
+
+// ## Helpers
 
 // An order is secret from `user` if it's someone else's and its bar isn't finished.
 fn swap_if_secret(edit db: State, user: User, swap: Swap) {

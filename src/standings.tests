@@ -4,7 +4,6 @@ import ./friends { at_first_bar }
 import ./bars
 import ./departures
 import ./main { play }
-import ./membership
 import ./workshops
 
 with scenarios, test_tabs

@@ -72,9 +72,9 @@ export mutation open(_user: User, name: WorkshopName) -> After<Opening, Text> {
   After(Opening { name, code: invitation_code.draw() })
 }
 
-data Opening { name: WorkshopName, code: Text }
+pub data Opening { name: WorkshopName, code: Text }
 
-Opening is backend.Change {
+pub Opening is backend.Change {
   fn save(self, user: User, edit db: State, edit tx: Tx) -> Text {
     id = tx.new_id()
     db.workshops.insert(id, Workshop {
