@@ -21,6 +21,10 @@ pub spec fn is_member(db: State, person_id: Str, workshop_id: Str) -> Bool {
   db.workshops.row(workshop_id) is some(saved) and saved.members.has(person_id)
 }
 
+pub spec fn hosts(db: State, person_id: Str, workshop_id: Str) -> Bool {
+  db.workshops.row(workshop_id)?.host_id == person_id
+}
+
 // A stranger gets the same answer as for a workshop that doesn't exist.
 pub fn member(db: State, user: User, workshop_id: Str) -> Member {
   claim succeeds == is_member(db, user.id, workshop_id)
@@ -50,6 +54,13 @@ pub fn host(db: State, user: User, workshop_id: Str, deed: Str) -> Member {
 
 // Whoever has a workshop's code may look in at the door, and join. Returns its id too.
 pub fn invited_to(db: State, code: Str) -> (Text, Workshop) {
+  spec tidied = invitation_code.tidy(code)
+  claim if succeeds {
+    db.workshops.row(result.0) == result.1 and result.1.code == tidied
+  } else {
+    every id: Text { db.workshops.row(id)?.code != tidied }
+  }
+
   db.workshops.find(it => it.code, invitation_code.tidy(code)) else fail calls.not_found(
     "No workshop has that code. It may have changed, so ask your friend for it again."
   )

@@ -21,6 +21,16 @@ pub data Deal { workshop_id: Text, number: Int, orders: List<Order> }
 
 pub Deal is backend.Change {
   fn save(self, user: User, edit db: State, edit tx: Tx) {
+    claim succeeds
+      == (old db.workshops.row(@workshop_id) is some(workshop)
+        and workshop.host_id == user.id
+        and workshop.members.size >= fewest_players
+        and old db.is_next_bar(@workshop_id, @number))
+    claim if succeeds {
+      db.bars.row((@workshop_id, @number))?.players
+        == db.workshops.row(@workshop_id)?.seating(@number)
+    }
+
     host = access.host(db, user, @workshop_id, "start a bar")
     if not db.is_next_bar(@workshop_id, @number) {
       fail calls.invalid("Another bar has been started since your screen was drawn.")
@@ -49,6 +59,16 @@ export mutation play(
   moves_seen: Int,
   move: Move,
 ) {
+  // Every allowed move from an up-to-date screen is accepted, and it's that move which is played.
+  spec found = (old db).bars.row((id, number))
+  claim succeeds
+    == (access.is_member(old db, user.id, id)
+      and found is some(was)
+      and moves_seen == was.history.size
+      and was.refusal(user.id, move, tx.now) is none)
+  claim if succeeds { db.bars.row((id, number)) == found?.after(move, tx.now) }
+  claim db.bars.differs_only_at(old db.bars, (id, number))
+
   saved = access.bar(db, access.member(db, user, id), number)
   if saved.status == :in_play and moves_seen != saved.history.size {
     fail calls.invalid("Play has moved on since you chose that. Take another look at the bar.")
@@ -60,6 +80,10 @@ export mutation play(
 
 // Ends a bar with no score, as when a player has had to go.
 export mutation scrap(user: User, edit db: State, edit tx: Tx, id: Text, number: Int) {
+  claim succeeds
+    == (access.hosts(old db, user.id, id) and (old db).bars.row((id, number))?.status == :in_play)
+  claim if succeeds { db.bars.row((id, number))?.status == :scrapped }
+
   saved = access.bar(db, access.host(db, user, id, "scrap a bar"), number)
   if saved.status != :in_play { fail calls.invalid("This bar has already ended.") }
   db.bars.put((id, number), saved.scrapped(tx.now))

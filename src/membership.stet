@@ -5,6 +5,7 @@ import ../share/limits { most_players }
 import ./access
 import ./account
 import ./apprentice
+import ./invitation_code
 import ./state { State }
 import ./workshop { Workshop }
 
@@ -23,6 +24,13 @@ export query invitation(user: User, db: State, code: Text) -> Invitation {
 
 // Returns the workshop's id. Joining a second time changes nothing.
 export mutation join(user: User, edit db: State, code: Text) -> Text {
+  // It only lets someone into the workshop whose code they gave.
+  claim if succeeds {
+    (old db).workshops.row(result)?.code == invitation_code.tidy(code)
+      and access.is_member(db, user.id, result)
+      and db.workshops.differs_only_at(old db.workshops, result)
+  }
+
   (id, saved) = access.invited_to(db, code)
   if not saved.members.has(user.id) {
     check_has_room(saved)

@@ -46,6 +46,14 @@ pub data WorkshopIndexes { code: store.Index<Text>, member: store.Index<Text> }
 
 pub WorkshopIndexes is store.Indexes<Text, Workshop> {
   fn add_keys(edit self, _id: Text, workshop: Workshop) {
+    claim every code: Text {
+      @code.has(code) == ((old @code).has(code) or code == workshop.code)
+    }
+
+    claim every id: Text {
+      @member.has(id) == ((old @member).has(id) or workshop.members.has(id))
+    }
+
     @code.add_unique(workshop.code)
     for member_id in workshop.members { @member.add(member_id) }
   }

@@ -22,6 +22,12 @@ pub data Listed {
 }
 
 export query mine(user: User, db: State) -> List<Listed> {
+  claim if succeeds {
+    every id: Text {
+      result.any(listed => listed.id == id) == access.is_member(db, user.id, id)
+    }
+  }
+
   access.memberships(db, user).map(me => {
     latest = access.latest_bar(db, me).map(((_, bar)) => copy bar)
     holder_id = latest?.torch_holder()
@@ -48,6 +54,8 @@ pub data Details {
 }
 
 export query details(user: User, db: State, id: Text) -> Details {
+  claim succeeds == access.is_member(db, user.id, id)
+
   me = access.member(db, user, id)
   toolmakers = me.workshop.members.map(member_id => Toolmaker {
     id: member_id,
