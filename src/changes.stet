@@ -1,6 +1,7 @@
 // How the saved rows may change. `State.rules` holds every mutation and job to each of these.
 import server/saved_state { Tx }
 import ../share/steel { Section }
+import ./apprentice
 import ./bar { Bar }
 import ./state { State }
 
@@ -20,6 +21,24 @@ pub fn host_runs_workshop(before: State, after: State, tx: Tx) -> Bool {
       or (not was.is_full() and workshop == was.with_member(tx.user_id))
   })
 }
+
+// These two limit the host as well, whom the rule above lets do anything.
+
+pub fn people_join_themselves(before: State, after: State, tx: Tx) -> Bool {
+  after.workshops.all_changes(before.workshops, (_, old_workshop, new_workshop) => {
+    workshop = new_workshop else return true
+    workshop.members.all(id => old_workshop?.members.has(id) == true or is_self_or_apprentice(id, tx))
+  })
+}
+
+pub fn last_person_closes(before: State, after: State, tx: Tx) -> Bool {
+  after.workshops.all_changes(before.workshops, (_, old_workshop, new_workshop) => {
+    (some(was), none) = (old_workshop, new_workshop) else return true
+    was.members.all(id => is_self_or_apprentice(id, tx))
+  })
+}
+
+fn is_self_or_apprentice(id: Str, tx: Tx) -> Bool { id == tx.user_id or apprentice.is_apprentice(id) }
 
 // ## Starting and keeping bars
 

@@ -110,6 +110,18 @@ pub State is saved_state.Stored {
     )
     proved require kept_members
 
+    kept_joins = tx.keeps_rule(
+      "nobody puts another person in a workshop",
+      changes.people_join_themselves(before, after, tx),
+    )
+    proved require kept_joins
+
+    kept_workshops = tx.keeps_rule(
+      "a workshop is only deleted when its last person leaves",
+      changes.last_person_closes(before, after, tx),
+    )
+    proved require kept_workshops
+
     kept_starts = tx.keeps_rule(
       "only the host starts a bar, and one at a time",
       changes.host_starts_bars(before, after, tx),

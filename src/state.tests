@@ -14,7 +14,7 @@ const new_bar = Bar(["ann", "bo"], start)
 const bar_in_play = new_bar.after(:torch(0), start).after(:quench(1), start)
 
 // Ann hosts the shed, where she and Bo are on their second bar. She has torched position 0 and he
-// has quenched position 1, so it's her turn again.
+// has quenched position 1, so it's her turn again. She also has a den, with only an apprentice.
 pub fn sample_state() -> State {
   var sample = State {}
   sample.workshops.insert("shed", anns_workshop)
@@ -27,6 +27,13 @@ pub fn sample_state() -> State {
   }
 
   sample.workshops.insert("idle", Workshop { ..anns_workshop, code: "AAAA-AAAA" })
+  in_den: List<Text> = ["ann", apprentice.ids[0]]
+  sample.workshops.insert("den", Workshop { ..anns_workshop, code: "DDDD-DDDD", members: in_den })
+  sample.bars.insert(("den", 1), Bar(in_den, start).scrapped(start))
+  for seat, player_id in in_den {
+    sample.orders.insert(("den", 1, seat), Private(player_id, order.possible[0]))
+  }
+
   sample
 }
 
@@ -66,28 +73,48 @@ test "only staff can set someone else's name" {
 }
 
 test "whoever opens a workshop is its host" {
-  opened = Workshop { ..anns_workshop, code: "BBBB-BBBB" }
+  opened = Workshop { ..anns_workshop, code: "BBBB-BBBB", members: ["ann"] }
   expect is_allowed("ann", current => current.workshops.put("new", opened))
-  expect not is_allowed("bo", current => current.workshops.put("new", opened))
+  expect broken_rule("bo", current => current.workshops.put("new", opened))
+    == "whoever opens a workshop is its host"
 }
 
 test "only the host changes a workshop, apart from joining and leaving it" {
   (with_cy, bos) = (anns_workshop.with_member("cy"), Workshop { ..anns_workshop, host_id: "bo" })
-  expect is_allowed(each("ann", "cy"), current => current.workshops.put("shed", with_cy))
-  expect not is_allowed("bo", current => current.workshops.put("shed", each(with_cy, bos)))
-  expect not is_allowed("bo", current => current.workshops.remove("idle"))
+  expect is_allowed("cy", current => current.workshops.put("shed", with_cy))
+  expect is_allowed("ann", current => current.workshops.put("shed", bos))
+  rule = "only the host changes a workshop, apart from joining and leaving it"
+  expect broken_rule("bo", current => current.workshops.put("shed", each(with_cy, bos))) == rule
+  expect broken_rule("bo", current => current.workshops.remove("idle")) == rule
 
   without_bo = Workshop { ..anns_workshop, members: ["ann"] }
   expect is_allowed("bo", current => current.workshops.put("shed", without_bo))
   expect not is_allowed("cy", current => current.workshops.put("shed", without_bo))
 }
 
+test "nobody puts another person in a workshop" {
+  newcomer: Text = each("cy", apprentice.ids[0])
+  broken = broken_rule(
+    "ann",
+    current => current.workshops.put("shed", anns_workshop.with_member(newcomer)),
+  )
+  expect broken == if newcomer == "cy" { "nobody puts another person in a workshop" } else { none }
+  with_bo = Workshop { ..anns_workshop, code: "BBBB-BBBB" }
+  expect broken_rule("ann", current => current.workshops.put("new", with_bo))
+    == "nobody puts another person in a workshop"
+}
+
+test "a workshop is only deleted when its last person leaves" {
+  expect broken_rule("ann", current => current.workshops.remove("idle"))
+    == "a workshop is only deleted when its last person leaves"
+}
+
 test "a bar is only deleted with its workshop" {
   expect not is_allowed("ann", current => current.bars.remove(("shed", 1)))
   expect is_allowed("ann", current => {
-    current.workshops.remove("shed")
-    current.bars.clear()
-    current.orders.clear()
+    current.workshops.remove("den")
+    current.bars.remove(("den", 1))
+    _ = current.orders.remove_range(:under("den"))
   })
 }
 

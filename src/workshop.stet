@@ -35,6 +35,11 @@ pub fn Workshop.without(self, id: Str) -> Workshop? {
     }
   }
 
+  claim if id == @host_id {
+    result?.host_id
+      == @members.first_where(other => other != id and not apprentice.is_apprentice(other))
+  }
+
   members = @members.filter(member => member != id)
   if id != @host_id { return Workshop { ..self, members } }
   host_id = try members.first_where(member => not apprentice.is_apprentice(member))
