@@ -1,6 +1,11 @@
 // These tests make the rows invalid on purpose. The mutations never do, so nothing else would
 // notice if a part of `is_valid` were weakened.
 import server/private_rows { Private }
+import server/scenarios { kill, start_build }
+import ./bars
+import ./departures
+import ./friends { at_first_bar }
+import ./main { play }
 import ./order
 import ./state { sample_state }
 
@@ -60,4 +65,20 @@ test "a bar's history replays to its steel" {
   })
 
   expect not replays_to_its_steel(forgetful, ("shed", 2))
+}
+
+test "a new release starts on the rows that real play leaves" with scenarios {
+  play(() => {
+    shed = at_first_bar()
+    shed.finish_matching([0])
+    shed.cy.send(Server.departures.leave(shed.id))
+    shed.ann.send(Server.bars.start(shed.id, 2))
+    shed.ann.send(Server.bars.scrap(shed.id, 2))
+    shed.ann.send(Server.bars.start(shed.id, 3))
+    shed.take_turns([:quench(0), :torch(1)])
+    kill()
+    start_build(1, [])
+    shed.take_turns([:torch(3)])
+    expect shed.heats() == [0, 3, 2, 3]
+  })
 }
