@@ -27,7 +27,9 @@ pub fn host_runs_workshop(before: State, after: State, tx: Tx) -> Bool {
 pub fn people_join_themselves(before: State, after: State, tx: Tx) -> Bool {
   after.workshops.all_changes(before.workshops, (_, old_workshop, new_workshop) => {
     workshop = new_workshop else return true
-    workshop.members.all(id => old_workshop?.members.has(id) == true or is_self_or_apprentice(id, tx))
+    workshop.members.all(
+      id => old_workshop?.members.has(id) == true or is_self_or_apprentice(id, tx)
+    )
   })
 }
 
@@ -38,7 +40,9 @@ pub fn last_person_closes(before: State, after: State, tx: Tx) -> Bool {
   })
 }
 
-fn is_self_or_apprentice(id: Str, tx: Tx) -> Bool { id == tx.user_id or apprentice.is_apprentice(id) }
+fn is_self_or_apprentice(id: Str, tx: Tx) -> Bool {
+  id == tx.user_id or apprentice.is_apprentice(id)
+}
 
 // ## Starting and keeping bars
 

@@ -5,6 +5,7 @@ import ./access
 import ./state { BarKey, State }
 
 pub spec fn is_valid(db: State) -> Bool {
+  opaque
   (every id: Text { has_no_member_twice(db, id) })
     and (every key: BarKey {
       has_every_order(db, key)
@@ -16,13 +17,39 @@ pub spec fn is_valid(db: State) -> Bool {
 
 pub proof fn new_state_is_valid() { claim is_valid(State {}) }
 
+pub table Fault   | rule: Literal {
+  member_twice    | "nobody is in a workshop twice"
+  player_gone     | "a player stays in the workshop while their bar is in play"
+  out_of_sequence | "bars are numbered from 1, and only the latest is in play"
+  order_missing   | "every seat has its player's order"
+  false_history   | "a bar's history replays to its steel"
+}
+
+// This walks all the rows.
+pub fn first_fault(db: State) -> Fault? {
+  claim (result is none) == is_valid(db)
+
+  (ids, keys) = (db.workshops.all().keys(), db.bars.all().keys())
+  if not ids.all(id => members_differ(db, id)) { return :member_twice }
+  prove every id: Text { has_no_member_twice(db, id) }
+  if not keys.all(key => players_are_members(db, key)) { return :player_gone }
+  prove every key: BarKey { has_its_players(db, key) }
+  if not keys.all(key => is_in_sequence(db, key)) { return :out_of_sequence }
+  prove every key: BarKey { has_its_number(db, key) }
+  if not keys.all(key => is_dealt(db, key)) { return :order_missing }
+  prove every key: BarKey { has_every_order(db, key) }
+  if not keys.all(key => replays_to_its_steel(db, key)) { return :false_history }
+  prove every key: BarKey { has_true_history(db, key) }
+  none
+}
+
 // ## Members
 
 spec fn has_no_member_twice(db: State, id: Str) -> Bool {
   if db.workshops.row(id) is some(workshop) { workshop.members.all_distinct(it => it) }
 }
 
-pub fn members_differ(db: State, id: Str) -> Bool {
+fn members_differ(db: State, id: Str) -> Bool {
   claim result == has_no_member_twice(db, id)
 
   workshop = db.workshops.get(id) else return true
@@ -43,7 +70,7 @@ spec fn has_its_players(db: State, key: BarKey) -> Bool {
   }
 }
 
-pub fn players_are_members(db: State, key: BarKey) -> Bool {
+fn players_are_members(db: State, key: BarKey) -> Bool {
   claim result == has_its_players(db, key)
 
   bar = db.bars.get(key) else return true
@@ -62,7 +89,7 @@ spec fn has_its_number(db: State, key: BarKey) -> Bool {
   }
 }
 
-pub fn is_in_sequence(db: State, key: BarKey) -> Bool {
+fn is_in_sequence(db: State, key: BarKey) -> Bool {
   claim result == has_its_number(db, key)
 
   (id, number) = key
@@ -79,7 +106,7 @@ spec fn has_every_order(db: State, key: BarKey) -> Bool {
   }
 }
 
-pub fn is_dealt(db: State, key: BarKey) -> Bool {
+fn is_dealt(db: State, key: BarKey) -> Bool {
   claim result == has_every_order(db, key)
 
   bar = db.bars.get(key) else return true
@@ -104,7 +131,7 @@ spec fn has_true_history(db: State, key: BarKey) -> Bool {
   if db.bars.row(key) is some(bar) { bar.follows_history() }
 }
 
-pub fn replays_to_its_steel(db: State, key: BarKey) -> Bool {
+fn replays_to_its_steel(db: State, key: BarKey) -> Bool {
   claim result == has_true_history(db, key)
 
   bar = db.bars.get(key) else return true

@@ -9,62 +9,55 @@ import ./main { play }
 import ./order
 import ./state { sample_state }
 
-fn edited(make_edit: fn(edit State)) -> State {
+fn fault_after(make_edit: fn(edit State)) -> Fault? {
   var sample = sample_state()
   make_edit(edit sample)
-  sample
+  first_fault(sample)
 }
 
-fn with_members(members: [Text]) -> State {
-  edited(db => {
-    _ = db.workshops.update("shed", workshop => { workshop.members = members })
+fn fault_with_members(id: Str, members: [Text]) -> Fault? {
+  fault_after(db => {
+    _ = db.workshops.update(id, workshop => { workshop.members = members })
   })
 }
 
 test "nobody is in a workshop twice" {
-  expect members_differ(with_members(["ann", "bo", "cy"]), "shed")
-  expect not members_differ(with_members(["ann", "bo", each("ann", "bo")]), "shed")
+  expect fault_with_members("shed", ["ann", "bo", "cy"]) is none
+  expect fault_with_members("shed", ["ann", "bo", each("ann", "bo")]) == :member_twice
 }
 
 test "a player stays in the workshop while their bar is in play" {
-  expect players_are_members(with_members(["cy", "bo", "ann"]), ("shed", 2))
-  without_bo = with_members(["ann", "cy"])
-  expect players_are_members(without_bo, ("shed", 1))
-  expect not players_are_members(without_bo, ("shed", 2))
+  expect fault_with_members("shed", ["cy", "bo", "ann"]) is none
+  expect fault_with_members("shed", ["ann", "cy"]) == :player_gone
+  expect fault_with_members("den", ["ann"]) is none  // Its bar has ended.
 }
 
 test "no bar outlasts its workshop" {
-  expect not players_are_members(edited(db => db.workshops.remove("shed")), ("shed", each(1, 2)))
+  id = each("shed", "den")
+  expect fault_after(db => db.workshops.remove(id)) == :player_gone
 }
 
 test "bars are numbered from 1, and only the latest is in play" {
-  expect is_in_sequence(sample_state(), ("shed", each(1, 2)))
   in_play = sample_state().bars.get(("shed", 2)) else panic("the sample has a second bar")
-  expect not is_in_sequence(edited(db => db.bars.put(("shed", 3), in_play)), ("shed", 2))
-  number = each(0, 2)
-  ended = in_play.scrapped(in_play.changed_at)
-  expect not is_in_sequence(edited(db => db.bars.put(("idle", number), ended)), ("idle", number))
+  expect fault_after(db => db.bars.put(("shed", 3), in_play)) == :out_of_sequence
+  (number, ended) = (each(0, 2), in_play.scrapped(in_play.changed_at))
+  expect fault_after(db => db.bars.put(("idle", number), ended)) == :out_of_sequence
 }
 
 test "every seat has its player's order, on a finished bar too" {
   (number, seat) = (each(1, 2), each(0, 1))
-  expect is_dealt(sample_state(), ("shed", number))
-  expect not is_dealt(edited(db => db.orders.remove(("shed", number, seat))), ("shed", number))
+  expect fault_after(db => db.orders.remove(("shed", number, seat))) == :order_missing
   anothers = Private("cy", order.possible[0])
-  expect not is_dealt(
-    edited(db => db.orders.put(("shed", number, seat), anothers)),
-    ("shed", number),
-  )
+  expect fault_after(db => db.orders.put(("shed", number, seat), anothers)) == :order_missing
 }
 
 test "a bar's history replays to its steel" {
-  expect replays_to_its_steel(sample_state(), ("shed", each(1, 2)))
   kept = each(0, 1)
-  forgetful = edited(db => {
+  fault = fault_after(db => {
     _ = db.bars.update(("shed", 2), bar => bar.history.truncate(kept))
   })
 
-  expect not replays_to_its_steel(forgetful, ("shed", 2))
+  expect fault == :false_history
 }
 
 test "a new release starts on the rows that real play leaves" with scenarios {

@@ -8,6 +8,8 @@ import ./state { State }
 import ./workshop { Workshop }
 
 export mutation leave(user: User, edit db: State, id: Text) {
+  claim if succeeds { not access.is_member(db, user.id, id) }
+
   me = access.member(db, user, id)
   if is_on_bar(db, me, me.id) {
     fail calls.invalid("You're on the bar that's in play. You can leave once it has ended.")
@@ -19,6 +21,11 @@ export mutation leave(user: User, edit db: State, id: Text) {
     db.workshops.remove(id)
     _ = db.bars.remove_range(:under(id))
     _ = db.orders.remove_range(:under(id))
+
+    // So every other workshop's latest bar is as it was.
+    prove every other: Text {
+      other == id or db.bars.count_in(:under(other)) == (old db).bars.count_in(:under(other))
+    }
   }
 }
 

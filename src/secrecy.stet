@@ -96,7 +96,6 @@ pub type Write =
   | join(code: Text)
   | add_apprentice(id: Text)
 
-// The reply or refusal is the same, and so is every table that can be read without a check.
 pub fn writes_keep_secrets(
   edit db: State,
   user: User,
@@ -106,6 +105,43 @@ pub fn writes_keep_secrets(
 ) -> ProofOnly<Bool> fails nothing {
   claim result
 
+  // These two edit the orders, and take long enough to need a proof each, below.
+  if write is :start(_) | :leave(_) { return proof_only(true) }
+  ends_alike(edit db, user, edit tx, write, swap)
+}
+
+pub fn start_keeps_secrets(
+  edit db: State,
+  user: User,
+  edit tx: Tx,
+  deal: bars.Deal,
+  swap: Swap,
+) -> ProofOnly<Bool> fails nothing {
+  claim result
+
+  ends_alike(edit db, user, edit tx, :start(deal), swap)
+}
+
+pub fn leave_keeps_secrets(
+  edit db: State,
+  user: User,
+  edit tx: Tx,
+  id: Text,
+  swap: Swap,
+) -> ProofOnly<Bool> fails nothing {
+  claim result
+
+  ends_alike(edit db, user, edit tx, :leave(id), swap)
+}
+
+// The reply or refusal is the same, and so is every table that can be read without a check.
+fn ends_alike(
+  edit db: State,
+  user: User,
+  edit tx: Tx,
+  write: Write,
+  swap: Swap,
+) -> ProofOnly<Bool> {
   var other_tx = copy tx
   (reply, saved) = attempt(copy db, edit tx, user, write)
   swap_if_secret(edit db, user, swap)

@@ -174,32 +174,7 @@ pub State is saved_state.Stored {
   // A new release runs this on the rows that it finds, with an empty `before`, and won't start if
   // they're invalid. After that the proof above keeps them valid, so a change needn't walk them.
   fn invariants(before: State, after: State, edit checks: saved_state.Checks) {
-    if before.workshops.size() == 0 {
-      (ids, keys) = (after.workshops.all().keys(), after.bars.all().keys())
-      checks.guard_rule(
-        "nobody is in a workshop twice",
-        ids.all(id => consistency.members_differ(after, id)),
-      )
-      checks.guard_rule(
-        "a player stays in the workshop while their bar is in play",
-        keys.all(key => consistency.players_are_members(after, key)),
-      )
-      checks.guard_rule(
-        "bars are numbered from 1, and only the latest is in play",
-        keys.all(key => consistency.is_in_sequence(after, key)),
-      )
-      checks.guard_rule(
-        "every seat has its player's order",
-        keys.all(key => consistency.is_dealt(after, key)),
-      )
-      checks.guard_rule(
-        "a bar's history replays to its steel",
-        keys.all(key => consistency.replays_to_its_steel(after, key)),
-      )
-    }
-
-    proved require if consistency.is_valid(before) and checks.have_passed() {
-      consistency.is_valid(after)
-    }
+    fault = if before.workshops.size() == 0 { consistency.first_fault(after) } else { none }
+    checks.guard_rule(fault?.rule else "the rows agree with one another", fault is none)
   }
 }

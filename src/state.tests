@@ -183,3 +183,12 @@ test "a bar only changes by an allowed move, or the host's scrapping it" {
     current => current.bars.put(("shed", 1), each(new_bar, new_bar.scrapped(start))),
   )
 }
+
+// A start has no workshops before it. No table changes here, so no other rule objects.
+test "a start is refused if the rows disagree, and told which rule they break" {
+  var orphans = sample_state(), tx = saved_state.fake_tx("", start, 0)
+  orphans.workshops.clear()
+  saved_state.run_rules(orphans, orphans, edit tx)
+  expect tx.broken_rule.map(error => "{error.text()}")
+    == "a player stays in the workshop while their bar is in play"
+}
