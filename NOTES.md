@@ -21,8 +21,11 @@ The brief is silent on these. Each has the answer that the app gives today.
   blue 12–14, and gray from 15.
 - A quenched section ignores all later heat, and stays quenched.
 - Only its owner may quench a section.
-- Nobody moves out of turn, and a turn is one move.
+- Nobody moves out of turn, and a turn is one move. Nobody who still has a section to play for is
+  passed over, unless their turn is skipped.
+- The steel is always what the bar's history replays to.
 - Only the host starts a bar, and a workshop has one bar in play at a time.
+- Every member gets one seat on a new bar, and every seat is dealt its wanted colors.
 - Wanted colors never change once they're dealt, and nor does a bar that has ended.
 - An exact match scores one point. Nothing else scores.
 
@@ -33,7 +36,7 @@ The brief is silent on these. Each has the answer that the app gives today.
 - A **member** sees their workshop's people, invitation code, bars and standings. They see their own
   wanted colors, and nobody else's until that bar is finished.
 - The **host** also starts and scraps bars, adds apprentices, removes members and can hand over the
-  job. The host sees no more than any other member.
+  job. The host sees no more than any other member, and can't put another person in the workshop.
 - **Staff and admins** look after accounts. That gives them no way into a workshop.
 
 ## Other rules that you'd notice

@@ -10,30 +10,51 @@ Friends gather in a *workshop* by its invitation link, and play bar after bar, w
 
 It needs Node 22.15 or later, and no settings. Until you set up mail, the code for joining is printed in the terminal.
 
-Start reading at share/steel.stet for the heat, src/bar.stet for the turns, src/state.stet for what's saved, and src/access.stet for who may see it. The page is in site/src/.
+Start reading at share/steel.stet for the heat, src/bar.stet for the turns, src/state.stet for what's saved, src/consistency.stet for how the rows agree, and src/access.stet for who may see it. The page is in site/src/.
 
 ## What's proved
 Of every mutation, and every apprentice's move:
 - Heat never decreases, a quenched section never changes, and only its owner quenches a section.
 - A bar only changes by one move from the player who has the torch, by a skip after 90 seconds, or by the host's scrapping it. Once it has ended it doesn't change, and it's only deleted with its workshop.
-- Only the host starts a bar, which starts bare, and only when the one before it has ended.
-- An order of wanted colors belongs to the player in its seat, and never changes.
-- Apart from the host, nobody changes a workshop except by joining or leaving it themselves.
+- Only the host starts a bar, which starts bare, on its first turn, and only when the one before it has ended. It has one seat for each member, and so two sections.
+- Every seat is dealt an order of wanted colors, which belongs to its player and never changes.
+- A player stays in the workshop while their bar is in play, and only the latest bar can be in play.
+- Replaying a bar's history, as the page does to draw it, gives the steel that's saved.
+- Apart from the host, nobody changes a workshop except by joining or leaving it themselves. Not even the host can put another person in it, or delete it while another is there. Nobody is in it twice, and its bars go when it does.
 
 Of the game's own functions:
 - A torch adds three heat, and one on each side, except to quenched steel. Every move that the rules allow passes the check on moves, and no other does.
-- Each heat has the color of its posted band, and an order scores one point for each section that's in its wanted band.
-- Every move takes the bar nearer its end, and it doesn't finish before the last round while anyone can still change a color.
+- A move adds just itself to the history, and starts the 90 seconds again. The torch goes to the very next player who can still change a color, and no round is jumped. A bar finishes just when there's nobody left to take a turn in its ten rounds.
+- The first turn passes to the next member with each bar.
+- Each heat has the color of its posted band, and a player scores one point for each of their own two sections that's in the band wanted there.
+
+Of the replies:
+- A start, a move or a scrap is accepted just when it passes its checks, and the move that's played is the one that was sent.
+- A workshop's details, bars and standings are sent to its members and nobody else, and your list has just your own workshops. Joining takes that workshop's code.
+- A member is sent the saved bar, with each wanted color that they may see on its own section.
+- The standings list everyone who has finished a bar once, with the totals from just their own seats on finished bars. The highest comes first, and equal points share a place.
 
 Of secrets:
-- Until a bar is finished, someone else's order makes no difference to what the queries for a bar and for the standings send you. Only two functions can open an order, and each opens only your own, or those of a finished bar. What people and apprentices give away by their moves is part of the game.
+- Until a bar is finished, someone else's order makes no difference to what any of the game's queries or mutations sends you, even as a refusal. Nor does it change the workshops, bars or names that your mutation saves. That holds for rivals and the host too.
+- Only two functions can open an order, and each opens only your own, or those of a finished bar.
+
+### Where the proofs stop
+- They take Stet's store and sign-in on trust, and say nothing of a call that panics.
+- That the rows agree with one another is proved of an empty server, and of every change from there. Rows that another release saved are checked at the start, as below.
+- They end at the server's reply. Of the page's code, only what's in share/ is proved.
+- The proofs of secrecy cover the routes that src/secrecy.stet names, so add any new one there. They leave out the account routes, and how long a reply takes. What people and apprentices give away by their moves is part of the game.
+
+## What's checked as it runs
+- That only staff can set someone else's name, at every change. This isn't proved.
+- That the rows which a new release finds agree with one another, as src/consistency.stet says. If they don't, it won't start, and its log names the rule.
 
 ## What's only tested
-- Everything that the page shows, and adding up the standings.
-- That strangers can't see into a workshop, that joining takes its code, and the rules for leaving.
-- That no other route reveals an order. This is tested for onlookers, admins and visitors.
-- Who sits where, and how well an apprentice plays.
-- Races, out-of-date screens, lost replies, crashes and restarts.
+- Everything that the page shows, and looking up people's names.
+- That no other route reveals an order, or lets a stranger into a workshop. For orders, this is tested for rivals, the host, onlookers, admins and visitors.
+- That each seat's order is drawn by itself, with one light color and one dark.
+- That joining, leaving, removing and handing over are accepted when they should be, that a removal changes the code, and that a code can be typed loosely.
+- That an apprentice takes its turn, and how well it plays.
+- Races, lost replies, crashes and restarts.
 
 ## Stet's parts
 The page uses the look, data_table, dialog, menus, toasts, avatar and icons. It leaves out shortcuts, since the sections are radio buttons that the arrow keys already move along; tabs, since the moves and the standings fit side by side; and tooltips, since a phone has no hover.
