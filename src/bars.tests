@@ -1,9 +1,10 @@
 import tasks
-import server/scenarios { kill, start, wait }
+import server/scenarios { TestClient, kill, start, wait }
 import ./account { joined }
-import ./friends { at_first_bar, gather, quench_all }
+import ./friends { Friends, at_first_bar, gather, quench_all }
 import ./main { play }
 import ./bar_views
+import ./departures
 import ./order
 import ./workshops
 
@@ -157,6 +158,32 @@ test "finishing a bar shows every order, and the next player goes first on the n
     second = shed.seen_by(shed.ann)
     expect second.players.map(player => player.name) == ["Bo", "Cy", "Ann"]
     expect second.sections.count(it => it.wanted is not none) == 2
+  })
+}
+
+// Starts a bar and scraps it. Returns its players, in turn order.
+fn seating_of(shed: Friends, host: TestClient, number: Int) -> List<Text> {
+  host.send(Server.bars.start(shed.id, number))
+  host.send(Server.bars.scrap(shed.id, number))
+  shed.seen_by(host).players.map(player => player.name)
+}
+
+test "nobody goes first twice running because someone has joined" {
+  play(() => {
+    shed = gather()
+    expect [1, 2, 3, 4].map(number => copy seating_of(shed, shed.ann, number)[0])
+      == ["Ann", "Bo", "Cy", "Ann"]
+    _ = shed.welcome("Di")
+    expect seating_of(shed, shed.ann, 5) == ["Bo", "Cy", "Di", "Ann"]
+  })
+}
+
+test "nobody loses their go at the first turn because someone has left" {
+  play(() => {
+    shed = gather()
+    expect seating_of(shed, shed.ann, 1) == ["Ann", "Bo", "Cy"]
+    shed.ann.send(Server.departures.leave(shed.id))
+    expect seating_of(shed, shed.bo, 2) == ["Bo", "Cy"]
   })
 }
 
