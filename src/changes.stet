@@ -67,6 +67,23 @@ pub fn members_are_seated(before: State, after: State) -> Bool {
   })
 }
 
+// Whoever went first on one bar goes last on the next. If they've left, the first turn goes to
+// whoever was next in line.
+pub fn first_turn_passes(before: State, after: State) -> Bool {
+  after.bars.all_changes(before.bars, ((id, number), old_bar, new_bar) => {
+    (none, some(bar)) = (old_bar, new_bar) else return true
+    if number <= 1 { return true }
+    previous = before.bars.get((id, number - 1)) else return false
+    workshop = before.workshops.get(id) else return false
+    if workshop.members.has(previous.players[0]) {
+      return bar.players.last() == previous.players[0]
+    }
+
+    next_in_line = previous.players.first_where(player_id => workshop.members.has(player_id))
+    next_in_line is none or bar.players.first() == next_in_line
+  })
+}
+
 pub fn bars_stay(before: State, after: State) -> Bool {
   after.bars.all_changes(
     before.bars,

@@ -134,6 +134,12 @@ pub State is saved_state.Stored {
     )
     proved require kept_seats
 
+    kept_first_turn = tx.keeps_rule(
+      "the first turn passes on with each bar",
+      changes.first_turn_passes(before, after),
+    )
+    proved require kept_first_turn
+
     kept_bars =
       tx.keeps_rule("a bar is only deleted with its workshop", changes.bars_stay(before, after))
     proved require kept_bars

@@ -38,8 +38,12 @@ pub fn sample_state() -> State {
 }
 
 // Returns the first rule that `user_id` would break by making this edit to the sample, if any.
-fn broken_rule(user_id: Str, role: Int = 0, make_edit: fn(edit State)) -> Text? {
-  before = sample_state()
+fn broken_rule(
+  user_id: Str,
+  role: Int = 0,
+  before: State = sample_state(),
+  make_edit: fn(edit State),
+) -> Text? {
   var after = copy before, tx = saved_state.fake_tx(user_id, start, role)
   make_edit(edit after)
   saved_state.run_rules(before, after, edit tx)
@@ -47,7 +51,7 @@ fn broken_rule(user_id: Str, role: Int = 0, make_edit: fn(edit State)) -> Text? 
 }
 
 fn is_allowed(user_id: Str, role: Int = 0, make_edit: fn(edit State)) -> Bool {
-  broken_rule(user_id, role, make_edit) is none
+  broken_rule(user_id, role: role, make_edit) is none
 }
 
 // The same as `broken_rule`, for replacing the bar that's in play.
@@ -139,6 +143,30 @@ test "a new bar has one seat for each member" {
   expect broken_by_starting(Bar(["bo", "ann"], start)) is none
   players: List<Text> = each(["ann", "ann"], ["ann", "cy"], ["ann", "bo", "ann"])
   expect broken_by_starting(Bar(players, start)) == "a new bar has one seat for each member"
+}
+
+// Ann went first on the den's last bar, and Cinder second.
+test "the first turn passes on with each bar" {
+  (cinder, rule) = (apprentice.ids[0], "the first turn passes on with each bar")
+  expect broken_by_seating([cinder, "ann"]) is none
+  expect broken_by_seating(["ann", cinder]) == rule
+  expect broken_by_seating([cinder, "bo"]) is none
+  expect broken_by_seating(["bo", cinder]) == rule
+}
+
+// The same as `broken_rule`, for starting the den's second bar when these are its members.
+fn broken_by_seating(players: [Text]) -> Text? {
+  host_id =
+    players.first_where(id => not apprentice.is_apprentice(id)) else panic("one is a person")
+  var before = sample_state()
+  before.workshops.put("den", Workshop {
+    ..anns_workshop,
+    code: "DDDD-DDDD",
+    host_id,
+    members: players,
+  })
+
+  broken_rule(host_id, before: before, current => current.bars.put(("den", 2), Bar(players, start)))
 }
 
 test "wanted colors are dealt to their player as a bar begins, and never change" {
