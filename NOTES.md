@@ -42,7 +42,8 @@ The brief is silent on these. Each has the answer that the app gives today.
 ## Other rules that you'd notice
 - A workshop holds up to six, and a bar needs at least two.
 - Sections are dealt round like cards, so your two are never side by side. The first turn, and with
-  it the first section, passes to the next member with each bar.
+  it the first section, passes to the next member with each bar. If whoever last had it has left, it
+  goes to whoever was next in line on that bar.
 - Everyone is dealt one light color (straw or brown) and one dark (purple or blue), in either order.
 - Any section can be torched, even a quenched one, which still warms its neighbors.
 - Once both of your sections are quenched or gray, you take no more turns on that bar.

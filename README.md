@@ -17,6 +17,7 @@ Of every mutation, and every apprentice's move:
 - Heat never decreases, a quenched section never changes, and only its owner quenches a section.
 - A bar only changes by one move from the player who has the torch, by a skip after 90 seconds, or by the host's scrapping it. Once it has ended it doesn't change, and it's only deleted with its workshop.
 - Only the host starts a bar, which starts bare, on its first turn, and only when the one before it has ended. It has one seat for each member, and so two sections.
+- Whoever went first on one bar goes last on the next. If they've left, the first turn goes to whoever was next in line.
 - Every seat is dealt an order of wanted colors, which belongs to its player and never changes.
 - A player stays in the workshop while their bar is in play, and only the latest bar can be in play.
 - Replaying a bar's history, as the page does to draw it, gives the steel that's saved.
@@ -25,7 +26,7 @@ Of every mutation, and every apprentice's move:
 Of the game's own functions:
 - A torch adds three heat, and one on each side, except to quenched steel. Every move that the rules allow passes the check on moves, and no other does.
 - A move adds just itself to the history, and starts the 90 seconds again. The torch goes to the very next player who can still change a color, and no round is jumped. A bar finishes just when there's nobody left to take a turn in its ten rounds.
-- The first turn passes to the next member with each bar.
+- Turns go round in the order that the members joined.
 - Each heat has the color of its posted band, and a player scores one point for each of their own two sections that's in the band wanted there.
 
 Of the replies:

@@ -28,8 +28,9 @@ pub Deal is backend.Change {
         and workshop.members.size >= fewest_players
         and old db.is_next_bar(@workshop_id, @number))
     claim if succeeds {
+      last_players = (old db).bars.row((@workshop_id, @number - 1))?.players else []
       db.bars.row((@workshop_id, @number))?.players
-        == db.workshops.row(@workshop_id)?.seating(@number)
+        == db.workshops.row(@workshop_id)?.seating(last_players)
     }
 
     host = access.host(db, user, @workshop_id, "start a bar")
@@ -41,7 +42,7 @@ pub Deal is backend.Change {
       fail calls.invalid("A bar needs at least {fewest_players} toolmakers.")
     }
 
-    players = host.workshop.seating(@number)
+    players = host.workshop.seating(db.bars.get((@workshop_id, @number - 1))?.players else [])
     db.bars.insert((@workshop_id, @number), Bar(players, tx.now))
     @hand_out(edit db.orders, players)
 

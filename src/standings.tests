@@ -64,12 +64,12 @@ test "the standings count only the bars that each person was on, in this worksho
     shed.ann.send(Server.departures.leave(shed.id))
     shed.bo.send(Server.bars.start(shed.id, 2))
     for position, player in [
-      copy shed.cy,
-      copy di,
       copy shed.bo,
       copy shed.cy,
       copy di,
       copy shed.bo,
+      copy shed.cy,
+      copy di,
     ] {
       shed.move(player, :quench(position))
     }

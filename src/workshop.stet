@@ -46,14 +46,22 @@ pub fn Workshop.without(self, id: Str) -> Workshop? {
   Workshop { ..self, host_id, members }
 }
 
-// The players of a bar, in turn order. Going first passes to the next member with each bar.
-pub fn Workshop.seating(self, bar_number: Int) -> List<Text> {
-  claim result.size == @members.size
+// The players of the next bar in turn order, given those of the last, if there was one.
+pub fn Workshop.seating(self, last_players: [Text]) -> List<Text> {
   claim is_permutation(result, @members)
-  claim every seat in 0..@members.size {
-    result[seat] == @members[(bar_number - 1 + seat).floor_mod(@members.size)]
-  }
 
-  first = (bar_number - 1).floor_mod(@members.size)
+  // Turns go round in the order that people joined.
+  claim any first in 0..@members.size { result == @members[first..] + @members[..first] }
+  claim if last_players.is_empty() { result == @members }
+
+  first = @first_to_play(last_players)
   @members[first..] + @members[..first]
+}
+
+// This goes by who went first last time, and not by the bar's number, since members come and go.
+fn Workshop.first_to_play(self, last_players: [Text]) -> Size {
+  opener = last_players.first() else return 0
+  if @members.find(opener) is some(place) { return (place + 1) % @members.size }
+  next_in_line = last_players.first_where(id => @members.has(id)) else return 0
+  @members.find(next_in_line) else panic("they're a member")
 }
