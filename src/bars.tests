@@ -1,10 +1,11 @@
 import tasks
-import server/scenarios { TestClient, kill, start, wait }
+import server/scenarios { TestClient, kill, start, stored_rows, wait }
 import ./account { joined }
 import ./friends { Friends, at_first_bar, gather, quench_all }
 import ./main { play }
 import ./bar_views
 import ./departures
+import ./membership
 import ./order
 import ./workshops
 
@@ -31,6 +32,40 @@ test "a host can't play alone" {
     id = ann.send(Server.workshops.open("The Shed"))
     expect ann.send(Server.bars.start(id, 1)) fails e
       and e.message == "A bar needs at least 2 toolmakers."
+  })
+}
+
+fn start_and_scrap(shed: Friends, first: Int, last: Int) {
+  for number in first..=last {
+    shed.ann.send(Server.bars.start(shed.id, number))
+    shed.ann.send(Server.bars.scrap(shed.id, number))
+    wait(1s)
+  }
+}
+
+test "a person can start 1,000 bars in a day, and a workshop holds 2,000" {
+  set_time_limit(5m)
+  play(() => {
+    shed = gather()
+    start_and_scrap(shed, 1, 1000)
+    expect shed.ann.send(Server.bars.start(shed.id, 1001)) fails e
+      and e.message.starts_with("You've started 1,000 bars")
+    garage_id = shed.bo.send(Server.workshops.open("Bo's Garage"))
+    shed.bo.send(Server.membership.add_apprentice(garage_id))
+    shed.bo.send(Server.bars.start(garage_id, 1))
+
+    wait(48h)
+    start_and_scrap(shed, 1001, 2000)
+    wait(48h)
+    expect shed.ann.send(Server.bars.start(shed.id, 2001)) fails e
+      and e.message.starts_with("This workshop has had 2,000 bars")
+
+    // The last to leave deletes them all, in one change.
+    for member in [copy shed.ann, shed.bo, shed.cy] {
+      member.send(Server.departures.leave(shed.id))
+    }
+
+    expect stored_rows("bars").size == 1
   })
 }
 

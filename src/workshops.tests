@@ -1,8 +1,10 @@
 import test_tabs { css, open_tab }
 import server/scenarios { becomes_true }
 import ./account { join_by_form, joined }
-import ./friends { at_first_bar }
+import ./departures
+import ./friends { at_first_bar, gather }
 import ./main { play }
+import ./membership
 
 test "the first screen lists your own workshops, newest first" with scenarios, test_tabs {
   play(() => {
@@ -27,6 +29,24 @@ test "a workshop needs a name" with scenarios, test_tabs {
     tab.type("Workshop name", " ")
     tab.click("Open workshop")
     expect tab.is_visible("Enter a name of up to 40 characters.")
+  })
+}
+
+test "a person can be in 100 workshops, and has to leave one to open or join another"
+    with scenarios {
+  play(() => {
+    (shed, di) = (gather(), joined("Di"))
+    (opening, joining) = (Server.workshops.open("Di's Den"), Server.membership.join(shed.code))
+    ids = List.filled_by(100, _ => di.send(opening))
+    for call in [copy opening, copy joining] {
+      expect di.send(call) fails e and e.message.starts_with("You're in 100 workshops")
+    }
+
+    di.send(Server.departures.leave(ids[0]))
+    expect di.send(joining) == shed.id
+    expect di.send(joining) == shed.id  // Her own invitation still leads there.
+    expect di.send(Server.workshops.mine()).size == 100
+    _ = shed.ann.send(opening)
   })
 }
 
