@@ -1,5 +1,6 @@
 // How the saved rows may change. `State.rules` holds every mutation and job to each of these.
 import server/saved_state { Tx }
+import ../share/limits { most_bars, most_workshops }
 import ../share/steel { Section }
 import ./apprentice
 import ./bar { Bar }
@@ -97,6 +98,21 @@ pub fn orders_are_dealt_once(before: State, after: State) -> Bool {
     bar = after.bars.get((id, number)) else return false
     not before.bars.has((id, number)) and bar.players.get(seat) == dealt.owner
   })
+}
+
+// ## Limits
+// Each limits what's added, so rows that are already over it can still be used.
+
+// People only join by themselves, so no other person's count can have grown.
+pub fn workshops_are_limited(before: State, after: State, tx: Tx) -> Bool {
+  after.workshop_count(tx.user_id) <= max(most_workshops, before.workshop_count(tx.user_id))
+}
+
+pub fn bars_are_limited(before: State, after: State) -> Bool {
+  after.bars.all_changes(
+    before.bars,
+    ((_, number), old_bar, _) => old_bar is not none or number <= most_bars,
+  )
 }
 
 // ## Playing

@@ -42,6 +42,11 @@ pub fn State.is_next_bar(self, workshop_id: Str, number: Int) -> Bool {
   number == 1 or (@bars.get((workshop_id, number - 1)) is some(last) and last.status != :in_play)
 }
 
+// How many workshops this person is in.
+pub fn State.workshop_count(self, person_id: Text) -> Int {
+  @workshops.count_by(it => it.member, person_id)
+}
+
 pub data WorkshopIndexes { code: store.Index<Text>, member: store.Index<Text> }
 
 pub WorkshopIndexes is store.Indexes<Text, Workshop> {
@@ -149,6 +154,18 @@ pub State is saved_state.Stored {
       changes.orders_are_dealt_once(before, after),
     )
     proved require kept_orders
+
+    kept_workshop_limit = tx.keeps_rule(
+      "nobody joins more workshops than the limit",
+      changes.workshops_are_limited(before, after, tx),
+    )
+    proved require kept_workshop_limit
+
+    kept_bar_limit = tx.keeps_rule(
+      "no workshop gets more bars than the limit",
+      changes.bars_are_limited(before, after),
+    )
+    proved require kept_bar_limit
 
     kept_heat = tx.keeps_rule("heat never decreases", changes.heat_stays(before, after))
     proved require kept_heat

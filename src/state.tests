@@ -181,6 +181,36 @@ test "wanted colors are dealt to their player as a bar begins, and never change"
   expect not is_allowed("ann", current => current.orders.remove(("shed", 2, 0)))
 }
 
+test "nobody joins more workshops than the limit, but someone who is over it can carry on" {
+  count = each(99, 100, 150)
+  var before = sample_state()
+  for i in 0..count {
+    before.workshops.put("{i}", Workshop {
+      name: "Den",
+      code: "{i}",
+      host_id: "cy",
+      members: ["cy"],
+    })
+  }
+
+  joined = anns_workshop.with_member("cy")
+  expect broken_rule("cy", before: before, current => current.workshops.put("shed", joined))
+    == if count == 99 { none } else { "nobody joins more workshops than the limit" }
+  expect broken_rule("cy", before: before, current => current.workshops.remove("0")) is none
+}
+
+test "no workshop gets more bars than the limit" {
+  count = each(1999, 2000)
+  var before = sample_state()
+  ended = Bar(["bo", "ann"], start).scrapped(start)
+  for number in 1..=count { before.bars.put(("idle", number), ended) }
+  expect broken_rule(
+    "ann",
+    before: before,
+    current => current.bars.put(("idle", count + 1), new_bar),
+  ) == if count == 1999 { none } else { "no workshop gets more bars than the limit" }
+}
+
 test "heat never decreases" {
   expect broken_by_saving("ann", with_section(0, Section { heat: 2 })) == "heat never decreases"
 }
