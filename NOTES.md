@@ -11,6 +11,10 @@ The brief is silent on these. Each has the answer that the app gives today.
   the limit, players who torch only quenched steel could go on forever.
 - **What if someone walks away?** After 90 seconds anyone else in the workshop may skip their turn.
   The host may also scrap the bar, even one that they're losing, so choose a host whom you trust.
+- **How much may one account save?** A person can be in 100 workshops and start 1,000 bars a day, and
+  a workshop holds 2,000 bars, after which its friends need a new one. Without limits, anyone who
+  creates an account could fill the server. They're in share/limits.stet. The day's count includes
+  starts that were refused, and a restart clears it.
 
 ## Rules that always hold
 ### The steel

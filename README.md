@@ -22,6 +22,7 @@ Of every mutation, and every apprentice's move:
 - A player stays in the workshop while their bar is in play, and only the latest bar can be in play.
 - Replaying a bar's history, as the page does to draw it, gives the steel that's saved.
 - Apart from the host, nobody changes a workshop except by joining or leaving it themselves. Not even the host can put another person in it, or delete it while another is there. Nobody is in it twice, and its bars go when it does.
+- Nobody opens or joins a workshop once they're in 100, and no workshop gets more than 2,000 bars.
 
 Of the game's own functions:
 - A torch adds three heat, and one on each side, except to quenched steel. Every move that the rules allow passes the check on moves, and no other does.
@@ -54,6 +55,7 @@ Of secrets:
 - That no other route reveals an order, or lets a stranger into a workshop. For orders, this is tested for rivals, the host, onlookers, admins and visitors.
 - That each seat's order is drawn by itself, with one light color and one dark.
 - That joining, leaving, removing and handing over are accepted when they should be, that a removal changes the code, and that a code can be typed loosely.
+- That a person can start only 1,000 bars in a day.
 - That an apprentice takes its turn, and how well it plays.
 - Races, lost replies, crashes and restarts.
 

@@ -10,5 +10,6 @@ pub const patience = 90s
 
 // Anyone can create an account, so these keep one from filling the server. A workshop's bars are
 // also deleted in one change, and all read for its standings.
-pub const most_workshops = 100  // that a person is in
-pub const most_bars = 2_000     // in a workshop
+pub const most_workshops = 100       // that a person is in
+pub const most_bars = 2_000          // in a workshop
+pub const most_daily_starts = 1_000  // by one person

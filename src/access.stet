@@ -3,6 +3,7 @@
 import calls
 import server/backend { Tx, User }
 import server/private_rows
+import ../share/limits { most_workshops }
 import ./bar { Bar }
 import ./invitation_code
 import ./order { Order }
@@ -64,6 +65,13 @@ pub fn invited_to(db: State, code: Str) -> (Text, Workshop) {
   db.workshops.find(it => it.code, invitation_code.tidy(code)) else fail calls.not_found(
     "No workshop has that code. It may have changed, so ask your friend for it again."
   )
+}
+
+// Call this before someone opens or joins a workshop.
+pub fn check_may_enter_another(db: State, user: User) {
+  if db.workshop_count(user.id) >= most_workshops {
+    fail calls.invalid("You're in {most_workshops} workshops, which is the limit. Leave one first.")
+  }
 }
 
 // ## Bars

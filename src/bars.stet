@@ -2,17 +2,26 @@
 import calls
 import server/backend { After, Tx, User }
 import server/private_rows { Private }
+import server/rate
 import server/store
-import ../share/limits { fewest_players, most_players }
+import ../share/limits { fewest_players, most_bars, most_daily_starts, most_players }
 import ../share/steel { Move }
 import ./access
 import ./bar { Bar }
 import ./order { Order }
 import ./state { State }
 
+const starts = rate.Rate { name: "starts", n: most_daily_starts, per: 24h }
+
 // `number` is the bar that the host means to start, so a press that arrives late can't start
 // another. A transaction can't draw random numbers, so an order is drawn for every seat first.
-export mutation start(_user: User, id: Text, number: Int) -> After<Deal, ()> {
+export mutation start(user: User, id: Text, number: Int) -> After<Deal, ()> {
+  if not rate.spend(starts, user.id, 1) {
+    fail calls.invalid(
+      "You've started {most_daily_starts.with_commas()} bars in a day. Try again tomorrow."
+    )
+  }
+
   var orders = List<Order>()
   for _ in 0..most_players { orders.push(order.draw()) }
   After(Deal { workshop_id: id, number, orders })
@@ -26,6 +35,7 @@ pub Deal is backend.Change {
       == (old db.workshops.row(@workshop_id) is some(workshop)
         and workshop.host_id == user.id
         and workshop.members.size >= fewest_players
+        and @number <= most_bars
         and old db.is_next_bar(@workshop_id, @number))
     claim if succeeds {
       last_players = (old db).bars.row((@workshop_id, @number - 1))?.players else []
@@ -36,6 +46,12 @@ pub Deal is backend.Change {
     host = access.host(db, user, @workshop_id, "start a bar")
     if not db.is_next_bar(@workshop_id, @number) {
       fail calls.invalid("Another bar has been started since your screen was drawn.")
+    }
+
+    if @number > most_bars {
+      fail calls.invalid(
+        "This workshop has had {most_bars.with_commas()} bars. Open another to play on."
+      )
     }
 
     if host.workshop.members.size < fewest_players {

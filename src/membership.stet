@@ -34,6 +34,7 @@ export mutation join(user: User, edit db: State, code: Text) -> Text {
   (id, saved) = access.invited_to(db, code)
   if not saved.members.has(user.id) {
     check_has_room(saved)
+    access.check_may_enter_another(db, user)
     db.workshops.put(id, saved.with_member(user.id))
   }
 

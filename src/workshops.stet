@@ -84,6 +84,7 @@ pub data Opening { name: WorkshopName, code: Text }
 
 pub Opening is backend.Change {
   fn save(self, user: User, edit db: State, edit tx: Tx) -> Text {
+    access.check_may_enter_another(db, user)
     id = tx.new_id()
     db.workshops.insert(id, Workshop {
       name: @name,
