@@ -41,6 +41,25 @@ test "a code can be typed loosely, and a wrong one is explained" with test_tabs 
   })
 }
 
+// At this pace it takes about six months to find any one of a thousand workshops.
+test "one account can only guess about 50 codes a second, and doesn't hold up the others" {
+  play(() => {
+    (shed, mal, di) = (gather(), joined("Mal"), joined("Di"))
+    started_at = Clock.now()
+    is_looking = each(true, false)
+    replies = tasks.map_index(1000, i => if is_looking {
+      mal.post_call(Server.membership.invitation("AAAA-{i}"))
+    } else {
+      mal.post_call(Server.membership.join("AAAA-{i}"))
+    })
+
+    answered = replies.count(reply => reply.status() == 404)
+    expect 250 <= answered <= 251 + (Clock.now() - started_at).ms() / 20
+    expect replies.count(reply => reply.status() == 429) == 1000 - answered
+    expect di.send(Server.membership.join(shed.code)) == shed.id
+  })
+}
+
 test "joining twice takes one place" {
   play(() => {
     shed = gather()
