@@ -5,7 +5,7 @@ import server/two_worlds
 import ./account { joined, signed_in }
 import ./apprentice
 import ./departures
-import ./main { play }
+import ./main { play_unthrottled }
 import ./people { invited }
 import ./workshops
 import ./membership
@@ -15,7 +15,7 @@ import ./bars
 // each export by itself. What the app is meant to share is listed here.
 test "each route keeps users apart" with scenarios {
   set_time_limit(5m)
-  access_test.run(play, set_up_users, [
+  access_test.run(play_unthrottled, set_up_users, [
     :shared("/_calls/account/join"),
     :shared("/_calls/reset/*"),
     :shared_input("/_calls/membership/*", "code"),  // An invitation works for whoever has it.
@@ -26,7 +26,7 @@ test "each route keeps users apart" with scenarios {
 // a secret, and fails if any route then sends an outsider something different.
 test "only staff can tell what a member's email address is" with scenarios {
   set_time_limit(5m)
-  two_worlds.run(play, worlds => {
+  two_worlds.run(play_unthrottled, worlds => {
     (admin, (bo, _)) = (signed_in("admin"), invited("bo"))
     _ = worlds.secretly_either(
       owner: admin,
@@ -83,5 +83,5 @@ fn set_up_workshop(host: TestClient, friend: TestClient, name: Str) {
 
 test "no request breaks a rule or panics" (seed: request_search.Seed) with scenarios {
   set_time_limit(10m)
-  request_search.run(play, seed, set_up_users)
+  request_search.run(play_unthrottled, seed, set_up_users)
 }

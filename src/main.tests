@@ -2,8 +2,14 @@
 import server/scenarios
 import ./account { joined }  // so that stet eval has these
 
-// Starts the server and runs a scene. Put any settings that the server needs here, as in "LIMIT=5".
-pub fn play(scene: fn()) {
+// Starts the server and runs a scene.
+pub fn play(scene: fn()) { play_with([], scene) }
+
+// For a test that searches the routes. It would take a 429 for a route's answer, and miss a leak.
+pub fn play_unthrottled(scene: fn()) { play_with(["CALLS_PER_SECOND=1000000"], scene) }
+
+// Put any settings that the server always needs here, as in "LIMIT=5".
+fn play_with(more_settings: [Str], scene: fn()) {
   settings: [Str] = [
     "ADMIN_EMAIL=admin@example.com",
     "ADMIN_PASSWORD=a-password",
@@ -12,5 +18,5 @@ pub fn play(scene: fn()) {
     "SITE_URL=https://app.example",
   ]
 
-  scenarios.run(main, settings: settings, scene)
+  scenarios.run(main, settings: settings + more_settings, scene)
 }

@@ -5,7 +5,7 @@ import ./account { joined, signed_in }
 import ./bars
 import ./departures
 import ./friends { Friends, gather }
-import ./main { play }
+import ./main { play_unthrottled }
 import ./membership
 import ./order { Order }
 
@@ -13,7 +13,7 @@ import ./order { Order }
 // added later. In this one the whole deal differs, so it's for people who aren't on the bar.
 test "nothing that an onlooker can call depends on the orders that were dealt" with scenarios {
   set_time_limit(5m)
-  two_worlds.run(play, worlds => {
+  two_worlds.run(play_unthrottled, worlds => {
     shed = gather()
     (latecomer, admin) = (joined("Di"), signed_in("admin"))
     _ = worlds.secretly_either(
@@ -38,7 +38,7 @@ fn deal(shed: Friends, numbers: [Int]) -> Reply {
 test "nothing that a rival or the host can call depends on another player's order" with scenarios {
   set_time_limit(5m)
   is_scrapped = each(false, true)
-  two_worlds.run(play, worlds => {
+  two_worlds.run(play_unthrottled, worlds => {
     shed = gather()
     others = Order { first: :brown, second: :blue }
     _ = worlds.secretly_either(
