@@ -41,6 +41,20 @@ test "a code can be typed loosely, and a wrong one is explained" with test_tabs 
   })
 }
 
+test "a code or a link works after a mail or a chat app has changed it" {
+  play(() => {
+    (shed, di) = (gather(), joined("Di"))
+    pasted: Text = each(
+      shed.code.replace("-", "–"),
+      "{shed.code}\u{a0}",
+      "https://app.example/join/{shed.code}/",
+      "https://app.example/join/{shed.code}?fbclid=IwAR2",
+    )
+
+    expect di.send(Server.membership.join(pasted)) == shed.id
+  })
+}
+
 // At this pace it takes about six months to find any one of a thousand workshops.
 test "one account can only guess about 50 codes a second, and doesn't hold up the others" {
   play(() => {
