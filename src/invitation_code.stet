@@ -10,15 +10,24 @@ pub fn draw() -> Text {
   tidy(letters)
 }
 
-// Puts what someone typed in the form that's saved, whatever its case, spaces and hyphens. A
+// Puts what someone typed in the form that's saved, whatever its case, spaces and punctuation. A
 // whole invitation link works too.
 pub fn tidy(typed: Str) -> Text {
-  code = typed.cut_last('/').1 else typed
-  letters = code.trim().upper_ascii().replace("-", "").replace(" ", "")
+  path = typed.cut('#').0.cut('?').0
+  letters = path.split('/').list().map(letters_of).last_where(it => not it.is_empty()) else ""
   front = letters.first_bytes(4)
   "{front}-{letters[front.size..]}"
 }
 
+fn letters_of(text: Str) -> Text {
+  var letters = ""
+  for byte in text.upper_ascii().bytes {
+    if byte is 'A'..='Z' | '0'..='9' { letters.push(byte) }
+  }
+
+  letters
+}
+
 expect tidy(each("K7QM-2X9D", "k7qm2x9d", " k7qm 2x9d\n")) == "K7QM-2X9D"
 expect tidy("https://app.example/join/K7QM-2X9D") == "K7QM-2X9D"
-expect tidy("") == "-" and tidy("aéé") == "Aé-é"
+expect tidy("") == "-" and tidy("aéé") == "A-"
