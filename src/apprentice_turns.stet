@@ -18,7 +18,7 @@ pub fn start(edit router: backend.Router) {
 }
 
 // The change counts as the apprentice's own, so it's held to the same rules as a person's move.
-fn take_turn(edit db: State, edit tx: Tx, operator: Operator, key: BarKey) {
+pub fn take_turn(edit db: State, edit tx: Tx, operator: Operator, key: BarKey) {
   saved = db.bars.get(key) else panic("a bar that's due is there")
   player_id = saved.torch_holder() else panic("a bar that's due is in play")
   if not (db.workshops.get(key.0) is some(workshop) and workshop.members.has(player_id)) {

@@ -4,14 +4,16 @@ import calls
 import error
 import server/backend { Now, Tx, User }
 import server/private_rows { Private }
+import server/saved_state { Operator }
 import ../share/steel { Move }
+import ./apprentice_turns
 import ./bar_views
 import ./bars
 import ./departures
 import ./membership
 import ./order { Order }
 import ./standings
-import ./state { State }
+import ./state { BarKey, State }
 import ./workshops
 
 // Another order, and the place where it's to be put.
@@ -29,7 +31,7 @@ pub fn latest_keeps_secrets(
   claim result
 
   before = outcome(() => bar_views.latest(user, db, now, id))
-  swap_if_secret(edit db, user, swap)
+  swap_if_secret(edit db, user.id, swap)
   after = outcome(() => bar_views.latest(user, db, now, id))
   proof_only(identical(before, after))
 }
@@ -45,7 +47,7 @@ pub fn numbered_keeps_secrets(
   claim result
 
   before = outcome(() => bar_views.numbered(user, db, now, id, number))
-  swap_if_secret(edit db, user, swap)
+  swap_if_secret(edit db, user.id, swap)
   after = outcome(() => bar_views.numbered(user, db, now, id, number))
   proof_only(identical(before, after))
 }
@@ -55,7 +57,7 @@ pub fn standings_keep_secrets(edit db: State, user: User, id: Text, swap: Swap) 
   claim result
 
   before = outcome(() => standings.list(user, db, id))
-  swap_if_secret(edit db, user, swap)
+  swap_if_secret(edit db, user.id, swap)
   after = outcome(() => standings.list(user, db, id))
   proof_only(identical(before, after))
 }
@@ -74,7 +76,7 @@ pub fn workshops_keep_secrets(
     outcome(() => workshops.details(user, db, id)),
     outcome(() => membership.invitation(user, db, code)),
   )
-  swap_if_secret(edit db, user, swap)
+  swap_if_secret(edit db, user.id, swap)
   after = (
     outcome(() => workshops.mine(user, db)),
     outcome(() => workshops.details(user, db, id)),
@@ -144,7 +146,7 @@ fn ends_alike(
 ) -> ProofOnly<Bool> {
   var other_tx = copy tx
   (reply, saved) = attempt(copy db, edit tx, user, write)
-  swap_if_secret(edit db, user, swap)
+  swap_if_secret(edit db, user.id, swap)
   (other_reply, other_saved) = attempt(copy db, edit other_tx, user, write)
   proof_only(
     identical(reply, other_reply)
@@ -184,13 +186,39 @@ fn make(edit db: State, edit tx: Tx, user: User, write: Write) -> Text? {
   none
 }
 
+// ## Apprentices
+
+// An apprentice makes the same move whatever the others want.
+pub fn apprentice_keeps_secrets(
+  edit db: State,
+  edit tx: Tx,
+  operator: Operator,
+  key: BarKey,
+  swap: Swap,
+) -> ProofOnly<Bool> fails nothing {
+  claim result
+
+  player_id = db.bars.get(key)?.torch_holder() else return proof_only(true)
+  var other_tx = copy tx
+  saved = after_turn(copy db, edit tx, operator, key)
+  swap_if_secret(edit db, player_id, swap)
+  other_saved = after_turn(copy db, edit other_tx, operator, key)
+  proof_only(identical(saved?.bars, other_saved?.bars))
+}
+
+fn after_turn(take db: State, edit tx: Tx, operator: Operator, key: BarKey) -> State? {
+  apprentice_turns.take_turn(edit db, edit tx, operator, key) catch _ { return none }
+  db
+}
+
 // ## Helpers
 
-// An order is secret from `user` if it's someone else's and its bar isn't finished.
-fn swap_if_secret(edit db: State, user: User, swap: Swap) {
+// An order is secret from a person if it's someone else's and its bar isn't finished.
+fn swap_if_secret(edit db: State, person_id: Str, swap: Swap) {
   key = (swap.workshop_id, swap.number, swap.seat)
   stored = db.orders.get(key) else return
-  if stored.owner != user.id and db.bars.get((swap.workshop_id, swap.number))?.status != :finished {
+  if stored.owner != person_id
+      and db.bars.get((swap.workshop_id, swap.number))?.status != :finished {
     db.orders.put(key, Private(stored.owner, swap.order))
   }
 }
