@@ -39,13 +39,13 @@ Of the replies:
 Of secrets:
 - Until a bar is finished, someone else's order makes no difference to what any of the game's queries or mutations sends you, even as a refusal. Nor does it change the workshops, bars or names that your mutation saves. That holds for rivals and the host too.
 - An apprentice makes the same move whatever the other players want.
-- Only two functions can open an order, and each opens only your own, or those of a finished bar.
+- Only two functions can open an order, and each opens only your own, or those of a finished bar. No other code can seal a guess to compare with one.
 
 ### Where the proofs stop
 - They take Stet's store and sign-in on trust, and say nothing of a call that panics.
 - That the rows agree with one another is proved of an empty server, and of every change from there. Rows that another release saved are checked at the start, as below.
 - They end at the server's reply. Of the page's code, only what's in share/ is proved.
-- The proofs of secrecy cover the routes that src/secrecy.stet names, so add any new one there. They leave out the account routes, and how long a reply takes. What people and apprentices give away by their moves is part of the game.
+- The proofs of secrecy cover the routes that src/secrecy.stet names, so add any new one there. Until you do, it could still tell whether one player's orders on two bars are the same, and the tests seldom notice a leak from a new mutation. They leave out the account routes, and how long a reply takes. What people and apprentices give away by their moves is part of the game.
 
 ## What's checked as it runs
 - That only staff can set someone else's name, at every change. This isn't proved.

@@ -13,13 +13,20 @@ import server/http
 import server/private_rows
 import server/saved_state
 import ./access
+import ./apprentice_turns
+import ./bars
 import ./people
 import ./routes
-import ./secrecy  // so that its proofs are part of the program
+import ./secrecy  // Importing it also makes its proofs part of the program.
 import ./state { database }
 
 // Nothing else can look inside a saved order.
 claim never uses private_rows.read_as except [access.order_at, access.own_order]
+claim never uses private_rows.Private.read_for_index
+claim never uses saved_state.Tx.act_for except [apprentice_turns.take_turn]
+
+// Sealed orders can be compared, and there are only eight, so nothing else may seal a guess.
+claim never uses private_rows.Private.new except [bars.Deal.hand_out, secrecy.swap_if_secret]
 
 fn main() {
   system.private_file_modes()  // so that this machine's other users can't read what it saves
