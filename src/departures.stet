@@ -3,12 +3,16 @@ import calls
 import server/backend { After, Tx, User }
 import ./access { Member }
 import ./apprentice
+import ./consistency
 import ./invitation_code
 import ./state { State }
 import ./workshop { Workshop }
 
 export mutation leave(user: User, edit db: State, id: Text) {
   claim if succeeds { not access.is_member(db, user.id, id) }
+
+  // `State.rules` asks this of every change, but it's too much for one search there.
+  claim if succeeds and consistency.is_valid(old db) { consistency.is_valid(db) }
 
   me = access.member(db, user, id)
   if is_on_bar(db, me, me.id) {
@@ -38,6 +42,13 @@ pub data Removal { workshop_id: Text, member_id: Text, new_code: Text }
 
 pub Removal is backend.Change {
   fn save(self, user: User, edit db: State, edit _tx: Tx) {
+    // They're out, and a person can't come back by the code that they have.
+    claim if succeeds {
+      db.workshops.row(@workshop_id) is some(saved)
+        and not saved.members.has(@member_id)
+        and (apprentice.is_apprentice(@member_id) or saved.code == @new_code)
+    }
+
     host = access.host(db, user, @workshop_id, "remove someone")
     check_is_other_member(host, @member_id)
     if is_on_bar(db, host, @member_id) {
@@ -51,6 +62,11 @@ pub Removal is backend.Change {
 }
 
 export mutation hand_over(user: User, edit db: State, id: Text, member_id: Text) {
+  // An apprentice would never start a bar, or hand the job back.
+  claim if succeeds {
+    access.hosts(db, member_id, id) and not apprentice.is_apprentice(member_id)
+  }
+
   host = access.host(db, user, id, "choose a new host")
   check_is_other_member(host, member_id)
   if apprentice.is_apprentice(member_id) { fail calls.invalid("An apprentice can't be the host.") }

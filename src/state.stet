@@ -31,9 +31,11 @@ pub type BarKey = (Text, Int)
 
 // Whether this bar would follow on from the workshop's last, and that one has ended.
 pub fn State.is_next_bar(self, workshop_id: Str, number: Int) -> Bool {
-  claim if result and number != 1 {
-    @bars.row((workshop_id, number - 1))?.status is some(:finished | :scrapped)
-  }
+  claim result
+    == (number == @bars.count_in(:under(workshop_id)) + 1
+      and @bars.row((workshop_id, number)) is none
+      and (number == 1
+        or @bars.row((workshop_id, number - 1))?.status is some(:finished | :scrapped)))
 
   if number != @bars.count_under(workshop_id) + 1 or @bars.has((workshop_id, number)) {
     return false

@@ -18,6 +18,9 @@ pub fn Workshop.with_member(self, id: Text) -> Workshop {
     result.members.has(other) == (@members.has(other) or other == id)
   }
 
+  // A newcomer can't jump the line for the first turn, or for the host's job.
+  claim result.members.last() == id and result.members[..@members.size] == @members
+
   Workshop { ..self, members: @members + [id] }
 }
 
@@ -33,6 +36,15 @@ pub fn Workshop.without(self, id: Str) -> Workshop? {
     every other: Text {
       rest.members.has(other) == (@members.has(other) and other != id)
     }
+  }
+
+  // The others keep their order, and the invitation still works.
+  claim if result is some(rest) {
+    rest.members == @members.filter(other => other != id) and rest.code == @code
+  }
+
+  claim if result is some(rest) and @members.all_distinct(it => it) {
+    rest.members.all_distinct(it => it)
   }
 
   claim if id == @host_id {
