@@ -6,7 +6,7 @@ import ./account { joined, signed_in }
 import ./apprentice
 import ./departures
 import ./main { play_unthrottled }
-import ./people { invited }
+import ./people { id_of, invited }
 import ./workshops
 import ./membership
 import ./bars
@@ -52,6 +52,11 @@ fn set_up_users(name: Str) -> Customer {
     (invited("clerk-{name}", :staff), invited("left-{name}", :staff))
   friend = joined("friend-{name}")
   set_up_workshop(user, friend, name)
+  for guest in ["gone-{name}", "guest-{name}"] {
+    admin.send(Server.people.invite(guest, "{guest}@example.com", :member))
+  }
+
+  admin.send(Server.people.withdraw(id_of(admin, "gone-{name}")))
   Customer {
     people: [user, friend],
     staff: [copy admin, copy clerk],  // They may see every user's data.
