@@ -10,7 +10,18 @@ The brief is silent on these. Each has the answer that the app gives today.
 - **When is a bar finished?** When every section is quenched or gray, or after 10 rounds. Without
   the limit, players who torch only quenched steel could go on forever.
 - **What if someone walks away?** After 90 seconds anyone else in the workshop may skip their turn.
-  The host may also scrap the bar, even one that they're losing, so choose a host whom you trust.
+  The host may also scrap the bar.
+- **May the host scrap a bar that they're losing?** Yes, so a host can wipe out a rival's match, or
+  deal again until they like their colors and seat. They can also keep someone from leaving, by
+  starting the next bar at once. Instead, a scrap could need a second player's consent.
+- **What if the host never comes back, or their account is disabled?** Nobody else can start a bar,
+  so the others need a new workshop and lose their standings. Instead, any member could take over
+  after some days.
+- **Can someone who left come back uninvited?** Yes. Only a removal changes the code, so a pest who
+  leaves before being removed keeps a code that works. Instead, the host could change it at will.
+- **Do names have to be told apart?** No. Two players can both be "Bo", or one can be "You", and the
+  bar labels their sections alike. A name can also hold a character that reverses the text after it.
+  Instead, the page could number namesakes, and sign-up could refuse such characters.
 - **How much may one account save?** A person can be in 100 workshops and start 1,000 bars a day, and
   a workshop holds 2,000 bars, after which its friends need a new one. Without limits, anyone who
   creates an account could fill the server. They're in share/limits.stet. The day's count includes

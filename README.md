@@ -27,11 +27,12 @@ Of every mutation, and every apprentice's move:
 Of the game's own functions:
 - A torch adds three heat, and one on each side, except to quenched steel. Every move that the rules allow passes the check on moves, and no other does.
 - A move adds just itself to the history, and starts the 90 seconds again. The torch goes to the very next player who can still change a color, and no round is jumped. A bar finishes just when there's nobody left to take a turn in its ten rounds.
-- Turns go round in the order that the members joined.
+- Turns go round in the order that the members joined, and joining and leaving keep the others in that order.
 - Each heat has the color of its posted band, and a player scores one point for each of their own two sections that's in the band wanted there.
 
 Of the replies:
-- A start, a move or a scrap is accepted just when it passes its checks, and the move that's played is the one that was sent.
+- Within the limits on an account's pace, a start, a move or a scrap is accepted just when it passes its checks, and the move that's played is the one that was sent.
+- Someone who is removed is out, and if they're a person, the workshop gets a newly drawn code. An apprentice is never handed the host's job.
 - A workshop's details, bars and standings are sent to its members and nobody else, and your list has just your own workshops. Joining takes that workshop's code.
 - A member is sent the saved bar, with each wanted color that they may see on its own section.
 - The standings list everyone who has finished a bar once, with the totals from just their own seats on finished bars. The highest comes first, and equal points share a place.
@@ -55,7 +56,7 @@ Of secrets:
 - Everything that the page shows, and looking up people's names.
 - That no other route reveals an order, or lets a stranger into a workshop. For orders, this is tested for rivals, the host, onlookers, admins and visitors.
 - That each seat's order is drawn by itself, with one light color and one dark.
-- That joining, leaving, removing and handing over are accepted when they should be, that a removal changes the code, and that a code can be typed loosely.
+- That joining, leaving, removing and handing over are accepted when they should be, that a drawn code differs from the last, and that a code can be typed loosely.
 - That a person can start only 1,000 bars in a day, and make only 50 calls a second.
 - That an apprentice takes its turn, and how well it plays.
 - Races, lost replies, crashes and restarts.
