@@ -55,6 +55,15 @@ test "a code or a link works after a mail or a chat app has changed it" {
   })
 }
 
+test "a huge code is turned away unread, and a long link isn't" {
+  play(() => {
+    (shed, di) = (gather(), joined("Di"))
+    expect di.post_call(Server.membership.join("a/".repeat(50_000))).status() == 413
+    link: Text = "https://app.example/join/{shed.code}?from={"x".repeat(8_000)}"
+    expect di.send(Server.membership.join(link)) == shed.id
+  })
+}
+
 // At this pace it takes about six months to find any one of a thousand workshops.
 test "one account can only guess about 50 codes a second, and doesn't hold up the others" {
   play(() => {
