@@ -19,6 +19,9 @@ pub fn config() -> http.Config {
   http.Config {
     logged_params: ["id"],  // The log shows each mutation's id, so it mustn't be a secret.
 
+    // No call needs more, and other writes wait while a mutation reads its arguments.
+    max_body: 65_536,
+
     // So that one account can't keep the server busy, or work through the invitation codes.
     calls_per_tenant_per_second: settings.int("CALLS_PER_SECOND", 1, 1_000_000) else 50,
   }
