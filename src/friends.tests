@@ -12,11 +12,17 @@ import ./workshops
 pub data Friends { id: Text, code: Text, ann: TestClient, bo: TestClient, cy: TestClient }
 
 pub fn gather() -> Friends {
+  shed = without_cy()
+  _ = shed.cy.send(Server.membership.join(shed.code))
+  shed
+}
+
+// Cy has an account, but hasn't joined. On the first bar, Ann owns positions 0 and 2.
+pub fn without_cy() -> Friends {
   (ann, bo, cy) = (joined("Ann"), joined("Bo"), joined("Cy"))
   id = ann.send(Server.workshops.open("The Shed"))
   code = ann.send(Server.workshops.details(id)).code
   _ = bo.send(Server.membership.join(code))
-  _ = cy.send(Server.membership.join(code))
   Friends { id, code, ann, bo, cy }
 }
 
