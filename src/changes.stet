@@ -1,6 +1,6 @@
 // How the saved rows may change. `State.rules` holds every mutation and job to each of these.
 import server/saved_state { Tx }
-import ../share/limits { most_bars, most_workshops }
+import ../share/limits { most_bars, most_workshops, patience }
 import ../share/steel { Section }
 import ./apprentice
 import ./bar { Bar }
@@ -116,7 +116,7 @@ pub fn bars_are_limited(before: State, after: State) -> Bool {
 }
 
 // ## Playing
-// The first three don't use the code that plays a move, so they can't share its mistakes.
+// The first four don't use the code that plays a move, so they can't share its mistakes.
 
 pub fn heat_stays(before: State, after: State) -> Bool {
   each_section(before, after, (_, was, is_now) => is_now.heat >= was.heat)
@@ -132,6 +132,17 @@ pub fn owner_quenches(before: State, after: State, tx: Tx) -> Bool {
     after,
     (owner_id, was, is_now) => is_now.is_quenched == was.is_quenched or owner_id == tx.user_id,
   )
+}
+
+// Scrapping is for when someone has walked away, so the host can't use it to wipe out a match.
+pub fn scraps_wait(before: State, after: State, tx: Tx) -> Bool {
+  each_bar(before, after, (id, was, is_now) => {
+    if is_now.status != :scrapped { return true }
+    workshop = before.workshops.get(id) else return false
+    has_rival = was.players.any(it => it != workshop.host_id and not apprentice.is_apprentice(it))
+    not has_rival
+      or (was.players[was.seat] != workshop.host_id and tx.now - was.changed_at >= patience)
+  })
 }
 
 pub fn play_is_fair(before: State, after: State, tx: Tx) -> Bool {

@@ -184,6 +184,12 @@ pub State is saved_state.Stored {
     )
     proved require kept_owners
 
+    kept_scraps = tx.keeps_rule(
+      "a rival's bar is only scrapped once someone besides the host has held the torch too long",
+      changes.scraps_wait(before, after, tx),
+    )
+    proved require kept_scraps
+
     kept_fair = tx.keeps_rule(
       "a bar only changes by an allowed move, or the host's scrapping it",
       changes.play_is_fair(before, after, tx),

@@ -227,10 +227,35 @@ test "only its owner may quench a section" {
     == "only its owner may quench a section"
 }
 
+// The same as `broken_rule`, for scrapping a bar whose first player has had the torch this long.
+fn broken_by_scrapping(user_id: Str, players: [Text], held: Duration) -> Text? {
+  var before = sample_state()
+  stalled = Bar(players, start - held)
+  before.bars.put(("shed", 2), stalled)
+  broken_rule(
+    user_id,
+    before: before,
+    current => current.bars.put(("shed", 2), stalled.scrapped(start)),
+  )
+}
+
+test "a rival's bar is only scrapped once someone besides the host has held the torch too long" {
+  rule = "a rival's bar is only scrapped once someone besides the host has held the torch too long"
+  cinder = apprentice.ids[0]
+  expect broken_by_scrapping("ann", ["bo", "ann"], each(90s, 9000h)) is none
+  expect broken_by_scrapping("ann", ["bo", "ann"], each(-1h, 0s, 89_999ms)) == rule
+  expect broken_by_scrapping("ann", ["ann", "bo"], 9000h) == rule
+  expect broken_by_scrapping("ann", ["ann", cinder], 0s) is none
+  expect broken_by_scrapping("ann", [cinder, "bo"], 0s) == rule
+}
+
 test "a bar only changes by an allowed move, or the host's scrapping it" {
   torched = bar_in_play.after(:torch(3), start)
-  expect broken_by_saving("ann", each(torched, bar_in_play.scrapped(start))) is none
+  expect broken_by_saving("ann", torched) is none
   expect broken_by_saving("bo", each(torched, bar_in_play.scrapped(start))) is not none
+  expect broken_by_scrapping("ann", ["bo", "ann"], 90s) is none
+  expect broken_by_scrapping("bo", ["bo", "ann"], 90s)
+    == "a bar only changes by an allowed move, or the host's scrapping it"
 
   twice = torched.after(:torch(3), start)
   revealed = Bar { ..bar_in_play, status: :finished }
