@@ -16,6 +16,7 @@ Start reading at share/steel.stet for the heat, src/bar.stet for the turns, src/
 Of every mutation, and every apprentice's move:
 - Heat never decreases, a quenched section never changes, and only its owner quenches a section.
 - A bar only changes by one move from the player who has the torch, by a skip after 90 seconds, or by the host's scrapping it. Once it has ended it doesn't change, and it's only deleted with its workshop.
+- A bar with a person other than the host on it is never scrapped unless someone other than the host has held the torch for 90 seconds.
 - Only the host starts a bar, which starts bare, on its first turn, and only when the one before it has ended. It has one seat for each member, and so two sections.
 - Whoever went first on one bar goes last on the next. If they've left, the first turn goes to whoever was next in line.
 - Every seat is dealt an order of wanted colors, which belongs to its player and never changes.
@@ -32,6 +33,7 @@ Of the game's own functions:
 
 Of the replies:
 - Within the limits on an account's pace, a start, a move or a scrap is accepted just when it passes its checks, and the move that's played is the one that was sent.
+- You're told that you can scrap a bar just when the rules let you.
 - Someone who is removed is out, and if they're a person, the workshop gets a newly drawn code. An apprentice is never handed the host's job.
 - A workshop's details, bars and standings are sent to its members and nobody else, and your list has just your own workshops. Joining takes that workshop's code.
 - A member is sent the saved bar, with each wanted color that they may see on its own section.

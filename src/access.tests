@@ -1,6 +1,6 @@
 import server/access_test { Customer }
 import server/request_search
-import server/scenarios { TestClient, anonymous }
+import server/scenarios { TestClient, anonymous, wait }
 import server/two_worlds
 import ./account { joined, signed_in }
 import ./apprentice
@@ -84,6 +84,7 @@ fn set_up_workshop(host: TestClient, friend: TestClient, name: Str) {
   toolmakers = host.send(Server.workshops.details(id)).toolmakers
   host.send(Server.departures.hand_over(id, toolmakers[1].id))
   friend.send(Server.departures.hand_over(id, toolmakers[0].id))
+  wait(90s)  // The friend has the torch, so the bar can then be scrapped.
 }
 
 test "no request breaks a rule or panics" (seed: request_search.Seed) with scenarios {

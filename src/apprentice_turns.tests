@@ -2,7 +2,8 @@ import test_tabs { css }
 import server/scenarios { becomes_true, kill, wait }
 import ./account { joined }
 import ./bars
-import ./friends { Friends, gather }
+import ./departures
+import ./friends { Friends, gather, without_cy }
 import ./main { play }
 import ./membership
 
@@ -64,9 +65,13 @@ test "an apprentice takes its turn once after a restart, and nobody can take it 
 
 test "an apprentice doesn't move on a bar that was scrapped while it thought" {
   play(() => {
-    shed = waiting_for_cinder()
+    shed = without_cy()
+    shed.bo.send(Server.departures.leave(shed.id))
+    shed.ann.send(Server.membership.add_apprentice(shed.id))
+    shed.ann.send(Server.bars.start(shed.id, 1))
+    shed.move(shed.ann, :torch(0))
     shed.ann.send(Server.bars.scrap(shed.id, 1))
     wait(1m)
-    expect shed.seen_by(shed.ann).history.size == 3
+    expect shed.seen_by(shed.ann).history.size == 1
   })
 }

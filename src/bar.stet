@@ -2,6 +2,7 @@
 import ../share/colors { Color }
 import ../share/limits { fewest_players, most_players, patience, rounds }
 import ../share/steel { Move, Section }
+import ./apprentice
 import ./order { Order, is_in_band }
 
 pub type Status = in_play | finished | scrapped
@@ -64,6 +65,9 @@ pub fn Bar.torch_holder(self) -> Text? {
   if @status == :in_play { @players[@seat] } else { none }
 }
 
+// What's left of the time that they have before the others can go on without them.
+pub fn Bar.time_to_think(self, now: Moment) -> Duration { max(0s, patience - (now - @changed_at)) }
+
 // ## Which moves are allowed
 
 pub table Refusal | message: Str {
@@ -100,6 +104,21 @@ pub fn Bar.refusal(self, person_id: Str, move: Move, now: Moment) -> Refusal? {
     :quench(position) if @sections[position].is_quenched => :is_quenched
     else => none
   }
+}
+
+// Returns how long the host has to wait to scrap this bar, or none if waiting wouldn't help.
+pub fn Bar.time_to_scrap(self, host_id: Str, now: Moment) -> Duration? {
+  claim (result == 0s) == @may_be_scrapped(host_id, now)
+
+  if @status != :in_play { return none }
+  if @players.all(id => id == host_id or apprentice.is_apprentice(id)) { return 0s }
+  if @players[@seat] == host_id { none } else { @time_to_think(now) }
+}
+
+pub spec fn Bar.may_be_scrapped(self, host_id: Str, now: Moment) -> Bool {
+  @status == :in_play
+    and ((@players[@seat] != host_id and now - @changed_at >= patience)
+      or every id in @players { id == host_id or apprentice.is_apprentice(id) })
 }
 
 // ## Playing

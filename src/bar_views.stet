@@ -20,6 +20,7 @@ pub data Player { name: Text, is_you: Bool, is_working: Bool, points: Int? }
 pub data SectionView { steel: Section, seat: Size, wanted: Color? }
 
 // `seat` has the torch while the bar is in play, and can be skipped once `time_to_think` is up.
+// `time_to_scrap` is how long the viewer has to wait to scrap it, or none if waiting wouldn't help.
 pub data BarView {
   workshop_id: Text,
   number: Int,
@@ -27,6 +28,7 @@ pub data BarView {
   round: Int,
   seat: Size,
   time_to_think: time.Milliseconds,
+  time_to_scrap: time.Milliseconds?,
   players: List<Player>,
   sections: List<SectionView>,
   history: List<Turn>,
@@ -64,6 +66,8 @@ spec fn shows(shown: BarView, db: State, viewer_id: Str, key: BarKey, now: Momen
     and (shown.status, shown.round, shown.seat) == (saved.status, saved.round, saved.seat)
     and shown.history == saved.history
     and (shown.time_to_think == 0s) == (now - saved.changed_at >= patience)
+    and (shown.time_to_scrap == 0s)
+      == (access.hosts(db, viewer_id, key.0) and saved.may_be_scrapped(viewer_id, now))
     and shown.sections.size == saved.sections.size
     and shown.players.size == saved.players.size
     and (every position, section in shown.sections {
@@ -89,7 +93,8 @@ fn view_of(db: State, me: Member, number: Int, saved: Bar, now: Moment) -> BarVi
     status: saved.status,
     round: saved.round,
     seat: saved.seat,
-    time_to_think: max(0s, patience - (now - saved.changed_at)),
+    time_to_think: saved.time_to_think(now),
+    time_to_scrap: if me.is_host() { saved.time_to_scrap(me.id, now) } else { none },
     players: players_of(saved, saved.players.map(id => account.name_of(db, id)), me, orders),
     sections: sections_of(saved, orders),
     history: saved.history,

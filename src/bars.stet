@@ -4,7 +4,7 @@ import server/backend { After, Tx, User }
 import server/private_rows { Private }
 import server/rate
 import server/store
-import ../share/limits { fewest_players, most_bars, most_daily_starts, most_players }
+import ../share/limits { fewest_players, most_bars, most_daily_starts, most_players, patience }
 import ../share/steel { Move }
 import ./access
 import ./bar { Bar }
@@ -113,13 +113,22 @@ export mutation play(
   db.bars.put((id, number), saved.after(move, tx.now))
 }
 
-// Ends a bar with no score, as when a player has had to go.
+// Ends a bar with no score, when a player has walked away or the host is only practicing.
 export mutation scrap(user: User, edit db: State, edit tx: Tx, id: Text, number: Int) {
   claim succeeds
-    == (access.hosts(old db, user.id, id) and (old db).bars.row((id, number))?.status == :in_play)
+    == (access.hosts(old db, user.id, id)
+      and (old db).bars.row((id, number)) is some(was)
+      and was.may_be_scrapped(user.id, tx.now))
   claim if succeeds { db.bars.row((id, number))?.status == :scrapped }
 
   saved = access.bar(db, access.host(db, user, id, "scrap a bar"), number)
   if saved.status != :in_play { fail calls.invalid("This bar has already ended.") }
+  if saved.time_to_scrap(user.id, tx.now) != 0s {
+    seconds = patience.ms() / 1000
+    fail calls.invalid(
+      "You can only scrap a bar once someone else has held the torch for {seconds} seconds."
+    )
+  }
+
   db.bars.put((id, number), saved.scrapped(tx.now))
 }

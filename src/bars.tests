@@ -1,7 +1,7 @@
 import tasks
 import server/scenarios { TestClient, kill, start, stored_rows, wait }
 import ./account { joined }
-import ./friends { Friends, at_first_bar, gather, quench_all }
+import ./friends { Friends, at_first_bar, gather, quench_all, without_cy }
 import ./main { play }
 import ./bar_views
 import ./departures
@@ -46,7 +46,10 @@ fn start_and_scrap(shed: Friends, first: Int, last: Int) {
 test "a person can start 1,000 bars in a day, and a workshop holds 2,000" {
   set_time_limit(5m)
   play(() => {
-    shed = gather()
+    // With only an apprentice on them, Ann can scrap her bars at once.
+    shed = without_cy()
+    shed.bo.send(Server.departures.leave(shed.id))
+    shed.ann.send(Server.membership.add_apprentice(shed.id))
     start_and_scrap(shed, 1, 1000)
     expect shed.ann.send(Server.bars.start(shed.id, 1001)) fails e
       and e.message.starts_with("You've started 1,000 bars")
@@ -61,6 +64,10 @@ test "a person can start 1,000 bars in a day, and a workshop holds 2,000" {
       and e.message.starts_with("This workshop has had 2,000 bars")
 
     // The last to leave deletes them all, in one change.
+    for friend in [copy shed.bo, copy shed.cy] {
+      _ = friend.send(Server.membership.join(shed.code))
+    }
+
     for member in [copy shed.ann, shed.bo, shed.cy] {
       member.send(Server.departures.leave(shed.id))
     }
@@ -199,7 +206,7 @@ test "finishing a bar shows every order, and the next player goes first on the n
 // Starts a bar and scraps it. Returns its players, in turn order.
 fn seating_of(shed: Friends, host: TestClient, number: Int) -> List<Text> {
   host.send(Server.bars.start(shed.id, number))
-  host.send(Server.bars.scrap(shed.id, number))
+  shed.abandon(host)
   shed.seen_by(host).players.map(player => player.name)
 }
 
@@ -225,6 +232,8 @@ test "nobody loses their go at the first turn because someone has left" {
 test "only the host scraps a bar, which scores nothing and reveals nothing" {
   play(() => {
     shed = at_first_bar()
+    shed.take_turns([:torch(0), :torch(0)])
+    wait(90s)
     expect shed.bo.send(Server.bars.scrap(shed.id, 1)) fails e
       and e.message == "Only the host can scrap a bar."
     shed.ann.send(Server.bars.scrap(shed.id, 1))

@@ -213,6 +213,8 @@ test "the host scraps a bar, and starts another" {
   play(() => {
     shed = at_first_bar()
     (anns, bos) = (shed.ann.open_tab(shed.address()), shed.bo.open_tab(shed.address()))
+    shed.take_turns([:torch(0), :torch(0)])
+    wait(91s)
     expect not bos.is_visible("Scrap bar")
     anns.click("Scrap bar")
     anns.click("Scrap it")

@@ -66,7 +66,7 @@ test "a new release starts on the rows that real play leaves" with scenarios {
     shed.finish_matching([0])
     shed.cy.send(Server.departures.leave(shed.id))
     shed.ann.send(Server.bars.start(shed.id, 2))
-    shed.ann.send(Server.bars.scrap(shed.id, 2))
+    shed.abandon(shed.ann)
     shed.ann.send(Server.bars.start(shed.id, 3))
     shed.take_turns([:quench(0), :torch(1)])
     kill()

@@ -58,7 +58,7 @@ test "a workshop goes when its last person does, whatever apprentices are left" 
   play(() => {
     shed = at_first_bar()
     shed.ann.send(Server.membership.add_apprentice(shed.id))
-    shed.ann.send(Server.bars.scrap(shed.id, 1))
+    shed.abandon(shed.ann)
     expect ["workshops", "bars", "orders"].map(name => Int(stored_rows(name).size)) == [1, 1, 3]
     for member in [copy shed.ann, shed.bo, shed.cy] {
       member.send(Server.departures.leave(shed.id))

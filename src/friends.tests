@@ -1,5 +1,5 @@
 // The people that the scenes are about.
-import server/scenarios { Reply, TestClient }
+import server/scenarios { Reply, TestClient, wait }
 import ../share/steel { Move }
 import ./account { joined }
 import ./bar_views { BarView }
@@ -81,6 +81,14 @@ fn Friends.in_seat(self, seat: Size) -> TestClient {
 // Has each move made by whoever has the torch.
 pub fn Friends.take_turns(self, moves: [Move]) {
   for move in moves { @move(@in_seat(@seen_by(@bo).seat), move) }
+}
+
+// Scraps the latest bar, once someone other than the host has walked away from it.
+pub fn Friends.abandon(self, host: TestClient) {
+  shown = @seen_by(host)
+  if shown.players[shown.seat].is_you { @move(host, :torch(shown.sections.size - 1)) }
+  wait(90s)
+  host.send(Server.bars.scrap(@id, shown.number))
 }
 
 // Whether a section has the color that its owner wants.

@@ -35,7 +35,7 @@ test "the last four bars that ended are listed, and the others are a step furthe
   play(() => {
     shed = at_first_bar()
     for number in 1..=5 {
-      shed.ann.send(Server.bars.scrap(shed.id, number))
+      shed.abandon(shed.ann)
       shed.ann.send(Server.bars.start(shed.id, number + 1))
     }
 

@@ -1,5 +1,6 @@
 // When the host may scrap a bar, and when their page offers it.
-import test_tabs { css }
+import tasks
+import test_tabs { css, role }
 import server/scenarios { becomes_true, wait }
 import ./bars
 import ./departures
@@ -62,11 +63,41 @@ test "a scrap is refused if the slow player moves while the host is confirming i
     wait(90s)
     tab = shed.ann.open_tab(shed.address())
     tab.click("Scrap bar")
+    has_answered = each(true, false)
+    if has_answered {
+      tab.set_network(:late_request(2s))
+      tab.click("Scrap it")
+    }
+
+    // If her page hears of the move first, it withdraws the question.
     shed.take_turns([:torch(1)])
     wait(5s)
-    tab.click("Scrap it")
-    expect tab.has_text(css("body"), reason) and not tab.is_visible("Scrap bar")
+    told = if has_answered { reason } else { "This page changed before you could answer" }
+    expect tab.has_text(css("body"), told)
+    expect not tab.is_visible(role(:button, "Scrap bar")) and not tab.is_visible("Scrap it")
     expect shed.seen_by(shed.bo).status == :in_play
+  })
+}
+
+test "when a slow player moves just as the host scraps, only one of them succeeds" {
+  play(() => {
+    shed = ann_against_bo()
+    shed.take_turns([:torch(0)])
+    wait(90s)
+    simulate(only: [], () => {
+      replies = tasks.map_index(2, i => if i == 0 {
+        shed.ann.post_call(Server.bars.scrap(shed.id, 1))
+      } else {
+        shed.bo.post_call(Server.bars.play(shed.id, 1, 1, :torch(1)))
+      })
+
+      shown = shed.seen_by(shed.bo)
+      if shown.status == :scrapped {
+        expect replies[1].contains("This bar has ended.") and shown.history.size == 1
+      } else {
+        expect replies[0].contains(reason) and shown.history.size == 2
+      }
+    })
   })
 }
 

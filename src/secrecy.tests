@@ -1,4 +1,4 @@
-import server/scenarios { Reply, TestClient, anonymous }
+import server/scenarios { Reply, TestClient, anonymous, wait }
 import server/two_worlds
 import ../share/steel { Move }
 import ./account { joined, signed_in }
@@ -59,6 +59,8 @@ test "nothing that a rival or the host can call depends on another player's orde
     shed.ann.send(Server.departures.hand_over(shed.id, shed.id_of("Cy")))
     shed.cy.send(Server.departures.remove(shed.id, shed.id_of("Di")))
     shed.cy.send(Server.departures.hand_over(shed.id, shed.id_of("Ann")))
+    shed.take_turns([:torch(0)])
+    wait(90s)
     if is_scrapped { shed.ann.send(Server.bars.scrap(shed.id, 1)) }
   })
 }
@@ -73,6 +75,7 @@ fn draw_refusals(shed: Friends, prier: TestClient) {
 
   refused = [
     Server.bars.play(shed.id, 1, shown.history.size + 1, :torch(1)),
+    Server.bars.scrap(shed.id, 1),
     Server.bars.start(shed.id, 2),
     Server.departures.leave(shed.id),
     Server.departures.remove(shed.id, shed.id_of("Bo")),

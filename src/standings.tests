@@ -46,7 +46,7 @@ test "the standings add up the finished bars, and equal points share a place" {
     // Neither a match on a scrapped bar nor one on a bar that's in play counts.
     shed.ann.send(Server.bars.start(shed.id, 4))
     shed.heat_to_wanted(0)
-    shed.ann.send(Server.bars.scrap(shed.id, 4))
+    shed.abandon(shed.ann)
     shed.ann.send(Server.bars.start(shed.id, 5))
     shed.heat_to_wanted(0)
 

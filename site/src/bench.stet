@@ -6,6 +6,7 @@ import ../../src/bar_views { BarView }
 import ../../src/bars
 import ../../src/workshops { Details }
 import ./controls { Controls, SkipButton }
+import ./later { Later }
 import ./steel_bar { SteelBar }
 import ./wording
 
@@ -13,11 +14,7 @@ pub view Bench(workshop: Details, latest: BarView?) {
   <div class="card bench" tabindex="-1" class.your-turn={latest is some(bar) and is_your_turn(bar)}>
     match latest {
       none => <ColdBench workshop={workshop}/>
-      some(bar) if bar.status == :in_play => <BarInPlay
-        key={bar.number}
-        bar={bar}
-        you_host={workshop.you_host}
-      />
+      some(bar) if bar.status == :in_play => <BarInPlay key={bar.number} bar={bar}/>
       some(bar) => <EndedBar bar={bar}>
         <StartButton workshop={workshop} number={bar.number + 1}/>
       </EndedBar>
@@ -61,7 +58,7 @@ view StartButton(workshop: Details, number: Int) {
   }
 }
 
-view BarInPlay(bar: BarView, you_host: Bool) {
+view BarInPlay(bar: BarView) {
   var aim: Int? = none
   live you = bar.players.first_where(player => player.is_you)
   live is_working = @you?.is_working == true
@@ -84,7 +81,7 @@ view BarInPlay(bar: BarView, you_host: Bool) {
       <span class="badge" class.danger={bar.round >= rounds - 1}>
         "Bar {bar.number}, round {bar.round} of {rounds}"
       </span>
-      if you_host { <ScrapButton bar={bar}/> }
+      if bar.time_to_scrap is some(wait) { <Later wait={wait}><ScrapButton bar={bar}/></Later> }
     </div>
   </header>
   <SteelBar

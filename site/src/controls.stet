@@ -4,6 +4,7 @@ import widgets/dialog
 import ../../share/steel { Move }
 import ../../src/bar_views { BarView }
 import ../../src/bars
+import ./later { Later }
 import ./wording
 
 // A player may aim while they wait, to plan ahead.
@@ -102,20 +103,12 @@ view Forecast(bar: BarView, position: Int) {
 
 // Appears once the player with the torch has had their time to think.
 pub view SkipButton(bar: BarView) {
-  var is_due = false
-
-  task wait_for_them {
-    restart on bar.history.size
-
-    @is_due = false
-    await sleep(bar.time_to_think)
-    @is_due = true
-  }
-
-  if @is_due and not bar.players[bar.seat].is_you {
-    <button on.click={await send(bar, :skip)}>
-      <Icon name={icons.skip_forward}/>
-      "Skip {bar.players[bar.seat].name}'s turn"
-    </button>
+  if not bar.players[bar.seat].is_you {
+    <Later wait={bar.time_to_think}>
+      <button on.click={await send(bar, :skip)}>
+        <Icon name={icons.skip_forward}/>
+        "Skip {bar.players[bar.seat].name}'s turn"
+      </button>
+    </Later>
   }
 }

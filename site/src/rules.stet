@@ -22,6 +22,10 @@ view RulesScreen() at "/rules" in Shell {
         <li>
           "If someone holds the torch for {patience.ms() / 1000} seconds, the others may skip their turn."
         </li>
+        <li>
+          "The host may scrap a bar only while someone else has held the torch that long, or if everyone else on it is an apprentice. Nobody scores on a scrapped bar."
+        </li>
+        <li>"Nobody leaves a workshop while they're on a bar that's in play."</li>
         <li>"An apprentice is played by the computer. It doesn't know what you want either."</li>
       </ul>
     </section>
