@@ -1,7 +1,7 @@
 // The people that the scenes are about.
 import server/scenarios { Reply, TestClient, wait }
 import ../share/steel { Move }
-import ./account { joined }
+import ./account { joined, joined_as }
 import ./bar_views { BarView }
 import ./bars
 import ./membership
@@ -29,8 +29,14 @@ pub fn without_cy() -> Friends {
 pub fn Friends.address(self) -> Text { "/workshops/{@id}" }
 
 // Has someone new join The Shed.
-pub fn Friends.welcome(self, name: Str) -> TestClient {
-  newcomer = joined(name)
+pub fn Friends.welcome(self, name: Str) -> TestClient { @admit(joined(name)) }
+
+// The same, for any name at all. `handle` tells their account from the others.
+pub fn Friends.welcome_as(self, handle: Str, name: Str) -> TestClient {
+  @admit(joined_as(handle, name))
+}
+
+fn Friends.admit(self, take newcomer: TestClient) -> TestClient {
   _ = newcomer.send(Server.membership.join(@code))
   newcomer
 }

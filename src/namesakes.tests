@@ -1,0 +1,102 @@
+// How a workshop's pages tell apart people who have the same name.
+import test_tabs { css }
+import server/scenarios { TestClient, becomes_true }
+import ./bars
+import ./departures
+import ./friends { Friends, without_cy }
+import ./main { play }
+import ./membership
+import ./workshops
+
+with scenarios, test_tabs
+
+// Fills the workshop, and starts a bar. Returns the five people, in turn order.
+fn fill_with_namesakes(shed: Friends) -> List<TestClient> {
+  newcomers = [
+    shed.welcome_as("bo2", "Bo"), shed.welcome_as("you", "You"), shed.welcome_as("ci", "Cinder"),
+  ]
+  shed.ann.send(Server.membership.add_apprentice(shed.id))
+  shed.ann.send(Server.bars.start(shed.id, 1))
+  [copy shed.ann, copy shed.bo] + newcomers
+}
+
+// Each person quenches a section. Then the apprentice moves, until it's Ann's turn or the end.
+fn quench_round(shed: Friends, people: [TestClient], first_position: Int) {
+  for seat, person in people { shed.move(person, :quench(first_position + seat)) }
+  expect becomes_true(1m, () => {
+    shown = shed.seen_by(shed.ann)
+    shown.seat == 0 or shown.status == :finished
+  })
+}
+
+const others: List<Text> = ["Bo", "Bo (2)", "You (2)", "Cinder", "Cinder (2)"]
+
+test "the member list, the bar, the log and the invitation tell namesakes apart alike" {
+  play(() => {
+    shed = without_cy()
+    people = fill_with_namesakes(shed)
+    shed.move(shed.ann, :torch(3))
+    shed.move(shed.bo, :torch(2))
+    shed.move(people[2], :torch(1))
+    tab = shed.ann.open_tab(shed.address())
+    expect tab.texts(css(".toolmakers .name")) == ["Ann (you)"] + others
+    expect tab.texts(css(".owner"))
+      == List.filled_by(12, i => "{i + 1} {if i % 6 == 0 { "You" } else { others[i % 6 - 1] }}")
+    expect tab.texts(css(".moves span")) == [
+      "Bo (2) torched Bo's section 2",
+      "Bo torched Bo (2)'s section 3",
+      "You torched You (2)'s section 4",
+    ]
+    expect tab.is_visible("You (2) has the torch")
+    expect tab.texts(css(".toolmakers .avatar")) == ["A", "B", "B", "Y", "C", "C"]
+
+    tab.visit("/")
+    expect tab.texts(css(".tile p")) == ["Ann, {others.join(", ")}", "You (2) has the torch"]
+    tab.visit("/join/{shed.code}")
+    expect tab.texts(css("main li div")) == ["Ann"] + others
+  })
+}
+
+test "the standings and the replay still tell two Bos apart after either has left" {
+  play(() => {
+    shed = without_cy()
+    people = fill_with_namesakes(shed)
+    quench_round(shed, people, 0)
+    quench_round(shed, people, 6)
+    people[each(1, 2)].send(Server.departures.leave(shed.id))
+
+    tab = shed.ann.open_tab(shed.address())
+    expect tab.texts(css(".standings td")).chunks(5).map(row => copy row[1]).sorted()
+      == (["Ann (you)"] + others).sorted()
+    tab.click("Bar 1")
+    expect tab.texts(css(".owner"))[..3] == ["1 You", "2 Bo", "3 Bo (2)"]
+    tab.type("Moves shown", "3")
+    expect tab.is_visible("Move 3 of {tab.count(css(".moves li"))}: Bo (2) quenched section 3.")
+  })
+}
+
+test "someone who has left counts as a namesake just if they're on a bar, in that workshop" {
+  play(() => {
+    shed = without_cy()
+    shed.ann.send(Server.bars.start(shed.id, 1))
+    shed.abandon(shed.ann)
+    _ = shed.cy.send(Server.membership.join(shed.code))
+    for leaver in [copy shed.bo, copy shed.cy] { leaver.send(Server.departures.leave(shed.id)) }
+    (second_bo, _) = (shed.welcome_as("bo2", " BO "), shed.welcome_as("cy2", "Cy"))
+    _ = second_bo.send(Server.workshops.open("Bo's Garage"))
+    expect second_bo.open_tab("/").texts(css(".tile p.muted")) == ["BO", "Ann, BO (2), Cy"]
+  })
+}
+
+test "a number stays in sight when its name is cut short" {
+  play(() => {
+    shed = without_cy()
+    for handle in ["di", "ed"] { _ = shed.welcome_as(handle, "Wilhelmina ".repeat(9)) }
+    shed.ann.send(Server.bars.start(shed.id, 1))
+    tab = shed.ann.open_tab(shed.address())
+    tab.resize(each(390, 1280), 800)
+    owner = tab.bounding_box(css(".section:nth-of-type(4) .owner"))
+    number = tab.bounding_box(css(".section:nth-of-type(4) .owner span", text: "(2)"))
+    expect owner.x < number.x and number.x + number.width <= owner.x + owner.width + 0.5
+  })
+}
