@@ -13,6 +13,7 @@ import server/http
 import server/private_rows
 import server/saved_state
 import ./access
+import ./account
 import ./apprentice_turns
 import ./bars
 import ./people
@@ -27,6 +28,9 @@ claim never uses saved_state.Tx.act_for except [apprentice_turns.take_turn]
 
 // Sealed orders can be compared, and there are only eight, so nothing else may seal a guess.
 claim never uses private_rows.Private.new except [bars.Deal.hand_out, secrecy.swap_if_secret]
+
+// A bare name can't tell namesakes apart, so it's only for the screens outside a workshop.
+claim never uses account.name_of except [account.my_name, people.list]
 
 fn main() {
   system.private_file_modes()  // so that this machine's other users can't read what it saves
