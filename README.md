@@ -4,6 +4,8 @@ A game of nerve for two to six friends, along one steel bar. Each owns two secti
 
 Friends gather in a *workshop* by its invitation link, and play bar after bar, with standings and a replay of every bar. The host can fill a place with an *apprentice*, which the server plays, so you can try it alone. NOTES.md has all the rules.
 
+Namesakes are told apart by a number, as in "Bo" and "Bo (2)". Look-alike letters aren't caught, so a Bo with a Cyrillic "о" gets no number.
+
     stet run    # then open http://127.0.0.1:8080 and create an account
     stet prove
     stet test
@@ -30,6 +32,7 @@ Of the game's own functions:
 - A move adds just itself to the history, and starts the 90 seconds again. The torch goes to the very next player who can still change a color, and no round is jumped. A bar finishes just when there's nobody left to take a turn in its ten rounds.
 - Turns go round in the order that the members joined, and joining and leaving keep the others in that order.
 - Each heat has the color of its posted band, and a player scores one point for each of their own two sections that's in the band wanted there.
+- No two people in a workshop get labels that read the same, and nobody's reads as "You". What counts as the same, and finding everyone who needs a label, are only tested.
 
 Of the replies:
 - Within the limits on an account's pace, a start, a move or a scrap is accepted just when it passes its checks, and the move that's played is the one that was sent.
@@ -56,6 +59,7 @@ Of secrets:
 
 ## What's only tested
 - Everything that the page shows, and looking up people's names.
+- That a name only gets a number when it needs one, and that every screen of a workshop uses the same labels.
 - That no other route reveals an order, or lets a stranger into a workshop. For orders, this is tested for rivals, the host, onlookers, admins and visitors.
 - That each seat's order is drawn by itself, with one light color and one dark.
 - That joining, leaving, removing and handing over are accepted when they should be, that a drawn code differs from the last, and that a code can be typed loosely.

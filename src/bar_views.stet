@@ -5,8 +5,8 @@ import ../share/colors { Color }
 import ../share/limits { patience }
 import ../share/steel { Section }
 import ./access { Member }
-import ./account
 import ./bar { Bar }
+import ./labels
 import ./order { Order }
 import ./state { BarKey, State }
 
@@ -78,7 +78,7 @@ spec fn shows(shown: BarView, db: State, viewer_id: Str, key: BarKey, now: Momen
     })
     and (every seat, player in shown.players {
       order = access.visible_order(db, viewer_id, key, seat)
-      player.name == account.name_of(db, saved.players[seat])
+      player.name == labels.in_workshop(db, key.0).of(saved.players[seat])
         and player.is_you == (saved.players[seat] == viewer_id)
         and player.is_working == saved.is_working(seat)
         and player.points == saved.points(seat, order)
@@ -87,6 +87,7 @@ spec fn shows(shown: BarView, db: State, viewer_id: Str, key: BarKey, now: Momen
 
 fn view_of(db: State, me: Member, number: Int, saved: Bar, now: Moment) -> BarView {
   orders = access.orders(db, me, number)
+  names = labels.in_workshop(db, me.workshop_id)
   BarView {
     workshop_id: me.workshop_id,
     number,
@@ -95,7 +96,7 @@ fn view_of(db: State, me: Member, number: Int, saved: Bar, now: Moment) -> BarVi
     seat: saved.seat,
     time_to_think: saved.time_to_think(now),
     time_to_scrap: if me.is_host() { saved.time_to_scrap(me.id, now) } else { none },
-    players: players_of(saved, saved.players.map(id => account.name_of(db, id)), me, orders),
+    players: players_of(saved, saved.players.map(id => names.of(id)), me, orders),
     sections: sections_of(saved, orders),
     history: saved.history,
   }

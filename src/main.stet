@@ -16,6 +16,7 @@ import ./access
 import ./account
 import ./apprentice_turns
 import ./bars
+import ./labels
 import ./people
 import ./routes
 import ./secrecy  // Importing it also makes its proofs part of the program.
@@ -29,8 +30,8 @@ claim never uses saved_state.Tx.act_for except [apprentice_turns.take_turn]
 // Sealed orders can be compared, and there are only eight, so nothing else may seal a guess.
 claim never uses private_rows.Private.new except [bars.Deal.hand_out, secrecy.swap_if_secret]
 
-// A bare name can't tell namesakes apart, so it's only for the screens outside a workshop.
-claim never uses account.name_of except [account.my_name, people.list]
+// A bare name can't tell namesakes apart, so a workshop's routes have to use its labels.
+claim never uses account.name_of except [account.my_name, people.list, labels.in_workshop]
 
 fn main() {
   system.private_file_modes()  // so that this machine's other users can't read what it saves

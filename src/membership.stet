@@ -3,9 +3,9 @@ import calls
 import server/backend { User }
 import ../share/limits { most_players }
 import ./access
-import ./account
 import ./apprentice
 import ./invitation_code
+import ./labels
 import ./state { State }
 import ./workshop { Workshop }
 
@@ -13,11 +13,12 @@ import ./workshop { Workshop }
 pub data Invitation { workshop_name: Text, host: Text, members: List<Text>, is_member: Bool }
 
 export query invitation(user: User, db: State, code: Text) -> Invitation {
-  (_, saved) = access.invited_to(db, code)
+  (workshop_id, saved) = access.invited_to(db, code)
+  names = labels.in_workshop(db, workshop_id)
   Invitation {
     workshop_name: saved.name,
-    host: account.name_of(db, saved.host_id),
-    members: saved.members.map(id => account.name_of(db, id)),
+    host: names.of(saved.host_id),
+    members: saved.members.map(id => names.of(id)),
     is_member: saved.members.has(user.id),
   }
 }

@@ -3,8 +3,8 @@ import fields
 import server/backend { User }
 import ../share/steel { Section }
 import ./access { Member }
-import ./account
 import ./bar { Bar }
+import ./labels
 import ./state { State }
 
 // `pairs` counts the bars on which they matched both of their colors.
@@ -43,7 +43,7 @@ export query list(user: User, db: State, id: Text) -> List<Standing> {
       standing.place == 1 + result.count(other => other.points > standing.points)
         and (i == 0 or result[i - 1].points >= standing.points)
         and standing.is_you == (standing.id == user.id)
-        and standing.name == account.name_of(db, standing.id)
+        and standing.name == labels.in_workshop(db, id).of(standing.id)
     }
   }
 
@@ -54,11 +54,11 @@ export query list(user: User, db: State, id: Text) -> List<Standing> {
     Score { player_id: part.player_id, points: order.points(part.sections) }
   })
 
-  totals = totals_of(scores)
+  (totals, names) = (totals_of(scores), labels.in_workshop(db, id))
   totals.map(total => Standing {
     id: total.player_id,
     place: 1 + totals.count(other => other.points > total.points),
-    name: account.name_of(db, total.player_id),
+    name: names.of(total.player_id),
     is_you: total.player_id == me.id,
     points: total.points,
     pairs: total.pairs,

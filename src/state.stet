@@ -20,7 +20,7 @@ pub type State {
   // By user id. Show these to others, and not email addresses.
   pub names: store.Table<Text, UserName> = store.Table(),
   pub workshops: store.Table<Text, Workshop, store.InMemory, WorkshopIndexes> = store.Table(),
-  pub bars: store.Table<BarKey, Bar, store.InMemory, BarIndexes> = store.Table(),
+  pub bars: Bars = store.Table(),
 
   // By workshop id, bar number and seat. Each is owned by the player who was dealt it.
   pub orders: store.Table<(Text, Int, Int), Private<Order>> = store.Table(),
@@ -28,6 +28,7 @@ pub type State {
 
 // A workshop's id, and the bar's number in it, from 1.
 pub type BarKey = (Text, Int)
+pub type Bars = store.Table<BarKey, Bar, store.InMemory, BarIndexes>
 
 // Whether this bar would follow on from the workshop's last, and that one has ended.
 pub fn State.is_next_bar(self, workshop_id: Str, number: Int) -> Bool {
@@ -66,10 +67,12 @@ pub WorkshopIndexes is store.Indexes<Text, Workshop> {
   }
 }
 
-pub data BarIndexes { apprentice_turn: store.Due }
+// `player` has a workshop's id and a player's.
+pub data BarIndexes { apprentice_turn: store.Due, player: store.Index<(Text, Text)> }
 
 pub BarIndexes is store.Indexes<BarKey, Bar> {
-  fn add_keys(edit self, _key: BarKey, bar: Bar) {
+  fn add_keys(edit self, key: BarKey, bar: Bar) {
+    for player_id in bar.players { @player.add((key.0, player_id)) }
     if bar.torch_holder() is some(id) and apprentice.is_apprentice(id) {
       @apprentice_turn.add(bar.changed_at + apprentice.thinking_time)
     }

@@ -2,9 +2,9 @@
 import server/backend { After, Tx, User }
 import ../share/colors { Color }
 import ./access
-import ./account
 import ./apprentice
 import ./invitation_code
+import ./labels
 import ./state { State }
 import ./workshop { Workshop }
 
@@ -31,12 +31,13 @@ export query mine(user: User, db: State) -> List<Listed> {
   access.memberships(db, user).map(me => {
     latest = access.latest_bar(db, me).map(((_, bar)) => copy bar)
     holder_id = latest?.torch_holder()
+    names = labels.in_workshop(db, me.workshop_id)
     Listed {
       id: me.workshop_id,
       name: me.workshop.name,
-      members: me.workshop.members.map(id => account.name_of(db, id)),
+      members: me.workshop.members.map(id => names.of(id)),
       colors: latest?.sections.map(section => section.color()) else [],
-      torch_holder: holder_id.map(id => account.name_of(db, id)),
+      torch_holder: holder_id.map(id => names.of(id)),
       is_your_turn: holder_id == me.id,
     }
   })
@@ -57,9 +58,10 @@ export query details(user: User, db: State, id: Text) -> Details {
   claim succeeds == access.is_member(db, user.id, id)
 
   me = access.member(db, user, id)
+  names = labels.in_workshop(db, id)
   toolmakers = me.workshop.members.map(member_id => Toolmaker {
     id: member_id,
-    name: account.name_of(db, member_id),
+    name: names.of(member_id),
     is_you: member_id == me.id,
     is_host: member_id == me.workshop.host_id,
     is_apprentice: apprentice.is_apprentice(member_id),

@@ -1,8 +1,8 @@
 // Where an invitation link leads.
-import avatar { Avatar }
 import router
 import ../../src/membership
 import ./layout { Shell }
+import ./initials { Initials }
 
 view JoinScreen(code: Text) at "/join/{code}" in Shell {
   live invitation = await Server.membership.invitation(code)
@@ -16,7 +16,7 @@ view JoinScreen(code: Text) at "/join/{code}" in Shell {
       </hgroup>
       <ul class="list">
         for i, name in @invitation.members key i {
-          <li><Avatar name={name}/><div>{name}</div></li>
+          <li><Initials label={name}/><div>{name}</div></li>
         }
       </ul>
       <button

@@ -26,6 +26,7 @@ view RulesScreen() at "/rules" in Shell {
           "The host may scrap a bar only while someone else has held the torch that long, or if everyone else on it is an apprentice. Nobody scores on a scrapped bar."
         </li>
         <li>"Nobody leaves a workshop while they're on a bar that's in play."</li>
+        <li>"Toolmakers who share a name are told apart by a number, as in Bo and Bo (2)."</li>
         <li>"An apprentice is played by the computer. It doesn't know what you want either."</li>
       </ul>
     </section>

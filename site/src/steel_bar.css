@@ -48,7 +48,9 @@
 .seal :global(svg), .wanted :global(svg) { width: 0.875rem; height: 0.875rem; flex: none }
 
 .tag { grid-area: tag; display: grid; justify-items: center; align-content: start; gap: 0.375rem; min-width: 0; padding-inline: 0.25rem }
-.owner { max-width: 100%; overflow: hidden; text-overflow: ellipsis; white-space: nowrap; font-size: 0.875rem }
+.owner { display: flex; max-width: 100%; overflow: hidden; white-space: nowrap; font-size: 0.875rem }
+.cut-short { overflow: hidden; text-overflow: ellipsis }
+.namesake { flex: none; white-space: pre }
 .owner b { color: var(--muted-foreground); font-weight: 400 }
 .yours .owner { color: var(--primary-text); font-weight: 700 }
 .wanted { display: flex; align-items: center; gap: 0.1875rem; padding: 0.125rem 0.4375rem; border-radius: 1rem; font-size: 0.75rem; font-weight: 600; color: var(--on-temper); background: var(--temper) }

@@ -1,6 +1,7 @@
 // The drawing of a bar. Each section has its steel, a gauge of its heat, and its owner's tag.
 import icons { Icon }
 import ../../share/colors { Color }
+import ../../share/names
 import ../../share/steel { Move, Section }
 import ../../src/bar_views { BarView, SectionView }
 
@@ -44,15 +45,22 @@ pub view SteelBar(
           is_torched={moves.last() == Move.torch(position)}
         />
         <span class="tag" id="tag-{position}">
-          <span class="owner">
-            <b>{position + 1}</b>
-            " {if owner.is_you { "You" } else { owner.name }}"
-          </span>
+          <Owner position={position} label={if owner.is_you { "You" } else { owner.name }}/>
           <Wanted wanted={section.wanted} section={@now[position]}/>
         </span>
       </label>
     }
   </div>
+}
+
+// A long name is cut short, but not the number that tells it from a namesake's.
+view Owner(position: Int, label: Str) {
+  (name, number) = names.split_number(label)
+
+  <span class="owner">
+    <span class="cut-short"><b>{position + 1}</b>" {name}"</span>
+    if not number.is_empty() { <span class="namesake">{number}</span> }
+  </span>
 }
 
 // The heats that a gauge has a notch for in this band.

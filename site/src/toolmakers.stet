@@ -1,5 +1,4 @@
 // Who is in a workshop, and how to invite more.
-import avatar { Avatar }
 import browser { window }
 import icons { Icon }
 import widgets/toasts
@@ -7,6 +6,7 @@ import ../../share/limits { most_players }
 import ../../src/membership
 import ../../src/workshops { Details, Toolmaker }
 import ./departures { MemberMenu }
+import ./initials { Initials }
 
 pub view Toolmakers(workshop: Details) {
   <section class="stack toolmakers">
@@ -36,7 +36,7 @@ pub view Toolmakers(workshop: Details) {
 
 view ToolmakerRow(toolmaker: Toolmaker, children: view()) {
   <li>
-    <Avatar name={toolmaker.name}/>
+    <Initials label={toolmaker.name}/>
     <div class="name">
       {toolmaker.name}
       if toolmaker.is_you { <span class="muted">" (you)"</span> }

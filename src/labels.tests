@@ -1,0 +1,59 @@
+import ./bar { Bar }
+
+fn labels_for(names: [Text]) -> List<Text> {
+  labels = Labels(List.filled_by(names.size, i => ("{i}", copy names[i])))
+  List.filled_by(names.size, i => labels.of("{i}"))
+}
+
+test "namesakes are numbered, whatever their case and spaces" {
+  expect labels_for(["Bo", "Ann", " bo\u{a0}", "BO"]) == ["Bo", "Ann", "bo (2)", "BO (3)"]
+  expect labels_for(["Zoë Li", "ZOE\u{308}  LI", "Zoe Li"])
+    == ["Zoë Li", "ZOE\u{308}  LI (2)", "Zoe Li"]
+  expect labels_for(["Bo", "B\u{200b}o"]) == ["Bo", "B\u{200b}o (2)"]
+}
+
+test "someone called You always gets a number" {
+  expect labels_for([" you "]) == ["you (2)"]
+  expect labels_for(["You", "Young", "YOU"]) == ["You (2)", "Young", "YOU (3)"]
+}
+
+test "nobody is numbered into someone else's real name" {
+  expect labels_for(["Bo", "Bo", "bo (2)"]) == ["Bo", "Bo (3)", "bo (2)"]
+  expect labels_for(["Bo (2)", "Bo (2)", "Bo", "Bo"]) == ["Bo (2)", "Bo (2) (2)", "Bo", "Bo (3)"]
+}
+
+const pool: List<Text> = ["Bo", "bo", " Bo ", "Bo (2)", "bo (3)", "You", "you (2)", "Ann", "Cy"]
+
+type Choice = Int where 0 <= it < 9
+
+test "labels all differ, and only You and a later namesake get a number" (choices: List<Choice>) {
+  names = choices.map(choice => copy pool[choice])
+  labels = labels_for(names)
+  for i, name in names {
+    plain = name.trim().lower_ascii()
+    if plain == "you" or names[..i].any(it => it.trim().lower_ascii() == plain) {
+      expect labels[i].starts_with("{name.trim()} (") and labels[i].ends_with(")")
+    } else {
+      expect labels[i] == name
+    }
+
+    expect labels.count(it => it.trim().lower_ascii() == labels[i].trim().lower_ascii()) == 1
+  }
+}
+
+// Some ids begin with others, as do the workshops'.
+const ids: List<Text> = ["a", "ab", "abc", "b", "apprentice:Soot", "m1", "m10", "m2", "z"]
+
+test "everyone on a workshop's bars is found" (deals: List<(Bool, Choice, Choice, Choice)>) {
+  var db = State {}, expected = List<Text>()
+  for number, (is_here, first, second, third) in deals {
+    players = [first, second, third].map(choice => copy ids[choice])
+    db.bars.put((if is_here { "shed" } else { "sheds" }, number), Bar(players, Moment.epoch()))
+    for id in players {
+      if is_here and not expected.has(id) { expected.push(id) }
+    }
+  }
+
+  members: List<Text> = ["new", "b"]
+  expect everyone(db.bars, "shed", members) == expected + members.filter(id => not expected.has(id))
+}
