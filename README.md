@@ -60,6 +60,7 @@ Of secrets:
 ## What's only tested
 - Everything that the page shows, and looking up people's names.
 - That a name only gets a number when it needs one, and that every screen of a workshop uses the same labels.
+- That no name makes a screen scroll sideways, at three widths in Chromium, or reverses the text around it.
 - That no other route reveals an order, or lets a stranger into a workshop. For orders, this is tested for rivals, the host, onlookers, admins and visitors.
 - That each seat's order is drawn by itself, with one light color and one dark.
 - That joining, leaving, removing and handing over are accepted when they should be, that a drawn code differs from the last, and that a code can be typed loosely.

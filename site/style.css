@@ -8,7 +8,13 @@
 .list > li:has(> .avatar) { align-items: center; gap: 0.75rem }
 main.flow section { border-top-color: var(--border) }
 
+/* These can hold a name. It wraps, and is cut off if it's all one letter to the browser. */
+h1, h2, p, td.wrap, .list > li > div, .tile, .holds-name, dialog button { min-width: 0; overflow-wrap: anywhere; overflow-x: clip }
+.holds-name, dialog button { max-width: 100%; height: auto; white-space: normal }
+td.wrap { max-width: 8rem } /* It still gets a share of any room that's left. */
+
 .account { display: flex; align-items: center; gap: 0.5rem; color: inherit; text-decoration: none }
+.account .wide-only { max-width: 12rem; overflow: hidden; text-overflow: ellipsis; white-space: nowrap }
 
 .sign-in { width: 100%; max-width: 24rem; margin-inline: auto }
 .signed-out { visibility: hidden }
@@ -40,13 +46,14 @@ fieldset[name=code] { display: contents }
 
 .bench { display: grid; grid-template-columns: minmax(0, 1fr); gap: 1rem }
 .bench > header { display: flex; flex-wrap: wrap; align-items: center; justify-content: space-between; gap: 0.75rem 1.5rem }
+.bench > header > *, .tile > * { min-width: 0 }
 .bench:focus { outline: none }
-.bench h2 { font: 700 1.75rem/1.2 var(--font-heading); overflow-wrap: anywhere }
+.bench h2 { font: 700 1.75rem/1.2 var(--font-heading) }
 .bench.your-turn { border-color: var(--primary); box-shadow: 0 0 2.5rem -1rem var(--primary) }
 
 /* A grid of cards, each of which is one big link. */
 .tiles { display: grid; grid-template-columns: repeat(auto-fill, minmax(min(var(--tile-width, 19rem), 100%), 1fr)); gap: 1rem; padding: 0; list-style: none }
-.tile { position: relative; display: grid; gap: 0.5rem; align-content: start; margin: 0; overflow-wrap: anywhere }
+.tile { position: relative; display: grid; gap: 0.5rem; align-content: start; margin: 0 }
 .tile h3 { font: 700 1.25rem var(--font-heading) }
 .tile:hover { border-color: var(--primary) }
 .tile a { color: inherit; text-decoration: none }

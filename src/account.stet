@@ -2,6 +2,7 @@
 import calls
 import server/backend { Password, Session, User }
 import ../share/joining { anyone_may_join }
+import ../share/names
 import ./account_mail
 import ./apprentice
 import ./roles { Role }
@@ -10,7 +11,7 @@ import ./state { database, State }
 pub type UserName = state.UserName
 
 pub fn name_of(db: State, user_id: Str) -> Text {
-  apprentice.name_of(user_id) else db.names.get(user_id) else ""
+  apprentice.name_of(user_id) else names.shown(db.names.get(user_id) else "")
 }
 
 export query my_name(user: User, db: State) -> Text { name_of(db, user.id) }

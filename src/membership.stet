@@ -16,7 +16,7 @@ export query invitation(user: User, db: State, code: Text) -> Invitation {
   (workshop_id, saved) = access.invited_to(db, code)
   names = labels.in_workshop(db, workshop_id)
   Invitation {
-    workshop_name: saved.name,
+    workshop_name: saved.shown_name(),
     host: names.of(saved.host_id),
     members: saved.members.map(id => names.of(id)),
     is_member: saved.members.has(user.id),

@@ -6,7 +6,6 @@ import ./account { joined_as, signed_in }
 import ./bars
 import ./friends { without_cy }
 import ./main { play }
-import ./membership
 import ./workshops
 
 with scenarios, test_tabs
@@ -79,7 +78,7 @@ fn tour(name: Str, check: fn(BrowserTab)) {
   check(signed_in("admin").open_tab("/people"))
 }
 
-test "no name makes any screen scroll sideways, or pushes a button off it" {
+test "no name makes any screen scroll sideways, or pushes a button or a score off it" {
   set_time_limit(3m)
 
   // The last is all one letter to a browser, which has nowhere to break it.
@@ -88,7 +87,7 @@ test "no name makes any screen scroll sideways, or pushes a button off it" {
     for width in [390, 700, 1280] {
       tab.resize(width, 800)
       expect not tab.overflows_horizontally(css("html, dialog"))
-      expect tab.bounding_boxes(css("button")).all(it => 0.0 <= it.x <= F64(width) - it.width)
+      expect tab.bounding_boxes(css("button, td")).all(it => 0.0 <= it.x <= F64(width) - it.width)
     }
   }))
 }

@@ -1,5 +1,6 @@
 // A workshop is a group of friends who play bar after bar together.
 import ../share/limits { most_players }
+import ../share/names
 import ./apprentice
 
 // A form shows the message that follows the `where`.
@@ -9,6 +10,8 @@ pub type WorkshopName = Text
 // `members` has their ids, in the order that they joined.
 pub data Workshop { name: WorkshopName, code: Text, host_id: Text, members: List<Text> }
   where members.size <= most_players and members.has(host_id)
+
+pub fn Workshop.shown_name(self) -> Text { names.shown(@name) }
 
 pub fn Workshop.is_full(self) -> Bool { @members.size == most_players }
 

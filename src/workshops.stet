@@ -34,7 +34,7 @@ export query mine(user: User, db: State) -> List<Listed> {
     names = labels.in_workshop(db, me.workshop_id)
     Listed {
       id: me.workshop_id,
-      name: me.workshop.name,
+      name: me.workshop.shown_name(),
       members: me.workshop.members.map(id => names.of(id)),
       colors: latest?.sections.map(section => section.color()) else [],
       torch_holder: holder_id.map(id => names.of(id)),
@@ -69,7 +69,7 @@ export query details(user: User, db: State, id: Text) -> Details {
 
   Details {
     id,
-    name: me.workshop.name,
+    name: me.workshop.shown_name(),
     code: me.workshop.code,
     toolmakers,
     you_host: me.is_host(),

@@ -105,7 +105,7 @@ view Forecast(bar: BarView, position: Int) {
 pub view SkipButton(bar: BarView) {
   if not bar.players[bar.seat].is_you {
     <Later wait={bar.time_to_think}>
-      <button on.click={await send(bar, :skip)}>
+      <button class="holds-name" on.click={await send(bar, :skip)}>
         <Icon name={icons.skip_forward}/>
         "Skip {bar.players[bar.seat].name}'s turn"
       </button>

@@ -34,7 +34,7 @@ view WorkshopCard(listed: Listed) {
     <p>
       match listed.torch_holder {
         some(_) if listed.is_your_turn => <span class="badge primary">"Your turn"</span>
-        some(name) => <span class="badge">"{name} has the torch"</span>
+        some(name) => <span class="badge holds-name">"{name} has the torch"</span>
         none => <span class="badge">"No bar in play"</span>
       }
     </p>

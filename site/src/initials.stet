@@ -3,4 +3,4 @@ import avatar { Avatar }
 import ../../share/names
 
 // A namesake's number isn't one of their initials.
-pub view Initials(label: Str) { <Avatar name={names.split_number(label).0}/> }
+pub view Initials(label: Str) { <Avatar name={names.bare(label)}/> }

@@ -1,9 +1,9 @@
 // What the screens share.
-import avatar { Avatar }
 import icons { Icon }
 import widgets/dialog
 import widgets/toasts
 import ../../src/account
+import ./initials { Initials }
 import ./sign_in { SignInAgain }
 
 // Goes around every screen, including those that a visitor sees.
@@ -31,7 +31,7 @@ pub view Shell(children: view()) in Layout {
       <div class="row end">
         <a class="button ghost small" href="/rules">"Rules"</a>
         <a class="account" href="/account" aria-label="Your account">
-          <Avatar name={@name}/>
+          <Initials label={@name}/>
           <span class="wide-only">{@name}</span>
         </a>
         <button class="ghost small" on.click={Server.sign_out("/")}>"Sign out"</button>

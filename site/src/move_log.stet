@@ -17,7 +17,7 @@ pub view MoveLog(bar: BarView) {
               :quench(_) => <Icon name={icons.droplet} class="quench"/>
               :skip => <Icon name={icons.skip_forward}/>
             }
-            <span>{wording.describe(bar, turn)}</span>
+            <span class="holds-name">{wording.describe(bar, turn)}</span>
             <small class="muted">"Round {turn.round}"</small>
           </li>
         }
