@@ -24,7 +24,8 @@ Of every mutation, and every apprentice's move:
 - Every seat is dealt an order of wanted colors, which belongs to its player and never changes.
 - A player stays in the workshop while their bar is in play, and only the latest bar can be in play.
 - Replaying a bar's history, as the page does to draw it, gives the steel that's saved.
-- Apart from the host, nobody changes a workshop except by joining or leaving it themselves. Not even the host can put another person in it, or delete it while another is there. Nobody is in it twice, and its bars go when it does.
+- Apart from the host, nobody changes a workshop except by joining, leaving or taking it over themselves. Not even the host can put another person in it, or delete it while another is there. Nobody is in it twice, and its bars go when it does.
+- The host changes only by handing over, by leaving, or by a takeover. That's by a member who was dealt into the latest bar, once it has gone 7 days without a change, and it moves nothing but the host's job.
 - Nobody opens or joins a workshop once they're in 100, and no workshop gets more than 2,000 bars.
 
 Of the game's own functions:
@@ -35,8 +36,8 @@ Of the game's own functions:
 - No two people in a workshop get labels that read the same, and nobody's reads as "You". What counts as the same, and finding everyone who needs a label, are only tested.
 
 Of the replies:
-- Within the limits on an account's pace, a start, a move or a scrap is accepted just when it passes its checks, and the move that's played is the one that was sent.
-- You're told that you can scrap a bar just when the rules let you.
+- Within the limits on an account's pace, a start, a move, a scrap or a takeover is accepted just when it passes its checks, and the move that's played is the one that was sent.
+- You're told that you can scrap a bar, or take over from the host, just when the rules let you.
 - Someone who is removed is out, and if they're a person, the workshop gets a newly drawn code. An apprentice is never handed the host's job.
 - A workshop's details, bars and standings are sent to its members and nobody else, and your list has just your own workshops. Joining takes that workshop's code.
 - A member is sent the saved bar, with each wanted color that they may see on its own section.

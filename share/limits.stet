@@ -8,6 +8,9 @@ pub const rounds = 10
 // How long someone may hold the torch before the others can skip their turn.
 pub const patience = 90s
 
+// How long the latest bar has to go without a change before its players can take over as host.
+pub const takeover_days = 7
+
 // Anyone can create an account, so these keep one from filling the server. A workshop's bars are
 // also deleted in one change, and all read for its standings.
 pub const most_workshops = 100       // that a person is in

@@ -3,7 +3,8 @@
 import calls
 import server/backend { Tx, User }
 import server/private_rows
-import ../share/limits { most_workshops }
+import ../share/limits { most_workshops, takeover_days }
+import ./apprentice
 import ./bar { Bar }
 import ./invitation_code
 import ./order { Order }
@@ -51,6 +52,27 @@ pub fn host(db: State, user: User, workshop_id: Str, deed: Str) -> Member {
   me = member(db, user, workshop_id)
   if not me.is_host() { fail calls.forbidden("Only the host can {deed}.") }
   me
+}
+
+// Returns why this member may not take over as host, or none if they may.
+pub fn takeover_refusal(db: State, me: Member, now: Moment) -> Text? {
+  (_, latest) = latest_bar(db, me) else return "Nobody can take over before the first bar."
+  if not latest.players.has(me.id) or apprentice.is_apprentice(me.id) {
+    return "Only someone who was dealt into the latest bar can take over."
+  }
+
+  if now - latest.changed_at >= 24h * takeover_days { return none }
+  "You can only take over once the latest bar has gone {takeover_days} days without a change."
+}
+
+pub spec fn may_take_over(db: State, person_id: Str, workshop_id: Str, now: Moment) -> Bool {
+  number = db.bars.count_in(:under(workshop_id))
+  is_member(db, person_id, workshop_id)
+    and not apprentice.is_apprentice(person_id)
+    and 0 <= number <= Int.max_value()
+    and db.bars.row((workshop_id, number)) is some(latest)
+    and latest.players.has(person_id)
+    and now - latest.changed_at >= 24h * takeover_days
 }
 
 // Whoever has a workshop's code may look in at the door, and join. Returns its id too.

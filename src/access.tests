@@ -84,7 +84,7 @@ fn set_up_workshop(host: TestClient, friend: TestClient, name: Str) {
   toolmakers = host.send(Server.workshops.details(id)).toolmakers
   host.send(Server.departures.hand_over(id, toolmakers[1].id))
   friend.send(Server.departures.hand_over(id, toolmakers[0].id))
-  wait(90s)  // The friend has the torch, so the bar can then be scrapped.
+  wait(168h)  // The friend has the torch, so the host can then scrap, or the friend take over.
 }
 
 test "no request breaks a rule or panics" (seed: request_search.Seed) with scenarios {

@@ -1,10 +1,11 @@
 // How the saved rows may change. `State.rules` holds every mutation and job to each of these.
 import server/saved_state { Tx }
-import ../share/limits { most_bars, most_workshops, patience }
+import ../share/limits { most_bars, most_workshops, patience, takeover_days }
 import ../share/steel { Section }
 import ./apprentice
 import ./bar { Bar }
 import ./state { State }
+import ./workshop { Workshop }
 
 // ## Workshops
 
@@ -15,15 +16,25 @@ pub fn opener_hosts(before: State, after: State, tx: Tx) -> Bool {
 }
 
 pub fn host_runs_workshop(before: State, after: State, tx: Tx) -> Bool {
-  after.workshops.all_changes(before.workshops, (_, old_workshop, workshop) => {
+  after.workshops.all_changes(before.workshops, (id, old_workshop, workshop) => {
     was = old_workshop else return true
     was.host_id == tx.user_id
       or workshop == was.without(tx.user_id)
       or (not was.is_full() and workshop == was.with_member(tx.user_id))
+      or (workshop is some(is_now) and is_takeover(before, id, was, is_now, tx))
   })
 }
 
-// These two limit the host as well, whom the rule above lets do anything.
+// These three limit the host as well, whom the rule above lets do anything.
+
+pub fn host_changes_fairly(before: State, after: State, tx: Tx) -> Bool {
+  after.workshops.all_changes(before.workshops, (id, old_workshop, new_workshop) => {
+    (some(was), some(is_now)) = (old_workshop, new_workshop) else return true
+    if is_now.host_id == was.host_id { return true }
+    if was.host_id != tx.user_id { return is_takeover(before, id, was, is_now, tx) }
+    only_moves_job(was, is_now) or was.without(tx.user_id) == is_now
+  })
+}
 
 pub fn people_join_themselves(before: State, after: State, tx: Tx) -> Bool {
   after.workshops.all_changes(before.workshops, (_, old_workshop, new_workshop) => {
@@ -39,6 +50,21 @@ pub fn last_person_closes(before: State, after: State, tx: Tx) -> Bool {
     (some(was), none) = (old_workshop, new_workshop) else return true
     was.members.all(id => is_self_or_apprentice(id, tx))
   })
+}
+
+// This doesn't use `access.takeover_refusal`, so it can't share its mistakes.
+fn is_takeover(before: State, id: Text, was: Workshop, is_now: Workshop, tx: Tx) -> Bool {
+  latest = before.bars.get((id, before.bars.count_under(id))) else return false
+  is_now.host_id == tx.user_id
+    and only_moves_job(was, is_now)
+    and latest.players.has(tx.user_id)
+    and tx.now - latest.changed_at >= 24h * takeover_days
+}
+
+// A workshop's host is always one of its members, so the job goes to a person who is one already.
+fn only_moves_job(was: Workshop, is_now: Workshop) -> Bool {
+  (is_now.name, is_now.code, is_now.members) == (was.name, was.code, was.members)
+    and not apprentice.is_apprentice(is_now.host_id)
 }
 
 fn is_self_or_apprentice(id: Str, tx: Tx) -> Bool {

@@ -1,4 +1,4 @@
-// Leaving a workshop, removing someone from it, and handing over the host's job.
+// Leaving a workshop, removing someone from it, and handing or taking over the host's job.
 import calls
 import server/backend { After, Tx, User }
 import ./access { Member }
@@ -71,6 +71,19 @@ export mutation hand_over(user: User, edit db: State, id: Text, member_id: Text)
   check_is_other_member(host, member_id)
   if apprentice.is_apprentice(member_id) { fail calls.invalid("An apprentice can't be the host.") }
   db.workshops.put(id, Workshop { ..host.workshop, host_id: member_id })
+}
+
+// For when the host has been lost. Taking over a second time changes nothing.
+export mutation take_over(user: User, edit db: State, edit tx: Tx, id: Text) {
+  claim succeeds == access.may_take_over(old db, user.id, id, tx.now)
+  claim if succeeds { access.hosts(db, user.id, id) }
+
+  // Only the host's job moves, as `State.rules` says of the workshop itself.
+  claim db.workshops.differs_only_at(old db.workshops, id) and identical(db.bars, old db.bars)
+
+  me = access.member(db, user, id)
+  if access.takeover_refusal(db, me, tx.now) is some(reason) { fail calls.forbidden(reason) }
+  db.workshops.put(id, Workshop { ..me.workshop, host_id: me.id })
 }
 
 fn check_is_other_member(host: Member, member_id: Str) {

@@ -65,6 +65,7 @@ pub fn standings_keep_secrets(edit db: State, user: User, id: Text, swap: Swap) 
 pub fn workshops_keep_secrets(
   edit db: State,
   user: User,
+  now: Now,
   id: Text,
   code: Text,
   swap: Swap,
@@ -73,13 +74,13 @@ pub fn workshops_keep_secrets(
 
   before = (
     outcome(() => workshops.mine(user, db)),
-    outcome(() => workshops.details(user, db, id)),
+    outcome(() => workshops.details(user, db, now, id)),
     outcome(() => membership.invitation(user, db, code)),
   )
   swap_if_secret(edit db, user.id, swap)
   after = (
     outcome(() => workshops.mine(user, db)),
-    outcome(() => workshops.details(user, db, id)),
+    outcome(() => workshops.details(user, db, now, id)),
     outcome(() => membership.invitation(user, db, code)),
   )
   proof_only(identical(before, after))
@@ -95,6 +96,7 @@ pub type Write =
   | leave(id: Text)
   | remove(departures.Removal)
   | hand_over(id: Text, member_id: Text)
+  | take_over(id: Text)
   | join(code: Text)
   | add_apprentice(id: Text)
 
@@ -107,8 +109,8 @@ pub fn writes_keep_secrets(
 ) -> ProofOnly<Bool> fails nothing {
   claim result
 
-  // These two edit the orders, and take long enough to need a proof each, below.
-  if write is :start(_) | :leave(_) { return proof_only(true) }
+  // These take long enough to need a proof each, below.
+  if write is :start(_) | :leave(_) | :take_over(_) { return proof_only(true) }
   ends_alike(edit db, user, edit tx, write, swap)
 }
 
@@ -134,6 +136,18 @@ pub fn leave_keeps_secrets(
   claim result
 
   ends_alike(edit db, user, edit tx, :leave(id), swap)
+}
+
+pub fn takeover_keeps_secrets(
+  edit db: State,
+  user: User,
+  edit tx: Tx,
+  id: Text,
+  swap: Swap,
+) -> ProofOnly<Bool> fails nothing {
+  claim result
+
+  ends_alike(edit db, user, edit tx, :take_over(id), swap)
 }
 
 // The reply or refusal is the same, and so is every table that can be read without a check.
@@ -179,6 +193,7 @@ fn make(edit db: State, edit tx: Tx, user: User, write: Write) -> Text? {
     :leave(id) => departures.leave(user, edit db, id)
     :remove(removal) => removal.save(user, edit db, edit tx)
     :hand_over(id, member_id) => departures.hand_over(user, edit db, id, member_id)
+    :take_over(id) => departures.take_over(user, edit db, edit tx, id)
     :join(code) => return membership.join(user, edit db, code)
     :add_apprentice(id) => membership.add_apprentice(user, edit db, id)
   }

@@ -62,6 +62,8 @@ test "nothing that a rival or the host can call depends on another player's orde
     shed.take_turns([:torch(0)])
     wait(90s)
     if is_scrapped { shed.ann.send(Server.bars.scrap(shed.id, 1)) }
+    wait(168h)
+    for rival in [copy shed.cy, copy shed.ann] { rival.send(Server.departures.take_over(shed.id)) }
   })
 }
 
@@ -78,6 +80,7 @@ fn draw_refusals(shed: Friends, prier: TestClient) {
     Server.bars.scrap(shed.id, 1),
     Server.bars.start(shed.id, 2),
     Server.departures.leave(shed.id),
+    Server.departures.take_over(shed.id),
     Server.departures.remove(shed.id, shed.id_of("Bo")),
   ]
 

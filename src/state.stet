@@ -115,10 +115,16 @@ pub State is saved_state.Stored {
     proved require kept_hosts
 
     kept_members = tx.keeps_rule(
-      "only the host changes a workshop, apart from joining and leaving it",
+      "only the host changes a workshop, apart from joining, leaving and taking it over",
       changes.host_runs_workshop(before, after, tx),
     )
     proved require kept_members
+
+    kept_succession = tx.keeps_rule(
+      "the host only changes by handing over, by leaving or by an allowed takeover",
+      changes.host_changes_fairly(before, after, tx),
+    )
+    proved require kept_succession
 
     kept_joins = tx.keeps_rule(
       "nobody puts another person in a workshop",

@@ -83,17 +83,61 @@ test "whoever opens a workshop is its host" {
     == "whoever opens a workshop is its host"
 }
 
-test "only the host changes a workshop, apart from joining and leaving it" {
+test "only the host changes a workshop, apart from joining, leaving and taking it over" {
   (with_cy, bos) = (anns_workshop.with_member("cy"), Workshop { ..anns_workshop, host_id: "bo" })
   expect is_allowed("cy", current => current.workshops.put("shed", with_cy))
   expect is_allowed("ann", current => current.workshops.put("shed", bos))
-  rule = "only the host changes a workshop, apart from joining and leaving it"
+  rule = "only the host changes a workshop, apart from joining, leaving and taking it over"
   expect broken_rule("bo", current => current.workshops.put("shed", each(with_cy, bos))) == rule
   expect broken_rule("bo", current => current.workshops.remove("idle")) == rule
 
   without_bo = Workshop { ..anns_workshop, members: ["ann"] }
   expect is_allowed("bo", current => current.workshops.put("shed", without_bo))
   expect not is_allowed("cy", current => current.workshops.put("shed", without_bo))
+}
+
+// The same as `broken_rule`, for replacing the shed when its latest bar has been quiet this long.
+// Cy has joined since that bar was dealt, and the bar before it has been quiet for a year.
+fn broken_after_quiet(user_id: Str, quiet: Duration, changed: Workshop) -> Text? {
+  var before = sample_state()
+  before.workshops.put("shed", with_watcher)
+  before.bars.put(("shed", 1), Bar(["cy", "bo"], start).scrapped(start - 24h * 365))
+  before.bars.put(("shed", 2), Bar(["ann", "bo"], start - quiet))
+  broken_rule(user_id, before: before, current => current.workshops.put("shed", changed))
+}
+
+const with_watcher = anns_workshop.with_member("cy").with_member(apprentice.ids[0])
+
+test "a takeover is by a player of the latest bar, after 7 days, and only moves the host's job" {
+  rule = "only the host changes a workshop, apart from joining, leaving and taking it over"
+  bos = Workshop { ..with_watcher, host_id: "bo" }
+  expect broken_after_quiet("bo", each(168h, 9000h), bos) is none
+  expect broken_after_quiet("bo", each(-168h, 168h - 1ms), bos) == rule
+  expect broken_after_quiet(each("bo", "cy"), 168h, Workshop { ..bos, host_id: "cy" }) == rule
+  expect broken_after_quiet("cy", 168h, bos) == rule
+
+  overreach = each(
+    Workshop { ..bos, name: "Bo's" },
+    Workshop { ..bos, code: "BBBB-BBBB" },
+    Workshop { ..bos, members: bos.members.reversed() },
+    Workshop { ..bos, members: ["bo"] },
+  )
+
+  expect broken_after_quiet("bo", 168h, overreach) == rule
+}
+
+test "the host only changes by handing over, by leaving or by an allowed takeover" {
+  left = with_watcher.without("ann") else panic("Bo is still there")
+  expect broken_after_quiet("ann", 0s, each(left, Workshop { ..with_watcher, host_id: "cy" }))
+    is none
+  unfair = each(
+    Workshop { ..with_watcher, host_id: apprentice.ids[0] },
+    Workshop { ..with_watcher, host_id: "bo", code: "BBBB-BBBB" },
+    Workshop { ..left, host_id: "cy" },
+  )
+
+  expect broken_after_quiet("ann", 0s, unfair)
+    == "the host only changes by handing over, by leaving or by an allowed takeover"
 }
 
 test "nobody puts another person in a workshop" {

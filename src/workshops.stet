@@ -1,5 +1,5 @@
 // Opening a workshop, finding your own, and seeing who is in one.
-import server/backend { After, Tx, User }
+import server/backend { After, Now, Tx, User }
 import ../share/colors { Color }
 import ./access
 import ./apprentice
@@ -51,11 +51,16 @@ pub data Details {
   code: Text,
   toolmakers: List<Toolmaker>,
   you_host: Bool,
+  may_take_over: Bool,
   bar_count: Int,
 }
 
-export query details(user: User, db: State, id: Text) -> Details {
+export query details(user: User, db: State, now: Now, id: Text) -> Details {
   claim succeeds == access.is_member(db, user.id, id)
+  claim if succeeds {
+    result.may_take_over
+      == (access.may_take_over(db, user.id, id, now) and not access.hosts(db, user.id, id))
+  }
 
   me = access.member(db, user, id)
   names = labels.in_workshop(db, id)
@@ -73,6 +78,7 @@ export query details(user: User, db: State, id: Text) -> Details {
     code: me.workshop.code,
     toolmakers,
     you_host: me.is_host(),
+    may_take_over: not me.is_host() and access.takeover_refusal(db, me, now) is none,
     bar_count: access.bar_count(db, me),
   }
 }

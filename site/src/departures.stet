@@ -1,8 +1,9 @@
-// The ways that someone stops being a member, or the host. Each asks first.
+// The ways that someone stops being a member, or the host.
 import icons { Icon }
 import router
 import widgets/dialog
 import widgets/menus
+import ../../share/limits { takeover_days }
 import ../../src/departures
 import ../../src/workshops { Details, Toolmaker }
 
@@ -38,6 +39,17 @@ pub view MemberMenu(workshop_id: Text, member: Toolmaker) {
     }
     <menus.MenuItem on.click={remove()}>"Remove"</menus.MenuItem>
   </menus.Menu>
+}
+
+// This doesn't ask first, since the old host can take the job back.
+pub view TakeoverOffer(workshop_id: Text) {
+  <div class="card row">
+    <p class="muted">"Nobody has played here for {takeover_days} days."</p>
+    <button class="end" on.click={await Server.departures.take_over(workshop_id)}>
+      <Icon name={icons.crown}/>
+      "Take over as host"
+    </button>
+  </div>
 }
 
 pub view LeaveButton(workshop: Details) {

@@ -1,7 +1,7 @@
 // How to play. A visitor reads this beside the sign-in form, and a player on a screen of its own.
 import icons { Icon }
 import ../../share/colors { Color }
-import ../../share/limits { fewest_players, most_players, patience, rounds }
+import ../../share/limits { fewest_players, most_players, patience, rounds, takeover_days }
 import ./layout { Shell }
 import ./sign_in { SignInForm }
 
@@ -26,6 +26,9 @@ view RulesScreen() at "/rules" in Shell {
           "The host may scrap a bar only while someone else has held the torch that long, or if everyone else on it is an apprentice. Nobody scores on a scrapped bar."
         </li>
         <li>"Nobody leaves a workshop while they're on a bar that's in play."</li>
+        <li>
+          "Once the latest bar has gone {takeover_days} days without a change, any member who was dealt into it may take over as host. The old host stays, and can take the job back in the same way."
+        </li>
         <li>"Toolmakers who share a name are told apart by a number, as in Bo and Bo (2)."</li>
         <li>"An apprentice is played by the computer. It doesn't know what you want either."</li>
       </ul>

@@ -3,7 +3,7 @@ import ../../src/bar_views
 import ../../src/standings
 import ../../src/workshops
 import ./bench { Bench }
-import ./departures { LeaveButton }
+import ./departures { LeaveButton, TakeoverOffer }
 import ./layout { Shell }
 import ./move_log { MoveLog }
 import ./past_bars { PastBars }
@@ -22,6 +22,7 @@ view WorkshopScreen(id: Text) at "/workshops/{id}" in Shell {
       <h1>{@workshop.name}</h1>
       <LeaveButton workshop={@workshop}/>
     </header>
+    if @workshop.may_take_over { <TakeoverOffer workshop_id={id}/> }
     <Bench workshop={@workshop} latest={@latest}/>
     <div class="columns">
       if @latest is some(bar) {
