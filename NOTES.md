@@ -59,7 +59,8 @@ There are none.
 - Nobody leaves or is removed while they're on a bar that's in play, even if the host started it at
   once. Their points stay in the standings after they've gone.
 - Removing a person changes the invitation code, so that they can't come straight back. The host can
-  also change it at any time, even in a full workshop. The old code and its link stop working at once.
+  also change it at any time, so it's shown even in a full workshop. The old code and its link stop
+  working at once.
 - If the host leaves, the person who has been there longest takes over. When the last person leaves,
   the workshop is deleted with its bars.
 - Once the latest bar, in play or ended, has gone 7 days without its start, a move, a skip or a scrap,

@@ -39,6 +39,7 @@ Of the replies:
 - Within the limits on an account's pace, a start, a move, a scrap or a takeover is accepted just when it passes its checks, and the move that's played is the one that was sent.
 - You're told that you can scrap a bar, or take over from the host, just when the rules let you.
 - Someone who is removed is out, and if they're a person, the workshop gets a newly drawn code. An apprentice is never handed the host's job.
+- The host, and only the host, can have the code changed at any time. The workshop gets a newly drawn one, and nothing else about any workshop or bar changes.
 - A workshop's details, bars and standings are sent to its members and nobody else, and your list has just your own workshops. Joining takes that workshop's code.
 - A member is sent the saved bar, with each wanted color that they may see on its own section.
 - The standings list everyone who has finished a bar once, with the totals from just their own seats on finished bars. The highest comes first, and equal points share a place.

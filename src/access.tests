@@ -84,6 +84,7 @@ fn set_up_workshop(host: TestClient, friend: TestClient, name: Str) {
   toolmakers = host.send(Server.workshops.details(id)).toolmakers
   host.send(Server.departures.hand_over(id, toolmakers[1].id))
   friend.send(Server.departures.hand_over(id, toolmakers[0].id))
+  host.send(Server.membership.change_code(id))
   wait(168h)  // The friend has the torch, so the host can then scrap, or the friend take over.
 }
 

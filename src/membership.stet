@@ -1,6 +1,6 @@
-// Joining a workshop, and filling its places with apprentices.
+// Joining a workshop, changing its invitation code, and filling its places with apprentices.
 import calls
-import server/backend { User }
+import server/backend { After, Tx, User }
 import ../share/limits { most_players }
 import ./access
 import ./apprentice
@@ -40,6 +40,31 @@ export mutation join(user: User, edit db: State, code: Text) -> Text {
   }
 
   id
+}
+
+// Keeps out whoever has the old code. A transaction can't draw the new one, so that comes first.
+export mutation change_code(_user: User, id: Text) -> After<NewCode, ()> {
+  After(NewCode { workshop_id: id, code: invitation_code.draw() })
+}
+
+pub data NewCode { workshop_id: Text, code: Text }
+
+pub NewCode is backend.Change {
+  fn save(self, user: User, edit db: State, edit _tx: Tx) {
+    claim succeeds == access.hosts(old db, user.id, @workshop_id)
+
+    // The workshop gets the new code, and nothing else changes.
+    claim if succeeds {
+      (old db).workshops.row(@workshop_id) is some(was)
+        and db.workshops.row(@workshop_id) == Workshop { ..was, code: @code }
+    }
+
+    claim db.workshops.differs_only_at(old db.workshops, @workshop_id)
+    claim identical(db.bars, old db.bars)
+
+    host = access.host(db, user, @workshop_id, "change the invitation code")
+    db.workshops.put(@workshop_id, Workshop { ..host.workshop, code: @code })
+  }
 }
 
 export mutation add_apprentice(user: User, edit db: State, id: Text) {

@@ -2,6 +2,8 @@ import tasks
 import test_tabs { css, open_tab }
 import server/scenarios { anonymous, becomes_true }
 import ./account { join_by_form, joined }
+import ./bars
+import ./departures
 import ./friends { gather }
 import ./main { play }
 import ./workshops
@@ -80,6 +82,51 @@ test "one account can only guess about 50 codes a second, and doesn't hold up th
     expect 250 <= answered <= 251 + (Clock.now() - started_at).ms() / 20
     expect replies.count(reply => reply.status() == 429) == 1000 - answered
     expect di.send(Server.membership.join(shed.code)) == shed.id
+  })
+}
+
+test "the host changes the code during a bar, to keep out someone who has left" with test_tabs {
+  play(() => {
+    shed = gather()
+    shed.cy.send(Server.departures.leave(shed.id))
+    shed.ann.send(Server.bars.start(shed.id, 1))
+    shed.take_turns([:torch(0)])
+    changing = Server.membership.change_code(shed.id)
+    expect shed.bo.send(changing) fails e
+      and e.message == "Only the host can change the invitation code."
+    expect shed.cy.send(changing) fails e and e.kind is :not_found
+
+    (anns, bos) = (shed.ann.open_tab(shed.address()), shed.bo.open_tab(shed.address()))
+    expect not bos.is_visible("Change code") and bos.is_visible(shed.code)
+    anns.click("Change code")
+    anns.click("Change it")
+    code = copy anns.texts(css(".invitation code"))[0]
+    expect code != shed.code and becomes_true(5s, () => bos.is_visible(code))
+
+    answers = [copy shed.code, "AAAA-AAAA"].map(tried => {
+      reply = shed.cy.post_call(Server.membership.join(tried))
+      (reply.status(), reply.body, shed.cy.open_tab("/join/{tried}").texts(css("main")))
+    })
+
+    expect answers[0] == answers[1] and answers[0].0 == 404
+
+    shed.take_turns([:torch(1)])
+    expect shed.heats() == [4, 4, 1, 0]
+    expect joined("Di").send(Server.membership.join(code)) == shed.id
+    expect shed.names() == ["Ann", "Bo", "Di"]
+  })
+}
+
+test "the code can be changed in a full workshop, and its members see the new one" with test_tabs {
+  play(() => {
+    shed = gather()
+    for _ in 0..3 { shed.ann.send(Server.membership.add_apprentice(shed.id)) }
+    tab = shed.ann.open_tab(shed.address())
+    expect not tab.is_visible("Add an apprentice")
+    tab.click("Change code")
+    tab.click("Change it")
+    code = shed.bo.send(Server.workshops.details(shed.id)).code
+    expect code != shed.code and shed.bo.open_tab(shed.address()).is_visible(code)
   })
 }
 

@@ -98,6 +98,7 @@ pub type Write =
   | hand_over(id: Text, member_id: Text)
   | take_over(id: Text)
   | join(code: Text)
+  | change_code(membership.NewCode)
   | add_apprentice(id: Text)
 
 pub fn writes_keep_secrets(
@@ -110,7 +111,7 @@ pub fn writes_keep_secrets(
   claim result
 
   // These take long enough to need a proof each, below.
-  if write is :start(_) | :leave(_) | :take_over(_) { return proof_only(true) }
+  if write is :start(_) | :leave(_) | :take_over(_) | :change_code(_) { return proof_only(true) }
   ends_alike(edit db, user, edit tx, write, swap)
 }
 
@@ -148,6 +149,18 @@ pub fn takeover_keeps_secrets(
   claim result
 
   ends_alike(edit db, user, edit tx, :take_over(id), swap)
+}
+
+pub fn new_code_keeps_secrets(
+  edit db: State,
+  user: User,
+  edit tx: Tx,
+  new_code: membership.NewCode,
+  swap: Swap,
+) -> ProofOnly<Bool> fails nothing {
+  claim result
+
+  ends_alike(edit db, user, edit tx, :change_code(new_code), swap)
 }
 
 // The reply or refusal is the same, and so is every table that can be read without a check.
@@ -195,6 +208,7 @@ fn make(edit db: State, edit tx: Tx, user: User, write: Write) -> Text? {
     :hand_over(id, member_id) => departures.hand_over(user, edit db, id, member_id)
     :take_over(id) => departures.take_over(user, edit db, edit tx, id)
     :join(code) => return membership.join(user, edit db, code)
+    :change_code(new_code) => new_code.save(user, edit db, edit tx)
     :add_apprentice(id) => membership.add_apprentice(user, edit db, id)
   }
 

@@ -58,7 +58,9 @@ test "nothing that a rival or the host can call depends on another player's orde
     _ = shed.welcome("Di")
     shed.ann.send(Server.departures.hand_over(shed.id, shed.id_of("Cy")))
     shed.cy.send(Server.departures.remove(shed.id, shed.id_of("Di")))
+    shed.cy.send(Server.membership.change_code(shed.id))
     shed.cy.send(Server.departures.hand_over(shed.id, shed.id_of("Ann")))
+    shed.ann.send(Server.membership.change_code(shed.id))
     shed.take_turns([:torch(0)])
     wait(90s)
     if is_scrapped { shed.ann.send(Server.bars.scrap(shed.id, 1)) }

@@ -1,7 +1,10 @@
 // How to play. A visitor reads this beside the sign-in form, and a player on a screen of its own.
 import icons { Icon }
 import ../../share/colors { Color }
-import ../../share/limits { fewest_players, most_players, patience, rounds, takeover_days }
+import ../../share/limits {
+  fewest_players, most_bars, most_daily_starts, most_players, most_workshops, patience, rounds,
+  takeover_days,
+}
 import ./layout { Shell }
 import ./sign_in { SignInForm }
 
@@ -17,6 +20,7 @@ view RulesScreen() at "/rules" in Shell {
         <li>
           "Torching a quenched section still warms each side, which is a way to add just one."
         </li>
+        <li>"Past blue the steel turns gray, which nobody wants."</li>
         <li>"A section doesn't have to be quenched to score, if it lasts until the end."</li>
         <li>"Turns go along the bar, and a different toolmaker goes first on each bar."</li>
         <li>
@@ -29,8 +33,14 @@ view RulesScreen() at "/rules" in Shell {
         <li>
           "Once the latest bar has gone {takeover_days} days without a change, any member who was dealt into it may take over as host. The old host stays, and can take the job back in the same way."
         </li>
+        <li>
+          "The host can change the invitation code at any time, and the old one stops working."
+        </li>
         <li>"Toolmakers who share a name are told apart by a number, as in Bo and Bo (2)."</li>
         <li>"An apprentice is played by the computer. It doesn't know what you want either."</li>
+        <li>
+          "You can be in {most_workshops} workshops and start {most_daily_starts.with_commas()} bars a day, and a workshop holds {most_bars.with_commas()}."
+        </li>
       </ul>
     </section>
   </main>

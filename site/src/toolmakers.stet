@@ -1,6 +1,7 @@
 // Who is in a workshop, and how to invite more.
 import browser { window }
 import icons { Icon }
+import widgets/dialog
 import widgets/toasts
 import ../../share/limits { most_players }
 import ../../src/membership
@@ -22,14 +23,17 @@ pub view Toolmakers(workshop: Details) {
         </ToolmakerRow>
       }
     </ul>
-    if workshop.toolmakers.size < most_players {
-      <Invitation code={workshop.code}/>
-      if workshop.you_host {
-        <button on.click={await Server.membership.add_apprentice(workshop.id)}>
-          <Icon name={icons.bot}/>
-          "Add an apprentice"
-        </button>
-      }
+    <Invitation code={workshop.code}/>
+    if workshop.you_host {
+      <div class="row">
+        if workshop.toolmakers.size < most_players {
+          <button on.click={await Server.membership.add_apprentice(workshop.id)}>
+            <Icon name={icons.bot}/>
+            "Add an apprentice"
+          </button>
+        }
+        <ChangeCodeButton workshop_id={workshop.id}/>
+      </div>
     }
   </section>
 }
@@ -55,6 +59,24 @@ view Invitation(code: Text) {
       "Copy link"
     </button>
   </div>
+}
+
+view ChangeCodeButton(workshop_id: Text) {
+  <button
+    class="ghost"
+    on.click={
+      is_sure = await dialog.confirm(
+        "Change the invitation code?",
+        detail: "The old code and its link will stop working. Everyone who is here stays.",
+        accept: "Change it",
+      )
+
+      if is_sure { await Server.membership.change_code(workshop_id) }
+    }
+  >
+    <Icon name={icons.refresh_cw}/>
+    "Change code"
+  </button>
 }
 
 fn copy_link(code: Text) {
