@@ -4,7 +4,7 @@ import ../share/steel { Move }
 import ./account { joined, signed_in }
 import ./bars
 import ./departures
-import ./friends { Friends, gather }
+import ./friends { Friends, gather, without_cy }
 import ./main { play_unthrottled }
 import ./membership
 import ./order { Order }
@@ -66,6 +66,31 @@ test "nothing that a rival or the host can call depends on another player's orde
     if is_scrapped { shed.ann.send(Server.bars.scrap(shed.id, 1)) }
     wait(168h)
     for rival in [copy shed.cy, copy shed.ann] { rival.send(Server.departures.take_over(shed.id)) }
+  })
+}
+
+// Bar 1 has shown what Bo wanted there, so to learn that it's the same again is to learn it all.
+test "nothing that a rival can call tells whether a player's order is the same as before"
+    with scenarios {
+  set_time_limit(5m)
+  two_worlds.run(play_unthrottled, worlds => {
+    shed = without_cy()
+    (anns, shown) =
+      (Order { first: :brown, second: :blue }, Order { first: :straw, second: :purple })
+    _ = shed.deal(1, [anns, shown])
+    shed.take_turns([:quench(0), :quench(1), :quench(2), :quench(3)])
+
+    // Bo has the first seat on bar 2.
+    _ = worlds.secretly_either(
+      owner: shed.bo,
+      outsiders: [copy shed.ann],
+      () => shed.deal(2, [shown, anns]),
+      () => shed.deal(2, [Order { first: :blue, second: :brown }, anns]),
+    )
+
+    // Ann can then skip him, scrap the bar, remove Cy or hand over.
+    _ = shed.cy.send(Server.membership.join(shed.code))
+    wait(168h)
   })
 }
 
