@@ -47,7 +47,7 @@ Of the replies:
 Of secrets:
 - Until a bar is finished, someone else's order makes no difference to what any of the game's queries or mutations sends you, even as a refusal. Nor does it change the workshops, bars or names that your mutation saves. That holds for rivals and the host too.
 - An apprentice makes the same move whatever the other players want.
-- Only two functions can open an order, and each opens only your own, or those of a finished bar. No other code can seal a guess to compare with one.
+- Only two functions can open an order, and each opens only your own, or those of a finished bar. No other code can seal a guess, and none outside src/state.stet can get hold of a sealed order to compare with another.
 
 ### Where the proofs stop
 - They take Stet's store and sign-in on trust, and say nothing of a call that panics.

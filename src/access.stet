@@ -133,18 +133,19 @@ pub fn orders(db: State, me: Member, number: Int) -> List<Order?> {
 pub fn order_at(db: State, me: Member, number: Int, seat: Int) -> Order? {
   // A member always sees their own order, and someone else's just when the bar is finished.
   claim (result is not none)
-    == (db.orders.row((me.workshop_id, number, seat)) is some(row)
+    == (db.sealed_order((me.workshop_id, number, seat)) is some(row)
       and (row.owner == me.id or db.bars.row((me.workshop_id, number))?.status == :finished))
   claim result == visible_order(db, me.id, (me.workshop_id, number), seat)
 
-  stored = try db.orders.get((me.workshop_id, number, seat))
+  key = (me.workshop_id, number, seat)
+  owner = try db.order_owner(key)
   is_finished = db.bars.get((me.workshop_id, number))?.status == :finished
-  stored.read(private_rows.read_as(if is_finished { stored.owner } else { me.id }))
+  db.read_order(key, private_rows.read_as(if is_finished { owner } else { me.id }))
 }
 
 // The order that was dealt to a seat, if this person may see it.
 pub spec fn visible_order(db: State, person_id: Str, key: BarKey, seat: Int) -> Order? {
-  row = try db.orders.row((key.0, key.1, seat))
+  row = try db.sealed_order((key.0, key.1, seat))
   if row.owner != person_id and db.bars.row(key)?.status != :finished { return none }
   row.read(private_rows.read_as(row.owner))
 }
@@ -152,8 +153,7 @@ pub spec fn visible_order(db: State, person_id: Str, key: BarKey, seat: Int) -> 
 // Returns a seat's order if it belongs to whoever this change is for. An apprentice plays from
 // this.
 pub fn own_order(db: State, tx: Tx, key: BarKey, seat: Int) -> Order? {
-  claim if result is not none { db.orders.row((key.0, key.1, seat))?.owner == tx.user_id }
+  claim if result is not none { db.sealed_order((key.0, key.1, seat))?.owner == tx.user_id }
 
-  stored = try db.orders.get((key.0, key.1, seat))
-  stored.read(private_rows.read_as(tx.user_id))
+  db.read_order((key.0, key.1, seat), private_rows.read_as(tx.user_id))
 }

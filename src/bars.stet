@@ -1,9 +1,7 @@
 // Starting a bar, moving on it, and scrapping it.
 import calls
 import server/backend { After, Tx, User }
-import server/private_rows { Private }
 import server/rate
-import server/store
 import ../share/limits { fewest_players, most_bars, most_daily_starts, most_players, patience }
 import ../share/steel { Move }
 import ./access
@@ -60,26 +58,12 @@ pub Deal is backend.Change {
 
     players = host.workshop.seating(db.bars.get((@workshop_id, @number - 1))?.players else [])
     db.bars.insert((@workshop_id, @number), Bar(players, tx.now))
-    @hand_out(edit db.orders, players)
+    db.deal((@workshop_id, @number), players, @orders)
 
     // So this bar is its workshop's latest, and every other workshop's latest is as it was.
     prove every id: Text {
       db.bars.count_in(:under(id)) == (old db).bars.count_in(:under(id)) + Int(id == @workshop_id)
     }
-  }
-}
-
-fn Deal.hand_out(self, edit saved: store.Table<(Text, Int, Int), Private<Order>>, players: [Text]) {
-  claim every seat, player_id in players {
-    saved.row((@workshop_id, @number, seat))?.owner == player_id
-  }
-
-  claim every key: (Text, Int, Int) {
-    (old saved).row(key) is none or identical(saved.row(key), (old saved).row(key))
-  }
-
-  for seat, player_id in players {
-    saved.insert((@workshop_id, @number, seat), Private(player_id, @orders[seat]))
   }
 }
 

@@ -118,14 +118,6 @@ pub fn bars_stay(before: State, after: State) -> Bool {
   )
 }
 
-pub fn orders_are_dealt_once(before: State, after: State) -> Bool {
-  after.orders.all_changes(before.orders, ((id, number, seat), _, order) => {
-    dealt = order else return not after.workshops.has(id)
-    bar = after.bars.get((id, number)) else return false
-    not before.bars.has((id, number)) and bar.players.get(seat) == dealt.owner
-  })
-}
-
 // ## Limits
 // Each limits what's added, so rows that are already over it can still be used.
 

@@ -8,14 +8,14 @@ pub spec fn is_valid(db: State) -> Bool {
   opaque
   (every id: Text { has_no_member_twice(db, id) })
     and (every key: BarKey {
-      has_every_order(db, key)
+      db.has_every_order(key)
         and has_its_number(db, key)
         and has_its_players(db, key)
         and has_true_history(db, key)
     })
 }
 
-pub proof fn new_state_is_valid() { claim is_valid(State {}) }
+pub proof fn new_state_is_valid() { claim is_valid(State()) }
 
 pub table Fault   | rule: Literal {
   member_twice    | "nobody is in a workshop twice"
@@ -37,7 +37,7 @@ pub fn first_fault(db: State) -> Fault? {
   if not keys.all(key => is_in_sequence(db, key)) { return :out_of_sequence }
   prove every key: BarKey { has_its_number(db, key) }
   if not keys.all(key => is_dealt(db, key)) { return :order_missing }
-  prove every key: BarKey { has_every_order(db, key) }
+  prove every key: BarKey { db.has_every_order(key) }
   if not keys.all(key => replays_to_its_steel(db, key)) { return :false_history }
   prove every key: BarKey { has_true_history(db, key) }
   none
@@ -100,18 +100,12 @@ fn is_in_sequence(db: State, key: BarKey) -> Bool {
 
 // ## Orders
 
-spec fn has_every_order(db: State, key: BarKey) -> Bool {
-  if db.bars.row(key) is some(bar) {
-    every seat, player_id in bar.players { db.orders.row((key.0, key.1, seat))?.owner == player_id }
-  }
-}
-
 fn is_dealt(db: State, key: BarKey) -> Bool {
-  claim result == has_every_order(db, key)
+  claim result == db.has_every_order(key)
 
   bar = db.bars.get(key) else return true
   for seat, player_id in bar.players {
-    if db.orders.get((key.0, key.1, seat))?.owner != player_id { return false }
+    if db.order_owner((key.0, key.1, seat)) != player_id { return false }
   }
 
   true

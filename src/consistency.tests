@@ -1,13 +1,11 @@
 // These tests make the rows invalid on purpose. The mutations never do, so nothing else would
 // notice if a part of `is_valid` were weakened.
-import server/private_rows { Private }
 import server/scenarios { kill, start_build }
 import ./bars
 import ./departures
 import ./friends { at_first_bar }
 import ./main { play }
-import ./order
-import ./state { sample_state }
+import ./state { sample_state, set_order_owner }
 
 fn fault_after(make_edit: fn(edit State)) -> Fault? {
   var sample = sample_state()
@@ -46,9 +44,9 @@ test "bars are numbered from 1, and only the latest is in play" {
 
 test "every seat has its player's order, on a finished bar too" {
   (number, seat) = (each(1, 2), each(0, 1))
-  expect fault_after(db => db.orders.remove(("shed", number, seat))) == :order_missing
-  anothers = Private("cy", order.possible[0])
-  expect fault_after(db => db.orders.put(("shed", number, seat), anothers)) == :order_missing
+  owner: Text? = each(none, "cy")
+  expect fault_after(db => set_order_owner(edit db, ("shed", number, seat), owner))
+    == :order_missing
 }
 
 test "a bar's history replays to its steel" {

@@ -5,7 +5,7 @@ import ./access { Member }
 import ./apprentice
 import ./consistency
 import ./invitation_code
-import ./state { State }
+import ./state { BarKey, State }
 import ./workshop { Workshop }
 
 export mutation leave(user: User, edit db: State, id: Text) {
@@ -24,9 +24,13 @@ export mutation leave(user: User, edit db: State, id: Text) {
   } else {
     db.workshops.remove(id)
     _ = db.bars.remove_range(:under(id))
-    _ = db.orders.remove_range(:under(id))
+    db.remove_orders(id)
 
-    // So every other workshop's latest bar is as it was.
+    // So every other workshop's orders and latest bar are as they were.
+    prove every key: BarKey {
+      key.0 == id or db.has_every_order(key) == (old db).has_every_order(key)
+    }
+
     prove every other: Text {
       other == id or db.bars.count_in(:under(other)) == (old db).bars.count_in(:under(other))
     }

@@ -45,7 +45,7 @@ test "labels all differ, and only You and a later namesake get a number" (choice
 const ids: List<Text> = ["a", "ab", "abc", "b", "apprentice:Soot", "m1", "m10", "m2", "z"]
 
 test "everyone on a workshop's bars is found" (deals: List<(Bool, Choice, Choice, Choice)>) {
-  var db = State {}, expected = List<Text>()
+  var db = State(), expected = List<Text>()
   for number, (is_here, first, second, third) in deals {
     players = [first, second, third].map(choice => copy ids[choice])
     db.bars.put((if is_here { "shed" } else { "sheds" }, number), Bar(players, Moment.epoch()))

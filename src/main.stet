@@ -28,7 +28,9 @@ claim never uses private_rows.Private.read_for_index
 claim never uses saved_state.Tx.act_for except [apprentice_turns.take_turn]
 
 // Sealed orders can be compared, and there are only eight, so nothing else may seal a guess.
-claim never uses private_rows.Private.new except [bars.Deal.hand_out, secrecy.swap_if_secret]
+claim never uses private_rows.Private.new except [state.State.deal, state.State.swap_order]
+claim never uses state.State.deal except [bars.Deal.save]
+claim never uses state.State.swap_order except [secrecy.swap_if_secret]
 
 // A bare name can't tell namesakes apart, so a workshop's routes have to use its labels.
 claim never uses account.name_of except [account.my_name, people.list, labels.in_workshop]

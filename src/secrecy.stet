@@ -3,7 +3,6 @@
 import calls
 import error
 import server/backend { Now, Tx, User }
-import server/private_rows { Private }
 import server/saved_state { Operator }
 import ../share/steel { Move }
 import ./apprentice_turns
@@ -111,7 +110,10 @@ pub fn writes_keep_secrets(
   claim result
 
   // These take long enough to need a proof each, below.
-  if write is :start(_) | :leave(_) | :take_over(_) | :change_code(_) { return proof_only(true) }
+  if write is :start(_) | :leave(_) | :open(_) | :remove(_) | :join(_) | :add_apprentice(_) {
+    return proof_only(true)
+  }
+
   ends_alike(edit db, user, edit tx, write, swap)
 }
 
@@ -139,7 +141,43 @@ pub fn leave_keeps_secrets(
   ends_alike(edit db, user, edit tx, :leave(id), swap)
 }
 
-pub fn takeover_keeps_secrets(
+pub fn open_keeps_secrets(
+  edit db: State,
+  user: User,
+  edit tx: Tx,
+  opening: workshops.Opening,
+  swap: Swap,
+) -> ProofOnly<Bool> fails nothing {
+  claim result
+
+  ends_alike(edit db, user, edit tx, :open(opening), swap)
+}
+
+pub fn remove_keeps_secrets(
+  edit db: State,
+  user: User,
+  edit tx: Tx,
+  removal: departures.Removal,
+  swap: Swap,
+) -> ProofOnly<Bool> fails nothing {
+  claim result
+
+  ends_alike(edit db, user, edit tx, :remove(removal), swap)
+}
+
+pub fn join_keeps_secrets(
+  edit db: State,
+  user: User,
+  edit tx: Tx,
+  code: Text,
+  swap: Swap,
+) -> ProofOnly<Bool> fails nothing {
+  claim result
+
+  ends_alike(edit db, user, edit tx, :join(code), swap)
+}
+
+pub fn add_apprentice_keeps_secrets(
   edit db: State,
   user: User,
   edit tx: Tx,
@@ -148,19 +186,7 @@ pub fn takeover_keeps_secrets(
 ) -> ProofOnly<Bool> fails nothing {
   claim result
 
-  ends_alike(edit db, user, edit tx, :take_over(id), swap)
-}
-
-pub fn new_code_keeps_secrets(
-  edit db: State,
-  user: User,
-  edit tx: Tx,
-  new_code: membership.NewCode,
-  swap: Swap,
-) -> ProofOnly<Bool> fails nothing {
-  claim result
-
-  ends_alike(edit db, user, edit tx, :change_code(new_code), swap)
+  ends_alike(edit db, user, edit tx, :add_apprentice(id), swap)
 }
 
 // The reply or refusal is the same, and so is every table that can be read without a check.
@@ -245,10 +271,9 @@ fn after_turn(take db: State, edit tx: Tx, operator: Operator, key: BarKey) -> S
 // An order is secret from a person if it's someone else's and its bar isn't finished.
 fn swap_if_secret(edit db: State, person_id: Str, swap: Swap) {
   key = (swap.workshop_id, swap.number, swap.seat)
-  stored = db.orders.get(key) else return
-  if stored.owner != person_id
-      and db.bars.get((swap.workshop_id, swap.number))?.status != :finished {
-    db.orders.put(key, Private(stored.owner, swap.order))
+  owner = db.order_owner(key) else return
+  if owner != person_id and db.bars.get((swap.workshop_id, swap.number))?.status != :finished {
+    db.swap_order(key, owner, swap.order)
   }
 }
 

@@ -88,9 +88,12 @@ test "nothing that a rival can call tells whether a player's order is the same a
       () => shed.deal(2, [Order { first: :blue, second: :brown }, anns]),
     )
 
-    // Ann can then skip him, scrap the bar, remove Cy or hand over.
+    // These show the search how Ann's other writes go.
     _ = shed.cy.send(Server.membership.join(shed.code))
+    shed.ann.send(Server.departures.remove(shed.id, shed.id_of("Cy")))
+    shed.ann.send(Server.departures.hand_over(shed.id, shed.id_of("Bo")))
     wait(168h)
+    shed.ann.send(Server.departures.take_over(shed.id))
   })
 }
 

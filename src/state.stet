@@ -1,7 +1,7 @@
 // What the server saves, and the rules that it follows. Rows are held in memory, and each change is
 // synced to a log on disk before the reply is sent.
 import server/members
-import server/private_rows { Private }
+import server/private_rows { Private, Reader }
 import server/saved_state
 import server/store
 import ./apprentice
@@ -22,13 +22,19 @@ pub type State {
   pub workshops: store.Table<Text, Workshop, store.InMemory, WorkshopIndexes> = store.Table(),
   pub bars: Bars = store.Table(),
 
-  // By workshop id, bar number and seat. Each is owned by the player who was dealt it.
-  pub orders: store.Table<(Text, Int, Int), Private<Order>> = store.Table(),
+  // Each is owned by the player who was dealt it. Sealed orders can be compared, which would give a
+  // secret one away, so this isn't public, and no other module's code is ever handed a row of it.
+  orders: store.Table<(Text, Int, Int), Private<Order>> = store.Table(),
 }
 
 // A workshop's id, and the bar's number in it, from 1.
 pub type BarKey = (Text, Int)
 pub type Bars = store.Table<BarKey, Bar, store.InMemory, BarIndexes>
+
+// A workshop's id, a bar's number and a seat.
+pub type OrderKey = (Text, Int, Int)
+
+pub fn State.new() -> State { State {} }
 
 // Whether this bar would follow on from the workshop's last, and that one has ended.
 pub fn State.is_next_bar(self, workshop_id: Str, number: Int) -> Bool {
@@ -49,6 +55,66 @@ pub fn State.is_next_bar(self, workshop_id: Str, number: Int) -> Bool {
 pub fn State.workshop_count(self, person_id: Text) -> Int {
   @workshops.count_by(it => it.member, person_id)
 }
+
+// ## Orders
+
+// Claims may look at a row, since they never run.
+pub spec fn State.sealed_order(self, key: OrderKey) -> Private<Order>? { @orders.row(key) }
+
+pub spec fn State.has_every_order(self, key: BarKey) -> Bool {
+  if @bars.row(key) is some(bar) {
+    every seat, player_id in bar.players { @orders.row((key.0, key.1, seat))?.owner == player_id }
+  }
+}
+
+pub fn State.order_owner(self, key: OrderKey) -> Text? { @orders.get(key)?.owner }
+
+// Returns none if it's someone else's.
+pub fn State.read_order(self, key: OrderKey, reader: Reader) -> Order? {
+  stored = try @orders.get(key)
+  stored.read(reader)
+}
+
+// Gives each seat of a new bar its order.
+pub fn State.deal(edit self, key: BarKey, players: [Text], drawn: [Order]) {
+  hand_out(edit @orders, key, players, drawn)
+}
+
+fn hand_out(
+  edit saved: store.Table<OrderKey, Private<Order>>,
+  key: BarKey,
+  players: [Text],
+  drawn: [Order],
+) {
+  claim every seat, player_id in players { saved.row((key.0, key.1, seat))?.owner == player_id }
+  claim every other: OrderKey {
+    (old saved).row(other) is none or identical(saved.row(other), (old saved).row(other))
+  }
+
+  for seat, player_id in players {
+    saved.insert((key.0, key.1, seat), Private(player_id, drawn[seat]))
+  }
+}
+
+pub fn State.remove_orders(edit self, workshop_id: Text) {
+  _ = @orders.remove_range(:under(workshop_id))
+}
+
+// This is only for the proofs of secrecy.
+pub fn State.swap_order(edit self, key: OrderKey, owner: Str, other: Order) {
+  @orders.put(key, Private(owner, other))
+}
+
+// This rule reads the orders, so it can't be with the others in changes.stet.
+fn orders_are_dealt_once(before: State, after: State) -> Bool {
+  after.orders.all_changes(before.orders, ((id, number, seat), _, order) => {
+    dealt = order else return not after.workshops.has(id)
+    bar = after.bars.get((id, number)) else return false
+    not before.bars.has((id, number)) and bar.players.get(seat) == dealt.owner
+  })
+}
+
+// ## Indexes
 
 pub data WorkshopIndexes { code: store.Index<Text>, member: store.Index<Text> }
 
@@ -78,6 +144,8 @@ pub BarIndexes is store.Indexes<BarKey, Bar> {
     }
   }
 }
+
+// ## The store
 
 pub State is store.Tables
 
@@ -162,7 +230,7 @@ pub State is saved_state.Stored {
 
     kept_orders = tx.keeps_rule(
       "wanted colors are dealt to their player as a bar begins, and never change",
-      changes.orders_are_dealt_once(before, after),
+      orders_are_dealt_once(before, after),
     )
     proved require kept_orders
 

@@ -37,6 +37,12 @@ pub fn sample_state() -> State {
   sample
 }
 
+// Gives a seat's order to someone else, or to nobody, as no other module can.
+pub fn set_order_owner(edit db: State, key: OrderKey, owner: Text?) {
+  db.orders.remove(key)
+  if owner is some(id) { db.orders.put(key, Private(id, order.possible[0])) }
+}
+
 // Returns the first rule that `user_id` would break by making this edit to the sample, if any.
 fn broken_rule(
   user_id: Str,
