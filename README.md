@@ -53,7 +53,7 @@ Of secrets:
 - They take Stet's store and sign-in on trust, and say nothing of a call that panics.
 - That the rows agree with one another is proved of an empty server, and of every change from there. Rows that another release saved are checked at the start, as below.
 - They end at the server's reply. Of the page's code, only what's in share/ is proved.
-- The proofs of secrecy cover the routes that src/secrecy.stet names, so add any new one there. Until you do, it could still tell whether one player's orders on two bars are the same, and the tests seldom notice a leak from a new mutation. They leave out the account routes, and how long a reply takes. What people and apprentices give away by their moves is part of the game.
+- The proofs of secrecy cover the routes that src/secrecy.stet names, so add any new one there. A test fails until a new route is listed as proved, though it takes that list on trust. They leave out the account routes, and how long a reply takes. What people and apprentices give away by their moves is part of the game.
 
 ## What's checked as it runs
 - That only staff can set someone else's name, at every change. This isn't proved.
@@ -63,7 +63,7 @@ Of secrets:
 - Everything that the page shows, and looking up people's names.
 - That a name only gets a number when it needs one, and that every screen of a workshop uses the same labels.
 - That no name makes a screen scroll sideways, at three widths in Chromium, or reverses the text around it.
-- That no other route reveals an order, or lets a stranger into a workshop. For orders, this is tested for rivals, the host, onlookers, admins and visitors.
+- That no other route reveals an order, or lets a stranger into a workshop. For orders, this is tested for rivals, the host, onlookers, admins and visitors, and for whether an order is the same as on the bar before.
 - That each seat's order is drawn by itself, with one light color and one dark.
 - That joining, leaving, removing and handing over are accepted when they should be, that a drawn code differs from the last, and that a code can be typed loosely.
 - That a person can start only 1,000 bars in a day, and make only 50 calls a second.

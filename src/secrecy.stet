@@ -1,5 +1,6 @@
 // Proofs that a secret order makes no difference to what anyone else is sent. Each makes a call,
-// swaps the order for another, and calls again. Nothing calls them.
+// swaps the order for another, and calls again. Nothing calls them. secrecy.tests lists the routes
+// that they cover, and fails if the server has any other.
 import calls
 import error
 import server/backend { Now, Tx, User }

@@ -1,16 +1,43 @@
-import server/scenarios { Reply, TestClient, anonymous, wait }
+import server/scenarios { Reply, TestClient, anonymous, served_routes, wait }
 import server/two_worlds
 import ../share/steel { Move }
 import ./account { joined, signed_in }
 import ./bars
 import ./departures
 import ./friends { Friends, gather, without_cy }
-import ./main { play_unthrottled }
+import ./main { play, play_unthrottled }
 import ./membership
 import ./order { Order }
+import ./workshops
 
-// The proofs cover the routes that they name. These tests cover every route, including any that's
-// added later. In this one the whole deal differs, so it's for people who aren't on the bar.
+// Add a route here only once secrecy.stet proves that it keeps secrets.
+const proved_routes = """
+  bar_views/latest bar_views/numbered standings/list
+  bars/start bars/play bars/scrap
+  departures/leave departures/remove departures/hand_over departures/take_over
+  membership/invitation membership/join membership/change_code membership/add_apprentice
+  workshops/mine workshops/details workshops/open
+  """
+
+// These are no part of the game, and are left to the searches below.
+const other_routes = """
+  account/my_name account/is_staff account/is_admin
+  account/join account/sign_in account/change_password reset/send_link reset/set_password
+  people/list people/invite people/withdraw people/set_role people/set_disabled
+  sign_out session live /assets/* /* /healthz
+  """
+
+test "every route of the game has a proof in secrecy.stet, so give a new one its own"
+    with scenarios {
+  play(() => {
+    served = served_routes().map(((_, path)) => Text(path.trim_prefix("/_calls/")))
+    listed = "{proved_routes} {other_routes}".words().list().map(route => Text(route))
+    expect served.sorted() == listed.sorted()
+  })
+}
+
+// A proof is about one call. These tests search every route, including any that's added later.
+// In this one the whole deal differs, so it's for people who aren't on the bar.
 test "nothing that an onlooker can call depends on the orders that were dealt" with scenarios {
   set_time_limit(5m)
   two_worlds.run(play_unthrottled, worlds => {
@@ -65,7 +92,12 @@ test "nothing that a rival or the host can call depends on another player's orde
     wait(90s)
     if is_scrapped { shed.ann.send(Server.bars.scrap(shed.id, 1)) }
     wait(168h)
-    for rival in [copy shed.cy, copy shed.ann] { rival.send(Server.departures.take_over(shed.id)) }
+    for rival in [copy shed.cy, copy shed.ann] {
+      rival.send(Server.departures.take_over(shed.id))
+
+      // Nobody can leave this workshop during the bar, so this shows the search how it's done.
+      rival.send(Server.departures.leave(rival.send(Server.workshops.open("A Den"))))
+    }
   })
 }
 
