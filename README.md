@@ -12,7 +12,7 @@ Namesakes are told apart by a number, as in "Bo" and "Bo (2)". Look-alike letter
 
 It needs Node 22.15 or later, and no settings. Until you set up mail, the code for joining is printed in the terminal.
 
-Start reading at share/steel.stet for the heat, src/bar.stet for the turns, src/state.stet for what's saved, src/consistency.stet for how the rows agree, and src/access.stet for who may see it. The page is in site/src/.
+Start reading at share/steel.stet for the heat, src/bar.stet for the turns, src/state.stet for what's saved, src/consistency.stet for how the rows agree, src/labels.stet for what people are called, and src/access.stet for who may see what. The page is in site/src/.
 
 ## What's proved
 Of every mutation, and every apprentice's move:
@@ -37,7 +37,7 @@ Of the game's own functions:
 
 Of the replies:
 - Within the limits on an account's pace, a start, a move, a scrap or a takeover is accepted just when it passes its checks, and the move that's played is the one that was sent.
-- You're told that you can scrap a bar, or take over from the host, just when the rules let you.
+- A reply says that you can scrap a bar now, or take over from the host, just when the rules let you. The page's countdown to a scrap is only tested.
 - Someone who is removed is out, and if they're a person, the workshop gets a newly drawn code. An apprentice is never handed the host's job.
 - The host, and only the host, can have the code changed at any time. The workshop gets a newly drawn one, and nothing else about any workshop or bar changes.
 - A workshop's details, bars and standings are sent to its members and nobody else, and your list has just your own workshops. Joining takes that workshop's code.
@@ -53,7 +53,7 @@ Of secrets:
 - They take Stet's store and sign-in on trust, and say nothing of a call that panics.
 - That the rows agree with one another is proved of an empty server, and of every change from there. Rows that another release saved are checked at the start, as below.
 - They end at the server's reply. Of the page's code, only what's in share/ is proved.
-- The proofs of secrecy cover the routes that src/secrecy.stet names, so add any new one there. A test fails until a new route is listed as proved, though it takes that list on trust. They leave out the account routes, and how long a reply takes. What people and apprentices give away by their moves is part of the game.
+- The proofs of secrecy cover the routes that src/secrecy.stet names, so add any new one there. A test fails until a new route is listed as proved, though it takes that list on trust. The proofs leave out the account routes, and how long a reply takes. What people and apprentices give away by their moves is part of the game.
 
 ## What's checked as it runs
 - That only staff can set someone else's name, at every change. This isn't proved.
