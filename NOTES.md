@@ -22,15 +22,30 @@ There are none.
 - A bar with a person other than the host on it is never scrapped unless someone other than the host
   has held the torch for 90 seconds.
 
+### Contests
+- Only the host starts a contest, of 3, 5 or 7 bars, and only together with its first bar. It needs
+  room in the workshop for all of them. A workshop has one contest open at a time.
+- Its entrants are the members at its start, apprentices included, and never change.
+- Each bar that finishes while it's open counts, and no other does.
+- Its table comes from its entrants' own results on those bars, and nothing else. Once it has ended,
+  its scores and winners never change.
+- It ends in just three ways. It's decided the moment that the last bar it needs finishes. It's called
+  off as soon as no bar is in play and no voter has yet to vote, or when a scrap leaves it without
+  room in the workshop. So the host can't wipe out one that a rival wants to finish.
+- The voters are the entrants who are people and are members now. Each casts or takes back only their
+  own vote, and only between bars. Starting a bar clears the votes, and going clears your own.
+- While it's open, the host may remove an entrant only if they walked away from the latest bar: their
+  last turn on it was skipped, or they held the torch when it was scrapped.
+
 ### Who may see and do what
 - A **visitor** may read the rules, create an account and sign in.
 - **Anyone signed in** may open a workshop, and is then its host. They may join one if they have its
   invitation code. They learn nothing about any other workshop.
-- A **member** sees their workshop's people, invitation code, bars and standings. They see their own
-  wanted colors, and nobody else's until that bar is finished.
-- The **host** also starts and scraps bars, adds apprentices, removes members, changes the
-  invitation code and can hand over the job. The host sees no more than any other member, and can't
-  put another person in the workshop.
+- A **member** sees their workshop's people, invitation code, bars, contests, votes and standings.
+  They see their own wanted colors, and nobody else's until that bar is finished.
+- The **host** also starts contests, starts and scraps bars, adds apprentices, removes members, changes
+  the invitation code and can hand over the job. The host sees no more than any other member, and
+  can't put another person in the workshop.
 - The host changes only by handing over, by leaving, or by a takeover that's allowed below.
 - **Staff and admins** look after accounts. That gives them no way into a workshop.
 
@@ -52,7 +67,23 @@ There are none.
   everyone else on it is an apprentice. Onlookers don't count. The page offers it just then.
 - A scrapped bar scores nothing, and its wanted colors are never shown to the others.
 - An apprentice is played by the server, by the same rules, and knows only its own wanted colors.
-- Standings go by points, and equal points share a place.
+- Standings go by points, and equal points share a place. They also give each player's contests won.
+- On a phone, the section that you pick is kept in full view, clear of the pinned buttons.
+
+### Playing a contest
+- Entrants rank by points, and then by nerve. An exact match earns its heat above the bottom of its
+  band, so 0, 1 or 2 nerve, and a miss earns none. Entrants who are equal on both share a place.
+- Once it's decided, everyone in first place wins, unless they have no points. One that's called off
+  keeps its table, but has no winner. Its bars stay in the standings.
+- Someone who joins after its start is a guest, who plays and scores in the standings, but has no
+  place in it and no vote. The host may remove a guest as at any other time.
+- An entrant who leaves or is removed keeps their score, can still win, and scores again if they
+  return. An apprentice returns when one of the same name is added.
+- A change of host changes nothing in a contest. If the last voter goes, it's called off.
+- A vote that was cast on a screen from before the latest bar is refused.
+- A finished bar of a contest shows each player's nerve, a guest's too.
+- How a contest ended is announced until the next bar starts. While it's open, its table is below the
+  bar. Members can look up every contest, with its table and the replays of the bars that counted.
 
 ### Coming and going
 - Someone who joins during a bar watches it, and is dealt into the next.
@@ -62,7 +93,7 @@ There are none.
   also change it at any time, so it's shown even in a full workshop. The old code and its link stop
   working at once.
 - If the host leaves, the person who has been there longest takes over. When the last person leaves,
-  the workshop is deleted with its bars.
+  the workshop is deleted with its bars and contests.
 - Once the latest bar, in play or ended, has gone 7 days without its start, a move, a skip or a scrap,
   any person who was dealt into it and is a member may take over as host. Leaving and joining again
   doesn't lose them that right. Nobody can take over before the first bar.
@@ -81,6 +112,6 @@ There are none.
   Names are saved as they were typed, and shown without the characters that set a text's direction.
 
 ### Limits
-- Each account can be in 100 workshops and start 1,000 bars a day. The day's count includes starts
-  that were refused, and a restart clears it.
+- Each account can be in 100 workshops and start 1,000 bars a day. The day's count includes a
+  contest's first bar, and starts that were refused. A restart clears it.
 - A workshop holds 2,000 bars, after which its friends need a new one.
