@@ -28,6 +28,25 @@ pub fn Order.points(self, sections: (Section, Section)) -> Int {
   Int(sections.0.color() == @first) + Int(sections.1.color() == @second)
 }
 
+// Nerve breaks ties in a contest. It's earned by holding on before quenching.
+pub fn Order.nerve(self, sections: (Section, Section)) -> Int {
+  claim result == nerve_for(sections.0, @first) + nerve_for(sections.1, @second)
+
+  // Nobody gains by overshooting, or loses by matching.
+  claim 0 <= result <= 2 * @points(sections)
+
+  heat_into(sections.0, @first) + heat_into(sections.1, @second)
+}
+
+fn heat_into(section: Section, wanted: Color) -> Int {
+  if section.color() == wanted { section.heat - wanted.coolest } else { 0 }
+}
+
+// An exact match earns its heat above the bottom of its band, and a miss earns none.
+pub spec fn nerve_for(section: Section, wanted: Color) -> Int {
+  if is_in_band(section, wanted) { section.heat - wanted.coolest } else { 0 }
+}
+
 pub spec fn is_in_band(section: Section, wanted: Color) -> Bool {
   wanted.coolest <= section.heat < wanted.coolest + 3
 }
