@@ -5,6 +5,9 @@ pub const most_players = 6
 // The hardest order, brown and blue, takes six torches and two quenches with no help.
 pub const rounds = 10
 
+// How many bars a contest can have.
+pub const contest_lengths: List<Int> = [3, 5, 7]
+
 // How long someone may hold the torch before the others can skip their turn.
 pub const patience = 90s
 

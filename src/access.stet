@@ -157,3 +157,8 @@ pub fn own_order(db: State, tx: Tx, key: BarKey, seat: Int) -> Order? {
 
   db.read_order((key.0, key.1, seat), private_rows.read_as(tx.user_id))
 }
+
+// ## Contests
+// Every member may see all of a contest, whether or not they're in it.
+
+pub fn contest_count(db: State, me: Member) -> Int { db.contests.count_under(me.workshop_id) }

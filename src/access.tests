@@ -4,6 +4,7 @@ import server/scenarios { TestClient, anonymous, wait }
 import server/two_worlds
 import ./account { joined, signed_in }
 import ./apprentice
+import ./contests
 import ./departures
 import ./main { play_unthrottled }
 import ./people { id_of, invited }
@@ -66,12 +67,13 @@ fn set_up_users(name: Str) -> Customer {
   }
 }
 
-// Gives the user a workshop with a friend in it, a finished bar and another in play.
+// Gives the user a workshop with a friend in it, and a contest with a finished bar and another in
+// play.
 fn set_up_workshop(host: TestClient, friend: TestClient, name: Str) {
   id = host.send(Server.workshops.open("{name}'s shed"))
   code = host.send(Server.workshops.details(id)).code
   _ = friend.send(Server.membership.join(code))
-  host.send(Server.bars.start(id, 1))
+  host.send(Server.contests.start(id, 1, 3))
   for turn, player in [copy host, copy friend, copy host, copy friend] {
     player.send(Server.bars.play(id, 1, turn, :quench(turn)))
   }

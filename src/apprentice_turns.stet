@@ -31,4 +31,5 @@ pub fn take_turn(edit db: State, edit tx: Tx, operator: Operator, key: BarKey) {
   // The millisecond is as good as a coin, which a transaction can't toss.
   move = strategy.choose(saved, order, tx.now.ms() % 2 == 0)
   db.bars.put(key, saved.after(move, tx.now))
+  db.update_contest(key.0)
 }

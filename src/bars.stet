@@ -12,8 +12,14 @@ import ./state { State }
 const starts = rate.Rate { name: "starts", n: most_daily_starts, per: 24h }
 
 // `number` is the bar that the host means to start, so a press that arrives late can't start
-// another. A transaction can't draw random numbers, so an order is drawn for every seat first.
+// another.
 export mutation start(user: User, id: Text, number: Int) -> After<Deal, ()> {
+  After(draw_deal(user, id, number))
+}
+
+// A transaction can't draw random numbers, so an order is drawn for every seat first. This counts
+// as one of the day's starts.
+pub fn draw_deal(user: User, id: Text, number: Int) -> Deal {
   if not rate.spend(starts, user.id, 1) {
     fail calls.invalid(
       "You've started {most_daily_starts.with_commas()} bars in a day. Try again tomorrow."
@@ -22,19 +28,22 @@ export mutation start(user: User, id: Text, number: Int) -> After<Deal, ()> {
 
   var orders = List<Order>()
   for _ in 0..most_players { orders.push(order.draw()) }
-  After(Deal { workshop_id: id, number, orders })
+  Deal { workshop_id: id, number, orders }
 }
 
 pub data Deal { workshop_id: Text, number: Int, orders: List<Order> }
 
+pub spec fn Deal.is_allowed(self, db: State, person_id: Str) -> Bool {
+  db.workshops.row(@workshop_id) is some(workshop)
+    and workshop.host_id == person_id
+    and workshop.members.size >= fewest_players
+    and @number <= most_bars
+    and db.is_next_bar(@workshop_id, @number)
+}
+
 pub Deal is backend.Change {
   fn save(self, user: User, edit db: State, edit tx: Tx) {
-    claim succeeds
-      == (old db.workshops.row(@workshop_id) is some(workshop)
-        and workshop.host_id == user.id
-        and workshop.members.size >= fewest_players
-        and @number <= most_bars
-        and old db.is_next_bar(@workshop_id, @number))
+    claim succeeds == @is_allowed(old db, user.id)
     claim if succeeds {
       last_players = (old db).bars.row((@workshop_id, @number - 1))?.players else []
       db.bars.row((@workshop_id, @number))?.players
@@ -59,6 +68,7 @@ pub Deal is backend.Change {
     players = host.workshop.seating(db.bars.get((@workshop_id, @number - 1))?.players else [])
     db.bars.insert((@workshop_id, @number), Bar(players, tx.now))
     db.deal((@workshop_id, @number), players, @orders)
+    db.update_contest(@workshop_id)
 
     // So this bar is its workshop's latest, and every other workshop's latest is as it was.
     prove every id: Text {
@@ -95,6 +105,7 @@ export mutation play(
 
   if saved.refusal(user.id, move, tx.now) is some(refusal) { fail calls.invalid(refusal.message) }
   db.bars.put((id, number), saved.after(move, tx.now))
+  db.update_contest(id)
 }
 
 // Ends a bar with no score, when a player has walked away or the host is only practicing.

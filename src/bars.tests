@@ -35,7 +35,7 @@ test "a host can't play alone" {
   })
 }
 
-fn start_and_scrap(shed: Friends, first: Int, last: Int) {
+pub fn start_and_scrap(shed: Friends, first: Int, last: Int) {
   for number in first..=last {
     shed.ann.send(Server.bars.start(shed.id, number))
     shed.ann.send(Server.bars.scrap(shed.id, number))

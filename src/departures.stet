@@ -24,6 +24,7 @@ export mutation leave(user: User, edit db: State, id: Text) {
   } else {
     db.workshops.remove(id)
     _ = db.bars.remove_range(:under(id))
+    _ = db.contests.remove_range(:under(id))
     db.remove_orders(id)
 
     // So every other workshop's orders and latest bar are as they were.

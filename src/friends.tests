@@ -59,11 +59,14 @@ pub fn at_first_bar() -> Friends {
 
 // Has Ann start a bar, and loads the server's random draws so that the seats get these orders.
 pub fn Friends.deal(self, number: Int, orders: [Order]) -> Reply {
+  load_draws(orders)
+  @ann.post_call(Server.bars.start(@id, number))
+}
+
+pub fn load_draws(orders: [Order]) {
   for wanted in orders {
     Random.below.answer_next(order.possible.find(wanted) else panic("that order is never dealt"))
   }
-
-  @ann.post_call(Server.bars.start(@id, number))
 }
 
 pub fn Friends.seen_by(self, member: TestClient) -> BarView {

@@ -8,6 +8,7 @@ import ./workshops
 import ./apprentice_turns
 import ./bar_views
 import ./bars
+import ./contests
 import ./departures
 import ./membership
 import ./people
@@ -32,6 +33,7 @@ pub fn add(edit router: backend.Router) {
   account.add_routes(edit router)
   bar_views.add_routes(edit router)
   bars.add_routes(edit router)
+  contests.add_routes(edit router)
   departures.add_routes(edit router)
   membership.add_routes(edit router)
   people.add_routes(edit router)

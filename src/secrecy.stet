@@ -9,6 +9,7 @@ import ../share/steel { Move }
 import ./apprentice_turns
 import ./bar_views
 import ./bars
+import ./contests
 import ./departures
 import ./membership
 import ./order { Order }
@@ -93,6 +94,7 @@ pub type Write =
   | play(id: Text, number: Int, moves_seen: Int, move: Move)
   | scrap(id: Text, number: Int)
   | start(bars.Deal)
+  | start_contest(contests.Launch)
   | leave(id: Text)
   | remove(departures.Removal)
   | hand_over(id: Text, member_id: Text)
@@ -111,7 +113,13 @@ pub fn writes_keep_secrets(
   claim result
 
   // These take long enough to need a proof each, below.
-  if write is :start(_) | :leave(_) | :open(_) | :remove(_) | :join(_) | :add_apprentice(_) {
+  if write is :start(_)
+      | :start_contest(_)
+      | :leave(_)
+      | :open(_)
+      | :remove(_)
+      | :join(_)
+      | :add_apprentice(_) {
     return proof_only(true)
   }
 
@@ -128,6 +136,18 @@ pub fn start_keeps_secrets(
   claim result
 
   ends_alike(edit db, user, edit tx, :start(deal), swap)
+}
+
+pub fn start_contest_keeps_secrets(
+  edit db: State,
+  user: User,
+  edit tx: Tx,
+  launch: contests.Launch,
+  swap: Swap,
+) -> ProofOnly<Bool> fails nothing {
+  claim result
+
+  ends_alike(edit db, user, edit tx, :start_contest(launch), swap)
 }
 
 pub fn leave_keeps_secrets(
@@ -207,6 +227,7 @@ fn ends_alike(
       and identical(saved.names, other_saved.names)
       and identical(saved.workshops, other_saved.workshops)
       and identical(saved.bars, other_saved.bars)
+      and identical(saved.contests, other_saved.contests)
   )
 }
 
@@ -230,6 +251,7 @@ fn make(edit db: State, edit tx: Tx, user: User, write: Write) -> Text? {
       bars.play(user, edit db, edit tx, id, number, moves_seen, move)
     :scrap(id, number) => bars.scrap(user, edit db, edit tx, id, number)
     :start(deal) => deal.save(user, edit db, edit tx)
+    :start_contest(launch) => launch.save(user, edit db, edit tx)
     :leave(id) => departures.leave(user, edit db, id)
     :remove(removal) => removal.save(user, edit db, edit tx)
     :hand_over(id, member_id) => departures.hand_over(user, edit db, id, member_id)
@@ -259,7 +281,9 @@ pub fn apprentice_keeps_secrets(
   saved = after_turn(copy db, edit tx, operator, key)
   swap_if_secret(edit db, player_id, swap)
   other_saved = after_turn(copy db, edit other_tx, operator, key)
-  proof_only(identical(saved?.bars, other_saved?.bars))
+  proof_only(
+    identical(saved?.bars, other_saved?.bars) and identical(saved?.contests, other_saved?.contests)
+  )
 }
 
 fn after_turn(take db: State, edit tx: Tx, operator: Operator, key: BarKey) -> State? {

@@ -8,6 +8,8 @@ import ./apprentice
 import ./bar { Bar }
 import ./changes
 import ./consistency
+import ./contest { Contest }
+import ./contest_changes
 import ./order { Order }
 import ./roles { Role }
 import ./workshop { Workshop }
@@ -21,6 +23,7 @@ pub type State {
   pub names: store.Table<Text, UserName> = store.Table(),
   pub workshops: store.Table<Text, Workshop, store.InMemory, WorkshopIndexes> = store.Table(),
   pub bars: Bars = store.Table(),
+  pub contests: store.Table<ContestKey, Contest> = store.Table(),
 
   // Each is owned by the player who was dealt it. Sealed orders can be compared, which would give a
   // secret one away, so this isn't public, and no other module's code is ever handed a row of it.
@@ -30,6 +33,9 @@ pub type State {
 // A workshop's id, and the bar's number in it, from 1.
 pub type BarKey = (Text, Int)
 pub type Bars = store.Table<BarKey, Bar, store.InMemory, BarIndexes>
+
+// A workshop's id, and the contest's number in it, from 1.
+pub type ContestKey = (Text, Int)
 
 // A workshop's id, a bar's number and a seat.
 pub type OrderKey = (Text, Int, Int)
@@ -54,6 +60,24 @@ pub fn State.is_next_bar(self, workshop_id: Str, number: Int) -> Bool {
 // How many workshops this person is in.
 pub fn State.workshop_count(self, person_id: Text) -> Int {
   @workshops.count_by(it => it.member, person_id)
+}
+
+// ## Contests
+
+// Returns its number too. Only a workshop's latest contest can be open.
+pub fn State.open_contest(self, workshop_id: Str) -> (Int, Contest)? {
+  number = @contests.count_under(workshop_id)
+  latest = try @contests.get((workshop_id, number))
+  if latest.is_open() { (number, latest) } else { none }
+}
+
+// Call this after any change to a workshop's bars, so that its open contest keeps up with them.
+pub fn State.update_contest(edit self, workshop_id: Str) {
+  (number, open) = @open_contest(workshop_id) else return
+  last_bar = @bars.count_under(workshop_id)
+  latest = @bars.get((workshop_id, last_bar)) else panic("a contest starts with a bar")
+  updated = open.caught_up(last_bar, latest.status)
+  if updated != open { @contests.put((workshop_id, number), updated) }
 }
 
 // ## Orders
@@ -170,7 +194,7 @@ pub State is saved_state.Stored {
   // This runs after every change, whichever mutation, job or sign-up made it. If a rule is broken,
   // nothing is saved. state.tests breaks each rule on purpose.
   fn rules(before: State, after: State, edit tx: saved_state.Tx) {
-    State { names, workshops: _, bars: _, orders: _ } = after
+    State { names, workshops: _, bars: _, contests: _, orders: _ } = after
 
     only_own_name = names.all_changes(before.names, (member_id, _, _) => member_id == tx.user_id)
     tx.guard_rule(
@@ -272,6 +296,18 @@ pub State is saved_state.Stored {
       changes.play_is_fair(before, after, tx),
     )
     proved require kept_fair
+
+    kept_contest_starts = tx.keeps_rule(
+      "only the host starts a contest, with its first bar and everyone there, and one at a time",
+      contest_changes.host_starts_contests(before, after, tx),
+    )
+    proved require kept_contest_starts
+
+    kept_contests = tx.keeps_rule(
+      "a contest keeps its length and entrants, and never changes once it has ended",
+      contest_changes.contests_stay(before, after),
+    )
+    proved require kept_contests
 
     // Every mutation and job leaves the rows valid by itself, without `invariants` to stop it.
     if not tx.skips_proof {

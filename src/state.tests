@@ -317,6 +317,74 @@ test "a bar only changes by an allowed move, or the host's scrapping it" {
   )
 }
 
+// ## Contests
+
+// The same as `broken_rule`, for adding this contest to the idle workshop, with or without a bar.
+fn broken_by_launching(started: Contest, number: Int = 1, has_bar: Bool = true) -> Text? {
+  broken_rule("ann", current => {
+    if has_bar { current.bars.put(("idle", 1), new_bar) }
+    current.contests.put(("idle", number), started)
+  })
+}
+
+test "only the host starts a contest, with its first bar and everyone there, and one at a time" {
+  rule = "only the host starts a contest, with its first bar and everyone there, and one at a time"
+  fair = Contest(3, ["ann", "bo"], 1)
+  expect broken_by_launching(Contest { ..fair, length: each(3, 5, 7) }) is none
+  expect broken_by_launching(fair, has_bar: false) == rule
+  expect broken_by_launching(fair, number: 2) == rule
+  unfair = each(
+    Contest { ..fair, length: 4 },
+    Contest { ..fair, entrants: ["ann"] },
+    Contest { ..fair, counted: [1] },
+    Contest { ..fair, first_bar: 0 },
+  )
+
+  expect broken_by_launching(unfair) == rule
+}
+
+test "a contest doesn't start while another is open" {
+  var before = sample_state()
+  before.contests.put(("den", 1), Contest(3, ["ann", apprentice.ids[0]], 1))
+  expect broken_rule("ann", before: before, current => {
+    current.bars.put(("den", 2), Bar([apprentice.ids[0], "ann"], start))
+    current.contests.put(("den", 2), Contest(3, ["ann", apprentice.ids[0]], 2))
+  })?.starts_with("only the host starts a contest") == true
+}
+
+// This began with the shed's first bar, and is on its second.
+const open_contest = Contest {
+  length: 3,
+  entrants: ["ann", "bo"],
+  first_bar: 1,
+  last_bar: 2,
+  counted: [1],
+}
+
+// The same as `broken_rule`, for replacing or removing the shed's contest.
+fn broken_by_editing(user_id: Str, was: Contest, is_now: Contest?) -> Text? {
+  var before = sample_state()
+  before.contests.put(("shed", 1), was)
+  broken_rule(user_id, before: before, current => {
+    current.contests.remove(("shed", 1))
+    if is_now is some(edited) { current.contests.put(("shed", 1), edited) }
+  })
+}
+
+test "a contest keeps its length and entrants, and never changes once it has ended" {
+  rule = "a contest keeps its length and entrants, and never changes once it has ended"
+  edited: Contest? = each(
+    none,
+    Contest { ..open_contest, length: 5 },
+    Contest { ..open_contest, entrants: ["ann"] },
+    Contest { ..open_contest, first_bar: 2 },
+  )
+
+  expect broken_by_editing("ann", open_contest, edited) == rule
+  decided = Contest { ..open_contest, counted: [1, 2, 3] }
+  expect broken_by_editing("ann", decided, Contest { ..decided, counted: [1, 2, 4] }) == rule
+}
+
 // A start has no workshops before it. No table changes here, so no other rule objects.
 test "a start is refused if the rows disagree, and told which rule they break" {
   var orphans = sample_state(), tx = saved_state.fake_tx("", start, 0)
