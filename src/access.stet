@@ -6,6 +6,7 @@ import server/private_rows
 import ../share/limits { most_workshops, takeover_days }
 import ./apprentice
 import ./bar { Bar }
+import ./contest { Contest }
 import ./invitation_code
 import ./order { Order }
 import ./state { BarKey, State }
@@ -161,4 +162,14 @@ pub fn own_order(db: State, tx: Tx, key: BarKey, seat: Int) -> Order? {
 // ## Contests
 // Every member may see all of a contest, whether or not they're in it.
 
+pub fn contest(db: State, me: Member, number: Int) -> Contest {
+  db.contests.get((me.workshop_id, number)) else fail calls.not_found("There's no such contest.")
+}
+
 pub fn contest_count(db: State, me: Member) -> Int { db.contests.count_under(me.workshop_id) }
+
+// Returns its number too.
+pub fn latest_contest(db: State, me: Member) -> (Int, Contest)? {
+  number = contest_count(db, me)
+  (number, try db.contests.get((me.workshop_id, number)))
+}

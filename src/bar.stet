@@ -3,7 +3,7 @@ import ../share/colors { Color }
 import ../share/limits { fewest_players, most_players, patience, rounds }
 import ../share/steel { Move, Section }
 import ./apprentice
-import ./order { Order, is_in_band }
+import ./order { Order, is_in_band, nerve_for }
 
 pub type Status = in_play | finished | scrapped
 
@@ -221,4 +221,23 @@ pub fn Bar.points(self, seat: Size, order: Order?) -> Int? {
     }
 
   if @status == :finished { (try order).points(@sections_of(seat)) } else { none }
+}
+
+// The same, for their nerve.
+pub fn Bar.nerve(self, seat: Size, order: Order?) -> Int? {
+  claim result
+    == if @status == :finished and order is some(known) {
+      some(@nerve_shown(seat, known))
+    } else {
+      none
+    }
+
+  if @status == :finished { (try order).nerve(@sections_of(seat)) } else { none }
+}
+
+// How far the sections that a seat has matched are above the bottom of their bands.
+pub spec fn Bar.nerve_shown(self, seat: Int, order: Order) -> Int {
+  [seat, seat + @players.size].sum(
+    position => nerve_for(@sections[position], @wanted_at(position, order))
+  )
 }

@@ -41,6 +41,16 @@ fn Friends.admit(self, take newcomer: TestClient) -> TestClient {
   newcomer
 }
 
+// Whichever of the three is the host now.
+pub fn Friends.host(self) -> TestClient {
+  for friend in [copy @ann, copy @bo, copy @cy] {
+    details = friend.send(Server.workshops.details(@id)) catch _ { continue }
+    if details.you_host { return friend }
+  }
+
+  panic("none of them is the host")
+}
+
 pub fn Friends.names(self) -> List<Text> {
   @bo.send(Server.workshops.details(@id)).toolmakers.map(toolmaker => toolmaker.name)
 }
@@ -98,6 +108,15 @@ pub fn Friends.abandon(self, host: TestClient) {
   if shown.players[shown.seat].is_you { @move(host, :torch(shown.sections.size - 1)) }
   wait(90s)
   host.send(Server.bars.scrap(@id, shown.number))
+}
+
+// Has someone quench both of their sections, waiting for any apprentices to take their turns.
+pub fn Friends.sit_out(self, player: TestClient) {
+  for position, section in @seen_by(player).sections {
+    if section.wanted is none { continue }
+    while @seen_by(player).seat != section.seat { wait(1s) }
+    @move(player, :quench(position))
+  }
 }
 
 // Whether a section has the color that its owner wants.

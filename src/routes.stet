@@ -8,6 +8,7 @@ import ./workshops
 import ./apprentice_turns
 import ./bar_views
 import ./bars
+import ./contest_views
 import ./contests
 import ./departures
 import ./membership
@@ -33,6 +34,7 @@ pub fn add(edit router: backend.Router) {
   account.add_routes(edit router)
   bar_views.add_routes(edit router)
   bars.add_routes(edit router)
+  contest_views.add_routes(edit router)
   contests.add_routes(edit router)
   departures.add_routes(edit router)
   membership.add_routes(edit router)

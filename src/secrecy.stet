@@ -9,6 +9,7 @@ import ../share/steel { Move }
 import ./apprentice_turns
 import ./bar_views
 import ./bars
+import ./contest_views
 import ./contests
 import ./departures
 import ./membership
@@ -60,6 +61,27 @@ pub fn standings_keep_secrets(edit db: State, user: User, id: Text, swap: Swap) 
   before = outcome(() => standings.list(user, db, id))
   swap_if_secret(edit db, user.id, swap)
   after = outcome(() => standings.list(user, db, id))
+  proof_only(identical(before, after))
+}
+
+pub fn contests_keep_secrets(
+  edit db: State,
+  user: User,
+  id: Text,
+  number: Int,
+  swap: Swap,
+) -> ProofOnly<Bool> fails nothing {
+  claim result
+
+  before = (
+    outcome(() => contest_views.current(user, db, id)),
+    outcome(() => contest_views.numbered(user, db, id, number)),
+  )
+  swap_if_secret(edit db, user.id, swap)
+  after = (
+    outcome(() => contest_views.current(user, db, id)),
+    outcome(() => contest_views.numbered(user, db, id, number)),
+  )
   proof_only(identical(before, after))
 }
 

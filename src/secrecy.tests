@@ -13,7 +13,8 @@ import ./workshops
 // Add a route here only once secrecy.stet proves that it keeps secrets.
 const proved_routes = """
   bar_views/latest bar_views/numbered standings/list
-  bars/start bars/play bars/scrap contests/start
+  bars/start bars/play bars/scrap
+  contest_views/current contest_views/numbered contests/start
   departures/leave departures/remove departures/hand_over departures/take_over
   membership/invitation membership/join membership/change_code membership/add_apprentice
   workshops/mine workshops/details workshops/open

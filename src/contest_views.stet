@@ -1,0 +1,68 @@
+// A contest as one member sees it.
+import fields
+import server/backend { User }
+import ./access { Member }
+import ./contest { Contest }
+import ./contest_scores
+import ./labels
+import ./state { State }
+
+pub type Status = contest.Status
+
+pub data Entrant {
+  key id: Text,
+  place: Int,
+  name: Text,
+  is_you: Bool,
+  points: Int,
+  nerve: Int,
+  is_winner: Bool,
+}
+
+pub Entrant is fields.Fields
+
+// `counted` has the numbers of its finished bars, and `entrants` is its table, best first.
+pub data ContestView {
+  workshop_id: Text,
+  number: Int,
+  length: Int,
+  status: Status,
+  counted: List<Int>,
+  entrants: List<Entrant>,
+}
+
+// Returns the contest that's open, or else one that has ended, until the next bar starts.
+export query current(user: User, db: State, id: Text) -> ContestView? {
+  claim succeeds == access.is_member(db, user.id, id)
+
+  me = access.member(db, user, id)
+  (number, saved) = try access.latest_contest(db, me)
+  if saved.last_bar == access.bar_count(db, me) { view_of(db, me, number, saved) } else { none }
+}
+
+export query numbered(user: User, db: State, id: Text, number: Int) -> ContestView {
+  me = access.member(db, user, id)
+  view_of(db, me, number, access.contest(db, me, number))
+}
+
+fn view_of(db: State, me: Member, number: Int, saved: Contest) -> ContestView {
+  (scores, names) = (contest_scores.scores(db, me, saved), labels.in_workshop(db, me.workshop_id))
+  entrants = scores.map(score => Entrant {
+    id: score.player_id,
+    place: score.place_among(scores),
+    name: names.of(score.player_id),
+    is_you: score.player_id == me.id,
+    points: score.points,
+    nerve: score.nerve,
+    is_winner: score.wins(saved, scores),
+  })
+
+  ContestView {
+    workshop_id: me.workshop_id,
+    number,
+    length: saved.length,
+    status: saved.status(),
+    counted: saved.counted,
+    entrants: entrants.sorted_by(entrant => entrant.place),
+  }
+}
