@@ -168,6 +168,16 @@ pub fn contest(db: State, me: Member, number: Int) -> Contest {
 
 pub fn contest_count(db: State, me: Member) -> Int { db.contests.count_under(me.workshop_id) }
 
+// Returns the open contest and its number, if this member may vote to call it off.
+pub fn contest_to_vote_on(db: State, me: Member) -> (Int, Contest) {
+  (number, open) = db.open_contest(me.workshop_id) else fail calls.invalid("No contest is open.")
+  if not open.voters(me.workshop.members).has(me.id) {
+    fail calls.forbidden("You joined after this contest began, so you have no vote in it.")
+  }
+
+  (number, open)
+}
+
 // Returns its number too.
 pub fn latest_contest(db: State, me: Member) -> (Int, Contest)? {
   number = contest_count(db, me)

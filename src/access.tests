@@ -78,6 +78,7 @@ fn set_up_workshop(host: TestClient, friend: TestClient, name: Str) {
     player.send(Server.bars.play(id, 1, turn, :quench(turn)))
   }
 
+  friend.send(Server.contests.vote(id, 1, true))
   host.send(Server.bars.start(id, 2))
   friend.send(Server.bars.play(id, 2, 0, :torch(0)))
   host.send(Server.bars.play(id, 2, 1, :torch(0)))

@@ -126,4 +126,5 @@ export mutation scrap(user: User, edit db: State, edit tx: Tx, id: Text, number:
   }
 
   db.bars.put((id, number), saved.scrapped(tx.now))
+  db.update_contest(id)
 }

@@ -2,6 +2,8 @@
 // None uses `Contest.caught_up`, so they can't share its mistakes.
 import server/saved_state { Tx }
 import ../share/limits { most_bars }
+import ./apprentice
+import ./bar { Status }
 import ./contest { Contest }
 import ./state { State }
 
@@ -28,5 +30,54 @@ pub fn contests_stay(before: State, after: State) -> Bool {
     was.is_open()
       and (is_now.length, is_now.entrants, is_now.first_bar)
         == (was.length, was.entrants, was.first_bar)
+  })
+}
+
+// Someone else's vote only lapses, when a bar starts or they go.
+pub fn votes_are_own(before: State, after: State, tx: Tx) -> Bool {
+  each_contest(before, after, (id, was, is_now) => {
+    is_between_bars = latest_status(after, id) != :in_play
+    may_vote = is_between_bars and is_voter(after, id, was, tx.user_id)
+    is_now.votes.all(it => was.votes.has(it) or (it == tx.user_id and may_vote))
+      and was.votes.all(it => {
+        is_now.votes.has(it) or it == tx.user_id or not is_between_bars or not is_in(after, id, it)
+      })
+  })
+}
+
+pub fn call_offs_are_due(before: State, after: State) -> Bool {
+  each_contest(before, after, (id, _, is_now) => {
+    if not is_now.is_called_off { return true }
+    is_agreed = is_now.entrants.all(it => is_now.votes.has(it) or not is_voter(after, id, is_now, it))
+    room = most_bars - after.bars.count_under(id)
+    match latest_status(after, id) {
+      some(:finished) => is_agreed
+      some(:scrapped) => is_agreed or room < is_now.length - is_now.counted.size
+      else => false
+    }
+  })
+}
+
+fn is_voter(db: State, workshop_id: Str, contest: Contest, id: Str) -> Bool {
+  contest.entrants.has(id) and not apprentice.is_apprentice(id) and is_in(db, workshop_id, id)
+}
+
+fn is_in(db: State, workshop_id: Str, id: Str) -> Bool {
+  db.workshops.get(workshop_id)?.members.has(id) == true
+}
+
+fn latest_status(db: State, workshop_id: Str) -> Status? {
+  db.bars.get((workshop_id, db.bars.count_under(workshop_id)))?.status
+}
+
+// Tests each contest that was edited. `is_allowed` gets its workshop's id, and it before and after.
+fn each_contest(
+  before: State,
+  after: State,
+  is_allowed: fn(Str, Contest, Contest) -> Bool,
+) -> Bool {
+  after.contests.all_changes(before.contests, ((id, _), old_contest, new_contest) => {
+    (some(was), some(is_now)) = (old_contest, new_contest) else return true
+    is_allowed(id, was, is_now)
   })
 }

@@ -21,7 +21,10 @@ pub data Entrant {
 
 pub Entrant is fields.Fields
 
+pub data Voter { name: Text, is_you: Bool, has_voted: Bool }
+
 // `counted` has the numbers of its finished bars, and `entrants` is its table, best first.
+// `voters` is empty once it has ended.
 pub data ContestView {
   workshop_id: Text,
   number: Int,
@@ -29,6 +32,7 @@ pub data ContestView {
   status: Status,
   counted: List<Int>,
   entrants: List<Entrant>,
+  voters: List<Voter>,
 }
 
 // Returns the contest that's open, or else one that has ended, until the next bar starts.
@@ -57,6 +61,13 @@ fn view_of(db: State, me: Member, number: Int, saved: Contest) -> ContestView {
     is_winner: score.wins(saved, scores),
   })
 
+  voter_ids = if saved.is_open() { saved.voters(me.workshop.members) } else { [] }
+  voters = voter_ids.map(id => Voter {
+    name: names.of(id),
+    is_you: id == me.id,
+    has_voted: saved.votes.has(id),
+  })
+
   ContestView {
     workshop_id: me.workshop_id,
     number,
@@ -64,5 +75,6 @@ fn view_of(db: State, me: Member, number: Int, saved: Contest) -> ContestView {
     status: saved.status(),
     counted: saved.counted,
     entrants: entrants.sorted_by(entrant => entrant.place),
+    voters,
   }
 }

@@ -1,4 +1,4 @@
-import server/scenarios { kill, start, wait }
+import server/scenarios { kill, start }
 import ./departures
 import ./friends { without_cy }
 import ./main { play }
@@ -113,8 +113,7 @@ test "an apprentice is an entrant, and its move can decide the contest" {
     start_contest(shed, 1)
     for number in 1..=3 {
       if number > 1 { start_next_bar(shed) }
-      shed.sit_out(shed.ann)
-      wait(1m)
+      shed.sit_out()
       expect contest_of(shed).counted.size == number
     }
 

@@ -1,8 +1,9 @@
-// Starting a contest.
+// Starting a contest, and voting to call it off.
 import calls
 import server/backend { After, Tx, User }
 import ../share/limits { contest_lengths, most_bars }
 import ./access
+import ./apprentice
 import ./bars { Deal }
 import ./contest { Contest }
 import ./state { State }
@@ -40,4 +41,35 @@ pub Launch is backend.Change {
     key = (host.workshop_id, access.contest_count(db, host) + 1)
     db.contests.insert(key, Contest(@length, host.workshop.members, @deal.number))
   }
+}
+
+// Casts a vote to call the open contest off, or takes it back. `last_bar` is the latest bar on the
+// voter's screen. Without it, a vote that was held up on its way could outlive the start of a bar.
+export mutation vote(user: User, edit db: State, id: Text, last_bar: Int, is_for: Bool) {
+  spec open = (old db).open_contest(id)
+  claim succeeds
+    == (access.is_member(old db, user.id, id)
+      and not apprentice.is_apprentice(user.id)
+      and open?.1.entrants.has(user.id) == true
+      and last_bar == db.bars.count_in(:under(id))
+      and db.bars.row((id, last_bar))?.status is some(:finished | :scrapped))
+  claim if succeeds and open is some((number, _)) {
+    db.contests.row((id, number))?.votes.has(user.id) == is_for
+  }
+
+  // Whatever comes of it, the bars stay in the standings.
+  claim identical(db.bars, old db.bars) and identical(db.workshops, old db.workshops)
+
+  me = access.member(db, user, id)
+  (number, saved) = access.contest_to_vote_on(db, me)
+  (latest_number, latest) = access.latest_bar(db, me) else panic("a contest starts with a bar")
+  if latest.status == :in_play { fail calls.invalid("You can only vote between bars.") }
+  if last_bar != latest_number {
+    fail calls.invalid("Another bar has been played since your screen was drawn.")
+  }
+
+  others = saved.votes.filter(voter_id => voter_id != me.id)
+  votes = if is_for { others + [me.id] } else { others }
+  db.contests.put((id, number), Contest { ..saved, votes })
+  db.update_contest(id)
 }

@@ -5,6 +5,7 @@ import ./departures
 import ./friends { Friends, without_cy }
 import ./main { play }
 import ./membership
+import ./ways { contest_of }
 
 with scenarios
 
@@ -104,6 +105,11 @@ test "a contest needs room for all of its bars, and its first is one of the day'
     expect shed.ann.send(Server.contests.start(shed.id, 1998, 5)) fails e
       and e.message == "This workshop hasn't room for 5 more bars. It holds 2,000."
     shed.ann.send(Server.contests.start(shed.id, 1998, 3))
+    expect saved() == (1, 1998) and contest_of(shed).status == :open
+    shed.ann.send(Server.bars.scrap(shed.id, 1998))
+    expect contest_of(shed).status == :called_off
+    expect shed.ann.send(Server.contests.start(shed.id, 1999, 3)) fails e
+      and e.message == "This workshop hasn't room for 3 more bars. It holds 2,000."
     expect saved() == (1, 1998)
   })
 }

@@ -21,6 +21,7 @@ export mutation leave(user: User, edit db: State, id: Text) {
 
   if me.workshop.without(me.id) is some(rest) {
     db.workshops.put(id, rest)
+    db.update_contest(id)
   } else {
     db.workshops.remove(id)
     _ = db.bars.remove_range(:under(id))
@@ -63,6 +64,7 @@ pub Removal is backend.Change {
     rest = host.workshop.without(@member_id) else panic("the host is still there")
     code = if apprentice.is_apprentice(@member_id) { rest.code } else { @new_code }
     db.workshops.put(@workshop_id, Workshop { ..rest, code })
+    db.update_contest(@workshop_id)
   }
 }
 

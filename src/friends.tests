@@ -110,12 +110,20 @@ pub fn Friends.abandon(self, host: TestClient) {
   host.send(Server.bars.scrap(@id, shown.number))
 }
 
-// Has someone quench both of their sections, waiting for any apprentices to take their turns.
-pub fn Friends.sit_out(self, player: TestClient) {
-  for position, section in @seen_by(player).sections {
-    if section.wanted is none { continue }
-    while @seen_by(player).seat != section.seat { wait(1s) }
-    @move(player, :quench(position))
+// Finishes a new bar. Each person quenches both of their sections, and leaves the rest to the
+// apprentices.
+pub fn Friends.sit_out(self) {
+  host = @host()
+  loop {
+    shown = @seen_by(host)
+    if shown.status != :in_play { return }
+    position = shown.seat + (shown.round - 1) * shown.players.size
+    match shown.players[shown.seat].name {
+      "Ann" => @move(@ann, :quench(position))
+      "Bo" => @move(@bo, :quench(position))
+      "Cy" => @move(@cy, :quench(position))
+      else => wait(2s)
+    }
   }
 }
 

@@ -117,6 +117,7 @@ pub type Write =
   | scrap(id: Text, number: Int)
   | start(bars.Deal)
   | start_contest(contests.Launch)
+  | vote(id: Text, last_bar: Int, is_for: Bool)
   | leave(id: Text)
   | remove(departures.Removal)
   | hand_over(id: Text, member_id: Text)
@@ -274,6 +275,7 @@ fn make(edit db: State, edit tx: Tx, user: User, write: Write) -> Text? {
     :scrap(id, number) => bars.scrap(user, edit db, edit tx, id, number)
     :start(deal) => deal.save(user, edit db, edit tx)
     :start_contest(launch) => launch.save(user, edit db, edit tx)
+    :vote(id, last_bar, is_for) => contests.vote(user, edit db, id, last_bar, is_for)
     :leave(id) => departures.leave(user, edit db, id)
     :remove(removal) => removal.save(user, edit db, edit tx)
     :hand_over(id, member_id) => departures.hand_over(user, edit db, id, member_id)

@@ -71,12 +71,14 @@ pub fn State.open_contest(self, workshop_id: Str) -> (Int, Contest)? {
   if latest.is_open() { (number, latest) } else { none }
 }
 
-// Call this after any change to a workshop's bars, so that its open contest keeps up with them.
+// Call this after any change to a workshop's bars, members or votes. It counts a bar that has
+// finished, clears the votes that have lapsed, and ends the open contest if that's due.
 pub fn State.update_contest(edit self, workshop_id: Str) {
   (number, open) = @open_contest(workshop_id) else return
   last_bar = @bars.count_under(workshop_id)
   latest = @bars.get((workshop_id, last_bar)) else panic("a contest starts with a bar")
-  updated = open.caught_up(last_bar, latest.status)
+  workshop = @workshops.get(workshop_id) else panic("a contest goes with its workshop")
+  updated = open.caught_up(workshop.members, last_bar, latest.status)
   if updated != open { @contests.put((workshop_id, number), updated) }
 }
 
@@ -308,6 +310,18 @@ pub State is saved_state.Stored {
       contest_changes.contests_stay(before, after),
     )
     proved require kept_contests
+
+    kept_votes = tx.keeps_rule(
+      "each voter casts or takes back only their own vote, and only between bars",
+      contest_changes.votes_are_own(before, after, tx),
+    )
+    proved require kept_votes
+
+    kept_call_offs = tx.keeps_rule(
+      "a contest is only called off by all of its voters, or by a scrap that leaves it no room",
+      contest_changes.call_offs_are_due(before, after),
+    )
+    proved require kept_call_offs
 
     // Every mutation and job leaves the rows valid by itself, without `invariants` to stop it.
     if not tx.skips_proof {

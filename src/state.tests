@@ -361,9 +361,17 @@ const open_contest = Contest {
   counted: [1],
 }
 
-// The same as `broken_rule`, for replacing or removing the shed's contest.
-fn broken_by_editing(user_id: Str, was: Contest, is_now: Contest?) -> Text? {
+// The same as `broken_rule`, for replacing or removing the shed's contest, when its second bar has
+// this status. Cy has joined since it began.
+fn broken_by_editing(
+  user_id: Str,
+  was: Contest,
+  is_now: Contest?,
+  status: bar.Status = :scrapped,
+) -> Text? {
   var before = sample_state()
+  before.workshops.put("shed", with_watcher)
+  before.bars.put(("shed", 2), Bar { ..bar_in_play, status })
   before.contests.put(("shed", 1), was)
   broken_rule(user_id, before: before, current => {
     current.contests.remove(("shed", 1))
@@ -383,6 +391,26 @@ test "a contest keeps its length and entrants, and never changes once it has end
   expect broken_by_editing("ann", open_contest, edited) == rule
   decided = Contest { ..open_contest, counted: [1, 2, 3] }
   expect broken_by_editing("ann", decided, Contest { ..decided, counted: [1, 2, 4] }) == rule
+}
+
+test "each voter casts or takes back only their own vote, and only between bars" {
+  rule = "each voter casts or takes back only their own vote, and only between bars"
+  with_bos = Contest { ..open_contest, votes: ["bo"] }
+  expect broken_by_editing("bo", open_contest, with_bos) is none
+  expect broken_by_editing("bo", with_bos, open_contest) is none
+  expect broken_by_editing("bo", open_contest, with_bos, status: :in_play) == rule
+  expect broken_by_editing("ann", open_contest, with_bos) == rule
+  expect broken_by_editing("ann", with_bos, open_contest) == rule
+  expect broken_by_editing("cy", open_contest, Contest { ..open_contest, votes: ["cy"] }) == rule
+}
+
+test "a contest is only called off by all of its voters, or by a scrap that leaves it no room" {
+  rule = "a contest is only called off by all of its voters, or by a scrap that leaves it no room"
+  agreed = Contest { ..open_contest, votes: ["ann", "bo"] }
+  called_off = Contest { ..agreed, is_called_off: true }
+  expect broken_by_editing("ann", agreed, called_off) is none
+  expect broken_by_editing("ann", agreed, called_off, status: :in_play) == rule
+  expect broken_by_editing("ann", open_contest, Contest { ..called_off, votes: ["ann"] }) == rule
 }
 
 // A start has no workshops before it. No table changes here, so no other rule objects.
