@@ -121,6 +121,23 @@ pub spec fn Bar.may_be_scrapped(self, host_id: Str, now: Moment) -> Bool {
       or every id in @players { id == host_id or apprentice.is_apprentice(id) })
 }
 
+// Whether their last turn was skipped, or they held the torch when the bar was scrapped.
+pub fn Bar.was_walked_away_from(self, player_id: Str) -> Bool {
+  claim result == @shows_walking_away(player_id)
+
+  if @status == :scrapped and @players[@seat] == player_id { return true }
+  @history.last_where(turn => @players.get(turn.seat) == player_id)?.move == :skip
+}
+
+pub spec fn Bar.shows_walking_away(self, player_id: Str) -> Bool {
+  (@status == :scrapped and @players[@seat] == player_id)
+    or any i, turn in @history {
+      turn.move == :skip
+        and @players.get(turn.seat) == player_id
+        and every later in i + 1..@history.size { @players.get(@history[later].seat) != player_id }
+    }
+}
+
 // ## Playing
 
 // Returns the bar after a move that `refusal` has allowed.

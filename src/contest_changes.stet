@@ -58,6 +58,21 @@ pub fn call_offs_are_due(before: State, after: State) -> Bool {
   })
 }
 
+// Or the host could get round the rule above, by removing whoever hasn't voted.
+pub fn entrants_stay(before: State, after: State, tx: Tx) -> Bool {
+  after.workshops.all_changes(before.workshops, (id, old_workshop, new_workshop) => {
+    (some(was), some(is_now)) = (old_workshop, new_workshop) else return true
+    (_, open) = before.open_contest(id) else return true
+    latest = before.bars.get((id, before.bars.count_under(id)))
+    was.members.all(it => {
+      is_now.members.has(it)
+        or it == tx.user_id
+        or not open.entrants.has(it)
+        or latest?.was_walked_away_from(it) == true
+    })
+  })
+}
+
 fn is_voter(db: State, workshop_id: Str, contest: Contest, id: Str) -> Bool {
   contest.entrants.has(id) and not apprentice.is_apprentice(id) and is_in(db, workshop_id, id)
 }

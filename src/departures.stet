@@ -61,6 +61,12 @@ pub Removal is backend.Change {
       fail calls.invalid("They're on the bar that's in play. Finish it or scrap it first.")
     }
 
+    if is_contending(db, host, @member_id) {
+      fail calls.invalid(
+        "They're in the open contest, so you can only remove them if they walked away from the latest bar."
+      )
+    }
+
     rest = host.workshop.without(@member_id) else panic("the host is still there")
     code = if apprentice.is_apprentice(@member_id) { rest.code } else { @new_code }
     db.workshops.put(@workshop_id, Workshop { ..rest, code })
@@ -103,4 +109,11 @@ fn check_is_other_member(host: Member, member_id: Str) {
 fn is_on_bar(db: State, me: Member, member_id: Str) -> Bool {
   (_, latest) = access.latest_bar(db, me) else return false
   latest.status == :in_play and latest.players.has(member_id)
+}
+
+// Otherwise the host could put out a rival who is ahead, or the one voter who wants to play on.
+fn is_contending(db: State, me: Member, member_id: Str) -> Bool {
+  (_, open) = db.open_contest(me.workshop_id) else return false
+  (_, latest) = access.latest_bar(db, me) else panic("a contest starts with a bar")
+  open.entrants.has(member_id) and not latest.was_walked_away_from(member_id)
 }

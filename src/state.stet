@@ -323,6 +323,12 @@ pub State is saved_state.Stored {
     )
     proved require kept_call_offs
 
+    kept_entrants = tx.keeps_rule(
+      "an entrant of an open contest is only removed if they walked away from the latest bar",
+      contest_changes.entrants_stay(before, after, tx),
+    )
+    proved require kept_entrants
+
     // Every mutation and job leaves the rows valid by itself, without `invariants` to stop it.
     if not tx.skips_proof {
       proved require if consistency.is_valid(before) { consistency.is_valid(after) }

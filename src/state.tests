@@ -413,6 +413,21 @@ test "a contest is only called off by all of its voters, or by a scrap that leav
   expect broken_by_editing("ann", open_contest, Contest { ..called_off, votes: ["ann"] }) == rule
 }
 
+test "an entrant of an open contest is only removed if they walked away from the latest bar" {
+  rule = "an entrant of an open contest is only removed if they walked away from the latest bar"
+  (latest, expected): (Bar, Text?) = each(
+    (bar_in_play.scrapped(start), rule),
+    (bar_in_play.after(:torch(0), start).scrapped(start), none),
+  )
+
+  var before = sample_state()
+  before.contests.put(("shed", 1), open_contest)
+  before.bars.put(("shed", 2), latest)
+  without_bo = Workshop { ..anns_workshop, members: ["ann"] }
+  expect broken_rule("ann", before: before, db => db.workshops.put("shed", without_bo)) == expected
+  expect broken_rule("bo", before: before, db => db.workshops.put("shed", without_bo)) is none
+}
+
 // A start has no workshops before it. No table changes here, so no other rule objects.
 test "a start is refused if the rows disagree, and told which rule they break" {
   var orphans = sample_state(), tx = saved_state.fake_tx("", start, 0)
