@@ -13,6 +13,10 @@ h1, h2, p, td.wrap, .list > li > div, .tile, .holds-name, dialog button { min-wi
 .holds-name, dialog button { max-width: 100%; height: auto; white-space: normal }
 td.wrap { max-width: 8rem } /* It still gets a share of any room that's left. */
 
+/* The standings have six columns to fit on a phone, or beside the moves. */
+.standings :is(th, td) { padding-inline: 0.3125rem }
+.standings th, .standings th * { white-space: normal }
+
 .account { display: flex; align-items: center; gap: 0.5rem; color: inherit; text-decoration: none }
 .account .wide-only { max-width: 12rem; overflow: hidden; text-overflow: ellipsis; white-space: nowrap }
 

@@ -183,3 +183,16 @@ pub fn latest_contest(db: State, me: Member) -> (Int, Contest)? {
   number = contest_count(db, me)
   (number, try db.contests.get((me.workshop_id, number)))
 }
+
+// Returns the workshop's contests with their numbers, oldest first.
+pub fn contests(db: State, me: Member) -> List<(Int, Contest)> {
+  claim every (number, saved) in result { db.contests.row((me.workshop_id, number)) == saved }
+  claim every number: Int {
+    if db.contests.row((me.workshop_id, number)) is not none { result.any(it => it.0 == number) }
+  }
+
+  claim result.all_distinct(it => it.0)
+
+  rows = db.contests.all().under(me.workshop_id).to_list()
+  rows.map((((_, number), saved)) => (number, copy saved))
+}

@@ -32,3 +32,9 @@ pub fn Score.place_among(self, all: [Score]) -> Int {
 pub fn Score.wins(self, contest: Contest, all: [Score]) -> Bool {
   contest.status() == :decided and @points > 0 and @place_among(all) == 1
 }
+
+// Gives their ids.
+pub fn winners(db: State, me: Member, contest: Contest) -> List<Text> {
+  all = scores(db, me, contest)
+  all.filter(score => score.wins(contest, all)).map(score => copy score.player_id)
+}

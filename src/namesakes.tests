@@ -66,7 +66,7 @@ test "the standings and the replay still tell two Bos apart after either has lef
     people[each(1, 2)].send(Server.departures.leave(shed.id))
 
     tab = shed.ann.open_tab(shed.address())
-    expect tab.texts(css(".standings td")).chunks(5).map(row => copy row[1]).sorted()
+    expect tab.texts(css(".standings td")).chunks(6).map(row => copy row[1]).sorted()
       == (["Ann (you)"] + others).sorted()
     tab.click("Bar 1")
     expect tab.texts(css(".owner"))[..3] == ["1 You", "2 Bo", "3 Bo (2)"]

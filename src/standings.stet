@@ -4,6 +4,7 @@ import server/backend { User }
 import ../share/steel { Section }
 import ./access { Member }
 import ./bar { Bar }
+import ./contest_scores
 import ./labels
 import ./state { State }
 
@@ -16,6 +17,7 @@ pub data Standing {
   points: Int,
   pairs: Int,
   bars: Int,
+  contests_won: Int,
 }
 
 pub Standing is fields.Fields
@@ -54,6 +56,7 @@ export query list(user: User, db: State, id: Text) -> List<Standing> {
     Score { player_id: part.player_id, points: order.points(part.sections) }
   })
 
+  winners = access.contests(db, me).map(((_, saved)) => contest_scores.winners(db, me, saved))
   (totals, names) = (totals_of(scores), labels.in_workshop(db, id))
   totals.map(total => Standing {
     id: total.player_id,
@@ -63,6 +66,7 @@ export query list(user: User, db: State, id: Text) -> List<Standing> {
     points: total.points,
     pairs: total.pairs,
     bars: total.bars,
+    contests_won: winners.count(ids => ids.has(total.player_id)),
   })
 }
 

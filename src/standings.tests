@@ -1,9 +1,10 @@
-import test_tabs { css }
-import server/scenarios
+import test_tabs { BrowserTab, css }
+import server/scenarios { wait }
 import ./friends { at_first_bar }
 import ./bars
 import ./departures
 import ./main { play }
+import ./ways { Way, in_contest, play_ways, start_contest }
 import ./workshops
 
 with scenarios, test_tabs
@@ -51,8 +52,8 @@ test "the standings add up the finished bars, and equal points share a place" {
     shed.heat_to_wanted(0)
 
     cells = shed.bo.open_tab(shed.address()).texts(css(".standings td"))
-    expect cells.chunks(5).map(row => row.join(" "))
-      == ["1 Bo (you) 2 0 3", "1 Cy 2 1 3", "3 Ann 0 0 3"]
+    expect cells.chunks(6).map(row => row.join(" "))
+      == ["1 Bo (you) 2 0 3 0", "1 Cy 2 1 3 0", "3 Ann 0 0 3 0"]
   })
 }
 
@@ -92,4 +93,30 @@ test "a section that's the right color when the last round ends scores without a
     expect tab.is_visible("Points: Ann 1, Bo 0, Cy 0") and tab.count(css(".quenched")) == 1
     expect tab.texts(css(".moves small"))[0] == "Round 10"
   })
+}
+
+test "the standings count each contest won, once it's decided, and still go by points alone" {
+  play(() => {
+    shed = in_contest()
+    tab = shed.bo.open_tab(shed.address())
+    play_ways(shed, [:a, :c])
+    expect rows_on(tab) == ["1 Ann 2 0 2 0", "1 Bo (you) 2 0 2 0"]
+    play_ways(shed, [:z])
+    expect tab.texts(css(".standings th")).last() == "Contests won"
+    expect rows_on(tab) == ["1 Ann 2 0 3 1", "1 Bo (you) 2 0 3 0"]
+
+    // They share the second, and nobody wins the third. Then Bo scores outside any contest.
+    for (first_bar, way) in [(4, Way.a), (7, Way.z)] {
+      start_contest(shed, first_bar)
+      play_ways(shed, [way, way, way])
+    }
+
+    play_ways(shed, [:z, :b])
+    expect rows_on(tab) == ["1 Bo (you) 6 0 11 1", "2 Ann 5 0 11 2"]
+  })
+}
+
+fn rows_on(tab: BrowserTab) -> List<Text> {
+  wait(1s)
+  tab.texts(css(".standings td")).chunks(6).map(row => row.join(" "))
 }

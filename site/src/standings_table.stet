@@ -9,6 +9,7 @@ pub view StandingsTable(standings: List<Standing>) {
     data_table.column("points", "Points", sortable: false),
     data_table.column("pairs", "Pairs", sortable: false),
     data_table.column("bars", "Bars", sortable: false),
+    data_table.column("contests_won", "Contests won", sortable: false),
   ]
   live table = data_table.table(standings, standing => standing.id, @columns)
 
