@@ -4,19 +4,21 @@ import widgets/dialog
 import ../../share/limits { fewest_players, rounds }
 import ../../src/bar_views { BarView }
 import ../../src/bars
+import ../../src/contest_views { ContestView }
 import ../../src/workshops { Details }
+import ./contest_panel { StartContestMenu }
 import ./controls { Controls, SkipButton }
 import ./later { Later }
 import ./steel_bar { SteelBar }
 import ./wording
 
-pub view Bench(workshop: Details, latest: BarView?) {
+pub view Bench(workshop: Details, latest: BarView?, open_contest: ContestView?) {
   <div class="card bench" tabindex="-1" class.your-turn={latest is some(bar) and is_your_turn(bar)}>
     match latest {
       none => <ColdBench workshop={workshop}/>
-      some(bar) if bar.status == :in_play => <BarInPlay key={bar.number} bar={bar}/>
+      some(bar) if bar.status == :in_play => <BarInPlay key={bar.number} bar={bar} open_contest={open_contest}/>
       some(bar) => <EndedBar bar={bar}>
-        <StartButton workshop={workshop} number={bar.number + 1}/>
+        <StartButtons workshop={workshop} number={bar.number + 1} open_contest={open_contest}/>
       </EndedBar>
     }
   </div>
@@ -39,8 +41,19 @@ view ColdBench(workshop: Details) {
         }
       </p>
     </hgroup>
-    <StartButton workshop={workshop} number={1}/>
+    <StartButtons workshop={workshop} number={1} open_contest={none}/>
   </header>
+}
+
+view StartButtons(workshop: Details, number: Int, open_contest: ContestView?) {
+  <div class="row">
+    <StartButton workshop={workshop} number={number}/>
+    if open_contest is some(contest) {
+      <span class="badge primary">{wording.place_in_contest(contest, number)}</span>
+    } else if workshop.you_host {
+      <StartContestMenu workshop={workshop} first_bar={number}/>
+    }
+  </div>
 }
 
 view StartButton(workshop: Details, number: Int) {
@@ -58,7 +71,7 @@ view StartButton(workshop: Details, number: Int) {
   }
 }
 
-view BarInPlay(bar: BarView) {
+view BarInPlay(bar: BarView, open_contest: ContestView?) {
   var aim: Int? = none
   live you = bar.players.first_where(player => player.is_you)
   live is_working = @you?.is_working == true
@@ -78,9 +91,14 @@ view BarInPlay(bar: BarView) {
     </hgroup>
     <div class="row">
       <SkipButton bar={bar}/>
-      <span class="badge" class.danger={bar.round >= rounds - 1}>
-        "Bar {bar.number}, round {bar.round} of {rounds}"
-      </span>
+      <div class="badges">
+        <span class="badge" class.danger={bar.round >= rounds - 1}>
+          "Bar {bar.number}, round {bar.round} of {rounds}"
+        </span>
+        if open_contest is some(contest) {
+          <span class="badge primary">{wording.place_in_contest(contest, bar.number)}</span>
+        }
+      </div>
       if bar.time_to_scrap is some(wait) { <Later wait={wait}><ScrapButton bar={bar}/></Later> }
     </div>
   </header>

@@ -1,5 +1,6 @@
-// How the page puts a bar's events into words.
+// How the page puts the events of a bar or a contest into words.
 import ../../src/bar_views { BarView, Player, Turn }
+import ../../src/contest_views { ContestView }
 
 // Returns a sentence such as "Bo torched Ann's section 4".
 pub fn describe(bar: BarView, turn: Turn) -> Text {
@@ -52,6 +53,19 @@ pub fn scores(bar: BarView) -> Text {
   if bar.status == :scrapped { return "Nobody scores, and the wanted colors stay secret." }
   ranked = bar.players.sorted_by(player => -(player.points else 0))
   "Points: {ranked.map(player => "{player.name} {player.points else 0}").join(", ")}"
+}
+
+pub fn progress(contest: ContestView) -> Text {
+  "{contest.counted.size} of {contest.length} bars played"
+}
+
+const ordinals: List<Text> = ["First", "Second", "Third", "Fourth", "Fifth", "Sixth", "Seventh"]
+
+// Says where a bar comes in the open contest, as in "Second of 3 in the contest". Its own number
+// doesn't tell, since a scrapped bar doesn't count.
+pub fn place_in_contest(contest: ContestView, bar_number: Int) -> Text {
+  earlier = contest.counted.count(number => number < bar_number)
+  "{ordinals[earlier]} of {contest.length} in the contest"
 }
 
 fn listed(names: [Text]) -> Text {

@@ -1,8 +1,10 @@
 // A workshop's screen.
 import ../../src/bar_views
+import ../../src/contest_views
 import ../../src/standings
 import ../../src/workshops
 import ./bench { Bench }
+import ./contest_panel { ContestPanel }
 import ./departures { LeaveButton, TakeoverOffer }
 import ./layout { Shell }
 import ./move_log { MoveLog }
@@ -13,7 +15,9 @@ import ./toolmakers { Toolmakers }
 view WorkshopScreen(id: Text) at "/workshops/{id}" in Shell {
   live workshop = await Server.workshops.details(id)
   live latest = await Server.bar_views.latest(id)
+  live contest = await Server.contest_views.current(id)
   live standings = await Server.standings.list(id)
+  live open_contest = if @contest?.status == :open { copy @contest } else { none }
   live is_your_turn = @latest is some(bar) and bench.is_your_turn(bar)
 
   <title>"{if @is_your_turn { "Your turn · " } else { "" }}{@workshop.name}"</title>
@@ -23,7 +27,10 @@ view WorkshopScreen(id: Text) at "/workshops/{id}" in Shell {
       <LeaveButton workshop={@workshop}/>
     </header>
     if @workshop.may_take_over { <TakeoverOffer workshop_id={id}/> }
-    <Bench workshop={@workshop} latest={@latest}/>
+    <Bench workshop={@workshop} latest={@latest} open_contest={@open_contest}/>
+    if @contest is some(contest) and @latest is some(bar) {
+      <ContestPanel contest={contest} latest={bar}/>
+    }
     <div class="columns">
       if @latest is some(bar) {
         <MoveLog bar={bar}/>
