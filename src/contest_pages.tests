@@ -5,7 +5,7 @@ import ./account { joined }
 import ./friends { without_cy }
 import ./main { play }
 import ./membership
-import ./ways { in_contest, load_usual_orders, play_ways, start_next_bar }
+import ./ways { Way, in_contest, load_usual_orders, play_ways, start_next_bar }
 import ./workshops
 
 with scenarios, test_tabs
@@ -88,5 +88,30 @@ test "entrants vote between bars, everyone sees who has, and the last vote asks 
     bos.click("Vote to call it off")
     bos.click("Call it off")
     expect votes_on(cys) == [] and anns.is_visible("Start a contest")
+    expect cys.is_visible("The contest was called off") and cys.count(css(".trophy")) == 0
+  })
+}
+
+test "an open page announces the winners, until the next bar starts" {
+  (played, announced): (List<Way>, List<Text>) = each(
+    ([:a, :c, :z], ["Ann wins the contest", "2 points and 3 nerve over 3 bars."]),
+    ([:z, :z, :b], ["Bo wins the contest", "1 point and 0 nerve over 3 bars."]),
+    ([:a, :a, :a], ["Ann and Bo win the contest", "3 points and 3 nerve over 3 bars."]),
+    ([:z, :z, :z], ["Nobody wins the contest", "No entrant matched a color on any of its 3 bars."]),
+  )
+
+  play(() => {
+    shed = in_contest()
+    bos = shed.bo.open_tab(shed.address())
+    play_ways(shed, played[..2])
+    expect table_on(bos).size == 2 and bos.count(css(".verdict")) == 0
+    play_ways(shed, played[2..])
+    expect table_on(bos).size == 2 and bos.texts(css(".verdict :is(h2, p)")) == announced
+    expect bos.count(css(".trophy")) == Int(played != [:z, :z, :z])
+    bos.reload()
+    expect bos.is_visible(announced[0])
+    start_next_bar(shed)
+    expect table_on(bos) == [] and bos.count(css(".verdict")) == 0
+    expect bos.texts(css(".bench .badge")) == ["Bar 4, round 1 of 10"]
   })
 }

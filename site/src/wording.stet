@@ -1,6 +1,6 @@
 // How the page puts the events of a bar or a contest into words.
 import ../../src/bar_views { BarView, Player, Turn }
-import ../../src/contest_views { ContestView }
+import ../../src/contest_views { ContestView, Status }
 
 // Returns a sentence such as "Bo torched Ann's section 4".
 pub fn describe(bar: BarView, turn: Turn) -> Text {
@@ -57,6 +57,16 @@ pub fn scores(bar: BarView) -> Text {
 
 pub fn progress(contest: ContestView) -> Text {
   "{contest.counted.size} of {contest.length} bars played"
+}
+
+// Says how a contest ended, as in "Ann and Bo win the contest".
+pub fn verdict(status: Status, winners: [Text]) -> Text {
+  match winners {
+    [] if status == :called_off => "The contest was called off"
+    [] => "Nobody wins the contest"
+    [winner] => "{winner} wins the contest"
+    else => "{listed(winners)} win the contest"
+  }
 }
 
 const ordinals: List<Text> = ["First", "Second", "Third", "Fourth", "Fifth", "Sixth", "Seventh"]

@@ -11,6 +11,7 @@ import ./move_log { MoveLog }
 import ./past_bars { PastBars }
 import ./standings_table { StandingsTable }
 import ./toolmakers { Toolmakers }
+import ./verdict { Verdict }
 
 view WorkshopScreen(id: Text) at "/workshops/{id}" in Shell {
   live workshop = await Server.workshops.details(id)
@@ -27,6 +28,7 @@ view WorkshopScreen(id: Text) at "/workshops/{id}" in Shell {
       <LeaveButton workshop={@workshop}/>
     </header>
     if @workshop.may_take_over { <TakeoverOffer workshop_id={id}/> }
+    if @contest is some(ended) and ended.status != :open { <Verdict contest={ended}/> }
     <Bench workshop={@workshop} latest={@latest} open_contest={@open_contest}/>
     if @contest is some(contest) and @latest is some(bar) {
       <ContestPanel contest={contest} latest={bar}/>
