@@ -168,6 +168,11 @@ pub fn contest(db: State, me: Member, number: Int) -> Contest {
 
 pub fn contest_count(db: State, me: Member) -> Int { db.contests.count_under(me.workshop_id) }
 
+// Returns the number of the contest in which a bar counted, if it did.
+pub fn contest_counting(db: State, me: Member, bar_number: Int) -> Int? {
+  db.contests.all_with_key(it => it.counted, (me.workshop_id, bar_number)).keys().first()?.1
+}
+
 // Returns the open contest and its number, if this member may vote to call it off.
 pub fn contest_to_vote_on(db: State, me: Member) -> (Int, Contest) {
   (number, open) = db.open_contest(me.workshop_id) else fail calls.invalid("No contest is open.")

@@ -13,14 +13,15 @@ import ./state { BarKey, State }
 pub type Status = bar.Status
 pub type Turn = bar.Turn
 
-// `points` is none until the bar is finished.
-pub data Player { name: Text, is_you: Bool, is_working: Bool, points: Int? }
+// `points` and `nerve` are none until the bar is finished.
+pub data Player { name: Text, is_you: Bool, is_working: Bool, points: Int?, nerve: Int? }
 
 // `seat` is its owner's place in `players`. `wanted` is none while it's someone else's secret.
 pub data SectionView { steel: Section, seat: Size, wanted: Color? }
 
 // `seat` has the torch while the bar is in play, and can be skipped once `time_to_think` is up.
 // `time_to_scrap` is how long the viewer has to wait to scrap it, or none if waiting wouldn't help.
+// `contest` is the number of the contest in which it counted, once it's finished.
 pub data BarView {
   workshop_id: Text,
   number: Int,
@@ -32,6 +33,7 @@ pub data BarView {
   players: List<Player>,
   sections: List<SectionView>,
   history: List<Turn>,
+  contest: Int?,
 }
 
 // Returns the bar that's in play, or else the last that was, or none before the first.
@@ -82,6 +84,7 @@ spec fn shows(shown: BarView, db: State, viewer_id: Str, key: BarKey, now: Momen
         and player.is_you == (saved.players[seat] == viewer_id)
         and player.is_working == saved.is_working(seat)
         and player.points == saved.points(seat, order)
+        and player.nerve == saved.nerve(seat, order)
     })
 }
 
@@ -99,6 +102,7 @@ fn view_of(db: State, me: Member, number: Int, saved: Bar, now: Moment) -> BarVi
     players: players_of(saved, saved.players.map(id => names.of(id)), me, orders),
     sections: sections_of(saved, orders),
     history: saved.history,
+    contest: access.contest_counting(db, me, number),
   }
 }
 
@@ -108,6 +112,7 @@ fn players_of(saved: Bar, names: [Text], me: Member, orders: [Order?]) -> List<P
     is_you: saved.players[seat] == me.id,
     is_working: saved.is_working(seat),
     points: saved.points(seat, orders[seat]),
+    nerve: saved.nerve(seat, orders[seat]),
   })
 }
 

@@ -2,10 +2,12 @@
 import test_tabs { BrowserTab, css }
 import server/scenarios { wait }
 import ./account { joined }
+import ./contests
+import ./departures
 import ./friends { without_cy }
 import ./main { play }
 import ./membership
-import ./ways { Way, in_contest, load_usual_orders, play_ways, start_next_bar }
+import ./ways { Way, in_contest, load_usual_orders, play_ways, start_contest, start_next_bar }
 import ./workshops
 
 with scenarios, test_tabs
@@ -113,5 +115,83 @@ test "an open page announces the winners, until the next bar starts" {
     start_next_bar(shed)
     expect table_on(bos) == [] and bos.count(css(".verdict")) == 0
     expect bos.texts(css(".bench .badge")) == ["Bar 4, round 1 of 10"]
+  })
+}
+
+fn result_on(tab: BrowserTab) -> List<Text> {
+  wait(1s)
+  tab.texts(css(".bench hgroup p"))
+}
+
+test "a contest's finished bars show each player's nerve, and no other bar does" {
+  play(() => {
+    shed = in_contest()
+    bos = shed.bo.open_tab(shed.address())
+    play_ways(shed, [:c])
+    expect result_on(bos) == ["Points: Ann 1, Bo 1", "Nerve: Bo 2, Ann 1"]
+    start_next_bar(shed)
+    shed.take_turns(Way.c.moves()[..4])
+    expect shed.seen_by(shed.ann).players.all(player => player.nerve is none)
+    shed.abandon(shed.ann)
+    expect result_on(bos) == ["Nobody scores, and the wanted colors stay secret."]
+
+    // Cy is a guest and goes first on bar 3, and bar 5 comes after the contest.
+    _ = shed.cy.send(Server.membership.join(shed.code))
+    start_next_bar(shed)
+    shed.take_turns([:torch(0), :torch(1), :quench(2), :quench(0), :quench(1)])
+    shed.take_turns([:quench(5), :quench(3), :quench(4)])
+    expect result_on(bos) == ["Points: Cy 1, Ann 1, Bo 0", "Nerve: Cy 1, Ann 1, Bo 0"]
+    shed.cy.send(Server.departures.leave(shed.id))
+    play_ways(shed, [:z, :a])
+    expect result_on(bos) == ["Points: Bo 1, Ann 1"]
+    bos.visit("{shed.address()}/bars/1")
+    expect result_on(bos) == ["Points: Ann 1, Bo 1", "Nerve: Bo 2, Ann 1"]
+  })
+}
+
+test "a member looks up every past contest, with its table and its bars' replays" {
+  play(() => {
+    shed = in_contest()
+    shed.abandon(shed.ann)
+    play_ways(shed, [:c, :a, :z, :z])
+    start_contest(shed, 6, length: 5)
+    shed.abandon(shed.ann)
+    for voter in [copy shed.ann, copy shed.bo] {
+      voter.send(Server.contests.vote(shed.id, 6, true))
+    }
+
+    start_contest(shed, 7, length: 7)
+    play_ways(shed, [:b])
+    shed.ann.send(Server.departures.leave(shed.id))
+    _ = shed.cy.send(Server.membership.join(shed.code))
+
+    tab = shed.cy.open_tab(shed.address())
+    tab.click("All contests")
+    expect tab.texts(css("td")).chunks(3).map(row => row.join(", ")) == [
+      "Contest 3, 1 of 7, Still open",
+      "Contest 2, 0 of 5, The contest was called off",
+      "Contest 1, 3 of 3, Ann wins the contest",
+    ]
+
+    tab.click("Contest 2")
+    expect table_on(tab) == ["1 Ann 0 0", "1 Bo 0 0"] and tab.is_visible("It has no finished bars.")
+    tab.click("All contests")
+    tab.click("Contest 1")
+    expect table_on(tab) == ["1 Ann 2 3", "2 Bo 2 2"] and tab.is_visible("Ann wins the contest")
+    expect tab.texts(css(".tile h3")) == ["Bar 2", "Bar 3", "Bar 4"]
+    tab.click("Bar 2")
+    expect result_on(tab) == ["Points: Bo 1, Ann 1", "Nerve: Ann 2, Bo 1"]
+    tab.click("Contest 1")
+    expect tab.address() == "{shed.address()}/contests/1"
+  })
+}
+
+test "a workshop with no contests lists none, and an outsider is shown neither screen" {
+  play(() => {
+    shed = without_cy()
+    expect shed.bo.open_tab("{shed.address()}/contests").is_visible("No contests yet.")
+    start_contest(shed, 1)
+    tab = shed.cy.open_tab("{shed.address()}/{each("contests", "contests/1")}")
+    expect tab.has_text(css("h1"), "You aren't in this workshop")
   })
 }

@@ -49,6 +49,26 @@ export query numbered(user: User, db: State, id: Text, number: Int) -> ContestVi
   view_of(db, me, number, access.contest(db, me, number))
 }
 
+// `winners` has their names.
+pub data Listed { key number: Int, length: Int, played: Int, status: Status, winners: List<Text> }
+
+pub Listed is fields.Fields
+
+// Lists every contest that the workshop has had, newest first.
+export query list(user: User, db: State, id: Text) -> List<Listed> {
+  claim succeeds == access.is_member(db, user.id, id)
+
+  me = access.member(db, user, id)
+  names = labels.in_workshop(db, id)
+  access.contests(db, me).reversed().map(((number, saved)) => Listed {
+    number,
+    length: saved.length,
+    played: saved.counted.size,
+    status: saved.status(),
+    winners: contest_scores.winners(db, me, saved).map(winner_id => names.of(winner_id)),
+  })
+}
+
 fn view_of(db: State, me: Member, number: Int, saved: Contest) -> ContestView {
   (scores, names) = (contest_scores.scores(db, me, saved), labels.in_workshop(db, me.workshop_id))
   entrants = scores.map(score => Entrant {

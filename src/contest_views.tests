@@ -127,6 +127,7 @@ test "an outsider learns nothing of a contest, and a member is told if there's n
     refusal = "You aren't in this workshop. To join one, ask for its invitation."
     id: Text = each(copy shed.id, "nowhere")
     expect shed.cy.send(Server.contest_views.current(id)) fails e and e.message == refusal
+    expect shed.cy.send(Server.contest_views.list(id)) fails e and e.message == refusal
     expect shed.cy.send(Server.contest_views.numbered(id, each(1, 2))) fails e
       and e.message == refusal
     expect shed.bo.send(Server.contest_views.numbered(shed.id, 2)) fails e

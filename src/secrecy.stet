@@ -76,11 +76,13 @@ pub fn contests_keep_secrets(
   before = (
     outcome(() => contest_views.current(user, db, id)),
     outcome(() => contest_views.numbered(user, db, id, number)),
+    outcome(() => contest_views.list(user, db, id)),
   )
   swap_if_secret(edit db, user.id, swap)
   after = (
     outcome(() => contest_views.current(user, db, id)),
     outcome(() => contest_views.numbered(user, db, id, number)),
+    outcome(() => contest_views.list(user, db, id)),
   )
   proof_only(identical(before, after))
 }

@@ -14,7 +14,7 @@ import ./workshops
 const proved_routes = """
   bar_views/latest bar_views/numbered standings/list
   bars/start bars/play bars/scrap
-  contest_views/current contest_views/numbered contests/start contests/vote
+  contest_views/current contest_views/numbered contest_views/list contests/start contests/vote
   departures/leave departures/remove departures/hand_over departures/take_over
   membership/invitation membership/join membership/change_code membership/add_apprentice
   workshops/mine workshops/details workshops/open

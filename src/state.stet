@@ -23,7 +23,7 @@ pub type State {
   pub names: store.Table<Text, UserName> = store.Table(),
   pub workshops: store.Table<Text, Workshop, store.InMemory, WorkshopIndexes> = store.Table(),
   pub bars: Bars = store.Table(),
-  pub contests: store.Table<ContestKey, Contest> = store.Table(),
+  pub contests: store.Table<ContestKey, Contest, store.InMemory, ContestIndexes> = store.Table(),
 
   // Each is owned by the player who was dealt it. Sealed orders can be compared, which would give a
   // secret one away, so this isn't public, and no other module's code is ever handed a row of it.
@@ -168,6 +168,15 @@ pub BarIndexes is store.Indexes<BarKey, Bar> {
     if bar.torch_holder() is some(id) and apprentice.is_apprentice(id) {
       @apprentice_turn.add(bar.changed_at + apprentice.thinking_time)
     }
+  }
+}
+
+// `counted` has a workshop's id and a bar's number.
+pub data ContestIndexes { counted: store.Index<BarKey> }
+
+pub ContestIndexes is store.Indexes<ContestKey, Contest> {
+  fn add_keys(edit self, key: ContestKey, contest: Contest) {
+    for number in contest.counted { @counted.add((key.0, number)) }
   }
 }
 

@@ -53,6 +53,7 @@ pub data Details {
   you_host: Bool,
   may_take_over: Bool,
   bar_count: Int,
+  contest_count: Int,
 }
 
 export query details(user: User, db: State, now: Now, id: Text) -> Details {
@@ -80,6 +81,7 @@ export query details(user: User, db: State, now: Now, id: Text) -> Details {
     you_host: me.is_host(),
     may_take_over: not me.is_host() and access.takeover_refusal(db, me, now) is none,
     bar_count: access.bar_count(db, me),
+    contest_count: access.contest_count(db, me),
   }
 }
 

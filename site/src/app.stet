@@ -5,6 +5,7 @@ import router
 import site
 import ./layout { Layout }
 import ./account_screen
+import ./contest_screens
 import ./home_screen
 import ./join_screen
 import ./people_screen

@@ -6,6 +6,7 @@ import ../../src/bar_views { BarView }
 import ../../src/bars
 import ../../src/contest_views { ContestView }
 import ../../src/workshops { Details }
+import ./bar_result { BarResult }
 import ./contest_panel { StartContestMenu }
 import ./controls { Controls, SkipButton }
 import ./later { Later }
@@ -140,10 +141,7 @@ view ScrapButton(bar: BarView) {
 
 view EndedBar(bar: BarView, children: view()) {
   <header>
-    <hgroup role="status">
-      <h2>{wording.outcome(bar)}</h2>
-      <p>{wording.scores(bar)}</p>
-    </hgroup>
+    <BarResult bar={bar} role="status"/>
     children()
   </header>
   <SteelBar bar={bar} moves={bar.history.map(turn => turn.move)} on.aim={}/>

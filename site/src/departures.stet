@@ -55,7 +55,7 @@ pub view TakeoverOffer(workshop_id: Text) {
 pub view LeaveButton(workshop: Details) {
   live is_last = workshop.toolmakers.count(it => not it.is_apprentice) == 1
   live detail = if @is_last {
-    "You're the last one here, so it will be deleted with all of its bars."
+    "You're the last one here, so it will be deleted with all of its bars and contests."
   } else {
     "Your points stay in the standings. If the others all leave too, it will be deleted."
   }

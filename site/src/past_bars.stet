@@ -20,7 +20,7 @@ pub view PastBars(latest: BarView) {
   }
 }
 
-view PastBar(workshop_id: Text, number: Int) {
+pub view PastBar(workshop_id: Text, number: Int) {
   live loaded = Server.bar_views.numbered(workshop_id, number)
 
   <li class="card tile">

@@ -2,6 +2,7 @@
 import icons { Icon }
 import ../../src/bar_views
 import ../../src/workshops
+import ./bar_result { BarResult }
 import ./layout { Shell }
 import ./move_log { MoveLog }
 import ./steel_bar { SteelBar }
@@ -26,6 +27,9 @@ view ReplayScreen(id: Text, number: Int) at "/workshops/{id}/bars/{number}" in S
         if number < @workshop.bar_count {
           <a class="button ghost" href="/workshops/{id}/bars/{number + 1}">"Later bar"</a>
         }
+        if @bar.contest is some(contest) {
+          <a class="button ghost" href="/workshops/{id}/contests/{contest}">"Contest {contest}"</a>
+        }
         <a class="button" href="/workshops/{id}">"Back to the workshop"</a>
       </nav>
     </header>
@@ -34,7 +38,7 @@ view ReplayScreen(id: Text, number: Int) at "/workshops/{id}/bars/{number}" in S
         if @bar.status == :in_play {
           <h2>"This bar is still in play"</h2>
         } else {
-          <hgroup><h2>{wording.outcome(@bar)}</h2><p>{wording.scores(@bar)}</p></hgroup>
+          <BarResult bar={@bar}/>
         }
       </header>
       <SteelBar bar={@bar} moves={@bar.history[..@shown].map(turn => turn.move)} on.aim={}/>

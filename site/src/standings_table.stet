@@ -2,7 +2,7 @@
 import extra/data_table
 import ../../src/standings { Standing }
 
-pub view StandingsTable(standings: List<Standing>) {
+pub view StandingsTable(standings: List<Standing>, children: view()) {
   live columns = [
     data_table.column("place", "Place", sortable: false),
     data_table.column("name", "Toolmaker", sortable: false, cell_class: "wrap"),
@@ -30,5 +30,6 @@ pub view StandingsTable(standings: List<Standing>) {
       if @table.page_count > 1 { <data_table.Footer table={@table}/> }
       <small class="muted">"A pair is a bar on which both colors were matched."</small>
     }
+    children()
   </section>
 }

@@ -55,6 +55,12 @@ pub fn scores(bar: BarView) -> Text {
   "Points: {ranked.map(player => "{player.name} {player.points else 0}").join(", ")}"
 }
 
+// Gives each player's nerve, highest first.
+pub fn nerve(bar: BarView) -> Text {
+  ranked = bar.players.sorted_by(player => -(player.nerve else 0))
+  "Nerve: {ranked.map(player => "{player.name} {player.nerve else 0}").join(", ")}"
+}
+
 pub fn progress(contest: ContestView) -> Text {
   "{contest.counted.size} of {contest.length} bars played"
 }

@@ -1,4 +1,5 @@
 // A workshop's screen.
+import icons { Icon }
 import ../../src/bar_views
 import ../../src/contest_views
 import ../../src/standings
@@ -36,7 +37,16 @@ view WorkshopScreen(id: Text) at "/workshops/{id}" in Shell {
     <div class="columns">
       if @latest is some(bar) {
         <MoveLog bar={bar}/>
-        <StandingsTable standings={@standings}/>
+        <StandingsTable standings={@standings}>
+          if @workshop.contest_count > 0 {
+            <div class="row">
+              <a class="button" href="/workshops/{id}/contests">
+                <Icon name={icons.trophy}/>
+                "All contests"
+              </a>
+            </div>
+          }
+        </StandingsTable>
       }
       <Toolmakers workshop={@workshop}/>
     </div>

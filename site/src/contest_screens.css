@@ -1,0 +1,1 @@
+.tiles { --tile-width: 14rem }
