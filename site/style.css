@@ -51,7 +51,6 @@ fieldset[name=code] { display: contents }
 .bench { display: grid; grid-template-columns: minmax(0, 1fr); gap: 1rem }
 .bench > header { display: flex; flex-wrap: wrap; align-items: center; justify-content: space-between; gap: 0.75rem 1.5rem }
 .bench > header > *, .tile > * { min-width: 0 }
-.bench .badges { display: grid; justify-items: end; gap: 0.25rem }
 .bench:focus { outline: none }
 .bench h2 { font: 700 1.75rem/1.2 var(--font-heading) }
 .bench.your-turn { border-color: var(--primary); box-shadow: 0 0 2.5rem -1rem var(--primary) }

@@ -92,14 +92,12 @@ view BarInPlay(bar: BarView, open_contest: ContestView?) {
     </hgroup>
     <div class="row">
       <SkipButton bar={bar}/>
-      <div class="badges">
-        <span class="badge" class.danger={bar.round >= rounds - 1}>
-          "Bar {bar.number}, round {bar.round} of {rounds}"
-        </span>
-        if open_contest is some(contest) {
-          <span class="badge primary">{wording.place_in_contest(contest, bar.number)}</span>
-        }
-      </div>
+      <span class="badge" class.danger={bar.round >= rounds - 1}>
+        "Bar {bar.number}, round {bar.round} of {rounds}"
+      </span>
+      if open_contest is some(contest) {
+        <span class="badge primary">{wording.place_in_contest(contest, bar.number)}</span>
+      }
       if bar.time_to_scrap is some(wait) { <Later wait={wait}><ScrapButton bar={bar}/></Later> }
     </div>
   </header>

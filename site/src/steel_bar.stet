@@ -25,7 +25,7 @@ pub view SteelBar(
     <Bands/>
     for position, section in bar.sections key position {
       owner = bar.players[section.seat]
-      <label class="section" class.yours={owner.is_you} class.aimed={aim == position}>
+      <label id="section-{position}" class="section" class.yours={owner.is_you} class.aimed={aim == position}>
         if can_aim {
           <input
             type="radio"
@@ -36,6 +36,7 @@ pub view SteelBar(
             aria-describedby="steel-{position} tag-{position}"
             checked={aim == position}
             on.change={on.aim(position)}
+            on.click={Window.scroll_into_view("section-{position}")}
           />
         }
         <Gauge heat={@now[position].heat} coming={@next[position].heat} wanted={section.wanted}/>

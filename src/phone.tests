@@ -1,0 +1,125 @@
+// A contest of six on a small screen.
+import test_tabs { BrowserTab, css }
+import server/scenarios { TestClient, wait }
+import ../share/steel { Move }
+import ./bars
+import ./friends { Friends, gather }
+import ./main { play }
+import ./ways { load_usual_orders, start_contest, start_next_bar }
+
+with scenarios, test_tabs
+
+const long_name = "W".repeat(100)
+
+// Returns the six in the order that they joined.
+fn fill(shed: Friends) -> List<TestClient> {
+  newcomers = [shed.welcome_as("bo2", "Bo"), shed.welcome_as("di", long_name), shed.welcome("Ed")]
+  [copy shed.ann, copy shed.bo, copy shed.cy] + newcomers
+}
+
+fn anns_phone(shed: Friends, width: Int = 390, height: Int = 800) -> BrowserTab {
+  tab = shed.ann.open_tab(shed.address())
+  tab.resize(width, height)
+  tab
+}
+
+fn is_in_full_view(tab: BrowserTab, number: Int) -> Bool {
+  section = tab.bounding_box(css(".section:nth-of-type({number})"))
+  (header, controls) =
+    (tab.bounding_box(css(".shell > header")), tab.bounding_box(css(".controls")))
+  section.y >= max(0.0, header.y + header.height) and section.y + section.height <= controls.y + 0.5
+}
+
+test "whichever section is picked stays in full view, clear of the pinned buttons" {
+  set_time_limit(3m)
+  (width, height) = each((390, 800), (320, 568), (844, 390))
+  play(() => {
+    shed = gather()
+    _ = fill(shed)
+    start_contest(shed, 1)
+    tab = anns_phone(shed, width: width, height: height)
+    for number in [7, 8, 9, 10, 11, 12, 1, 12, 6, 5, 4, 3, 2] {
+      tab.click(css(".section:nth-of-type({number})"))
+      expect tab.is_visible("Torch section {number}") and is_in_full_view(tab, number)
+    }
+
+    for number in 3..=12 {
+      tab.press("down")
+      expect tab.is_visible("Torch section {number}") and is_in_full_view(tab, number)
+    }
+  })
+}
+
+// Plays out a new bar. Each player torches their left section and quenches it if `is_matching`, so
+// that they all get straw there.
+fn finish_bar(shed: Friends, people: [TestClient], is_matching: Bool) {
+  first = shed.seen_by(shed.ann).number - 1
+  torches = if is_matching { List.filled_by(6, seat => Move.torch(seat)) } else { [] }
+  for turn, move in torches + List.filled_by(12, position => Move.quench(position)) {
+    shed.move(people[(first + turn) % 6], move)
+  }
+}
+
+test "during play, a contest leaves the bar where it would be without one" {
+  set_time_limit(3m)
+  play(() => {
+    shed = gather()
+    people = fill(shed)
+    shed.ann.send(Server.bars.start(shed.id, 1))
+    tab = anns_phone(shed)
+    usual = tab.bounding_box(css(".steel-bar"))
+    tab.close()
+
+    // Ann goes first again on bar 7.
+    finish_bar(shed, people, false)
+    start_contest(shed, 2, length: 7)
+    for _ in 2..=6 {
+      finish_bar(shed, people, false)
+      start_next_bar(shed)
+    }
+
+    in_contest = anns_phone(shed)
+    expect in_contest.is_visible("Sixth of 7 in the contest")
+    expect in_contest.bounding_box(css(".steel-bar")) == usual
+    expect in_contest.bounding_box(css(".contest-table")).y > usual.y + usual.height
+  })
+}
+
+// `names` is the part of the screen that has to tell the Bos apart.
+fn check_screen(tab: BrowserTab, names: Str) {
+  wait(1s)
+  expect tab.has_text(css(names), "Bo (2)") and tab.has_text(css(names), long_name)
+  for width in [1280, 700, 390] {
+    tab.resize(width, 800)
+    expect not tab.overflows_horizontally(css("html"))
+    boxes = tab.bounding_boxes(css("button, .button, td, .badge, .verdict h2"))
+    expect boxes.all(it => 0.0 <= it.x <= F64(width) - it.width)
+  }
+}
+
+test "no screen of a contest scrolls sideways, and each tells the Bos apart" {
+  set_time_limit(3m)
+  play(() => {
+    shed = gather()
+    people = fill(shed)
+    start_contest(shed, 1)
+    tab = anns_phone(shed)
+    check_screen(tab, ".contest-table")
+    finish_bar(shed, people, true)
+    check_screen(tab, ".votes")
+    check_screen(tab, ".bench hgroup p:last-child")
+    for _ in 2..=3 {
+      start_next_bar(shed)
+      finish_bar(shed, people, true)
+    }
+
+    check_screen(tab, ".verdict")
+    for (path, names) in [("contests", "tbody"), ("contests/1", ".contest-table")] {
+      tab.visit("{shed.address()}/{path}")
+      check_screen(tab, names)
+    }
+
+    tab.click("Bar 3")
+    check_screen(tab, ".bench hgroup p:last-child")
+  })
+}
