@@ -195,3 +195,11 @@ test "a workshop with no contests lists none, and an outsider is shown neither s
     expect tab.has_text(css("h1"), "You aren't in this workshop")
   })
 }
+
+test "the rules explain contests and nerve" {
+  play(() => {
+    rules = joined("Ann").open_tab("/rules").screen()
+    expect rules.contains("a contest of 3, 5 or 7 bars")
+    expect rules.contains("straw at 3, 4 or 5 earns 0, 1 or 2 nerve")
+  })
+}

@@ -13,6 +13,7 @@ view RulesScreen() at "/rules" in Shell {
   <main class="flow">
     <h1>"How to play"</h1>
     <Rules/>
+    <Contests/>
     <section>
       <h2>"Finer points"</h2>
       <ul>
@@ -44,6 +45,35 @@ view RulesScreen() at "/rules" in Shell {
       </ul>
     </section>
   </main>
+}
+
+view Contests() {
+  <section>
+    <h2>"Contests and nerve"</h2>
+    <ul>
+      <li>
+        "Between bars, the host can start a contest of 3, 5 or 7 bars. Everyone in the workshop is an entrant, and starts from nothing. Anyone who joins later is a guest, who plays but has no place in it."
+      </li>
+      <li>
+        "Each finished bar counts, and a scrapped one doesn't. The contest is decided as soon as its last bar finishes."
+      </li>
+      <li>
+        "The most points wins, and nerve breaks a tie. Each exact match earns its heat above the bottom of its band: straw at 3, 4 or 5 earns 0, 1 or 2 nerve. A miss earns none."
+      </li>
+      <li>
+        "Entrants who are equal on both share a place. Everyone in first place wins, unless they have no points."
+      </li>
+      <li>
+        "An entrant who leaves or is removed keeps their score, can still win, and scores again if they return. During a contest the host may only remove one who walked away from the latest bar: their last turn on it was skipped, or they held the torch when it was scrapped."
+      </li>
+      <li>
+        "Between bars, entrants can vote to call it off. It ends with no winner once all who are still in the workshop have voted, apart from apprentices. Starting a bar clears the votes, and leaving clears your own."
+      </li>
+      <li>
+        "It's also called off if a scrap leaves the workshop without room for the bars that it needs. Either way, its bars stay in the standings."
+      </li>
+    </ul>
+  </section>
 }
 
 pub view Welcome(is_invited: Bool) {
