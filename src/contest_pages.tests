@@ -34,6 +34,7 @@ test "the host starts a contest, and everyone follows it without a reload" {
     play_ways(shed, [:c])
     expect table_on(bos) == ["1 Bo (you) 1 2", "2 Ann 1 1"]
     expect bos.is_visible("Contest 1 1 of 5 bars played")
+    expect bos.is_visible("Next: second of 5 in the contest")
     expect anns.is_visible("Start bar 2") and not anns.is_visible("Start a contest")
   })
 }

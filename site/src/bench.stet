@@ -50,7 +50,9 @@ view StartButtons(workshop: Details, number: Int, open_contest: ContestView?) {
   <div class="row">
     <StartButton workshop={workshop} number={number}/>
     if open_contest is some(contest) {
-      <span class="badge primary">{wording.place_in_contest(contest, number)}</span>
+      <span class="badge primary">
+        "Next: {wording.place_in_contest(contest, number).lower_ascii()}"
+      </span>
     } else if workshop.you_host {
       <StartContestMenu workshop={workshop} first_bar={number}/>
     }

@@ -12,9 +12,9 @@ view ContestList(id: Text) at "/workshops/{id}/contests" in Shell {
   live workshop = await Server.workshops.details(id)
   live contests = await Server.contest_views.list(id)
   live columns = [
-    data_table.column("number", "Contest", sortable: false),
-    data_table.column("played", "Bars", sortable: false),
-    data_table.column("status", "Result", sortable: false, cell_class: "wrap"),
+    data_table.column("link", "Contest", sortable: false, has_data: false),
+    data_table.column("bars", "Bars", sortable: false, has_data: false),
+    data_table.column("result", "Result", sortable: false, cell_class: "wrap", has_data: false),
   ]
   live table = data_table.table(@contests, contest => "{contest.number}", @columns)
 
@@ -27,10 +27,10 @@ view ContestList(id: Text) at "/workshops/{id}/contests" in Shell {
     <data_table.Table table={@table} label="Contests" empty="No contests yet." cards={false}>
       view cell(contest, field) {
         match field {
-          "number" => <a class="row-link" href="/workshops/{id}/contests/{contest.number}">
+          "link" => <a href="/workshops/{id}/contests/{contest.number}">
             "Contest {contest.number}"
           </a>
-          "played" => "{contest.played} of {contest.length}"
+          "bars" => "{contest.played} of {contest.length}"
           _ if contest.status == :open => "Still open"
           else => "{wording.verdict(contest.status, contest.winners)}"
         }

@@ -1,11 +1,12 @@
 .verdict { display: grid; grid-template-columns: minmax(0, 1fr); gap: 0.375rem; overflow: hidden; scroll-margin-top: 5rem; text-align: center }
+.verdict > * { margin-block: 0 }
 .verdict h2 { font: 700 1.5rem/1.2 var(--font-heading) }
 .verdict p { max-width: none; color: var(--muted-foreground) }
 
 .won { padding-block: 2.25rem 1.75rem; border-color: #e6c66b; background: radial-gradient(30rem 11rem at top, #e6c66b38, #0000), var(--card); box-shadow: 0 0 3rem -1.25rem #e6c66b }
 .won h2 { font-size: clamp(1.75rem, 5vw, 2.75rem); color: #f0d585 }
 
-.trophy { position: relative; display: grid; place-content: center; justify-self: center; width: 4.5rem; height: 4.5rem; margin-bottom: 1.25rem; border-radius: 50%; color: #2a1f00; background: var(--polish), #e6c66b; animation: rise 0.7s ease-out }
+.trophy { position: relative; display: grid; place-content: center; justify-self: center; width: 4.5rem; height: 4.5rem; margin-bottom: 1.5rem; border-radius: 50%; color: #2a1f00; background: var(--polish), #e6c66b; animation: rise 0.7s ease-out }
 .trophy :global(svg) { width: 2.5rem; height: 2.5rem }
 
 /* Sparks fly off the trophy, and settle in a ring. */

@@ -1,0 +1,1 @@
+.contest-table { max-width: 36rem }
