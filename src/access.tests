@@ -2,12 +2,14 @@ import server/access_test { Customer }
 import server/request_search
 import server/scenarios { TestClient, anonymous, wait }
 import server/two_worlds
+import ../share/steel { Move }
 import ./account { joined, signed_in }
 import ./apprentice
 import ./contests
 import ./departures
 import ./main { play_unthrottled }
 import ./people { id_of, invited }
+import ./ways { Way, load_usual_orders }
 import ./workshops
 import ./membership
 import ./bars
@@ -67,21 +69,34 @@ fn set_up_users(name: Str) -> Customer {
   }
 }
 
-// Gives the user a workshop with a friend in it, and a contest with a finished bar and another in
-// play.
+// Gives the user a workshop with a friend in it, and a contest that the friend has won. Its second
+// contest has a finished bar and another in play.
 fn set_up_workshop(host: TestClient, friend: TestClient, name: Str) {
   id = host.send(Server.workshops.open("{name}'s shed"))
   code = host.send(Server.workshops.details(id)).code
   _ = friend.send(Server.membership.join(code))
-  host.send(Server.contests.start(id, 1, 3))
-  for turn, player in [copy host, copy friend, copy host, copy friend] {
-    player.send(Server.bars.play(id, 1, turn, :quench(turn)))
+  for i, way in [Way.b, :z, :z, :z] {
+    number = i + 1
+    load_usual_orders()
+    if number is 1 | 4 {
+      host.send(Server.contests.start(id, number, 3))
+    } else {
+      host.send(Server.bars.start(id, number))
+    }
+
+    for turn, move in way.moves() {
+      player = if (i + turn) % 2 == 0 { host } else { friend }
+      player.send(Server.bars.play(id, number, turn, move))
+    }
   }
 
-  friend.send(Server.contests.vote(id, 1, true))
-  host.send(Server.bars.start(id, 2))
-  friend.send(Server.bars.play(id, 2, 0, :torch(0)))
-  host.send(Server.bars.play(id, 2, 1, :torch(0)))
+  friend.send(Server.contests.vote(id, 4, true))
+  host.send(Server.bars.start(id, 5))
+  for turn, move in [Move.torch(0), :skip, :torch(0)] {
+    wait(90s)
+    host.send(Server.bars.play(id, 5, turn, move))
+  }
+
   for _ in 0..2 { host.send(Server.membership.add_apprentice(id)) }
   host.send(Server.departures.remove(id, apprentice.ids[0]))
   toolmakers = host.send(Server.workshops.details(id)).toolmakers

@@ -2,12 +2,15 @@ import server/scenarios { Reply, TestClient, anonymous, served_routes, wait }
 import server/two_worlds
 import ../share/steel { Move }
 import ./account { joined, signed_in }
+import ./apprentice
 import ./bars
+import ./contests
 import ./departures
 import ./friends { Friends, gather, without_cy }
 import ./main { play, play_unthrottled }
 import ./membership
 import ./order { Order }
+import ./ways { Way, in_contest, play_ways, usual }
 import ./workshops
 
 // Add a route here only once secrecy.stet proves that it keeps secrets.
@@ -52,6 +55,7 @@ test "nothing that an onlooker can call depends on the orders that were dealt" w
     )
     _ = latecomer.send(Server.membership.join(shed.code))
     shed.take_turns([:torch(0), :torch(1), :quench(2)])
+    _ = practice_contest(latecomer)
   })
 }
 
@@ -97,7 +101,7 @@ test "nothing that a rival or the host can call depends on another player's orde
       rival.send(Server.departures.take_over(shed.id))
 
       // Nobody can leave this workshop during the bar, so this shows the search how it's done.
-      rival.send(Server.departures.leave(rival.send(Server.workshops.open("A Den"))))
+      rival.send(Server.departures.leave(practice_contest(rival)))
     }
   })
 }
@@ -127,7 +131,52 @@ test "nothing that a rival can call tells whether a player's order is the same a
     shed.ann.send(Server.departures.hand_over(shed.id, shed.id_of("Bo")))
     wait(168h)
     shed.ann.send(Server.departures.take_over(shed.id))
+    _ = practice_contest(shed.ann)
   })
+}
+
+// In the first world Bo's straw is quenched with 1 nerve, and in the second it's a miss.
+test "nothing that a rival in a contest can call depends on an order, until its bar is finished"
+    with scenarios {
+  set_time_limit(5m)
+  is_scrapped = each(false, true)
+  two_worlds.run(play_unthrottled, worlds => {
+    shed = in_contest()
+    play_ways(shed, [:a])
+    shed.ann.send(Server.contests.vote(shed.id, 1, true))
+    _ = worlds.secretly_either(
+      owner: shed.bo,
+      outsiders: [copy shed.ann],
+      () => shed.deal(2, [usual, usual]),
+      () => shed.deal(2, [Order { first: :blue, second: :brown }, usual]),
+    )
+
+    shed.take_turns(Way.c.moves()[..4])
+    _ = shed.cy.send(Server.membership.join(shed.code))
+    expect shed.ann.send(Server.contests.vote(shed.id, 2, true)) fails e and e.kind is :invalid
+    _ = practice_contest(shed.ann)
+    shed.ann.send(Server.departures.hand_over(shed.id, shed.id_of("Bo")))
+    shed.bo.send(Server.departures.hand_over(shed.id, shed.id_of("Ann")))
+    if is_scrapped {
+      shed.abandon(shed.ann)
+      for voter in [copy shed.ann, copy shed.bo] {
+        voter.send(Server.contests.vote(shed.id, 2, true))
+      }
+
+      shed.ann.send(Server.contests.start(shed.id, 3, 3))
+    }
+  })
+}
+
+// Shows the search how a contest is started and called off, in a new workshop. Returns its id.
+fn practice_contest(host: TestClient) -> Text {
+  id = host.send(Server.workshops.open("A Den"))
+  host.send(Server.membership.add_apprentice(id))
+  host.send(Server.contests.start(id, 1, 3))
+  host.send(Server.bars.scrap(id, 1))
+  host.send(Server.contests.vote(id, 1, true))
+  host.send(Server.departures.remove(id, apprentice.ids[0]))
+  id
 }
 
 // The writes that two_worlds makes up seldom get past the count of moves, so this sends those that
@@ -142,6 +191,8 @@ fn draw_refusals(shed: Friends, prier: TestClient) {
     Server.bars.play(shed.id, 1, shown.history.size + 1, :torch(1)),
     Server.bars.scrap(shed.id, 1),
     Server.bars.start(shed.id, 2),
+    Server.contests.start(shed.id, 2, 3),
+    Server.contests.vote(shed.id, 1, true),
     Server.departures.leave(shed.id),
     Server.departures.take_over(shed.id),
     Server.departures.remove(shed.id, shed.id_of("Bo")),
