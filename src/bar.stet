@@ -130,12 +130,11 @@ pub fn Bar.was_walked_away_from(self, player_id: Str) -> Bool {
 }
 
 pub spec fn Bar.shows_walking_away(self, player_id: Str) -> Bool {
-  (@status == :scrapped and @players[@seat] == player_id)
-    or any i, turn in @history {
-      turn.move == :skip
-        and @players.get(turn.seat) == player_id
-        and every later in i + 1..@history.size { @players.get(@history[later].seat) != player_id }
-    }
+  (@status == :scrapped and @players[@seat] == player_id) or any i, turn in @history {
+    turn.move == :skip
+      and @players.get(turn.seat) == player_id
+      and every later in i + 1..@history.size { @players.get(@history[later].seat) != player_id }
+  }
 }
 
 // ## Playing

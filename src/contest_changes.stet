@@ -30,6 +30,7 @@ pub fn contests_stay(before: State, after: State) -> Bool {
     was.is_open()
       and (is_now.length, is_now.entrants, is_now.first_bar)
         == (was.length, was.entrants, was.first_bar)
+      and is_now.last_bar == after.bars.count_under(id)
   })
 }
 
@@ -48,7 +49,8 @@ pub fn votes_are_own(before: State, after: State, tx: Tx) -> Bool {
 pub fn call_offs_are_due(before: State, after: State) -> Bool {
   each_contest(before, after, (id, _, is_now) => {
     if not is_now.is_called_off { return true }
-    is_agreed = is_now.entrants.all(it => is_now.votes.has(it) or not is_voter(after, id, is_now, it))
+    is_agreed =
+      is_now.entrants.all(it => is_now.votes.has(it) or not is_voter(after, id, is_now, it))
     room = most_bars - after.bars.count_under(id)
     match latest_status(after, id) {
       some(:finished) => is_agreed

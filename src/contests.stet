@@ -23,7 +23,10 @@ pub Launch is backend.Change {
         and @length is 3 | 5 | 7
         and (old db).open_contest(@deal.workshop_id) is none
         and @deal.number - 1 + @length <= most_bars)
-    claim if succeeds { db.open_contest(@deal.workshop_id)?.1.length == @length }
+    claim if succeeds {
+      number = (old db).contests.count_in(:under(@deal.workshop_id)) + 1
+      db.contests.row((@deal.workshop_id, number))?.length == @length
+    }
 
     host = access.host(db, user, @deal.workshop_id, "start a contest")
     if not contest_lengths.has(@length) { fail calls.invalid("A contest has 3, 5 or 7 bars.") }

@@ -1,5 +1,4 @@
 import server/scenarios { wait }
-import ./apprentice
 import ./bars
 import ./contests
 import ./departures

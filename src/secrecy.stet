@@ -9,6 +9,8 @@ import ../share/steel { Move }
 import ./apprentice_turns
 import ./bar_views
 import ./bars
+import ./contest { Contest }
+import ./contest_scores { has_won, nerve_in, place_in, points_in }
 import ./contest_views
 import ./contests
 import ./departures
@@ -59,12 +61,26 @@ pub fn standings_keep_secrets(edit db: State, user: User, id: Text, swap: Swap) 
   claim result
 
   before = outcome(() => standings.list(user, db, id))
-  swap_if_secret(edit db, user.id, swap)
+  swap_outside_contests(edit db, user.id, swap)
   after = outcome(() => standings.list(user, db, id))
   proof_only(identical(before, after))
 }
 
-pub fn contests_keep_secrets(
+pub fn current_contest_keeps_secrets(
+  edit db: State,
+  user: User,
+  id: Text,
+  swap: Swap,
+) -> ProofOnly<Bool> fails nothing {
+  claim result
+
+  before = outcome(() => contest_views.current(user, db, id))
+  swap_outside_contests(edit db, user.id, swap)
+  after = outcome(() => contest_views.current(user, db, id))
+  proof_only(identical(before, after))
+}
+
+pub fn numbered_contest_keeps_secrets(
   edit db: State,
   user: User,
   id: Text,
@@ -73,17 +89,23 @@ pub fn contests_keep_secrets(
 ) -> ProofOnly<Bool> fails nothing {
   claim result
 
-  before = (
-    outcome(() => contest_views.current(user, db, id)),
-    outcome(() => contest_views.numbered(user, db, id, number)),
-    outcome(() => contest_views.list(user, db, id)),
-  )
-  swap_if_secret(edit db, user.id, swap)
-  after = (
-    outcome(() => contest_views.current(user, db, id)),
-    outcome(() => contest_views.numbered(user, db, id, number)),
-    outcome(() => contest_views.list(user, db, id)),
-  )
+  before = outcome(() => contest_views.numbered(user, db, id, number))
+  swap_outside_contests(edit db, user.id, swap)
+  after = outcome(() => contest_views.numbered(user, db, id, number))
+  proof_only(identical(before, after))
+}
+
+pub fn contest_list_keeps_secrets(
+  edit db: State,
+  user: User,
+  id: Text,
+  swap: Swap,
+) -> ProofOnly<Bool> fails nothing {
+  claim result
+
+  before = outcome(() => contest_views.list(user, db, id))
+  swap_outside_contests(edit db, user.id, swap)
+  after = outcome(() => contest_views.list(user, db, id))
   proof_only(identical(before, after))
 }
 
@@ -325,6 +347,30 @@ fn swap_if_secret(edit db: State, person_id: Str, swap: Swap) {
   owner = db.order_owner(key) else return
   if owner != person_id and db.bars.get((swap.workshop_id, swap.number))?.status != :finished {
     db.swap_order(key, owner, swap.order)
+  }
+}
+
+// The same swap. It isn't on a finished bar, so it changes nobody's score in any contest.
+fn swap_outside_contests(edit db: State, person_id: Str, swap: Swap) {
+  claim every id: Text {
+    every contest: Contest {
+      every player_id: Text {
+        points_in(db, id, contest, player_id) == points_in(old db, id, contest, player_id)
+          and nerve_in(db, id, contest, player_id) == nerve_in(old db, id, contest, player_id)
+          and place_in(db, id, contest, player_id) == place_in(old db, id, contest, player_id)
+          and has_won(db, id, contest, player_id) == has_won(old db, id, contest, player_id)
+      }
+    }
+  }
+
+  swap_if_secret(edit db, person_id, swap)
+  prove every id: Text {
+    every contest: Contest {
+      every player_id: Text {
+        points_in(db, id, contest, player_id) == points_in(old db, id, contest, player_id)
+          and nerve_in(db, id, contest, player_id) == nerve_in(old db, id, contest, player_id)
+      }
+    }
   }
 }
 

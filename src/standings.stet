@@ -49,6 +49,14 @@ export query list(user: User, db: State, id: Text) -> List<Standing> {
     }
   }
 
+  claim if succeeds {
+    contests = access.contests(db, access.member(db, user, id))
+    every standing in result {
+      standing.contests_won
+        == contests.count(((_, saved)) => contest_scores.has_won(db, id, saved, standing.id))
+    }
+  }
+
   me = access.member(db, user, id)
   scores = parts_in(access.bars(db, me)).map(part => {
     order = access.order_at(db, me, part.bar_number, part.seat)
@@ -57,6 +65,11 @@ export query list(user: User, db: State, id: Text) -> List<Standing> {
   })
 
   winners = access.contests(db, me).map(((_, saved)) => contest_scores.winners(db, me, saved))
+  prove every player_id: Text {
+    winners.count(ids => ids.has(player_id)) == access.contests(db, me)
+      .count(((_, saved)) => contest_scores.has_won(db, id, saved, player_id))
+  }
+
   (totals, names) = (totals_of(scores), labels.in_workshop(db, id))
   totals.map(total => Standing {
     id: total.player_id,

@@ -386,6 +386,7 @@ test "a contest keeps its length and entrants, and never changes once it has end
     Contest { ..open_contest, length: 5 },
     Contest { ..open_contest, entrants: ["ann"] },
     Contest { ..open_contest, first_bar: 2 },
+    Contest { ..open_contest, last_bar: 1 },
   )
 
   expect broken_by_editing("ann", open_contest, edited) == rule

@@ -17,7 +17,11 @@ pub view Bench(workshop: Details, latest: BarView?, open_contest: ContestView?) 
   <div class="card bench" tabindex="-1" class.your-turn={latest is some(bar) and is_your_turn(bar)}>
     match latest {
       none => <ColdBench workshop={workshop}/>
-      some(bar) if bar.status == :in_play => <BarInPlay key={bar.number} bar={bar} open_contest={open_contest}/>
+      some(bar) if bar.status == :in_play => <BarInPlay
+        key={bar.number}
+        bar={bar}
+        open_contest={open_contest}
+      />
       some(bar) => <EndedBar bar={bar}>
         <StartButtons workshop={workshop} number={bar.number + 1} open_contest={open_contest}/>
       </EndedBar>

@@ -85,5 +85,7 @@ fn vote(contest: ContestView, last_bar: Int, is_for: Bool) {
       is_destructive: true,
     )
 
-  if is_sure { await Server.contests.vote(contest.workshop_id, last_bar, is_for) }
+  if is_sure {
+    await Server.contests.vote(contest.workshop_id, last_bar, is_for)
+  }
 }

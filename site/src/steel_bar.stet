@@ -25,7 +25,12 @@ pub view SteelBar(
     <Bands/>
     for position, section in bar.sections key position {
       owner = bar.players[section.seat]
-      <label id="section-{position}" class="section" class.yours={owner.is_you} class.aimed={aim == position}>
+      <label
+        id="section-{position}"
+        class="section"
+        class.yours={owner.is_you}
+        class.aimed={aim == position}
+      >
         if can_aim {
           <input
             type="radio"
