@@ -4,6 +4,8 @@ import server/backend
 import server/jobs
 import server/saved_state { Operator, Tx }
 import ./access
+import ./consistency
+import ./contest_consistency
 import ./state { BarKey, database, State }
 import ./strategy
 
@@ -31,5 +33,9 @@ pub fn take_turn(edit db: State, edit tx: Tx, operator: Operator, key: BarKey) {
   // The millisecond is as good as a coin, which a transaction can't toss.
   move = strategy.choose(saved, order, tx.now.ms() % 2 == 0)
   db.bars.put(key, saved.after(move, tx.now))
+  prove if consistency.is_valid(old db) and contest_consistency.is_valid(old db) {
+    contest_consistency.is_only_behind_in(db, key.0)
+  }
+
   db.update_contest(key.0)
 }

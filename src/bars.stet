@@ -6,6 +6,8 @@ import ../share/limits { fewest_players, most_bars, most_daily_starts, most_play
 import ../share/steel { Move }
 import ./access
 import ./bar { Bar }
+import ./consistency
+import ./contest_consistency
 import ./order { Order }
 import ./state { State }
 
@@ -48,6 +50,12 @@ pub Deal is backend.Change {
       last_players = (old db).bars.row((@workshop_id, @number - 1))?.players else []
       db.bars.row((@workshop_id, @number))?.players
         == db.workshops.row(@workshop_id)?.seating(last_players)
+    }
+
+    // `State.rules` asks these of every change, but they're too much for one search there.
+    claim if succeeds and consistency.is_valid(old db) { consistency.is_valid(db) }
+    claim if succeeds and consistency.is_valid(old db) and contest_consistency.is_valid(old db) {
+      contest_consistency.is_valid(db)
     }
 
     host = access.host(db, user, @workshop_id, "start a bar")
@@ -105,6 +113,10 @@ export mutation play(
 
   if saved.refusal(user.id, move, tx.now) is some(refusal) { fail calls.invalid(refusal.message) }
   db.bars.put((id, number), saved.after(move, tx.now))
+  prove if consistency.is_valid(old db) and contest_consistency.is_valid(old db) {
+    contest_consistency.is_only_behind_in(db, id)
+  }
+
   db.update_contest(id)
 }
 

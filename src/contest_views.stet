@@ -66,6 +66,11 @@ pub Listed is fields.Fields
 // Lists every contest that the workshop has had, newest first.
 export query list(user: User, db: State, id: Text) -> List<Listed> {
   claim succeeds == access.is_member(db, user.id, id)
+  claim if succeeds {
+    every number: Int {
+      result.any(it => it.number == number) == (db.contests.row((id, number)) is not none)
+    }
+  }
 
   me = access.member(db, user, id)
   names = labels.in_workshop(db, id)

@@ -5,6 +5,8 @@ import ../share/limits { contest_lengths, most_bars }
 import ./access
 import ./apprentice
 import ./bars { Deal }
+import ./consistency
+import ./contest_consistency
 import ./contest { Contest }
 import ./state { State }
 
@@ -26,6 +28,12 @@ pub Launch is backend.Change {
     claim if succeeds {
       number = (old db).contests.count_in(:under(@deal.workshop_id)) + 1
       db.contests.row((@deal.workshop_id, number))?.length == @length
+    }
+
+    // `State.rules` asks these of every change, but they're too much for one search there.
+    claim if succeeds and consistency.is_valid(old db) { consistency.is_valid(db) }
+    claim if succeeds and consistency.is_valid(old db) and contest_consistency.is_valid(old db) {
+      contest_consistency.is_valid(db)
     }
 
     host = access.host(db, user, @deal.workshop_id, "start a contest")

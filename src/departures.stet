@@ -4,6 +4,7 @@ import server/backend { After, Tx, User }
 import ./access { Member }
 import ./apprentice
 import ./consistency
+import ./contest_consistency
 import ./invitation_code
 import ./state { BarKey, State }
 import ./workshop { Workshop }
@@ -11,8 +12,11 @@ import ./workshop { Workshop }
 export mutation leave(user: User, edit db: State, id: Text) {
   claim if succeeds { not access.is_member(db, user.id, id) }
 
-  // `State.rules` asks this of every change, but it's too much for one search there.
+  // `State.rules` asks these of every change, but they're too much for one search there.
   claim if succeeds and consistency.is_valid(old db) { consistency.is_valid(db) }
+  claim if succeeds and consistency.is_valid(old db) and contest_consistency.is_valid(old db) {
+    contest_consistency.is_valid(db)
+  }
 
   me = access.member(db, user, id)
   if is_on_bar(db, me, me.id) {
@@ -21,6 +25,10 @@ export mutation leave(user: User, edit db: State, id: Text) {
 
   if me.workshop.without(me.id) is some(rest) {
     db.workshops.put(id, rest)
+    prove if consistency.is_valid(old db) and contest_consistency.is_valid(old db) {
+      contest_consistency.is_only_behind_in(db, id)
+    }
+
     db.update_contest(id)
   } else {
     db.workshops.remove(id)
@@ -35,6 +43,11 @@ export mutation leave(user: User, edit db: State, id: Text) {
 
     prove every other: Text {
       other == id or db.bars.count_in(:under(other)) == (old db).bars.count_in(:under(other))
+    }
+
+    prove every other: Text {
+      other == id
+        or db.contests.count_in(:under(other)) == (old db).contests.count_in(:under(other))
     }
   }
 }
@@ -53,6 +66,12 @@ pub Removal is backend.Change {
       db.workshops.row(@workshop_id) is some(saved)
         and not saved.members.has(@member_id)
         and (apprentice.is_apprentice(@member_id) or saved.code == @new_code)
+    }
+
+    // `State.rules` asks these of every change, but they're too much for one search there.
+    claim if succeeds and consistency.is_valid(old db) { consistency.is_valid(db) }
+    claim if succeeds and consistency.is_valid(old db) and contest_consistency.is_valid(old db) {
+      contest_consistency.is_valid(db)
     }
 
     host = access.host(db, user, @workshop_id, "remove someone")

@@ -160,10 +160,12 @@ pub fn writes_keep_secrets(
   claim result
 
   // These take long enough to need a proof each, below.
-  if write is :start(_)
+  if write is :open(_)
+      | :play(_, _, _, _)
+      | :start(_)
       | :start_contest(_)
+      | :vote(_, _, _)
       | :leave(_)
-      | :open(_)
       | :remove(_)
       | :join(_)
       | :add_apprentice(_) {
@@ -171,6 +173,21 @@ pub fn writes_keep_secrets(
   }
 
   ends_alike(edit db, user, edit tx, write, swap)
+}
+
+pub fn play_keeps_secrets(
+  edit db: State,
+  user: User,
+  edit tx: Tx,
+  id: Text,
+  number: Int,
+  moves_seen: Int,
+  move: Move,
+  swap: Swap,
+) -> ProofOnly<Bool> fails nothing {
+  claim result
+
+  ends_alike(edit db, user, edit tx, :play(id, number, moves_seen, move), swap)
 }
 
 pub fn start_keeps_secrets(
@@ -195,6 +212,20 @@ pub fn start_contest_keeps_secrets(
   claim result
 
   ends_alike(edit db, user, edit tx, :start_contest(launch), swap)
+}
+
+pub fn vote_keeps_secrets(
+  edit db: State,
+  user: User,
+  edit tx: Tx,
+  id: Text,
+  last_bar: Int,
+  is_for: Bool,
+  swap: Swap,
+) -> ProofOnly<Bool> fails nothing {
+  claim result
+
+  ends_alike(edit db, user, edit tx, :vote(id, last_bar, is_for), swap)
 }
 
 pub fn leave_keeps_secrets(

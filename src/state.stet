@@ -10,6 +10,7 @@ import ./changes
 import ./consistency
 import ./contest { Contest }
 import ./contest_changes
+import ./contest_consistency
 import ./order { Order }
 import ./roles { Role }
 import ./workshop { Workshop }
@@ -23,7 +24,7 @@ pub type State {
   pub names: store.Table<Text, UserName> = store.Table(),
   pub workshops: store.Table<Text, Workshop, store.InMemory, WorkshopIndexes> = store.Table(),
   pub bars: Bars = store.Table(),
-  pub contests: store.Table<ContestKey, Contest, store.InMemory, ContestIndexes> = store.Table(),
+  pub contests: Contests = store.Table(),
 
   // Each is owned by the player who was dealt it. Sealed orders can be compared, which would give a
   // secret one away, so this isn't public, and no other module's code is ever handed a row of it.
@@ -36,6 +37,7 @@ pub type Bars = store.Table<BarKey, Bar, store.InMemory, BarIndexes>
 
 // A workshop's id, and the contest's number in it, from 1.
 pub type ContestKey = (Text, Int)
+pub type Contests = store.Table<ContestKey, Contest, store.InMemory, ContestIndexes>
 
 // A workshop's id, a bar's number and a seat.
 pub type OrderKey = (Text, Int, Int)
@@ -66,20 +68,34 @@ pub fn State.workshop_count(self, person_id: Text) -> Int {
 
 // Returns its number too. Only a workshop's latest contest can be open.
 pub fn State.open_contest(self, workshop_id: Str) -> (Int, Contest)? {
-  number = @contests.count_under(workshop_id)
-  latest = try @contests.get((workshop_id, number))
-  if latest.is_open() { (number, latest) } else { none }
+  find_open(@contests, workshop_id)
 }
 
 // Call this after any change to a workshop's bars, members or votes. It counts a bar that has
 // finished, clears the votes that have lapsed, and ends the open contest if that's due.
 pub fn State.update_contest(edit self, workshop_id: Str) {
-  (number, open) = @open_contest(workshop_id) else return
-  last_bar = @bars.count_under(workshop_id)
-  latest = @bars.get((workshop_id, last_bar)) else panic("a contest starts with a bar")
-  workshop = @workshops.get(workshop_id) else panic("a contest goes with its workshop")
-  updated = open.caught_up(workshop.members, last_bar, latest.status)
-  if updated != open { @contests.put((workshop_id, number), updated) }
+  claim if contest_consistency.is_only_behind_in(old self, workshop_id) {
+    contest_consistency.is_valid(self)
+  }
+
+  workshop = @workshops.get(workshop_id) else panic("a workshop that has changed is there")
+  catch_up(edit @contests, @bars, workshop_id, workshop.members)
+}
+
+// These two aren't handed the orders, so the proofs of secrecy needn't look inside them.
+
+fn find_open(contests: Contests, workshop_id: Str) -> (Int, Contest)? {
+  number = contests.count_under(workshop_id)
+  latest = try contests.get((workshop_id, number))
+  if latest.is_open() { (number, latest) } else { none }
+}
+
+fn catch_up(edit contests: Contests, bars: Bars, workshop_id: Str, members: [Text]) {
+  (number, open) = find_open(contests, workshop_id) else return
+  last_bar = bars.count_under(workshop_id)
+  latest = bars.get((workshop_id, last_bar)) else panic("a contest starts with a bar")
+  updated = open.caught_up(members, last_bar, latest.status)
+  if updated != open { contests.put((workshop_id, number), updated) }
 }
 
 // ## Orders
@@ -341,13 +357,19 @@ pub State is saved_state.Stored {
     // Every mutation and job leaves the rows valid by itself, without `invariants` to stop it.
     if not tx.skips_proof {
       proved require if consistency.is_valid(before) { consistency.is_valid(after) }
+      proved require if consistency.is_valid(before) and contest_consistency.is_valid(before) {
+        contest_consistency.is_valid(after)
+      }
     }
   }
 
   // A new release runs this on the rows that it finds, with an empty `before`, and won't start if
   // they're invalid. After that the proof above keeps them valid, so a change needn't walk them.
   fn invariants(before: State, after: State, edit checks: saved_state.Checks) {
-    fault = if before.workshops.size() == 0 { consistency.first_fault(after) } else { none }
+    is_start = before.workshops.size() == 0
+    fault = if is_start { consistency.first_fault(after) } else { none }
     checks.guard_rule(fault?.rule else "the rows agree with one another", fault is none)
+    lapse = if is_start { contest_consistency.first_fault(after) } else { none }
+    checks.guard_rule(lapse?.rule else "the contests agree with the other rows", lapse is none)
   }
 }

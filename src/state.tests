@@ -353,7 +353,7 @@ test "a contest doesn't start while another is open" {
 }
 
 // This began with the shed's first bar, and is on its second.
-const open_contest = Contest {
+pub const open_contest = Contest {
   length: 3,
   entrants: ["ann", "bo"],
   first_bar: 1,
