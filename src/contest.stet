@@ -34,6 +34,11 @@ pub fn Contest.voters(self, members: [Text]) -> List<Text> {
   @entrants.filter(id => members.has(id) and not apprentice.is_apprentice(id))
 }
 
+pub fn Contest.with_vote(self, voter_id: Text, is_for: Bool) -> Contest {
+  others = @votes.filter(id => id != voter_id)
+  Contest { ..self, votes: if is_for { others + [voter_id] } else { others } }
+}
+
 // Returns the contest once it has taken in who is in its workshop, and the number and status of the
 // latest bar there.
 pub fn Contest.caught_up(self, members: [Text], last_bar: Int, latest: bar.Status) -> Contest {

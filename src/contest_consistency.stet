@@ -10,7 +10,7 @@ pub spec fn is_valid(db: State) -> Bool {
   every key: ContestKey { agrees(db, key) }
 }
 
-spec fn agrees(db: State, key: ContestKey) -> Bool {
+pub spec fn agrees(db: State, key: ContestKey) -> Bool {
   has_its_place(db, key) and counts_its_bars(db, key) and is_not_overdue(db, key)
 }
 

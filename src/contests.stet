@@ -79,8 +79,6 @@ export mutation vote(user: User, edit db: State, id: Text, last_bar: Int, is_for
     fail calls.invalid("Another bar has been played since your screen was drawn.")
   }
 
-  others = saved.votes.filter(voter_id => voter_id != me.id)
-  votes = if is_for { others + [me.id] } else { others }
-  db.contests.put((id, number), Contest { ..saved, votes })
+  db.contests.put((id, number), saved.with_vote(me.id, is_for))
   db.update_contest(id)
 }

@@ -36,7 +36,7 @@ export mutation leave(user: User, edit db: State, id: Text) {
     _ = db.contests.remove_range(:under(id))
     db.remove_orders(id)
 
-    // So every other workshop's orders and latest bar are as they were.
+    // So every other workshop's orders, latest bar and contests are as they were.
     prove every key: BarKey {
       key.0 == id or db.has_every_order(key) == (old db).has_every_order(key)
     }
@@ -48,6 +48,16 @@ export mutation leave(user: User, edit db: State, id: Text) {
     prove every other: Text {
       other == id
         or db.contests.count_in(:under(other)) == (old db).contests.count_in(:under(other))
+    }
+
+    prove every key: BarKey {
+      key.0 == id
+        or (identical(db.bars.row(key), (old db).bars.row(key))
+          and identical(db.contests.row(key), (old db).contests.row(key)))
+    }
+
+    prove every key: BarKey {
+      if contest_consistency.agrees(old db, key) { contest_consistency.agrees(db, key) }
     }
   }
 }

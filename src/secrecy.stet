@@ -162,6 +162,7 @@ pub fn writes_keep_secrets(
   // These take long enough to need a proof each, below.
   if write is :open(_)
       | :play(_, _, _, _)
+      | :scrap(_, _)
       | :start(_)
       | :start_contest(_)
       | :vote(_, _, _)
@@ -188,6 +189,19 @@ pub fn play_keeps_secrets(
   claim result
 
   ends_alike(edit db, user, edit tx, :play(id, number, moves_seen, move), swap)
+}
+
+pub fn scrap_keeps_secrets(
+  edit db: State,
+  user: User,
+  edit tx: Tx,
+  id: Text,
+  number: Int,
+  swap: Swap,
+) -> ProofOnly<Bool> fails nothing {
+  claim result
+
+  ends_alike(edit db, user, edit tx, :scrap(id, number), swap)
 }
 
 pub fn start_keeps_secrets(
