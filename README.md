@@ -4,6 +4,10 @@ A game of nerve for two to six friends, along one steel bar. Each owns two secti
 
 Friends gather in a *workshop* by its invitation link, and play bar after bar, with standings and a replay of every bar. The host can fill a place with an *apprentice*, which the server plays, so you can try it alone. NOTES.md has all the rules.
 
+For a fresh start and a finish, the host can start a *contest* of 3, 5 or 7 bars. The most points wins it, and ties are broken by *nerve*, which is how far into its band each match was heated.
+
+The host can only scrap a rival's bar once someone else has held the torch for 90 seconds. That rule doesn't try to catch a host with a second account, who can stall with that account and then scrap the bar.
+
 Namesakes are told apart by a number, as in "Bo" and "Bo (2)". Look-alike letters aren't caught, so a Bo with a Cyrillic "о" gets no number.
 
     stet run    # then open http://127.0.0.1:8080 and create an account
@@ -12,7 +16,7 @@ Namesakes are told apart by a number, as in "Bo" and "Bo (2)". Look-alike letter
 
 It needs Node 22.15 or later, and no settings. Until you set up mail, the code for joining is printed in the terminal.
 
-Start reading at share/steel.stet for the heat, src/bar.stet for the turns, src/state.stet for what's saved, src/consistency.stet for how the rows agree, src/labels.stet for what people are called, and src/access.stet for who may see what. The page is in site/src/.
+Start reading at share/steel.stet for the heat, src/bar.stet for the turns, src/contest.stet for contests, src/state.stet for what's saved, src/consistency.stet for how the rows agree, src/labels.stet for what people are called, and src/access.stet for who may see what. The page is in site/src/.
 
 ## What's proved
 Of every mutation, and every apprentice's move:
@@ -28,24 +32,34 @@ Of every mutation, and every apprentice's move:
 - The host changes only by handing over, by leaving, or by a takeover. That's by a member who was dealt into the latest bar, once it has gone 7 days without a change, and it moves nothing but the host's job.
 - Nobody opens or joins a workshop once they're in 100, and no workshop gets more than 2,000 bars.
 
+Of contests, at every mutation and every apprentice's move:
+- Only the host starts one, of 3, 5 or 7 bars, together with its first bar, while no other is open and the workshop has room. Its entrants are the members then, and neither they nor its length ever change.
+- It counts each bar that finishes while it's open, once, and no other. It's decided just when it has them all.
+- It's called off only between bars, when every voter has voted or a scrap has left it without room. It never stays open once either is so.
+- Nobody casts or takes back another's vote, and only a voter votes, between bars. No vote outlasts the start of a bar, or its voter's going.
+- While it's open, an entrant is only removed if their last turn on the latest bar was skipped, or they held the torch when it was scrapped.
+- Once it has ended it never changes, and it's only deleted with its workshop. Nor do its bars or their orders change, and its scores and winners come from those alone.
+
 Of the game's own functions:
 - A torch adds three heat, and one on each side, except to quenched steel. Every move that the rules allow passes the check on moves, and no other does.
 - A move adds just itself to the history, and starts the 90 seconds again. The torch goes to the very next player who can still change a color, and no round is jumped. A bar finishes just when there's nobody left to take a turn in its ten rounds.
 - Turns go round in the order that the members joined, and joining and leaving keep the others in that order.
-- Each heat has the color of its posted band, and a player scores one point for each of their own two sections that's in the band wanted there.
+- Each heat has the color of its posted band, and a player scores one point for each of their own two sections that's in the band wanted there. Each of those earns its heat above the bottom of that band as nerve, and a miss earns none.
 - No two people in a workshop get labels that read the same, and nobody's reads as "You". What counts as the same, and finding everyone who needs a label, are only tested.
 
 Of the replies:
-- Within the limits on an account's pace, a start, a move, a scrap or a takeover is accepted just when it passes its checks, and the move that's played is the one that was sent.
+- Within the limits on an account's pace, the start of a bar or a contest, a move, a scrap, a vote or a takeover is accepted just when it passes its checks, and the move that's played is the one that was sent.
 - A reply says that you can scrap a bar now, or take over from the host, just when the rules let you. The page's countdown to a scrap is only tested.
 - Someone who is removed is out, and if they're a person, the workshop gets a newly drawn code. An apprentice is never handed the host's job.
 - The host, and only the host, can have the code changed at any time. The workshop gets a newly drawn one, and nothing else about any workshop or bar changes.
-- A workshop's details, bars and standings are sent to its members and nobody else, and your list has just your own workshops. Joining takes that workshop's code.
+- A workshop's details, bars, contests and standings are sent to its members and nobody else, and your list has just your own workshops. Joining takes that workshop's code.
 - A member is sent the saved bar, with each wanted color that they may see on its own section.
-- The standings list everyone who has finished a bar once, with the totals from just their own seats on finished bars. The highest comes first, and equal points share a place.
+- The standings list everyone who has finished a bar once, with the totals from just their own seats on finished bars. The highest comes first, and equal points share a place. Each has the number of contests that they've won.
+- A contest's table lists each entrant once and nobody else, with the points and nerve from just their own seats on its finished bars. It goes by points and then nerve, and those equal on both share a place.
+- Its winners are just the entrants whom no other entrant has beaten, if it's decided and they have a point. A workshop's list of contests leaves none out.
 
 Of secrets:
-- Until a bar is finished, someone else's order makes no difference to what any of the game's queries or mutations sends you, even as a refusal. Nor does it change the workshops, bars or names that your mutation saves. That holds for rivals and the host too.
+- Until a bar is finished, someone else's order makes no difference to what any of the game's queries or mutations sends you, even as a refusal. Nor does it change the workshops, bars, contests or names that your mutation saves. That holds for rivals and the host too.
 - An apprentice makes the same move whatever the other players want.
 - Only two functions can open an order, and each opens only your own, or those of a finished bar. No other code can seal a guess, and none outside src/state.stet can get hold of a sealed order to compare with another.
 
@@ -57,21 +71,23 @@ Of secrets:
 
 ## What's checked as it runs
 - That only staff can set someone else's name, at every change. This isn't proved.
-- That the rows which a new release finds agree with one another, as src/consistency.stet says. If they don't, it won't start, and its log names the rule.
+- That the rows which a new release finds agree with one another, as src/consistency.stet and src/contest_consistency.stet say. If they don't, it won't start, and its log names the rule.
 
 ## What's only tested
 - Everything that the page shows, and looking up people's names.
 - That a name only gets a number when it needs one, and that every screen of a workshop uses the same labels.
 - That no name makes a screen scroll sideways, at three widths in Chromium, or reverses the text around it.
+- That on a phone the picked section stays clear of the pinned buttons, and that a contest doesn't push the bar down during play.
+- What a reply says of who has voted, of which contest a bar counted in, and of each contest in the list.
 - That no other route reveals an order, or lets a stranger into a workshop. For orders, this is tested for rivals, the host, onlookers, admins and visitors, and for whether an order is the same as on the bar before.
 - That each seat's order is drawn by itself, with one light color and one dark.
 - That joining, leaving, removing and handing over are accepted when they should be, that a drawn code differs from the last, and that a code can be typed loosely.
-- That a person can start only 1,000 bars in a day, and make only 50 calls a second.
+- That a person can start only 1,000 bars in a day, contests' first bars included, and make only 50 calls a second.
 - That an apprentice takes its turn, and how well it plays.
 - Races, lost replies, crashes and restarts.
 
 ## Stet's parts
-The page uses the look, data_table, dialog, menus, toasts, avatar and icons. It leaves out shortcuts, since the sections are radio buttons that the arrow keys already move along; tabs, since the moves and the standings fit side by side; and tooltips, since a phone has no hover.
+The page uses the look, data_table, dialog, menus, toasts, avatar and icons. It leaves out shortcuts, since the sections are radio buttons that the arrow keys already move along; tabs, since the moves, the standings and a contest's table fit on one screen; and tooltips, since a phone has no hover.
 
 ## Putting it online
 Anyone can create an account, unless share/joining.stet says otherwise. An admin is optional, and looks after accounts at /people. Admins can demote or disable each other, and none of them can see into a workshop.
