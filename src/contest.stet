@@ -24,6 +24,9 @@ pub fn Contest.new(length: Int, entrants: [Text], first_bar: Int) -> Contest {
 }
 
 pub fn Contest.status(self) -> Status {
+  claim (result == :decided) == (@counted.size == @length)
+  claim (result == :called_off) == @is_called_off
+
   if @is_called_off { :called_off } else if @counted.size == @length { :decided } else { :open }
 }
 
