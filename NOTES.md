@@ -1,7 +1,11 @@
 # Notes
 
 ## Open questions
-There are none.
+- When are the sections of someone who bows out quenched? The ticket doesn't say, and in each of its
+  cases they have the torch and one section left. Quenching both at once would break "nobody moves out
+  of turn, and a turn is one move", and let a player bank two matches before anyone could answer. So
+  it's one on each of their turns. Until then a section can still be heated, and it stays unquenched
+  if it turns gray or the bar ends first.
 
 ## Rules that always hold
 ### The steel
@@ -22,6 +26,12 @@ There are none.
 - A bar with a person other than the host on it is never scrapped unless someone other than the host
   has held the torch for 90 seconds.
 
+### Bowing out
+- Nobody can bow out anyone but themselves, not even the host. It can't be taken back.
+- Bowing out of one bar never makes a move for you on another.
+- Someone who has bowed out makes no more moves of their own on that bar. On each of their turns the
+  game quenches, as their move, the leftmost of their sections that's neither quenched nor gray.
+
 ### Contests
 - Only the host starts a contest, of 3, 5 or 7 bars, and only together with its first bar. It needs
   room in the workshop for all of them. A workshop has one contest open at a time.
@@ -35,7 +45,7 @@ There are none.
 - The voters are the entrants who are people and are members now. Each casts or takes back only their
   own vote, and only between bars. Starting a bar clears the votes, and going clears your own.
 - While it's open, the host may remove an entrant only if they walked away from the latest bar: their
-  last turn on it was skipped, or they held the torch when it was scrapped.
+  last turn on it was skipped, they held the torch when it was scrapped, or they bowed out of it.
 
 ### Who may see and do what
 - A **visitor** may read the rules, create an account and sign in.
@@ -62,13 +72,26 @@ There are none.
 - A bar is finished when every section is quenched or gray, or after 10 rounds. A section that has
   its wanted color then scores, whether or not it was quenched.
 - A move that was chosen on an out-of-date screen is refused, and never played on a later turn.
-- Once someone has held the torch for 90 seconds, anyone else in the workshop may skip their turn.
+- Once someone has held the torch for 90 seconds, anyone else in the workshop may skip their turn,
+  unless they've bowed out.
 - The host may scrap a bar only while someone else has held the torch for 90 seconds or more, or when
   everyone else on it is an apprentice. Onlookers don't count. The page offers it just then.
 - A scrapped bar scores nothing, and its wanted colors are never shown to the others.
 - An apprentice is played by the server, by the same rules, and knows only its own wanted colors.
 - Standings go by points, and equal points share a place. They also give each player's contests won.
 - On a phone, the section that you pick is kept in full view, clear of the pinned buttons.
+
+### Bowing out of a bar
+- It's offered to each person on the bar in play who has a section that's neither quenched nor gray,
+  whoever has the torch, and asks for confirmation. The button is above the bar, and never pinned.
+- It's refused, with the reason, for anyone else, from a screen that shows an earlier bar, and the
+  second time.
+- It isn't a move. So it doesn't put anyone's screen out of date, or start the 90 seconds or the 7 days
+  again. The quenches that follow are moves, and nobody waits more than a couple of seconds for them.
+- They score points and nerve as usual, and are dealt into the next bar.
+- They're still a person on the bar. So they can't leave or be removed until it ends, it's no easier
+  to scrap, and they may still skip someone else's turn.
+- Every member sees who has bowed out, during the bar, after it and in its replay.
 
 ### Playing a contest
 - Entrants rank by points, and then by nerve. An exact match earns its heat above the bottom of its
