@@ -10,7 +10,7 @@ pub type Status = in_play | finished | scrapped
 pub data Turn { round: Int, seat: Size, move: Move }
 
 // A seat is a place in `players`, which has their ids. `seat` is the one whose turn it is, and
-// `changed_at` is when that turn began or the bar ended.
+// `changed_at` is when that turn began or the bar ended. `bowed_out` has the ids of those who have.
 pub data Bar {
   players: List<Text>,
   sections: List<Section>,
@@ -19,6 +19,7 @@ pub data Bar {
   seat: Size = 0,
   history: List<Turn> = [],
   changed_at: Moment,
+  bowed_out: List<Text> = [],
 }
   where fewest_players <= players.size <= most_players
     and sections.size == 2 * players.size
@@ -35,6 +36,7 @@ pub fn Bar.new(players: [Text], now: Moment) -> Bar {
 pub fn Bar.is_untouched(self) -> Bool {
   (@status, @round, @seat) == (Status.in_play, 1, 0)
     and @history.is_empty()
+    and @bowed_out.is_empty()
     and @sections.all(section => section == Section {})
 }
 
@@ -78,6 +80,10 @@ pub table Refusal | message: Str {
   is_quenched     | "That section is already quenched."
   own_skip        | "You can't skip your own turn. Torch or quench a section."
   too_soon        | "They still have time to think."
+  has_bowed_out   | "You've bowed out of this bar."
+  needless_skip   | "They've bowed out, so the game takes their turn."
+  not_on_bar      | "You aren't on this bar."
+  nothing_live    | "Both of your sections are already quenched or gray."
 }
 
 // Returns why this person may not make this move, or none if they may. A skip is made on behalf of
@@ -85,7 +91,7 @@ pub table Refusal | message: Str {
 pub fn Bar.refusal(self, person_id: Str, move: Move, now: Moment) -> Refusal? {
   spec has_torch = @players[@seat] == person_id
   claim (result is none)
-    == (@status == :in_play and match move {
+    == (@status == :in_play and not @bowed_out.has(@players[@seat]) and match move {
       :torch(position) => has_torch and 0 <= position < @sections.size
       :quench(position) => has_torch
         and (position == @seat or position == @seat + @players.size)
@@ -97,7 +103,9 @@ pub fn Bar.refusal(self, person_id: Str, move: Move, now: Moment) -> Refusal? {
   is_their_turn = @players[@seat] == person_id
   match move {
     :skip if is_their_turn => :own_skip
+    :skip if @bowed_out.has(@players[@seat]) => :needless_skip
     :skip if now - @changed_at < patience => :too_soon
+    :torch(_) | :quench(_) if @bowed_out.has(person_id) => :has_bowed_out
     :torch(_) | :quench(_) if not is_their_turn => :not_your_turn
     :torch(position) | :quench(position) if not (0 <= position < @sections.size) => :no_such_section
     :quench(position) if @seat_owning(position) != @seat => :not_yours
@@ -137,13 +145,65 @@ pub spec fn Bar.shows_walking_away(self, player_id: Str) -> Bool {
   }
 }
 
+// ## Bowing out
+
+// Returns why this person may not bow out, or none if they may.
+pub fn Bar.bow_out_refusal(self, person_id: Str) -> Refusal? {
+  claim (result is none) == @offers_bowing_out(person_id)
+
+  if @status != :in_play { return :has_ended }
+  if not @players.has(person_id) { return :not_on_bar }
+  if @bowed_out.has(person_id) { return :has_bowed_out }
+  for seat, player_id in @players {
+    if player_id == person_id and @is_working(seat) { return none }
+  }
+
+  :nothing_live
+}
+
+pub spec fn Bar.offers_bowing_out(self, person_id: Str) -> Bool {
+  @status == :in_play
+    and not @bowed_out.has(person_id)
+    and any seat, player_id in @players { player_id == person_id and @is_working(seat) }
+}
+
+// This isn't a move, so whoever has the torch keeps it, and their time to think runs on.
+pub fn Bar.with_bowed_out(self, person_id: Text) -> Bar {
+  claim result == Bar { ..self, bowed_out: result.bowed_out }
+  claim result.bowed_out == @bowed_out + [person_id]
+  claim result.follows_history() == @follows_history()
+
+  Bar { ..self, bowed_out: @bowed_out + [person_id] }
+}
+
+// Returns the move that the game makes for whoever has the torch, if they've bowed out. They get
+// one a turn like anyone else, or bowing out would be a way to bank two matches at once.
+pub fn Bar.parting_quench(self) -> Move? {
+  claim (result is not none)
+    == (@status == :in_play and @bowed_out.has(@players[@seat]) and @is_working(@seat))
+
+  // It's their leftmost section that's neither quenched nor gray.
+  claim if result is some(move) {
+    move is :quench(position)
+      and (position == @seat
+        or (position == @seat + @players.size and not @sections[@seat].is_live()))
+      and not @sections[position].is_quenched
+      and @sections[position].heat < Color.gray.coolest
+  }
+
+  if not @bowed_out.has(try @torch_holder()) { return none }
+  (left, right) = @sections_of(@seat)
+  if left.is_live() { return :quench(@seat) }
+  if right.is_live() { :quench(@seat + @players.size) } else { none }
+}
+
 // ## Playing
 
 // Returns the bar after a move that `refusal` has allowed.
 pub fn Bar.after(self, move: Move, now: Moment) -> Bar {
   require @status == :in_play
   claim result.players == @players and result.sections == steel.after_move(@sections, move)
-  claim result.status != :scrapped
+  claim result.status != :scrapped and result.bowed_out == @bowed_out
 
   // The history gains just this move, and the next player's time to think starts now.
   claim result.history == @history + [Turn { round: @round, seat: @seat, move }]
@@ -189,6 +249,7 @@ pub fn Bar.after(self, move: Move, now: Moment) -> Bar {
 pub fn Bar.scrapped(self, now: Moment) -> Bar {
   claim result.status == :scrapped and result.sections == @sections
   claim result.players == @players and result.history == @history
+  claim result.bowed_out == @bowed_out
   claim result.follows_history() == @follows_history()
 
   Bar { ..self, status: :scrapped, changed_at: now }

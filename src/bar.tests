@@ -67,6 +67,37 @@ test "a bar is finished after the last turn of round 10" {
   expect bar_after(List.filled(30, Move.skip)).status == :finished
 }
 
+test "anyone on the bar with a live section may bow out, once, whoever has the torch" {
+  bar = bar_after([:quench(0), :torch(5), :skip])
+  expect bar.bow_out_refusal(each("ann", "bo", "cy")) is none
+  expect bar.bow_out_refusal("di") == :not_on_bar
+  expect bar.with_bowed_out("bo").bow_out_refusal("bo") == :has_bowed_out
+  expect bar.with_bowed_out("bo").bow_out_refusal("cy") is none
+  expect bar.scrapped(start).bow_out_refusal("bo") == :has_ended
+  ann_is_done = each(bar.after(:quench(3), start), bar_after([:quench(0)] + burn(3)))
+  expect ann_is_done.bow_out_refusal("ann") == :nothing_live
+}
+
+// These turn a bare section gray.
+fn burn(position: Int) -> List<Move> { List.filled(5, Move.torch(position)) }
+
+test "someone who has bowed out makes no move and isn't skipped, but may skip another" {
+  bar = bar_after([]).with_bowed_out("ann")
+  expect bar.refusal("ann", each(:torch(1), :quench(0), :quench(3)), start) == :has_bowed_out
+  expect bar.refusal("bo", :skip, start + 1h) == :needless_skip
+  expect bar.after(:quench(0), start).refusal("ann", :skip, start + 90s) is none
+}
+
+test "the game quenches their left section and then their right, on their own turns" {
+  bar = bar_after([]).with_bowed_out("bo")
+  expect bar.parting_quench() is none
+  expect bar.after(:skip, start).parting_quench() == :quench(1)
+  expect bar.after(:skip, start).scrapped(start).parting_quench() is none
+  expect bar_after([:skip, :quench(1), :skip, :skip]).with_bowed_out("bo").parting_quench()
+    == :quench(4)
+  expect bar_after(burn(1) + [:skip, :skip]).with_bowed_out("bo").parting_quench() == :quench(4)
+}
+
 type Choice = Int where 0 <= it < 12
 
 test "a bar's history replays to its steel" (choices: List<Choice>) {

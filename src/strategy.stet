@@ -4,11 +4,12 @@ import ../share/steel { Move, Section }
 import ./bar { Bar }
 import ./order { Order }
 
-// Chooses for the seat that has the torch. It banks a match as soon as it has one, and bows out
+// Chooses for the seat that has the torch. It banks a match as soon as it has one, and gives up
 // when it has nothing left to gain. If it's feeling spiteful, it may go after a rival's section.
 pub fn choose(bar: Bar, order: Order, is_spiteful: Bool) -> Move {
-  // It only makes moves that a person in its seat could.
-  claim if bar.status == :in_play {
+  // It only makes moves that a person in its seat could. It's never asked for one who has bowed
+  // out.
+  claim if bar.status == :in_play and not bar.bowed_out.has(bar.players[bar.seat]) {
     bar.refusal(bar.players[bar.seat], result, bar.changed_at) is none
   }
 

@@ -18,7 +18,7 @@ test "it torches the section between its own when one more heat is enough" {
   expect choice_after([:torch(0), :torch(1), :torch(1), :quench(2)]) == :torch(1)
 }
 
-test "it gives up on a section that's too hot, and bows out when both are lost" {
+test "it gives up on a section that's too hot, and quenches when both are lost" {
   too_hot = List.filled(4, Move.torch(0))
   expect choice_after(too_hot) == :torch(2)
   expect choice_after(too_hot + [:quench(2)]) == :quench(0)
