@@ -199,6 +199,17 @@ pub fn Bar.parting_quench(self) -> Move? {
 
 // ## Playing
 
+// Returns when the server is to take this turn, or none if it's left to a person.
+pub fn Bar.server_turn_at(self) -> Moment? {
+  holder_id = try @torch_holder()
+  if @bowed_out.has(holder_id) { return @changed_at + parting_pause }
+  if apprentice.is_apprentice(holder_id) { @changed_at + apprentice.thinking_time } else { none }
+}
+
+// Even twelve quenches in a row take under two seconds. It can't be nothing, since a job's step has
+// to change the time at which its row is due.
+const parting_pause = 100ms
+
 // Returns the bar after a move that `refusal` has allowed.
 pub fn Bar.after(self, move: Move, now: Moment) -> Bar {
   require @status == :in_play

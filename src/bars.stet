@@ -1,4 +1,4 @@
-// Starting a bar, moving on it, and scrapping it.
+// Starting a bar, moving on it, bowing out of it, and scrapping it.
 import calls
 import server/backend { After, Tx, User }
 import server/rate
@@ -118,6 +118,22 @@ export mutation play(
   }
 
   db.update_contest(id)
+}
+
+// Leaves the caller's turns on this bar to server_turns.stet. It takes no count of moves, since
+// someone who has to go means it however play has moved on.
+export mutation bow_out(user: User, edit db: State, id: Text, number: Int) {
+  spec found = (old db).bars.row((id, number))
+  claim succeeds
+    == (access.is_member(old db, user.id, id)
+      and found is some(was)
+      and was.offers_bowing_out(user.id))
+  claim if succeeds { db.bars.row((id, number)) == found?.with_bowed_out(user.id) }
+  claim db.bars.differs_only_at(old db.bars, (id, number))
+
+  saved = access.bar(db, access.member(db, user, id), number)
+  if saved.bow_out_refusal(user.id) is some(refusal) { fail calls.invalid(refusal.message) }
+  db.bars.put((id, number), saved.with_bowed_out(user.id))
 }
 
 // Ends a bar with no score, when a player has walked away or the host is only practicing.

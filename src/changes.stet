@@ -134,7 +134,7 @@ pub fn bars_are_limited(before: State, after: State) -> Bool {
 }
 
 // ## Playing
-// The first four don't use the code that plays a move, so they can't share its mistakes.
+// The first six don't use the code that plays a move, so they can't share its mistakes.
 
 pub fn heat_stays(before: State, after: State) -> Bool {
   each_section(before, after, (_, was, is_now) => is_now.heat >= was.heat)
@@ -163,18 +163,42 @@ pub fn scraps_wait(before: State, after: State, tx: Tx) -> Bool {
   })
 }
 
+pub fn bows_are_own(before: State, after: State, tx: Tx) -> Bool {
+  each_bar(before, after, (_, was, is_now) => {
+    is_now.bowed_out.all(id => was.bowed_out.has(id) or id == tx.user_id)
+      and was.bowed_out.all(id => is_now.bowed_out.has(id))
+  })
+}
+
+// Once they've gone, their turn can't be used to heat anything, or be lost to a skip.
+pub fn bowed_out_only_quench(before: State, after: State) -> Bool {
+  each_bar(before, after, (_, was, is_now) => {
+    if not was.bowed_out.has(was.players[was.seat]) or is_now.history == was.history { return true }
+    own = [was.seat, was.seat + was.players.size]
+    leftmost = own.first_where(position => was.sections[position].is_live()) else return false
+    is_now.history.last()?.move == :quench(leftmost)
+  })
+}
+
 pub fn play_is_fair(before: State, after: State, tx: Tx) -> Bool {
   each_bar(before, after, (id, was, is_now) => {
     workshop = before.workshops.get(id) else return false
     is_scrapping = was.status == :in_play and is_now == was.scrapped(tx.now)
     (workshop.host_id == tx.user_id and is_scrapping)
-      or (workshop.members.has(tx.user_id) and is_one_move(was, is_now, tx))
+      or (workshop.members.has(tx.user_id)
+        and (is_one_move(was, is_now, tx) or is_bowing_out(was, is_now, tx)))
   })
 }
 
 fn is_one_move(was: Bar, is_now: Bar, tx: Tx) -> Bool {
   turn = is_now.history.last() else return false
-  was.refusal(tx.user_id, turn.move, tx.now) is none and is_now == was.after(turn.move, tx.now)
+  is_allowed = was.refusal(tx.user_id, turn.move, tx.now) is none
+    or (was.torch_holder() == tx.user_id and was.parting_quench() == turn.move)
+  is_allowed and is_now == was.after(turn.move, tx.now)
+}
+
+fn is_bowing_out(was: Bar, is_now: Bar, tx: Tx) -> Bool {
+  was.bow_out_refusal(tx.user_id) is none and is_now == was.with_bowed_out(tx.user_id)
 }
 
 // Tests each bar that was edited. `is_allowed` gets its workshop's id, and it before and after.

@@ -89,6 +89,12 @@ pub fn Friends.move(self, player: TestClient, move: Move) {
   player.send(Server.bars.play(@id, shown.number, shown.history.size, move))
 }
 
+// Bows out of the latest bar, and waits as long as anyone should have to for the quenches.
+pub fn Friends.bow_out(self, player: TestClient) {
+  player.send(Server.bars.bow_out(@id, @seen_by(player).number))
+  wait(2s)
+}
+
 fn Friends.in_seat(self, seat: Size) -> TestClient {
   match @seen_by(@bo).players[seat].name {
     "Ann" => @ann

@@ -14,18 +14,18 @@ import server/private_rows
 import server/saved_state
 import ./access
 import ./account
-import ./apprentice_turns
 import ./bars
 import ./labels
 import ./people
 import ./routes
 import ./secrecy  // Importing it also makes its proofs part of the program.
+import ./server_turns
 import ./state { database }
 
 // Nothing else can look inside a saved order.
 claim never uses private_rows.read_as except [access.order_at, access.own_order]
 claim never uses private_rows.Private.read_for_index
-claim never uses saved_state.Tx.act_for except [apprentice_turns.take_turn]
+claim never uses saved_state.Tx.act_for except [server_turns.take_turn]
 
 // Sealed orders can be compared, and there are only eight, so nothing else may seal a guess.
 claim never uses private_rows.Private.new except [state.State.deal, state.State.swap_order]

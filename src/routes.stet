@@ -5,7 +5,6 @@ import server/http
 import ./account
 import ./account_mail
 import ./workshops
-import ./apprentice_turns
 import ./bar_views
 import ./bars
 import ./contest_views
@@ -14,6 +13,7 @@ import ./departures
 import ./membership
 import ./people
 import ./reset
+import ./server_turns
 import ./standings
 import ./state { database }
 
@@ -43,7 +43,7 @@ pub fn add(edit router: backend.Router) {
   standings.add_routes(edit router)
   workshops.add_routes(edit router)
   backend.add_sign_out(edit router, database)
-  apprentice_turns.start(edit router)
+  server_turns.start(edit router)
   router.background(() => account_mail.send_codes(database))
   router.background(() => account_mail.send_links(database))
 }

@@ -6,7 +6,6 @@ import error
 import server/backend { Now, Tx, User }
 import server/saved_state { Operator }
 import ../share/steel { Move }
-import ./apprentice_turns
 import ./bar_views
 import ./bars
 import ./contest { Contest }
@@ -16,6 +15,7 @@ import ./contests
 import ./departures
 import ./membership
 import ./order { Order }
+import ./server_turns
 import ./standings
 import ./state { BarKey, State }
 import ./workshops
@@ -138,6 +138,7 @@ pub fn workshops_keep_secrets(
 pub type Write =
   | open(workshops.Opening)
   | play(id: Text, number: Int, moves_seen: Int, move: Move)
+  | bow_out(id: Text, number: Int)
   | scrap(id: Text, number: Int)
   | start(bars.Deal)
   | start_contest(contests.Launch)
@@ -162,6 +163,7 @@ pub fn writes_keep_secrets(
   // These take long enough to need a proof each, below.
   if write is :open(_)
       | :play(_, _, _, _)
+      | :bow_out(_, _)
       | :scrap(_, _)
       | :start(_)
       | :start_contest(_)
@@ -189,6 +191,19 @@ pub fn play_keeps_secrets(
   claim result
 
   ends_alike(edit db, user, edit tx, :play(id, number, moves_seen, move), swap)
+}
+
+pub fn bow_out_keeps_secrets(
+  edit db: State,
+  user: User,
+  edit tx: Tx,
+  id: Text,
+  number: Int,
+  swap: Swap,
+) -> ProofOnly<Bool> fails nothing {
+  claim result
+
+  ends_alike(edit db, user, edit tx, :bow_out(id, number), swap)
 }
 
 pub fn scrap_keeps_secrets(
@@ -341,6 +356,7 @@ fn make(edit db: State, edit tx: Tx, user: User, write: Write) -> Text? {
     :open(opening) => return opening.save(user, edit db, edit tx)
     :play(id, number, moves_seen, move) =>
       bars.play(user, edit db, edit tx, id, number, moves_seen, move)
+    :bow_out(id, number) => bars.bow_out(user, edit db, id, number)
     :scrap(id, number) => bars.scrap(user, edit db, edit tx, id, number)
     :start(deal) => deal.save(user, edit db, edit tx)
     :start_contest(launch) => launch.save(user, edit db, edit tx)
@@ -357,10 +373,11 @@ fn make(edit db: State, edit tx: Tx, user: User, write: Write) -> Text? {
   none
 }
 
-// ## Apprentices
+// ## The server's turns
 
-// An apprentice makes the same move whatever the others want.
-pub fn apprentice_keeps_secrets(
+// The move for an apprentice, or for someone who has bowed out, is the same whatever the others
+// want.
+pub fn server_turn_keeps_secrets(
   edit db: State,
   edit tx: Tx,
   operator: Operator,
@@ -380,7 +397,7 @@ pub fn apprentice_keeps_secrets(
 }
 
 fn after_turn(take db: State, edit tx: Tx, operator: Operator, key: BarKey) -> State? {
-  apprentice_turns.take_turn(edit db, edit tx, operator, key) catch _ { return none }
+  server_turns.take_turn(edit db, edit tx, operator, key) catch _ { return none }
   db
 }
 

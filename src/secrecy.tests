@@ -16,7 +16,7 @@ import ./workshops
 // Add a route here only once secrecy.stet proves that it keeps secrets.
 const proved_routes = """
   bar_views/latest bar_views/numbered standings/list
-  bars/start bars/play bars/scrap
+  bars/start bars/play bars/bow_out bars/scrap
   contest_views/current contest_views/numbered contest_views/list contests/start contests/vote
   departures/leave departures/remove departures/hand_over departures/take_over
   membership/invitation membership/join membership/change_code membership/add_apprentice
@@ -95,7 +95,11 @@ test "nothing that a rival or the host can call depends on another player's orde
     shed.ann.send(Server.membership.change_code(shed.id))
     shed.take_turns([:torch(0)])
     wait(90s)
-    if is_scrapped { shed.ann.send(Server.bars.scrap(shed.id, 1)) }
+    if is_scrapped {
+      for rival in [copy shed.ann, copy shed.cy] { shed.bow_out(rival) }
+      shed.ann.send(Server.bars.scrap(shed.id, 1))
+    }
+
     wait(168h)
     for rival in [copy shed.cy, copy shed.ann] {
       rival.send(Server.departures.take_over(shed.id))

@@ -4,7 +4,6 @@ import server/members
 import server/private_rows { Private, Reader }
 import server/saved_state
 import server/store
-import ./apprentice
 import ./bar { Bar }
 import ./changes
 import ./consistency
@@ -176,14 +175,12 @@ pub WorkshopIndexes is store.Indexes<Text, Workshop> {
 }
 
 // `player` has a workshop's id and a player's.
-pub data BarIndexes { apprentice_turn: store.Due, player: store.Index<(Text, Text)> }
+pub data BarIndexes { server_turn: store.Due, player: store.Index<(Text, Text)> }
 
 pub BarIndexes is store.Indexes<BarKey, Bar> {
   fn add_keys(edit self, key: BarKey, bar: Bar) {
     for player_id in bar.players { @player.add((key.0, player_id)) }
-    if bar.torch_holder() is some(id) and apprentice.is_apprentice(id) {
-      @apprentice_turn.add(bar.changed_at + apprentice.thinking_time)
-    }
+    @server_turn.add(bar.server_turn_at())
   }
 }
 
@@ -318,8 +315,20 @@ pub State is saved_state.Stored {
     )
     proved require kept_scraps
 
+    kept_bows = tx.keeps_rule(
+      "nobody bows out anyone but themselves, or takes it back",
+      changes.bows_are_own(before, after, tx),
+    )
+    proved require kept_bows
+
+    kept_partings = tx.keeps_rule(
+      "someone who has bowed out only has their live sections quenched, the left one first",
+      changes.bowed_out_only_quench(before, after),
+    )
+    proved require kept_partings
+
     kept_fair = tx.keeps_rule(
-      "a bar only changes by an allowed move, or the host's scrapping it",
+      "a bar only changes by an allowed move, a player's bowing out or the host's scrapping it",
       changes.play_is_fair(before, after, tx),
     )
     proved require kept_fair

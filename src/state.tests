@@ -1,6 +1,7 @@
 // These tests break each rule in `State.rules` on purpose. The mutations never do, so nothing else
 // would notice if a rule were weakened or removed.
-import ../share/steel { Section }
+import ../share/steel { Move, Section }
+import ./apprentice
 
 const anns_workshop = Workshop {
   name: "The Shed",
@@ -299,13 +300,13 @@ test "a rival's bar is only scrapped once someone besides the host has held the 
   expect broken_by_scrapping("ann", [cinder, "bo"], 0s) == rule
 }
 
-test "a bar only changes by an allowed move, or the host's scrapping it" {
+test "a bar only changes by an allowed move, a player's bowing out or the host's scrapping it" {
   torched = bar_in_play.after(:torch(3), start)
   expect broken_by_saving("ann", torched) is none
   expect broken_by_saving("bo", each(torched, bar_in_play.scrapped(start))) is not none
   expect broken_by_scrapping("ann", ["bo", "ann"], 90s) is none
   expect broken_by_scrapping("bo", ["bo", "ann"], 90s)
-    == "a bar only changes by an allowed move, or the host's scrapping it"
+    == "a bar only changes by an allowed move, a player's bowing out or the host's scrapping it"
 
   twice = torched.after(:torch(3), start)
   revealed = Bar { ..bar_in_play, status: :finished }
@@ -315,6 +316,51 @@ test "a bar only changes by an allowed move, or the host's scrapping it" {
     "ann",
     current => current.bars.put(("shed", 1), each(new_bar, new_bar.scrapped(start))),
   )
+}
+
+// ## Bowing out
+
+// The same as `broken_rule`, for replacing the bar that's in play when it's `was`.
+fn broken_by_replacing(user_id: Str, was: Bar, is_now: Bar) -> Text? {
+  var before = sample_state()
+  before.bars.put(("shed", 2), was)
+  broken_rule(user_id, before: before, current => current.bars.put(("shed", 2), is_now))
+}
+
+test "nobody bows out anyone but themselves, or takes it back" {
+  rule = "nobody bows out anyone but themselves, or takes it back"
+  without_bo = bar_in_play.with_bowed_out("bo")
+  expect broken_by_saving("bo", without_bo) is none
+  expect broken_by_saving("ann", each(without_bo, without_bo.with_bowed_out("ann"))) == rule
+  expect broken_by_replacing(each("ann", "bo"), without_bo, bar_in_play) == rule
+}
+
+test "bowing out changes nothing else, and is only for those to whom it's offered" {
+  rule = "a bar only changes by an allowed move, a player's bowing out or the host's scrapping it"
+  expect broken_by_saving("bo", Bar { ..bar_in_play.with_bowed_out("bo"), seat: 1 }) == rule
+  was = each(
+    Bar { ..bar_in_play, status: :finished },
+    bar_in_play.with_bowed_out("bo"),
+    bar_in_play.after(:torch(0), start).after(:quench(3), start),
+  )
+
+  expect broken_by_replacing("bo", was, was.with_bowed_out("bo")) == rule
+}
+
+test "nobody starts a bar bowed out" {
+  expect broken_by_starting(new_bar.with_bowed_out(each("ann", "bo")))
+    == "only the host starts a bar, and one at a time"
+}
+
+test "someone who has bowed out only has their live sections quenched, the left one first" {
+  rule = "someone who has bowed out only has their live sections quenched, the left one first"
+  (was, due, other): (Bar, Move, Move) = each(
+    (bar_in_play.with_bowed_out("ann"), :quench(0), :quench(2)),
+    (with_section(0, Section { heat: 15 }).with_bowed_out("ann"), :quench(2), :quench(0)),
+  )
+
+  expect broken_by_replacing("ann", was, was.after(due, start)) is none
+  expect broken_by_replacing("ann", was, was.after(each(other, :torch(1), :skip), start)) == rule
 }
 
 // ## Contests

@@ -30,6 +30,20 @@ pub fn in_contest() -> Friends {
   shed
 }
 
+// The same, with no contest.
+pub fn at_usual_bar() -> Friends {
+  shed = without_cy()
+  load_usual_orders()
+  shed.ann.send(Server.bars.start(shed.id, 1))
+  shed
+}
+
+// These leave Bo with the torch, and with just his straw at 5 to quench.
+pub const until_bo_goes: List<Move> = [:torch(0), :torch(1), :quench(0), :quench(3), :torch(2)]
+
+// These then get Ann her purple.
+pub const after_bo_goes: List<Move> = [:torch(2), :torch(2), :quench(2)]
+
 pub fn start_contest(shed: Friends, first_bar: Int, length: Int = 3) {
   load_usual_orders()
   shed.host().send(Server.contests.start(shed.id, first_bar, length))

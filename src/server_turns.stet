@@ -1,9 +1,10 @@
-// Plays each apprentice's turn when it comes due, including any that came due while the server was
-// down.
+// Plays the turns of apprentices and of those who have bowed out, each when it comes due. That
+// includes any that came due while the server was down.
 import server/backend
 import server/jobs
 import server/saved_state { Operator, Tx }
 import ./access
+import ./apprentice
 import ./consistency
 import ./contest_consistency
 import ./state { BarKey, database, State }
@@ -13,13 +14,13 @@ pub fn start(edit router: backend.Router) {
   database.background(edit router, operator => {
     jobs.when_due(
       database,
-      db => db.bars.times(it => it.apprentice_turn),
+      db => db.bars.times(it => it.server_turn),
       (db, tx, key) => take_turn(edit db, edit tx, operator, key),
     )
   })
 }
 
-// The change counts as the apprentice's own, so it's held to the same rules as a person's move.
+// The change counts as the player's own, so it's held to the same rules as a move that's sent.
 pub fn take_turn(edit db: State, edit tx: Tx, operator: Operator, key: BarKey) {
   saved = db.bars.get(key) else panic("a bar that's due is there")
   player_id = saved.torch_holder() else panic("a bar that's due is in play")
@@ -28,10 +29,17 @@ pub fn take_turn(edit db: State, edit tx: Tx, operator: Operator, key: BarKey) {
   }
 
   tx.act_for(operator, player_id)
-  order = access.own_order(db, tx, key, saved.seat) else panic("every seat is dealt an order")
+  move = if saved.bowed_out.has(player_id) {
+    saved.parting_quench() else panic("whoever has the torch has a live section")
+  } else if apprentice.is_apprentice(player_id) {
+    order = access.own_order(db, tx, key, saved.seat) else panic("every seat is dealt an order")
 
-  // The millisecond is as good as a coin, which a transaction can't toss.
-  move = strategy.choose(saved, order, tx.now.ms() % 2 == 0)
+    // The millisecond is as good as a coin, which a transaction can't toss.
+    strategy.choose(saved, order, tx.now.ms() % 2 == 0)
+  } else {
+    panic("a person's turn only comes due if they've bowed out")
+  }
+
   db.bars.put(key, saved.after(move, tx.now))
   prove if consistency.is_valid(old db) and contest_consistency.is_valid(old db) {
     contest_consistency.is_only_behind_in(db, key.0)
