@@ -129,15 +129,17 @@ pub spec fn Bar.may_be_scrapped(self, host_id: Str, now: Moment) -> Bool {
       or every id in @players { id == host_id or apprentice.is_apprentice(id) })
 }
 
-// Whether their last turn was skipped, or they held the torch when the bar was scrapped.
+// Whether they bowed out, held the torch when the bar was scrapped, or had their last turn skipped.
 pub fn Bar.was_walked_away_from(self, player_id: Str) -> Bool {
   claim result == @shows_walking_away(player_id)
 
+  if @bowed_out.has(player_id) { return true }
   if @status == :scrapped and @players[@seat] == player_id { return true }
   @history.last_where(turn => @players.get(turn.seat) == player_id)?.move == :skip
 }
 
 pub spec fn Bar.shows_walking_away(self, player_id: Str) -> Bool {
+  if @bowed_out.has(player_id) { return true }
   (@status == :scrapped and @players[@seat] == player_id) or any i, turn in @history {
     turn.move == :skip
       and @players.get(turn.seat) == player_id

@@ -5,7 +5,10 @@ import ./departures
 import ./friends { Friends, without_cy }
 import ./main { play }
 import ./membership
-import ./ways { contest_of, in_contest, play_ways, start_contest, start_next_bar, table_of }
+import ./ways {
+  after_bo_goes, contest_of, in_contest, play_ways, start_contest, start_next_bar, table_of,
+  until_bo_goes,
+}
 
 with scenarios
 
@@ -80,6 +83,36 @@ test "only the latest bar counts as walking away, and missing it altogether does
     _ = shed.bo.send(Server.membership.join(shed.code))
     expect remove(shed, "Bo") fails e and e.kind is :invalid
     shed.sit_out()
+    expect remove(shed, "Bo") fails e and e.message == refusal
+  })
+}
+
+fn after_bo_bows_out() -> Friends {
+  shed = in_contest()
+  shed.take_turns(until_bo_goes)
+  shed.bow_out(shed.bo)
+  expect remove(shed, "Bo") fails e and e.message.starts_with("They're on the bar that's in play.")
+  shed.take_turns(after_bo_goes)
+  expect table_of(shed) == ["1 Ann 2 2", "2 Bo 1 2"]
+  shed
+}
+
+test "someone who bowed out can be removed once that bar has ended, and keeps their score" {
+  play(() => {
+    shed = after_bo_bows_out()
+    remove(shed, "Bo")
+    expect table_of(shed) == ["1 Ann 2 2", "2 Bo 1 2"] and contest_of(shed).status == :open
+  })
+}
+
+test "if they stay, they play the next bar themselves, and can't be removed after it" {
+  play(() => {
+    shed = after_bo_bows_out()
+    start_next_bar(shed)
+    wait(1m)
+    shown = shed.seen_by(shed.bo)
+    expect shown.players[shown.seat].is_you and shown.history.is_empty()
+    play_ways(shed, [:z])
     expect remove(shed, "Bo") fails e and e.message == refusal
   })
 }

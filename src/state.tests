@@ -465,6 +465,8 @@ test "an entrant of an open contest is only removed if they walked away from the
   (latest, expected): (Bar, Text?) = each(
     (bar_in_play.scrapped(start), rule),
     (bar_in_play.after(:torch(0), start).scrapped(start), none),
+    (bar_in_play.with_bowed_out("ann").scrapped(start), rule),
+    (bar_in_play.with_bowed_out("bo").scrapped(start), none),
   )
 
   var before = sample_state()
