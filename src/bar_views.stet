@@ -14,7 +14,7 @@ pub type Status = bar.Status
 pub type Turn = bar.Turn
 
 // `points` and `nerve` are none until the bar is finished.
-pub data Player { name: Text, is_you: Bool, is_working: Bool, points: Int?, nerve: Int? }
+pub data Player { name: Text, is_you: Bool, is_working: Bool, has_bowed_out: Bool, points: Int?, nerve: Int? }
 
 // `seat` is its owner's place in `players`. `wanted` is none while it's someone else's secret.
 pub data SectionView { steel: Section, seat: Size, wanted: Color? }
@@ -83,6 +83,7 @@ spec fn shows(shown: BarView, db: State, viewer_id: Str, key: BarKey, now: Momen
       player.name == labels.in_workshop(db, key.0).of(saved.players[seat])
         and player.is_you == (saved.players[seat] == viewer_id)
         and player.is_working == saved.is_working(seat)
+        and player.has_bowed_out == saved.bowed_out.has(saved.players[seat])
         and player.points == saved.points(seat, order)
         and player.nerve == saved.nerve(seat, order)
     })
@@ -111,6 +112,7 @@ fn players_of(saved: Bar, names: [Text], me: Member, orders: [Order?]) -> List<P
     name: names[seat],
     is_you: saved.players[seat] == me.id,
     is_working: saved.is_working(seat),
+    has_bowed_out: saved.bowed_out.has(saved.players[seat]),
     points: saved.points(seat, orders[seat]),
     nerve: saved.nerve(seat, orders[seat]),
   })

@@ -38,7 +38,7 @@ export query mine(user: User, db: State) -> List<Listed> {
       members: me.workshop.members.map(id => names.of(id)),
       colors: latest?.sections.map(section => section.color()) else [],
       torch_holder: holder_id.map(id => names.of(id)),
-      is_your_turn: holder_id == me.id,
+      is_your_turn: holder_id == me.id and latest?.bowed_out.has(me.id) == false,
     }
   })
 }

@@ -7,6 +7,7 @@ import ../../src/bars
 import ../../src/contest_views { ContestView }
 import ../../src/workshops { Details }
 import ./bar_result { BarResult }
+import ./bowing_out { BowedOut }
 import ./contest_panel { StartContestMenu }
 import ./controls { Controls, SkipButton }
 import ./later { Later }
@@ -30,7 +31,8 @@ pub view Bench(workshop: Details, latest: BarView?, open_contest: ContestView?) 
 }
 
 pub fn is_your_turn(bar: BarView) -> Bool {
-  bar.status == :in_play and bar.players[bar.seat].is_you
+  holder = bar.players[bar.seat]
+  bar.status == :in_play and holder.is_you and not holder.has_bowed_out
 }
 
 view ColdBench(workshop: Details) {
@@ -81,7 +83,7 @@ view StartButton(workshop: Details, number: Int) {
 view BarInPlay(bar: BarView, open_contest: ContestView?) {
   var aim: Int? = none
   live you = bar.players.first_where(player => player.is_you)
-  live is_working = @you?.is_working == true
+  live is_playing = @you is some(player) and player.is_working and not player.has_bowed_out
 
   <header>
     <hgroup role="status">
@@ -95,6 +97,7 @@ view BarInPlay(bar: BarView, open_contest: ContestView?) {
           "The steel is bare."
         }
       </p>
+      <BowedOut bar={bar}/>
     </hgroup>
     <div class="row">
       <SkipButton bar={bar}/>
@@ -110,14 +113,16 @@ view BarInPlay(bar: BarView, open_contest: ContestView?) {
   <SteelBar
     bar={bar}
     moves={bar.history.map(turn => turn.move)}
-    can_aim={@is_working}
-    aim={if @is_working { @aim } else { none }}
+    can_aim={@is_playing}
+    aim={if @is_playing { @aim } else { none }}
     on.aim={@aim = value}
   />
-  if @is_working {
+  if @is_playing {
     <Controls bar={bar} aim={@aim} on.move={@aim = none}/>
   } else if @you is none {
     <p class="muted">"You're watching this bar, and will be dealt into the next."</p>
+  } else if @you?.has_bowed_out == true {
+    <p class="muted">"You've bowed out of this bar, so you can close the page."</p>
   } else {
     <p class="muted">
       "Both of your sections are quenched or gray, so you can watch the others sweat."

@@ -103,7 +103,7 @@ view Forecast(bar: BarView, position: Int) {
 
 // Appears once the player with the torch has had their time to think.
 pub view SkipButton(bar: BarView) {
-  if not bar.players[bar.seat].is_you {
+  if not bar.players[bar.seat].is_you and not bar.players[bar.seat].has_bowed_out {
     <Later wait={bar.time_to_think}>
       <button class="holds-name" on.click={await send(bar, :skip)}>
         <Icon name={icons.skip_forward}/>

@@ -3,6 +3,7 @@ import icons { Icon }
 import ../../src/bar_views
 import ../../src/workshops
 import ./bar_result { BarResult }
+import ./bowing_out { BowedOut }
 import ./layout { Shell }
 import ./move_log { MoveLog }
 import ./steel_bar { SteelBar }
@@ -36,7 +37,7 @@ view ReplayScreen(id: Text, number: Int) at "/workshops/{id}/bars/{number}" in S
     <div class="card bench">
       <header>
         if @bar.status == :in_play {
-          <h2>"This bar is still in play"</h2>
+          <hgroup><h2>"This bar is still in play"</h2><BowedOut bar={@bar}/></hgroup>
         } else {
           <BarResult bar={@bar}/>
         }

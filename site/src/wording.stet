@@ -39,6 +39,16 @@ pub fn goals(bar: BarView) -> Text {
   "You want {goals.join(", and ")}."
 }
 
+// Returns a sentence such as "Bo and Cy bowed out", or none if nobody has.
+pub fn bowed_out(bar: BarView) -> Text? {
+  names = bar.players.filter(player => player.has_bowed_out).map(player => player.name)
+  match names {
+    [] => none
+    [name] => "{name} bowed out"
+    else => "{listed(names)} bowed out"
+  }
+}
+
 // Says how a bar ended, as in "Ann and Bo share the bar".
 pub fn outcome(bar: BarView) -> Text {
   if bar.status == :scrapped { return "The host scrapped this bar" }
