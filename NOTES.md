@@ -83,7 +83,8 @@
 
 ### Bowing out of a bar
 - It's offered to each person on the bar in play who has a section that's neither quenched nor gray,
-  whoever has the torch, and asks for confirmation. The button is above the bar, and never pinned.
+  whoever has the torch, and asks for confirmation. The button is at the top of the screen, and is
+  never pinned. If it stops being offered while the question is open, the question closes.
 - It's refused, with the reason, for anyone else, from a screen that shows an earlier bar, and the
   second time.
 - It isn't a move. So it doesn't put anyone's screen out of date, or start the 90 seconds or the 7 days

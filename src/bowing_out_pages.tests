@@ -1,9 +1,12 @@
 // Bowing out, as each person sees it on their page.
 import test_tabs { BrowserTab, css }
-import server/scenarios { kill, wait }
-import ./friends { at_first_bar }
+import server/scenarios { becomes_true, kill, wait }
+import ../share/steel { Move }
+import ./friends { at_first_bar, quench_all }
 import ./main { play }
-import ./ways { Way, after_bo_goes, at_usual_bar, play_ways, start_next_bar, until_bo_goes }
+import ./ways {
+  Way, after_bo_goes, at_usual_bar, in_contest, play_ways, start_next_bar, until_bo_goes,
+}
 
 with scenarios, test_tabs
 
@@ -11,6 +14,107 @@ with scenarios, test_tabs
 fn bowed_out_on(tab: BrowserTab) -> List<Text> {
   wait(1s)
   tab.texts(css(".bowed-out"))
+}
+
+fn bow_out_on(tab: BrowserTab) {
+  tab.click("Bow out")
+  tab.click("Yes, bow out")
+}
+
+test "someone bows out and closes their page, and the other plays on" {
+  play(() => {
+    shed = at_usual_bar()
+    shed.take_turns(until_bo_goes)
+    (anns, bos) = (shed.ann.open_tab(shed.address()), shed.bo.open_tab(shed.address()))
+    bow_out_on(bos)
+    bos.close()
+    expect bowed_out_on(anns) == ["Bo bowed out."] and anns.is_visible("Your turn")
+    expect anns.is_visible("Bo quenched section 2.")
+    expect anns.texts(css(".steel"))[1] == "5 Straw quenched"
+    for deed in ["Torch", "Torch", "Quench"] {
+      anns.click("Section 3")
+      anns.click("{deed} section 3")
+    }
+
+    expect anns.texts(css(".heat")) == ["4", "5", "10", "0"]
+    expect anns.is_visible("Points: Ann 2, Bo 1")
+  })
+}
+
+test "it's offered to each player with a live section, whoever has the torch" {
+  play(() => {
+    shed = at_first_bar()
+    people = [copy shed.ann, copy shed.bo, copy shed.cy, shed.welcome("Di")]
+    tabs = people.map(person => person.open_tab(shed.address()))
+    expect offered_on(tabs) == [true, true, true, false]
+    shed.take_turns(quench_all[..4])
+    shed.bow_out(shed.cy)
+    expect offered_on(tabs) == [false, true, false, false]
+    shed.abandon(shed.ann)
+    expect offered_on(tabs) == [false, false, false, false]
+  })
+}
+
+fn offered_on(tabs: [BrowserTab]) -> List<Bool> {
+  wait(1s)
+  tabs.map(tab => tab.is_visible("Bow out"))
+}
+
+test "declining changes nothing, and a press that's sent twice makes one quench" {
+  play(() => {
+    shed = at_usual_bar()
+    shed.take_turns(until_bo_goes)
+    tab = shed.bo.open_tab(shed.address())
+    tab.click("Bow out")
+    tab.click("Cancel")
+    expect bowed_out_on(tab) == [] and tab.is_visible("Your turn")
+
+    tab.set_network(each(:lost_request(1), :lost_reply(1), :repeat(5s)))
+    bow_out_on(tab)
+    wait(45s)
+    expect shed.seen_by(shed.ann).history[5..].map(turn => turn.move) == [Move.quench(1)]
+    expect tab.texts(css(".moves span"))[0] == "You quenched section 2"
+  })
+}
+
+test "a question that's left open on bar 1 is withdrawn when that bar ends" {
+  play(() => {
+    shed = at_usual_bar()
+    tab = shed.bo.open_tab(shed.address())
+    tab.click("Bow out")
+    shed.abandon(shed.ann)
+    start_next_bar(shed)
+    expect bowed_out_on(tab) == [] and not tab.is_visible("Yes, bow out")
+  })
+}
+
+test "a screen that still shows bar 1 can't bow anyone out of bar 2, and is told why" {
+  play(() => {
+    shed = at_usual_bar()
+    tab = shed.bo.open_tab(shed.address())
+    tab.click("Bow out")
+    tab.set_network(:late_request(5s))
+    tab.click("Yes, bow out")
+    play_ways(shed, [:z])
+    start_next_bar(shed)
+    expect becomes_true(10s, () => tab.has_text(css("body"), "This bar has ended."))
+    tab.set_network(:ok)
+    wait(10s)
+    expect bowed_out_on(tab) == [] and tab.is_visible("Your turn")
+  })
+}
+
+test "a quench for someone who has bowed out can decide a contest" {
+  play(() => {
+    shed = in_contest()
+    play_ways(shed, [:b, :z])
+    start_next_bar(shed)
+    shed.take_turns(Way.z.moves()[..3])
+    anns = shed.ann.open_tab(shed.address())
+    bow_out_on(shed.bo.open_tab(shed.address()))
+    expect bowed_out_on(anns) == ["Bo bowed out."] and anns.is_visible("Bo wins the contest")
+    expect anns.is_visible("1 point and 0 nerve over 3 bars.")
+  })
 }
 
 test "every member sees who has bowed out, without a reload and before any quench" {

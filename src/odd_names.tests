@@ -75,6 +75,9 @@ fn tour(name: Str, check: fn(BrowserTab)) {
   }
 
   for screen in [copy address, "{address}/bars/1"] { check(guest.open_tab(screen)) }
+  host.send(Server.bars.start(id, 2))
+  host.send(Server.bars.bow_out(id, 2))
+  check(guest.open_tab(address))
   check(signed_in("admin").open_tab("/people"))
 }
 

@@ -50,6 +50,28 @@ test "whichever section is picked stays in full view, clear of the pinned button
   })
 }
 
+test "Bow out is in reach at the top of the screen, far from the pinned buttons" {
+  set_time_limit(3m)
+  (width, height) = each((390, 800), (320, 568), (844, 390))
+  play(() => {
+    shed = gather()
+    _ = fill(shed)
+    start_contest(shed, 1)
+    tab = anns_phone(shed, width: width, height: height)
+    for number in [1, 7, 12] {
+      tab.click(css(".section:nth-of-type({number})"))
+      button = tab.bounding_box(css("button", text: "Bow out"))
+      expect button.y + button.height < tab.bounding_box(css(".bench")).y
+      expect tab.bounding_box(css(".controls .row")).y - (button.y + button.height) > 150.0
+      expect is_in_full_view(tab, number)
+    }
+
+    tab.click("Bow out")
+    tab.click("Yes, bow out")
+    expect tab.is_visible("Ann bowed out.")
+  })
+}
+
 // Plays out a new bar. Each player torches their left section and quenches it if `is_matching`, so
 // that they all get straw there.
 fn finish_bar(shed: Friends, people: [TestClient], is_matching: Bool) {

@@ -31,8 +31,12 @@ pub view Bench(workshop: Details, latest: BarView?, open_contest: ContestView?) 
 }
 
 pub fn is_your_turn(bar: BarView) -> Bool {
-  holder = bar.players[bar.seat]
-  bar.status == :in_play and holder.is_you and not holder.has_bowed_out
+  has_moves_to_make(bar) and bar.players[bar.seat].is_you
+}
+
+// Whether you still take turns of your own on this bar, and so can bow out of it.
+pub fn has_moves_to_make(bar: BarView) -> Bool {
+  bar.status == :in_play and bar.players.any(it => it.is_you and it.is_working and not it.has_bowed_out)
 }
 
 view ColdBench(workshop: Details) {
@@ -83,7 +87,7 @@ view StartButton(workshop: Details, number: Int) {
 view BarInPlay(bar: BarView, open_contest: ContestView?) {
   var aim: Int? = none
   live you = bar.players.first_where(player => player.is_you)
-  live is_playing = @you is some(player) and player.is_working and not player.has_bowed_out
+  live is_playing = has_moves_to_make(bar)
 
   <header>
     <hgroup role="status">

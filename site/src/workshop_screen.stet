@@ -5,6 +5,7 @@ import ../../src/contest_views
 import ../../src/standings
 import ../../src/workshops
 import ./bench { Bench }
+import ./bowing_out { BowOutButton }
 import ./contest_panel { ContestPanel }
 import ./departures { LeaveButton, TakeoverOffer }
 import ./layout { Shell }
@@ -26,7 +27,12 @@ view WorkshopScreen(id: Text) at "/workshops/{id}" in Shell {
   <main class="flow">
     <header>
       <h1>{@workshop.name}</h1>
-      <LeaveButton workshop={@workshop}/>
+      <div class="row">
+        if @latest is some(bar) and bench.has_moves_to_make(bar) {
+          <BowOutButton key={bar.number} bar={bar}/>
+        }
+        <LeaveButton workshop={@workshop}/>
+      </div>
     </header>
     if @workshop.may_take_over { <TakeoverOffer workshop_id={id}/> }
     if @contest is some(ended) and ended.status != :open { <Verdict contest={ended}/> }
