@@ -2,6 +2,7 @@
 import test_tabs { BrowserTab, css }
 import server/scenarios { becomes_true, kill, wait }
 import ../share/steel { Move }
+import ./account { joined }
 import ./friends { at_first_bar, quench_all }
 import ./main { play }
 import ./ways {
@@ -157,5 +158,13 @@ test "a replay shows who bowed out of just that bar, after a restart too" {
     expect tab.is_visible("Move 6 of 9: Bo quenched section 2.")
     tab.click("Later bar")
     expect bowed_out_on(tab) == []
+  })
+}
+
+test "the rules explain bowing out" {
+  play(() => {
+    rules = joined("Ann").open_tab("/rules").screen()
+    expect rules.contains("press Bow out") and rules.contains("the left one first")
+    expect rules.contains("when it was scrapped, or they bowed out of it")
   })
 }

@@ -13,6 +13,7 @@ view RulesScreen() at "/rules" in Shell {
   <main class="flow">
     <h1>"How to play"</h1>
     <Rules/>
+    <BowingOut/>
     <Contests/>
     <section>
       <h2>"Finer points"</h2>
@@ -47,6 +48,23 @@ view RulesScreen() at "/rules" in Shell {
   </main>
 }
 
+view BowingOut() {
+  <section>
+    <h2>"Bowing out"</h2>
+    <ul>
+      <li>
+        "If you have to go, press Bow out at the top of the screen, whoever has the torch. It's there while you have a section that's neither quenched nor gray, and it can't be taken back."
+      </li>
+      <li>
+        "You make no more moves on that bar, and can close the page. On each of your turns the game quenches one of those sections for you, the left one first, whatever its color. Until then it can still be heated, and if it turns gray it's left alone."
+      </li>
+      <li>
+        "You score points and nerve as usual, and are dealt into the next bar. But everyone sees that you bowed out, and it counts as walking away, so once the bar has ended the host may remove you, even from an open contest."
+      </li>
+    </ul>
+  </section>
+}
+
 view Contests() {
   <section>
     <h2>"Contests and nerve"</h2>
@@ -64,7 +82,7 @@ view Contests() {
         "Entrants who are equal on both share a place. Everyone in first place wins, unless they have no points."
       </li>
       <li>
-        "An entrant who leaves or is removed keeps their score, can still win, and scores again if they return. During a contest the host may only remove one who walked away from the latest bar: their last turn on it was skipped, or they held the torch when it was scrapped."
+        "An entrant who leaves or is removed keeps their score, can still win, and scores again if they return. During a contest the host may only remove one who walked away from the latest bar: their last turn on it was skipped, they held the torch when it was scrapped, or they bowed out of it."
       </li>
       <li>
         "Between bars, entrants can vote to call it off. It ends with no winner once all who are still in the workshop have voted, apart from apprentices. Starting a bar clears the votes, and leaving clears your own."
