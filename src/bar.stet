@@ -203,6 +203,11 @@ pub fn Bar.parting_quench(self) -> Move? {
 
 // Returns when the server is to take this turn, or none if it's left to a person.
 pub fn Bar.server_turn_at(self) -> Moment? {
+  spec has_gone = @bowed_out.has(@players[@seat])
+  claim (result is not none)
+    == (@status == :in_play and (has_gone or apprentice.is_apprentice(@players[@seat])))
+  claim if has_gone and result is some(due) { due - @changed_at <= 2s }
+
   holder_id = try @torch_holder()
   if @bowed_out.has(holder_id) { return @changed_at + parting_pause }
   if apprentice.is_apprentice(holder_id) { @changed_at + apprentice.thinking_time } else { none }

@@ -14,7 +14,14 @@ pub type Status = bar.Status
 pub type Turn = bar.Turn
 
 // `points` and `nerve` are none until the bar is finished.
-pub data Player { name: Text, is_you: Bool, is_working: Bool, has_bowed_out: Bool, points: Int?, nerve: Int? }
+pub data Player {
+  name: Text,
+  is_you: Bool,
+  is_working: Bool,
+  has_bowed_out: Bool,
+  points: Int?,
+  nerve: Int?,
+}
 
 // `seat` is its owner's place in `players`. `wanted` is none while it's someone else's secret.
 pub data SectionView { steel: Section, seat: Size, wanted: Color? }

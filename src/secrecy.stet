@@ -375,9 +375,8 @@ fn make(edit db: State, edit tx: Tx, user: User, write: Write) -> Text? {
 
 // ## The server's turns
 
-// The move for an apprentice, or for someone who has bowed out, is the same whatever the others
-// want.
-pub fn server_turn_keeps_secrets(
+// An apprentice makes the same move whatever the others want.
+pub fn apprentice_keeps_secrets(
   edit db: State,
   edit tx: Tx,
   operator: Operator,
@@ -386,10 +385,41 @@ pub fn server_turn_keeps_secrets(
 ) -> ProofOnly<Bool> fails nothing {
   claim result
 
-  player_id = db.bars.get(key)?.torch_holder() else return proof_only(true)
+  bar = db.bars.get(key) else return proof_only(true)
+  player_id = bar.torch_holder() else return proof_only(true)
+  if bar.bowed_out.has(player_id) { return proof_only(true) }  // The next proof covers that.
+  turns_end_alike(edit db, edit tx, operator, key, player_id, swap)
+}
+
+// The quench for someone who has bowed out is the same whatever anyone wants. `viewer_id` can be
+// anyone, so their own order is swapped too.
+pub fn parting_quench_keeps_secrets(
+  edit db: State,
+  edit tx: Tx,
+  operator: Operator,
+  key: BarKey,
+  viewer_id: Text,
+  swap: Swap,
+) -> ProofOnly<Bool> fails nothing {
+  claim result
+
+  bar = db.bars.get(key) else return proof_only(true)
+  player_id = bar.torch_holder() else return proof_only(true)
+  if not bar.bowed_out.has(player_id) { return proof_only(true) }
+  turns_end_alike(edit db, edit tx, operator, key, viewer_id, swap)
+}
+
+fn turns_end_alike(
+  edit db: State,
+  edit tx: Tx,
+  operator: Operator,
+  key: BarKey,
+  viewer_id: Str,
+  swap: Swap,
+) -> ProofOnly<Bool> {
   var other_tx = copy tx
   saved = after_turn(copy db, edit tx, operator, key)
-  swap_if_secret(edit db, player_id, swap)
+  swap_if_secret(edit db, viewer_id, swap)
   other_saved = after_turn(copy db, edit other_tx, operator, key)
   proof_only(
     identical(saved?.bars, other_saved?.bars) and identical(saved?.contests, other_saved?.contests)

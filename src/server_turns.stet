@@ -22,6 +22,13 @@ pub fn start(edit router: backend.Router) {
 
 // The change counts as the player's own, so it's held to the same rules as a move that's sent.
 pub fn take_turn(edit db: State, edit tx: Tx, operator: Operator, key: BarKey) {
+  // A person is only moved for on a bar that they've bowed out of, and then just by its quench.
+  claim db.bars.differs_only_at(old db.bars, key)
+  claim if succeeds and (old db).bars.row(key) is some(was) {
+    apprentice.is_apprentice(was.players[was.seat])
+      or (was.parting_quench() is some(quench) and db.bars.row(key) == was.after(quench, tx.now))
+  }
+
   saved = db.bars.get(key) else panic("a bar that's due is there")
   player_id = saved.torch_holder() else panic("a bar that's due is in play")
   if not (db.workshops.get(key.0) is some(workshop) and workshop.members.has(player_id)) {

@@ -36,7 +36,8 @@ pub fn is_your_turn(bar: BarView) -> Bool {
 
 // Whether you still take turns of your own on this bar, and so can bow out of it.
 pub fn has_moves_to_make(bar: BarView) -> Bool {
-  bar.status == :in_play and bar.players.any(it => it.is_you and it.is_working and not it.has_bowed_out)
+  bar.status == :in_play
+    and bar.players.any(it => it.is_you and it.is_working and not it.has_bowed_out)
 }
 
 view ColdBench(workshop: Details) {

@@ -5,7 +5,8 @@ import ../../src/bar_views { BarView }
 import ../../src/bars
 import ./wording
 
-// This goes at the top of the screen, so that a thumb that's after Torch or Quench can't land on it.
+// This goes at the top of the screen, so that a thumb that's after Torch or Quench can't land on
+// it.
 pub view BowOutButton(bar: BarView) {
   <button
     class="ghost small"
