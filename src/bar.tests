@@ -1,3 +1,6 @@
+import bytes
+import codec
+
 const start = Moment.epoch()
 
 // Ann owns positions 0 and 3, Bo 1 and 4, and Cy 2 and 5.
@@ -96,6 +99,15 @@ test "the game quenches their left section and then their right, on their own tu
   expect bar_after([:skip, :quench(1), :skip, :skip]).with_bowed_out("bo").parting_quench()
     == :quench(4)
   expect bar_after(burn(1) + [:skip, :skip]).with_bowed_out("bo").parting_quench() == :quench(4)
+}
+
+test "a bar that was saved before bowing out existed has nobody bowed out" {
+  // The release before wrote this row.
+  hex = "870707380cc83130adaecba4cd56de6243616e6e42626f000002a203380c5f18"
+    + "30ad00c1153b000101c121000101c0a815a402fa1022ab0300010100000000"
+  saved = bytes.read_row<Bar>(codec.from_hex(hex) else panic("it's hex"))
+  expect saved == Bar(["ann", "bo"], start).after(:torch(0), start).after(:quench(1), start)
+  expect saved?.bowed_out.is_empty() == true
 }
 
 type Choice = Int where 0 <= it < 12
