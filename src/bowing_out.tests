@@ -66,6 +66,8 @@ test "they make no move of their own, even while the torch is with them" {
     shed = at_usual_bar()
     shed.bow_out(shed.bo)
     shed.move(shed.ann, :torch(0))
+    listed = shed.bo.send(Server.workshops.mine())
+    expect listed[0].torch_holder == "Bo" and not listed[0].is_your_turn
     expect shed.bo.send(
       Server.bars.play(shed.id, 1, 1, each(:torch(0), :quench(1), :quench(3)))
     ) fails e and e.message == "You've bowed out of this bar."
