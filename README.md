@@ -6,6 +6,8 @@ Friends gather in a *workshop* by its invitation link, and play bar after bar, w
 
 For a fresh start and a finish, the host can start a *contest* of 3, 5 or 7 bars. The most points wins it, and ties are broken by *nerve*, which is how far into its band each match was heated.
 
+A player who has to go can *bow out* of a bar. The game then quenches their remaining sections, one on each of their turns, and they score as usual.
+
 The host can only scrap a rival's bar once someone else has held the torch for 90 seconds. That rule doesn't try to catch a host with a second account, who can stall with that account and then scrap the bar.
 
 Namesakes are told apart by a number, as in "Bo" and "Bo (2)". Look-alike letters aren't caught, so a Bo with a Cyrillic "о" gets no number.
@@ -19,48 +21,51 @@ It needs Node 22.15 or later, and no settings. Until you set up mail, the code f
 Start reading at share/steel.stet for the heat, src/bar.stet for the turns, src/contest.stet for contests, src/state.stet for what's saved, src/consistency.stet for how the rows agree, src/labels.stet for what people are called, and src/access.stet for who may see what. The page is in site/src/.
 
 ## What's proved
-Of every mutation, and every apprentice's move:
-- Heat never decreases, a quenched section never changes, and only its owner quenches a section.
-- A bar only changes by one move from the player who has the torch, by a skip after 90 seconds, or by the host's scrapping it. Once it has ended it doesn't change, and it's only deleted with its workshop.
+Of every mutation, and every turn that the server takes for an apprentice or for someone who has bowed out:
+- Heat never decreases, a quenched section never changes, and only its owner quenches a section. A quench for someone who has bowed out counts as theirs.
+- A bar only changes by one move from the player who has the torch, by a skip after 90 seconds, by a player's bowing out, or by the host's scrapping it. Once it has ended it doesn't change, and it's only deleted with its workshop.
 - A bar with a person other than the host on it is never scrapped unless someone other than the host has held the torch for 90 seconds.
-- Only the host starts a bar, which starts bare, on its first turn, and only when the one before it has ended. It has one seat for each member, and so two sections.
+- Nobody bows out anyone but themselves, or takes it back, and it changes nothing else on the bar. From then on, their turn there is never skipped, and its only move is to quench their leftmost section that's neither quenched nor gray.
+- Only the host starts a bar, which starts bare, with nobody bowed out, on its first turn, and only when the one before it has ended. It has one seat for each member, and so two sections.
 - Whoever went first on one bar goes last on the next. If they've left, the first turn goes to whoever was next in line.
 - Every seat is dealt an order of wanted colors, which belongs to its player and never changes.
 - A player stays in the workshop while their bar is in play, and only the latest bar can be in play.
 - Replaying a bar's history, as the page does to draw it, gives the steel that's saved.
 - Apart from the host, nobody changes a workshop except by joining, leaving or taking it over themselves. Not even the host can put another person in it, or delete it while another is there. Nobody is in it twice, and its bars go when it does.
-- The host changes only by handing over, by leaving, or by a takeover. That's by a member who was dealt into the latest bar, once it has gone 7 days without a change, and it moves nothing but the host's job.
+- The host changes only by handing over, by leaving, or by a takeover. That's by a member who was dealt into the latest bar, once it has gone 7 days without its start, a move, a skip or a scrap, and it moves nothing but the host's job.
 - Nobody opens or joins a workshop once they're in 100, and no workshop gets more than 2,000 bars.
 
-Of contests, at every mutation and every apprentice's move:
+Of contests, at every mutation and every turn that the server takes:
 - Only the host starts one, of 3, 5 or 7 bars, together with its first bar, while no other is open and the workshop has room. Its entrants are the members then, and neither they nor its length ever change.
 - It counts each bar that finishes while it's open, once, and no other. It's decided just when it has them all.
 - It's called off only between bars, when every voter has voted or a scrap has left it without room. It never stays open once either is so.
 - Nobody casts or takes back another's vote, and only a voter votes, between bars. No vote outlasts the start of a bar, or its voter's going.
-- While it's open, an entrant is only removed if their last turn on the latest bar was skipped, or they held the torch when it was scrapped.
+- While it's open, an entrant is only removed if their last turn on the latest bar was skipped, they held the torch when it was scrapped, or they bowed out of it.
 - Once it has ended it never changes, and it's only deleted with its workshop. Nor do its bars or their orders change, and its scores and winners come from those alone.
 
 Of the game's own functions:
 - A torch adds three heat, and one on each side, except to quenched steel. Every move that the rules allow passes the check on moves, and no other does.
 - A move adds just itself to the history, and starts the 90 seconds again. The torch goes to the very next player who can still change a color, and no round is jumped. A bar finishes just when there's nobody left to take a turn in its ten rounds.
+- A person's turn is due to the server just when they've bowed out of that bar, and then within two seconds of its start. That the server takes it on time is only tested.
 - Turns go round in the order that the members joined, and joining and leaving keep the others in that order.
 - Each heat has the color of its posted band, and a player scores one point for each of their own two sections that's in the band wanted there. Each of those earns its heat above the bottom of that band as nerve, and a miss earns none.
 - No two people in a workshop get labels that read the same, and nobody's reads as "You". What counts as the same, and finding everyone who needs a label, are only tested.
 
 Of the replies:
-- Within the limits on an account's pace, the start of a bar or a contest, a move, a scrap, a vote or a takeover is accepted just when it passes its checks, and the move that's played is the one that was sent.
+- Within the limits on an account's pace, the start of a bar or a contest, a move, bowing out, a scrap, a vote or a takeover is accepted just when it passes its checks, and the move that's played is the one that was sent.
+- Bowing out is open to each person on a bar in play who has a section that's neither quenched nor gray, once, and changes no other bar. Someone who has bowed out has every torch and quench that they send there refused.
 - A reply says that you can scrap a bar now, or take over from the host, just when the rules let you. The page's countdown to a scrap is only tested.
 - Someone who is removed is out, and if they're a person, the workshop gets a newly drawn code. An apprentice is never handed the host's job.
 - The host, and only the host, can have the code changed at any time. The workshop gets a newly drawn one, and nothing else about any workshop or bar changes.
 - A workshop's details, bars, contests and standings are sent to its members and nobody else, and your list has just your own workshops. Joining takes that workshop's code.
-- A member is sent the saved bar, with each wanted color that they may see on its own section.
+- A member is sent the saved bar, with each wanted color that they may see on its own section, and with who has bowed out.
 - The standings list everyone who has finished a bar once, with the totals from just their own seats on finished bars. The highest comes first, and equal points share a place. Each has the number of contests that they've won.
 - A contest's table lists each entrant once and nobody else, with the points and nerve from just their own seats on its finished bars. It goes by points and then nerve, and those equal on both share a place.
 - Its winners are just the entrants whom no other entrant has beaten, if it's decided and they have a point. A workshop's list of contests leaves none out.
 
 Of secrets:
 - Until a bar is finished, someone else's order makes no difference to what any of the game's queries or mutations sends you, even as a refusal. Nor does it change the workshops, bars, contests or names that your mutation saves. That holds for rivals and the host too.
-- An apprentice makes the same move whatever the other players want.
+- An apprentice makes the same move whatever the other players want. The quench for someone who has bowed out is the same whatever anyone wants, themselves included.
 - Only two functions can open an order, and each opens only your own, or those of a finished bar. No other code can seal a guess, and none outside src/state.stet can get hold of a sealed order to compare with another.
 
 ### Where the proofs stop
@@ -71,19 +76,20 @@ Of secrets:
 
 ## What's checked as it runs
 - That only staff can set someone else's name, at every change. This isn't proved.
+- That the server only takes a person's turn on a bar that they've bowed out of, at each turn that it takes. It's proved that the turn is then just their quench, and changes no other bar.
 - That the rows which a new release finds agree with one another, as src/consistency.stet and src/contest_consistency.stet say. If they don't, it won't start, and its log names the rule.
 
 ## What's only tested
 - Everything that the page shows, and looking up people's names.
 - That a name only gets a number when it needs one, and that every screen of a workshop uses the same labels.
 - That no name makes a screen scroll sideways, at three widths in Chromium, or reverses the text around it.
-- That on a phone the picked section stays clear of the pinned buttons, and that a contest doesn't push the bar down during play.
+- That on a phone the picked section stays clear of the pinned buttons, that Bow out is far from them, and that a contest doesn't push the bar down during play.
 - What a reply says of who has voted, of which contest a bar counted in, and of each contest in the list.
 - That no other route reveals an order, or lets a stranger into a workshop. For orders, this is tested for rivals, the host, onlookers, admins and visitors, and for whether an order is the same as on the bar before.
 - That each seat's order is drawn by itself, with one light color and one dark.
 - That joining, leaving, removing and handing over are accepted when they should be, that a drawn code differs from the last, and that a code can be typed loosely.
 - That a person can start only 1,000 bars in a day, contests' first bars included, and make only 50 calls a second.
-- That an apprentice takes its turn, and how well it plays.
+- That the server takes each turn that comes due, and how well an apprentice plays.
 - Races, lost replies, crashes and restarts.
 
 ## Stet's parts
