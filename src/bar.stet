@@ -217,7 +217,7 @@ pub fn Bar.server_turn_at(self) -> Moment? {
 // to change the time at which its row is due.
 const parting_pause = 100ms
 
-// Returns the bar after a move that `refusal` has allowed.
+// Returns the bar after a move that `refusal` has allowed, or that `parting_quench` has given.
 pub fn Bar.after(self, move: Move, now: Moment) -> Bar {
   require @status == :in_play
   claim result.players == @players and result.sections == steel.after_move(@sections, move)
