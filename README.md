@@ -21,58 +21,63 @@ It needs Node 22.15 or later, and no settings. Until you set up mail, the code f
 Start reading at share/steel.stet for the heat, src/bar.stet for the turns, src/contest.stet for contests, src/state.stet for what's saved, src/consistency.stet for how the rows agree, src/labels.stet for what people are called, and src/access.stet for who may see what. The page is in site/src/.
 
 ## What's proved
-Of every mutation, and every turn that the server takes for an apprentice or for someone who has bowed out:
+An *order* is the pair of colors that a player secretly wants. "Where the proofs stop", below, has the gaps that several rules share.
+
+Of bars and workshops, whatever anyone sends and whatever turn the server takes:
 - Heat never decreases, a quenched section never changes, and only its owner quenches a section. A quench for someone who has bowed out counts as theirs.
-- A bar only changes by one move from the player who has the torch, by a skip after 90 seconds, by a player's bowing out, or by the host's scrapping it. Once it has ended it doesn't change, and it's only deleted with its workshop.
-- A bar with a person other than the host on it is never scrapped unless someone other than the host has held the torch for 90 seconds.
-- Nobody bows out anyone but themselves, or takes it back, and it changes nothing else on the bar. From then on, their turn there is never skipped, and its only move is to quench their leftmost section that's neither quenched nor gray.
-- Only the host starts a bar, which starts bare, with nobody bowed out, on its first turn, and only when the one before it has ended. It has one seat for each member, and so two sections.
+- A bar changes in just four ways: the player with the torch makes one move, their turn is skipped after 90 seconds, a player bows out, or the host scraps it. Once it has ended it doesn't change, and it's only deleted with its workshop.
+- If the host has a human rival on a bar, it's only scrapped once someone other than the host has held the torch for 90 seconds. The host here is whoever has the job at the moment of the scrap.
+- Nobody bows out anyone but themselves, or takes it back, and bowing out changes nothing else on the bar. From then on their turn there is never skipped, and their only move is to quench their leftmost section that's neither quenched nor gray.
+- Only the host starts a bar, and only when the one before it has ended. It starts bare, on its first turn, with nobody bowed out. Each member gets one seat, and so two sections.
 - Whoever went first on one bar goes last on the next. If they've left, the first turn goes to whoever was next in line.
-- Every seat is dealt an order of wanted colors, which belongs to its player and never changes.
+- Every seat is dealt an order, which belongs to its player and never changes.
 - A player stays in the workshop while their bar is in play, and only the latest bar can be in play.
-- Replaying a bar's history, as the page does to draw it, gives the steel that's saved.
-- Apart from the host, nobody changes a workshop except by joining, leaving or taking it over themselves. Not even the host can put another person in it, or delete it while another is there. Nobody is in it twice, and its bars go when it does.
-- The host changes only by handing over, by leaving, or by a takeover. That's by a member who was dealt into the latest bar, once it has gone 7 days without its start, a move, a skip or a scrap, and it moves nothing but the host's job.
+- Replaying a bar's moves, as the page does to draw it, gives the steel that's saved.
+- Apart from the host, nobody changes a workshop except by joining, leaving or taking it over themselves. Not even the host can put another person in it, or delete it while another person is there. Nobody is in it twice, and its bars go when it does.
+- The host changes only by handing over, by leaving, or by a takeover. Only a member who was dealt into the latest bar takes over, and only once it has gone 7 days without its start, a move or a skip. A takeover moves nothing but the host's job. That a scrap also starts the 7 days again is only tested.
 - Nobody opens or joins a workshop once they're in 100, and no workshop gets more than 2,000 bars.
 
-Of contests, at every mutation and every turn that the server takes:
-- Only the host starts one, of 3, 5 or 7 bars, together with its first bar, while no other is open and the workshop has room. Its entrants are the members then, and neither they nor its length ever change.
+Of contests, in the same way:
+- Only the host starts one, of 3, 5 or 7 bars, together with its first bar. No other can be open, and the workshop must have room for its bars.
+- Its entrants and its length never change. That the entrants are just the members at its start is only tested.
 - It counts each bar that finishes while it's open, once, and no other. It's decided just when it has them all.
-- It's called off only between bars, when every voter has voted or a scrap has left it without room. It never stays open once either is so.
-- Nobody casts or takes back another's vote, and only a voter votes, between bars. No vote outlasts the start of a bar, or its voter's going.
-- While it's open, an entrant is only removed if their last turn on the latest bar was skipped, they held the torch when it was scrapped, or they bowed out of it.
-- Once it has ended it never changes, and it's only deleted with its workshop. Nor do its bars or their orders change, and its scores and winners come from those alone.
+- It's called off only between bars, when every voter has voted or a scrap has left it without room. It never stays open once either is so. The voters are the entrants who are people and are still members.
+- Nobody casts or takes back another's vote, and only a voter votes, between bars. Starting a bar clears the votes, and a voter who goes loses theirs.
+- While it's open, an entrant is only removed if they walked away from the latest bar: their last turn was skipped, they bowed out, or it was scrapped on their turn. That a scrap keeps the record of whose turn it was is only tested.
+- Once it has ended it never changes, and it's only deleted with its workshop. Its scores and winners come only from its bars and their orders, so they don't change either.
 
-Of the game's own functions:
-- A torch adds three heat, and one on each side, except to quenched steel. Every move that the rules allow passes the check on moves, and no other does.
-- A move adds just itself to the history, and starts the 90 seconds again. The torch goes to the very next player who can still change a color, and no round is jumped. A bar finishes just when there's nobody left to take a turn in its ten rounds.
-- A person's turn is due to the server just when they've bowed out of that bar, and then within two seconds of its start. That the server takes it on time is only tested.
+Of moves, scores and names:
+- A torch adds three heat, and one on each side, except to quenched steel.
+- The player with the torch may torch any section, or quench one of their own that isn't quenched yet. After 90 seconds, anyone else may skip them. No other move is allowed, and none of these is if that player has bowed out.
+- Each move is logged once, and starts the 90 seconds again. The torch then goes to the very next player with a section that's neither quenched nor gray. A bar finishes just when nobody has a turn left in its ten rounds.
+- The server is only due to take a person's turn if they've bowed out of that bar, and then it always is, within two seconds. That it does so on time is only tested.
 - Turns go round in the order that the members joined, and joining and leaving keep the others in that order.
-- Each heat has the color of its posted band, and a player scores one point for each of their own two sections that's in the band wanted there. Each of those earns its heat above the bottom of that band as nerve, and a miss earns none.
-- No two people in a workshop get labels that read the same, and nobody's reads as "You". What counts as the same, and finding everyone who needs a label, are only tested.
+- Each heat has the color of its posted band. A player scores one point for each of their two sections that has the color wanted there. Each match earns its heat above the bottom of its band as nerve, and a miss earns none.
+- Everyone who is given a label in a workshop, such as "Bo (2)", gets a different one, and nobody's is "You". Finding everyone who needs one, and ignoring case, spaces and invisible characters, are only tested. Some invisible characters are missed, so two labels can still look the same (see REVIEWS.md).
 
-Of the replies:
-- Within the limits on an account's pace, the start of a bar or a contest, a move, bowing out, a scrap, a vote or a takeover is accepted just when it passes its checks, and the move that's played is the one that was sent.
-- Bowing out is open to each person on a bar in play who has a section that's neither quenched nor gray, once, and changes no other bar. Someone who has bowed out has every torch and quench that they send there refused.
-- A reply says that you can scrap a bar now, or take over from the host, just when the rules let you. The page's countdown to a scrap is only tested.
-- Someone who is removed is out, and if they're a person, the workshop gets a newly drawn code. An apprentice is never handed the host's job.
-- The host, and only the host, can have the code changed at any time. The workshop gets a newly drawn one, and nothing else about any workshop or bar changes.
-- A workshop's details, bars, contests and standings are sent to its members and nobody else, and your list has just your own workshops. Joining takes that workshop's code.
-- A member is sent the saved bar, with each wanted color that they may see on its own section, and with who has bowed out.
-- The standings list everyone who has finished a bar once, with the totals from just their own seats on finished bars. The highest comes first, and equal points share a place. Each has the number of contests that they've won.
+Of the server's answers:
+- It accepts a move, bowing out, a scrap, a vote, a takeover, or the start of a bar or a contest, just when the rules allow it, unless the account is over its limit on calls or starts. The move that's played is the one that was sent.
+- Each person on a bar in play who has a section that's neither quenched nor gray can bow out of it, once. That changes no other bar, and every torch and quench that they then send there is refused.
+- It says that you can scrap a bar now, or take over from the host, just when the rules let you. The page's countdown to a scrap is only tested.
+- Someone who is removed is out. An apprentice is never handed the host's job.
+- The invitation code is replaced when a person is removed, and whenever the host asks. Nobody else can ask, and asking changes nothing else about any workshop or bar. That the new code differs from the old one is only tested.
+- Only its members can fetch a workshop's details, bars, contests and standings, and your list has just your own workshops. Joining takes that workshop's code. Anyone who has the code can also see the workshop's name, host and members without joining.
+- A member is sent the bar as it's saved, with who has bowed out, and with each wanted color that they may see on the right section.
+- The standings list everyone who has finished a bar, once each, with the totals from just their own seats on finished bars, and the number of contests that they've won. The highest comes first, and equal points share a place.
 - A contest's table lists each entrant once and nobody else, with the points and nerve from just their own seats on its finished bars. It goes by points and then nerve, and those equal on both share a place.
-- Its winners are just the entrants whom no other entrant has beaten, if it's decided and they have a point. A workshop's list of contests leaves none out.
+- Once a contest is decided, its winners are just the entrants in first place, if they have a point. A workshop's list of contests leaves none out.
 
 Of secrets:
-- Until a bar is finished, someone else's order makes no difference to what any of the game's queries or mutations sends you, even as a refusal. Nor does it change the workshops, bars, contests or names that your mutation saves. That holds for rivals and the host too.
+- Until a bar is finished, someone else's order makes no difference to anything that the game sends you, even a refusal. Nor does it affect what your own actions do to any workshop, bar, contest or name. That holds for rivals and the host too.
 - An apprentice makes the same move whatever the other players want. The quench for someone who has bowed out is the same whatever anyone wants, themselves included.
-- Only two functions can open an order, and each opens only your own, or those of a finished bar. No other code can seal a guess, and none outside src/state.stet can get hold of a sealed order to compare with another.
+- Orders are saved sealed. Only two functions can open one, and they open only your own or those of a finished bar. Nor can code outside src/state.stet work one out by comparing it with a sealed guess.
 
 ### Where the proofs stop
 - They take Stet's store and sign-in on trust, and say nothing of a call that panics.
-- That the rows agree with one another is proved of an empty server, and of every change from there. Rows that another release saved are checked at the start, as below.
-- They end at the server's reply. Of the page's code, only what's in share/ is proved.
-- The proofs of secrecy cover the routes that src/secrecy.stet names, so add any new one there. A test fails until a new route is listed as proved, though it takes that list on trust. The proofs leave out the account routes, and how long a reply takes. What people and apprentices give away by their moves is part of the game.
+- They share a few things with the code, so a mistake in one would go unnoticed by them. Those are the numbers in share/limits.stet, telling an apprentice from a person, and counting a person's workshops, which are only tested.
+- They start from an empty server, and cover every change from there. Data that another release saved is checked at the start, as below.
+- They end at the server's answer. Of the page's code, only what's in share/ is proved.
+- The proofs of secrecy cover the routes that src/secrecy.stet names, so add any new one there. A test fails until a new route is listed as proved, though it takes that list on trust. The proofs leave out the account routes, and how long an answer takes. What people and apprentices give away by their moves is part of the game.
 
 ## What's checked as it runs
 - That only staff can set someone else's name, at every change. This isn't proved.
@@ -87,7 +92,7 @@ Of secrets:
 - What a reply says of who has voted, of which contest a bar counted in, and of each contest in the list.
 - That no other route reveals an order, or lets a stranger into a workshop. For orders, this is tested for rivals, the host, onlookers, admins and visitors, and for whether an order is the same as on the bar before.
 - That each seat's order is drawn by itself, with one light color and one dark.
-- That joining, leaving, removing and handing over are accepted when they should be, that a drawn code differs from the last, and that a code can be typed loosely.
+- That joining, leaving, removing and handing over are accepted when they should be, and that a code can be typed loosely.
 - That a person can start only 1,000 bars in a day, contests' first bars included, and make only 50 calls a second.
 - That the server takes each turn that comes due, and how well an apprentice plays.
 - Races, lost replies, crashes and restarts.
