@@ -1,10 +1,12 @@
 // What the title of a workshop's tab says while its player looks at another.
 import test_tabs { BrowserTab }
-import server/scenarios { TestClient, becomes_true, wait }
+import server/scenarios { TestClient, becomes_true, kill, start, wait }
+import ./departures
 import ./friends { Friends }
 import ./main { play }
 import ./membership
 import ./ways { Way, at_usual_bar, start_next_bar }
+import ./workshops
 
 with scenarios, test_tabs
 
@@ -48,6 +50,68 @@ test "a tab that has been hidden for minutes hears of a new bar, and an onlooker
     for move in Way.z.moves() {
       shed.take_turns([move])
       expect not soon_says(cys, calling) and cys.title() == plain
+    }
+  })
+}
+
+// Each way that Bo's turn can come or go, and each thing that could keep the news from his tab.
+type Event = move | skip | bow_out | scrap | removal | glance | outage | restart
+
+fn make_happen(event: Event, shed: Friends, bos: BrowserTab) {
+  if shed.seen_by(shed.ann).status != :in_play { return start_next_bar(shed) }
+  match event {
+    :move => shed.take_turns([:torch(0)])
+    :skip => {
+      wait(90s)
+      shed.move(if is_bos_turn(shed) { shed.ann } else { shed.bo }, :skip)
+    }
+    :bow_out => {
+      shed.bow_out(shed.bo)
+      while shed.seen_by(shed.ann).status == :in_play {
+        shed.move(shed.ann, :torch(0))
+        wait(1s)
+      }
+    }
+    :scrap => shed.abandon(shed.ann)
+    :removal => {
+      shed.abandon(shed.ann)
+      shed.ann.send(Server.departures.remove(shed.id, shed.id_of("Bo")))
+    }
+    :glance => {
+      bos.show()
+      shed.take_turns([:torch(0)])
+      bos.hide()
+    }
+    :outage => {
+      bos.set_network(:offline, optional: true)
+      shed.take_turns([:torch(0)])
+      wait(1m)
+      bos.set_network(:ok)
+    }
+    :restart => {
+      kill()
+      wait(1m)
+      start([])
+      shed.take_turns([:torch(0)])
+    }
+  }
+}
+
+fn is_bos_turn(shed: Friends) -> Bool {
+  bar = shed.seen_by(shed.ann)
+  bar.status == :in_play and bar.players[bar.seat].name == "Bo"
+}
+
+test "10 seconds after anything happens, a hidden tab's title is right" (events: [Event; 6]) {
+  set_time_limit(2m)
+  play(() => {
+    shed = at_usual_bar()
+    bos = hidden_tab(shed, shed.bo)
+    for event in events {
+      make_happen(event, shed, bos)
+      wait(10s)
+      expect bos.title().starts_with("Your turn") == is_bos_turn(shed)
+      if shed.ann.send(Server.workshops.details(shed.id)).toolmakers.size == 1 { return }
     }
   })
 }
