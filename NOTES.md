@@ -1,11 +1,7 @@
 # Notes
 
 ## Open questions
-- When are the sections of someone who bows out quenched? The ticket doesn't say, and in each of its
-  cases they have the torch and one section left. Quenching both at once would break "nobody moves out
-  of turn, and a turn is one move", and let a player bank two matches before anyone could answer. So
-  it's one on each of their turns. Until then a section can still be heated, and it stays unquenched
-  if it turns gray or the bar ends first.
+None.
 
 ## Rules that always hold
 ### The steel
@@ -30,7 +26,8 @@
 - Nobody can bow out anyone but themselves, not even the host. It can't be taken back.
 - Bowing out of one bar never makes a move for you on another.
 - Someone who has bowed out makes no more moves of their own on that bar. On each of their turns the
-  game quenches, as their move, the leftmost of their sections that's neither quenched nor gray.
+  game quenches, as their move, the leftmost of their sections that's neither quenched nor gray. It's
+  one a turn even if that costs them a match, since the other can still be heated.
 
 ### Contests
 - Only the host starts a contest, of 3, 5 or 7 bars, and only together with its first bar. It needs
