@@ -8,6 +8,8 @@ For a fresh start and a finish, the host can start a *contest* of 3, 5 or 7 bars
 
 A player who has to go can *bow out* of a bar. The game then quenches their remaining sections, one on each of their turns, and they score as usual.
 
+A workshop's tab says "Your turn" in its title. In a hidden tab that comes and goes within 10 seconds of the turn, so long as the browser keeps the page running. Browsers may slow a hidden page to once a minute, or stop it, as phones usually do, and then the title is late or waits until you come back.
+
 The host can only scrap a rival's bar once someone else has held the torch for 90 seconds. That rule doesn't try to catch a host with a second account, who can stall with that account and then scrap the bar.
 
 Namesakes are told apart by a number, as in "Bo" and "Bo (2)". Look-alike letters aren't caught, so a Bo with a Cyrillic "о" gets no number.
@@ -86,6 +88,7 @@ Of secrets:
 
 ## What's only tested
 - Everything that the page shows, and looking up people's names.
+- That a hidden tab's title follows the turn within 10 seconds, in a simulated browser that never slows a page.
 - That a name only gets a number when it needs one, and that every screen of a workshop uses the same labels.
 - That no name makes a screen scroll sideways, at three widths in Chromium, or reverses the text around it.
 - That on a phone the picked section stays clear of the pinned buttons, that Bow out is far from them, and that a contest doesn't push the bar down during play.

@@ -1,6 +1,7 @@
 // A workshop's screen.
 import icons { Icon }
-import ../../src/bar_views
+import tab
+import ../../src/bar_views { BarView }
 import ../../src/contest_views
 import ../../src/standings
 import ../../src/workshops
@@ -21,7 +22,19 @@ view WorkshopScreen(id: Text) at "/workshops/{id}" in Shell {
   live contest = await Server.contest_views.current(id)
   live standings = await Server.standings.list(id)
   live open_contest = if @contest?.status == :open { copy @contest } else { none }
-  live is_your_turn = @latest is some(bar) and bench.is_your_turn(bar)
+  live is_your_turn = is_your_turn_on(@latest)
+
+  // A hidden tab doesn't follow changes, so it asks whose turn it is. Chrome slows a loop of bare
+  // timers to once a minute, but not one that waits for a reply between them.
+  task watch_for_turn {
+    run while not tab.visible and not Server.session_ended
+
+    loop {
+      await sleep(3s)
+      fresh = await Server.bar_views.latest(id) catch _ { none }
+      if is_your_turn_on(fresh) != @is_your_turn { Server.refresh() }
+    }
+  }
 
   <title>"{if @is_your_turn { "Your turn · " } else { "" }}{@workshop.name}"</title>
   <main class="flow">
@@ -59,3 +72,5 @@ view WorkshopScreen(id: Text) at "/workshops/{id}" in Shell {
     if @latest is some(bar) { <PastBars latest={bar}/> }
   </main>
 }
+
+fn is_your_turn_on(latest: BarView?) -> Bool { latest is some(bar) and bench.is_your_turn(bar) }
