@@ -12,18 +12,18 @@ with scenarios, test_tabs
 const long_name = "W".repeat(100)
 
 // Returns the six in the order that they joined.
-fn fill(shed: Friends) -> List<TestClient> {
+pub fn fill(shed: Friends) -> List<TestClient> {
   newcomers = [shed.welcome_as("bo2", "Bo"), shed.welcome_as("di", long_name), shed.welcome("Ed")]
   [copy shed.ann, copy shed.bo, copy shed.cy] + newcomers
 }
 
-fn anns_phone(shed: Friends, width: Int = 390, height: Int = 800) -> BrowserTab {
+pub fn anns_phone(shed: Friends, width: Int = 390, height: Int = 800) -> BrowserTab {
   tab = shed.ann.open_tab(shed.address())
   tab.resize(width, height)
   tab
 }
 
-fn is_in_full_view(tab: BrowserTab, number: Int) -> Bool {
+pub fn is_in_full_view(tab: BrowserTab, number: Int) -> Bool {
   section = tab.bounding_box(css(".section:nth-of-type({number})"))
   (header, controls) =
     (tab.bounding_box(css(".shell > header")), tab.bounding_box(css(".controls")))
