@@ -1,6 +1,7 @@
 // What has to fit across a phone, from 320 pixels wide.
 import test_tabs { BoundingBox, BrowserTab, css }
-import server/scenarios { TestClient }
+import server/scenarios { TestClient, anonymous }
+import ./account { signed_in }
 import ./bars
 import ./friends { Friends, gather }
 import ./main { play }
@@ -77,6 +78,46 @@ test "a purple target is under the purple label, in play, once it's finished and
       expect tab.is_visible("Nobody matched a color")
       check_bands(tab, width)
       check_frame(tab)
+    }
+  })
+}
+
+// Every tenth width of a phone that's upright, and then some on their sides.
+const widths: List<Int> = List.filled_by(19, i => 320 + 10 * i) + [568, 667, 844, 956]
+
+test "at any width of phone, the bands and the buttons fit the bench" {
+  set_time_limit(3m)
+  play(() => {
+    shed = gather()
+    people = reach_last_turn(shed)
+    tab = people[5].open_tab(shed.address())
+    tab.click(css(".section:nth-of-type(12)"))
+    for width in widths {
+      tab.resize(width, 700)
+      check_bands(tab, width)
+      check_frame(tab)
+      expect not tab.overflows_horizontally(css(".bench, .controls, .controls button"))
+    }
+  })
+}
+
+// odd_names.tests and phone.tests do the same for the screens that show a workshop or a contest.
+test "no other screen scrolls sideways" {
+  set_time_limit(3m)
+  play(() => {
+    for (person, screens) in [
+      (anonymous(), ["/", "/rules", "/forgot-password", "/reset"]),
+      (signed_in("admin"), ["/", "/rules", "/account", "/nowhere"]),
+    ] {
+      for screen in screens {
+        tab = person.open_tab(screen)
+        for width in [320, 360, 390] {
+          tab.resize(width, 700)
+          expect not tab.overflows_horizontally(css("html, .posted, .posted li"))
+        }
+
+        tab.close()
+      }
     }
   })
 }

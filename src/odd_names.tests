@@ -87,7 +87,7 @@ test "no name makes any screen scroll sideways, or pushes a button or a score of
   // The last is all one letter to a browser, which has nowhere to break it.
   name = each("W".repeat(100), "Wanda Wu! ".repeat(10), "\u{915}" + "\u{93e}".repeat(99))
   play(() => tour(name, tab => {
-    for width in [390, 700, 1280] {
+    for width in [320, 390, 700, 1280] {
       tab.resize(width, 800)
       expect not tab.overflows_horizontally(css("html, dialog"))
       expect tab.bounding_boxes(css("button, td")).all(it => 0.0 <= it.x <= F64(width) - it.width)

@@ -111,7 +111,7 @@ test "during play, a contest leaves the bar where it would be without one" {
 fn check_screen(tab: BrowserTab, names: Str) {
   wait(1s)
   expect tab.has_text(css(names), "Bo (2)") and tab.has_text(css(names), long_name)
-  for width in [1280, 700, 390] {
+  for width in [1280, 700, 390, 320] {
     tab.resize(width, 800)
     expect not tab.overflows_horizontally(css("html"))
     boxes = tab.bounding_boxes(css("button, .button, td, .badge, .verdict h2"))
