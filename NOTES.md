@@ -44,6 +44,9 @@ None.
 - While it's open, the host may remove an entrant only if they walked away from the latest bar: their
   last turn on it was skipped, they held the torch when it was scrapped, or they bowed out of it.
 
+### On a phone
+- From 320 pixels wide, each band's label is over its own heats, and no screen scrolls sideways.
+
 ### Who may see and do what
 - A **visitor** may read the rules, create an account and sign in.
 - **Anyone signed in** may open a workshop, and is then its host. They may join one if they have its
@@ -76,7 +79,8 @@ None.
 - A scrapped bar scores nothing, and its wanted colors are never shown to the others.
 - An apprentice is played by the server, by the same rules, and knows only its own wanted colors.
 - Standings go by points, and equal points share a place. They also give each player's contests won.
-- On a phone, the section that you pick is kept in full view, clear of the pinned buttons.
+- On a phone, the section that you pick is kept in full view, clear of the pinned buttons. The bands'
+  labels stay at the top of the screen as the bar scrolls, unless it's under 480 pixels high.
 
 ### Bowing out of a bar
 - It's offered to each person on the bar in play who has a section that's neither quenched nor gray,

@@ -16,6 +16,10 @@ td.wrap { max-width: 8rem } /* It still gets a share of any room that's left. */
 /* The standings have six columns to fit on a phone, or beside the moves. */
 .standings :is(th, td) { padding-inline: 0.3125rem }
 .standings th, .standings th * { white-space: normal }
+@media (max-width: 24rem) {
+  .standings :is(th, td) { padding-inline: 0.1875rem }
+  .standings td.wrap { max-width: 4rem }
+}
 
 .account { display: flex; align-items: center; gap: 0.5rem; color: inherit; text-decoration: none }
 .account .wide-only { max-width: 12rem; overflow: hidden; text-overflow: ellipsis; white-space: nowrap }
@@ -54,6 +58,19 @@ fieldset[name=code] { display: contents }
 .bench:focus { outline: none }
 .bench h2 { font: 700 1.75rem/1.2 var(--font-heading) }
 .bench.your-turn { border-color: var(--primary); box-shadow: 0 0 2.5rem -1rem var(--primary) }
+
+/* The bands are pinned just below the site's header. */
+@media (max-width: 60rem) {
+  :root { --header-height: 3.25rem }
+  .shell > header { height: var(--header-height) }
+}
+
+/* On the narrowest phones the site's title takes two lines, and the bar needs the bench's margins. */
+@media (max-width: 24rem) {
+  .shell > header, .shell > header .row { column-gap: 0.125rem }
+  .brand { line-height: 1.1 }
+  .bench { padding-inline: 0.5rem }
+}
 
 /* A grid of cards, each of which is one big link. */
 .tiles { display: grid; grid-template-columns: repeat(auto-fill, minmax(min(var(--tile-width, 19rem), 100%), 1fr)); gap: 1rem; padding: 0; list-style: none }

@@ -113,11 +113,21 @@ test "no other screen scrolls sideways" {
         tab = person.open_tab(screen)
         for width in [320, 360, 390] {
           tab.resize(width, 700)
-          expect not tab.overflows_horizontally(css("html, .posted, .posted li"))
+          expect not tab.overflows_horizontally(css("html"))
         }
 
         tab.close()
       }
     }
+  })
+}
+
+test "the bands on the rules page are clear of one another" {
+  play(() => {
+    tab = anonymous().open_tab("/rules")
+    tab.resize(each(320, 360), 700)
+    expect not tab.overflows_horizontally(css(".posted, .posted li"))
+    names = tab.bounding_boxes(css(".posted b"))
+    for i in 1..6 { expect names[i].x - right(names[i - 1]) >= 6.0 }
   })
 }

@@ -25,9 +25,10 @@ pub fn anns_phone(shed: Friends, width: Int = 390, height: Int = 800) -> Browser
 
 pub fn is_in_full_view(tab: BrowserTab, number: Int) -> Bool {
   section = tab.bounding_box(css(".section:nth-of-type({number})"))
-  (header, controls) =
-    (tab.bounding_box(css(".shell > header")), tab.bounding_box(css(".controls")))
-  section.y >= max(0.0, header.y + header.height) and section.y + section.height <= controls.y + 0.5
+  above = tab.bounding_boxes(css(".shell > header, .bands"))
+  section.y >= 0.0
+    and above.all(it => section.y >= it.y + it.height - 0.5)
+    and section.y + section.height <= tab.bounding_box(css(".controls")).y + 0.5
 }
 
 test "whichever section is picked stays in full view, clear of the pinned buttons" {

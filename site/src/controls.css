@@ -25,5 +25,10 @@
 @media (max-width: 60rem) {
   .controls { position: sticky; bottom: 0; z-index: 2; padding-block: 0.625rem; font-size: 0.875rem }
   .controls .row { flex: 1 1 100%; flex-wrap: nowrap }
-  .controls button { flex: 1; padding-inline: 0.375rem; font-size: 0.875rem }
+  .controls button { flex: 1; min-width: 0; padding-inline: 0.375rem; font-size: 0.875rem; line-height: 1.15; white-space: normal }
+}
+
+@media (max-width: 22rem) {
+  .controls button { font-size: 0.8125rem }
+  .controls button :global(svg) { display: none }
 }

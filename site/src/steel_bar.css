@@ -60,7 +60,7 @@
 /* On a narrow screen it stands on end, so that twelve sections still fit. */
 @media (max-width: 60rem) {
   .steel-bar { flex-direction: column; --rise: row }
-  .section, .bands { flex: none; grid-template: "tag steel gauge" auto / 4.75rem 3.75rem 1fr; gap: 0.5rem; padding: 0 0.375rem 0 0 }
+  .section, .bands { flex: none; grid-template: "tag steel gauge" auto / 4.75rem 3.75rem minmax(0, 1fr); gap: 0.5rem; padding: 0 0.375rem 0 0 }
 
   /* A picked section is scrolled clear of the page's header, and of the pinned buttons at their tallest. */
   .section { scroll-margin-block: 4rem 13rem }
@@ -68,12 +68,25 @@
   .steel { height: 3.375rem }
   .section .gauge { width: 100%; height: 1.375rem; align-self: center }
   .band i { margin: 1px }
-  .bands { font-size: 0.625rem; line-height: 1.3; letter-spacing: -0.03em }
+  .bands { font-size: min(0.75rem, 3.125vw); line-height: 1.3 }
   .bands .band { flex-direction: column; gap: 0; margin: 0; padding: 0 0 0.125rem; border: 0; border-bottom: 3px solid var(--temper) }
-  .bands .band:is(:first-child, :last-child) > :first-child { visibility: hidden }
   .heat { font-size: 1.375rem }
   .color { font-size: 0.6875rem }
   .seal { inset: 0.25rem -0.375rem auto auto; width: 1.25rem; height: 1.25rem }
   .section:first-of-type .steel { border-radius: 8px 8px 0 0 }
   .section:last-of-type .steel { border-radius: 0 0 8px 8px }
+}
+
+/* On an upright phone the tag goes above the gauge, which is then wide enough for the bands' labels. */
+@media (max-width: 30rem) {
+  .section, .bands { grid-template: "steel tag" auto "steel gauge" auto / 3.25rem minmax(0, 1fr); gap: 0 0.5rem }
+  .tag { display: flex; align-items: center; justify-content: space-between; gap: 0.5rem; padding: 0.125rem 0 0 0.125rem }
+  .wanted { flex: none; padding-block: 0 }
+  .section .gauge { height: 1.125rem; align-self: start }
+}
+
+/* The bands stay in sight as the bar scrolls, if there's the height to spare. */
+@media (max-width: 60rem) and (min-height: 30rem) {
+  .bands { position: sticky; top: var(--header-height); z-index: 2; background: var(--card) }
+  .section { scroll-margin-top: 6rem }
 }
