@@ -12,6 +12,23 @@ test "namesakes are numbered, whatever their case and spaces" {
   expect labels_for(["Bo", "B\u{200b}o"]) == ["Bo", "B\u{200b}o (2)"]
 }
 
+test "names that differ only in spaces, punctuation or symbols are namesakes" {
+  (first, second) = each(
+    ("O'Hara", "O’Hara"),
+    ("Jo Ann", "JoAnn"),
+    ("Bo", "Bo!"),
+    ("Bo", "Bo\u{3164}"),
+    ("🔥", "🔨"),
+  )
+
+  expect labels_for([first, second]) == [first, "{second} (2)"]
+}
+
+test "names that differ in a letter, an accent or a digit aren't" {
+  (first, second) = each(("Zoe", "Zoë"), ("Bo", "Bo2"), ("李", "王"), ("Bo", "B\u{43e}"))
+  expect labels_for([first, second]) == [first, second]
+}
+
 test "someone called You always gets a number" {
   expect labels_for([" you "]) == ["you (2)"]
   expect labels_for(["You", "Young", "YOU"]) == ["You (2)", "Young", "YOU (3)"]
@@ -20,6 +37,7 @@ test "someone called You always gets a number" {
 test "nobody is numbered into someone else's real name" {
   expect labels_for(["Bo", "Bo", "bo (2)"]) == ["Bo", "Bo (3)", "bo (2)"]
   expect labels_for(["Bo (2)", "Bo (2)", "Bo", "Bo"]) == ["Bo (2)", "Bo (2) (2)", "Bo", "Bo (3)"]
+  expect labels_for(["Bo", "Bo2", "Bo"]) == ["Bo", "Bo2", "Bo (3)"]
 }
 
 const pool: List<Text> = ["Bo", "bo", " Bo ", "Bo (2)", "bo (3)", "You", "you (2)", "Ann", "Cy"]

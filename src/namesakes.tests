@@ -100,3 +100,24 @@ test "a number stays in sight when its name is cut short" {
     expect owner.x < number.x and number.x + number.width <= owner.x + owner.width + 0.5
   })
 }
+
+test "a character that isn't drawn doesn't let anyone pass for another, or for You" {
+  play(() => {
+    shed = without_cy()
+    for i, name in ["Bo\u{2800}", "Bo\u{fffc}", "Bo\u{fff9}", "You\u{2800}"] {
+      _ = shed.welcome_as("new{i}", name)
+    }
+
+    shown: List<Text> = [
+      "Bo",
+      "Bo\u{2800} (2)",
+      "Bo\u{fffc} (3)",
+      "Bo\u{fff9} (4)",
+      "You\u{2800} (2)",
+    ]
+    tab = shed.ann.open_tab(shed.address())
+    expect tab.texts(css(".toolmakers .name"))[1..] == shown
+    tab.click("Start bar 1")
+    expect tab.texts(css(".owner"))[1..6] == List.filled_by(5, i => "{i + 2} {shown[i]}")
+  })
+}
