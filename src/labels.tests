@@ -59,6 +59,46 @@ test "labels all differ, and only You and a later namesake get a number" (choice
   }
 }
 
+fn are_namesakes(first: Str, second: Str) -> Bool { labels_for([first, second])[1] != second }
+
+test "of all characters, just the letters and digits that are drawn can set a name apart" {
+  set_time_limit(2m)
+  for code in 0..=0x10ffff {
+    char = Char.of(code) else continue
+    kind = unicode.category(char).label
+    if kind is "Cn" | "Co" and code % 100 != 0 { continue }  // These are unassigned or private.
+    is_drawn = not unicode.is_default_ignorable(char)
+    if kind.starts_with("M") and is_drawn { continue }
+    counts = is_drawn and (kind.starts_with("L") or kind == "Nd")
+    expect (char, are_namesakes("Bo", "Bo{char}")) == (char, not counts)
+  }
+}
+
+const real_names: List<Text> = ["Bo", "You", "Zoe\u{308}", "Jo Ann 2", "李", "\u{915}\u{93f}", "🔥"]
+
+test "nothing else sets it apart wherever it goes, even between a letter and its accent" (
+  extras: List<(u8, Char)>,
+) {
+  for name in real_names {
+    var disguise = name.chars.list()
+    for (place, char) in extras {
+      if unicode.is_word_char(char) and not unicode.is_default_ignorable(char) { continue }
+      disguise.insert(Int(place) % (disguise.size + 1), char)
+    }
+
+    expect are_namesakes(name, disguise.map(char => "{char}").join(""))
+  }
+}
+
+test "a mark counts if it's a letter's, in any script" {
+  expect not are_namesakes("\u{915}", each("\u{915}\u{93f}", "\u{915}\u{941}"))
+  expect not are_namesakes("\u{e19}\u{e34}", "\u{e19}\u{e34}\u{e48}")
+  expect are_namesakes(
+    "Bo",
+    each("\u{323}Bo", "Bo=\u{338}", "Bo #\u{fe0f}\u{20e3}", "Bo\u{a8}\u{301}"),
+  )
+}
+
 // Some ids begin with others, as do the workshops'.
 const ids: List<Text> = ["a", "ab", "abc", "b", "apprentice:Soot", "m1", "m10", "m2", "z"]
 
