@@ -127,12 +127,13 @@ None.
 
 ### Names
 - Within a workshop, namesakes are told apart by a number, as in "Bo" and "Bo (2)". That counts
-  apprentices, and people who have left but are on its bars. It ignores case, extra spaces and
-  invisible characters. Someone called You always gets a number.
+  apprentices, and people who have left but are on its bars. Someone called You always gets a number.
+- Only letters, their accents and marks, and digits tell names apart, as README.md says. A digit is 0
+  to 9 in any script, so ² and Ⅷ don't count. Names that have none of these are all namesakes.
 - At any moment every member sees the same label for a person, everywhere in that workshop, and its
   number stays visible when the name is cut short.
 - Whoever was on a bar there first keeps the plain name, or else whoever joined first. A number is
-  passed over if it would give the name of someone who is really called "Bo (2)".
+  passed over if it would give the name of someone who is really called "Bo (2)" or "Bo2".
 - No name, of a person or a workshop, makes a page scroll sideways or reverses the text around it.
   Names are saved as they were typed, and shown without the characters that set a text's direction.
 

@@ -12,7 +12,7 @@ A workshop's tab says "Your turn" in its title. In a hidden tab that comes and g
 
 The host can only scrap a rival's bar once someone else has held the torch for 90 seconds. That rule doesn't try to catch a host with a second account, who can stall with that account and then scrap the bar.
 
-Namesakes are told apart by a number, as in "Bo" and "Bo (2)". Look-alike letters aren't caught, so a Bo with a Cyrillic "о" gets no number.
+Namesakes are told apart by a number, as in "Bo" and "Bo (2)". In telling them apart, only letters of any script, their accents and marks, and digits count. Case, spaces, punctuation, symbols and the characters that Unicode calls invisible don't, so "Jo Ann" and "joann!" are namesakes, and "Zoe" and "Zoë" aren't. Look-alike letters aren't caught, so a Bo with a Cyrillic "о" gets no number.
 
     stet run    # then open http://127.0.0.1:8080 and create an account
     stet prove
@@ -55,7 +55,7 @@ Of moves, scores and names:
 - The server is only due to take a person's turn if they've bowed out of that bar, and then it always is, within two seconds. That it does so on time is only tested.
 - Turns go round in the order that the members joined, and joining and leaving keep the others in that order.
 - Each heat has the color of its posted band. A player scores one point for each of their two sections that has the color wanted there. Each match earns its heat above the bottom of its band as nerve, and a miss earns none.
-- Everyone who is given a label in a workshop, such as "Bo (2)", gets a different one, and nobody's is "You". Finding everyone who needs one, and ignoring case, spaces and invisible characters, are only tested. Some invisible characters are missed, so two labels can still look the same (see REVIEWS.md).
+- Everyone who is given a label in a workshop, such as "Bo (2)", gets a different one, and nobody's is "You". Finding everyone who needs one, and which characters count in telling labels apart, are only tested.
 
 Of the server's answers:
 - It accepts a move, bowing out, a scrap, a vote, a takeover, or the start of a bar or a contest, just when the rules allow it, unless the account is over its limit on calls or starts. The move that's played is the one that was sent.

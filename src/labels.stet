@@ -37,30 +37,51 @@ fn Labels.new(people: [(Text, Text)]) -> Labels {
     invariant all_differ(by_id) and taken.has(you)
     invariant every _, given in by_id { taken.has(reading(given)) }
 
-    var label = copy name
-    edit number = last_numbers.get_or_insert(reading(name), 1)
+    var label = copy name, reads_as = reading(name)
+    edit number = last_numbers.get_or_insert(reads_as, 1)
 
-    // Someone may really be called "Bo (2)", and then that's theirs.
-    while taken.has(reading(label)) or (label != name and real_names.has(reading(label))) {
+    // Someone may really be called "Bo (2)" or "Bo2", and then that's theirs.
+    while taken.has(reads_as) or (label != name and real_names.has(reads_as)) {
+      invariant reads_as == reading(label)
+
       number += 1
       label = numbered(unicode.trim(name), number)
+      reads_as = reading(label)
     }
 
-    taken.add(reading(label))
+    taken.add(reads_as)
     by_id[id] = label
   }
 
   Labels { by_id }
 }
 
-// Two names have the same reading if they differ only in case, or in what a page doesn't draw.
+// Two names have the same reading if they have the same letters, with the same marks, and the same
+// digits. Case doesn't count, and nor do the few letters and marks that are never drawn.
 fn reading(name: Str) -> Text {
   var drawn = ""
   for char in name.chars {
     if not unicode.is_default_ignorable(char) { drawn.push_char(char) }
   }
 
-  unicode.name_key(unicode.words(drawn).join(" "))
+  // A mark goes with the last letter, since what's between them may take up no room.
+  var counted = "", follows_letter = false
+  for char in unicode.name_key(drawn).chars {
+    if unicode.is_letter(char) or unicode.is_digit(char) {
+      counted.push_char(char)
+      follows_letter = unicode.is_letter(char)
+    } else if follows_letter and is_letter_mark(char) {
+      counted.push_char(char)
+    }
+  }
+
+  unicode.nfc(counted)
+}
+
+// The other marks are parts of symbols, such as the stroke of ≠, a keycap or a note's stem.
+fn is_letter_mark(char: Char) -> Bool {
+  unicode.mark_category(char) is not none
+    and char is not ('\u{338}' | '\u{20d0}'..='\u{20ff}' | '\u{1d165}'..='\u{1d172}')
 }
 
 // Gives each player in the order that they were first dealt in, and then the other members. It
