@@ -46,6 +46,8 @@ None.
 
 ### On a phone
 - From 320 pixels wide, each band's label is over its own heats, and no screen scrolls sideways.
+- Nothing covers Torch or Quench but a question that the player opened, and no message covers the
+  picked section.
 
 ### Who may see and do what
 - A **visitor** may read the rules, create an account and sign in.
@@ -81,6 +83,8 @@ None.
 - Standings go by points, and equal points share a place. They also give each player's contests won.
 - On a phone, the section that you pick is kept in full view, clear of the pinned buttons. The bands'
   labels stay at the top of the screen as the bar scrolls, unless it's under 480 pixels high.
+- While those buttons are pinned, messages go in a strip below them, which scrolls if they don't all
+  fit. The newest is at its top.
 
 ### Bowing out of a bar
 - It's offered to each person on the bar in play who has a section that's neither quenched nor gray,

@@ -92,7 +92,7 @@ Of secrets:
 - That a name only gets a number when it needs one, and that every screen of a workshop uses the same labels.
 - That no screen scrolls sideways, whatever the names on it, at several widths from 320 pixels in Chromium, and that no name reverses the text around it.
 - That on a phone each band's label is over its own notches and clear of the next, at 23 widths from 320 pixels.
-- That on a phone the picked section stays clear of the pinned buttons, that Bow out is far from them, and that a contest doesn't push the bar down during play.
+- That on a phone the picked section stays clear of the pinned buttons, that no message covers either, that Bow out is far from them, and that a contest doesn't push the bar down during play.
 - What a reply says of who has voted, of which contest a bar counted in, and of each contest in the list.
 - That no other route reveals an order, or lets a stranger into a workshop. For orders, this is tested for rivals, the host, onlookers, admins and visitors, and for whether an order is the same as on the bar before.
 - That each seat's order is drawn by itself, with one light color and one dark.

@@ -59,11 +59,33 @@ fieldset[name=code] { display: contents }
 .bench h2 { font: 700 1.75rem/1.2 var(--font-heading) }
 .bench.your-turn { border-color: var(--primary); box-shadow: 0 0 2.5rem -1rem var(--primary) }
 
-/* The bands are pinned just below the site's header. */
+/* A phone pins the site's header and the bands above the bar, and the controls and any messages below
+   it. `--controls-height` is the most that those take, and `--message-height` is one message's. */
 @media (max-width: 60rem) {
-  :root { --header-height: 3.25rem }
+  :root {
+    --header-height: 3.25rem;
+    --controls-height: 10rem;
+    --message-height: 2.75rem;
+    --message-count: 0;
+    --messages-height: min(var(--message-count) * var(--message-height), max(var(--message-height), 100dvh - 9.5rem - var(--controls-height)));
+  }
+  :root:has(#notices p, .toast) { --message-count: 1 }
+  :root:has(#notices p + p) { --message-count: 2 }
+  :root:has(#notices p + p + p) { --message-count: 3 }
   .shell > header { height: var(--header-height) }
+
+  /* The messages get a strip along the foot, for the controls to stand on. It scrolls if they don't fit. */
+  :root:has(.controls) {
+    #notices { inset: auto 0 0; width: auto; max-width: none; height: var(--messages-height); max-height: none; padding-inline: 0.75rem; border-radius: 0; box-shadow: none }
+    #notices:has(p) { display: flex; flex-direction: column }
+    #notices p:last-child { order: -1 }
+    .toasts { --toasts-inset: auto 0 0; width: auto }
+    .toast:not(:last-child) { display: none }
+    .toast { width: auto; max-width: none; border-radius: 0; box-shadow: none }
+    #notices p, .toast { flex: none; align-items: center; min-height: var(--message-height); margin: 0; padding-block: 0.125rem; font-size: 0.8125rem; line-height: 1.3 }
+  }
 }
+@media (max-width: 30rem) { :root { --controls-height: 13rem; --message-height: 4.25rem } }
 
 /* On the narrowest phones the site's title takes two lines, and the bar needs the bench's margins. */
 @media (max-width: 24rem) {

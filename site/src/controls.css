@@ -23,7 +23,7 @@
 
 /* A bar that stands on end can be taller than the screen, so the buttons stay in reach. */
 @media (max-width: 60rem) {
-  .controls { position: sticky; bottom: 0; z-index: 2; padding-block: 0.625rem; font-size: 0.875rem }
+  .controls { position: sticky; bottom: var(--messages-height); z-index: 2; padding-block: 0.625rem; font-size: 0.875rem }
   .controls .row { flex: 1 1 100%; flex-wrap: nowrap }
   .controls button { flex: 1; min-width: 0; padding-inline: 0.375rem; font-size: 0.875rem; line-height: 1.15; white-space: normal }
 }

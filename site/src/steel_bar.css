@@ -63,7 +63,7 @@
   .section, .bands { flex: none; grid-template: "tag steel gauge" auto / 4.75rem 3.75rem minmax(0, 1fr); gap: 0.5rem; padding: 0 0.375rem 0 0 }
 
   /* A picked section is scrolled clear of the page's header, and of the pinned buttons at their tallest. */
-  .section { scroll-margin-block: 4rem 13rem }
+  .section { scroll-margin-block: 3.5rem calc(var(--controls-height) + var(--messages-height)) }
   .tag { align-content: center; justify-items: start; gap: 0.125rem }
   .steel { height: 3.375rem }
   .section .gauge { width: 100%; height: 1.375rem; align-self: center }

@@ -1,5 +1,7 @@
 // The drawing of a bar. Each section has its steel, a gauge of its heat, and its owner's tag.
+import browser { document }
 import icons { Icon }
+import notices
 import ../../share/colors { Color }
 import ../../share/names
 import ../../share/steel { Move, Section }
@@ -19,6 +21,19 @@ pub view SteelBar(
     steel.after_move(@now, :torch(position))
   } else {
     copy @now
+  }
+
+  // On a phone a message lifts the pinned buttons, which could then hide the picked section.
+  // Someone who has scrolled away from it is left where they are.
+  task keep_aim_in_view {
+    restart on notices.all
+
+    if notices.all.is_empty() or not Window.matches_media("(max-width: 60rem)") { return }
+    await next_draw()
+    position = aim else return
+    picked = document.get_element_by_id("section-{position}") else return
+    box = picked.get_bounding_client_rect()
+    if box.bottom > 0.0 and box.top < F64(Window.size().1) { Window.scroll_into_view(picked.id) }
   }
 
   <div class="steel-bar" role={if can_aim { "radiogroup" } else { "group" }} aria-label="The bar">
