@@ -1,6 +1,8 @@
 // How a workshop's pages tell apart people who have the same name.
 import test_tabs { css }
-import server/scenarios { TestClient, becomes_true }
+import server/scenarios { TestClient, becomes_true, kill, start, wait }
+import ./account { joined, joined_as }
+import ./bar_views
 import ./bars
 import ./departures
 import ./friends { Friends, without_cy }
@@ -120,4 +122,79 @@ test "a character that isn't drawn doesn't let anyone pass for another, or for Y
     tab.click("Start bar 1")
     expect tab.texts(css(".owner"))[1..6] == List.filled_by(5, i => "{i + 2} {shown[i]}")
   })
+}
+
+// Whoever has the torch quenches a section, until the bar is finished.
+fn quench_out(id: Text, people: [TestClient]) {
+  loop {
+    wait(2s)
+    views = people.filter_map(person => person.send(Server.bar_views.latest(id)) catch _ { none })
+    if views.all(it => it.status != :in_play) { return }
+    for person in people {
+      shown = (person.send(Server.bar_views.latest(id)) catch _ { none }) else continue
+      if shown.status != :in_play or not shown.players[shown.seat].is_you { continue }
+      own = [shown.seat, shown.seat + shown.players.size]
+      position =
+        own.first_where(it => shown.sections[it].steel.is_live()) else panic("they have a turn")
+      person.send(Server.bars.play(id, shown.number, shown.history.size, :quench(position)))
+    }
+  }
+}
+
+fn own_label(id: Text, person: TestClient) -> Text? {
+  person.send(Server.workshops.details(id)).toolmakers.first_where(it => it.is_you)?.name
+}
+
+test "two Bos keep their labels, though the later one is seated first" {
+  third = each("Cy", "Cinder")
+  play(() => {
+    (ann, cy) = (joined("Ann"), joined("Cy"))
+    (first_bo, second_bo) = (joined_as("bo1", "Bo"), joined_as("bo2", "Bo"))
+    people = [copy ann, copy cy, copy first_bo, copy second_bo]
+    id = ann.send(Server.workshops.open("The Shed"))
+    code = ann.send(Server.workshops.details(id)).code
+    bring_in(third, ann, cy, id, code)
+    for number in 1..=2 {
+      ann.send(Server.bars.start(id, number))
+      quench_out(id, people)
+    }
+
+    if third == "Cy" {
+      cy.send(Server.departures.leave(id))
+    } else {
+      ann.send(Server.departures.remove(id, "apprentice:Cinder"))
+    }
+
+    _ = first_bo.send(Server.membership.join(code))
+    bring_in(third, ann, cy, id, code)
+    _ = second_bo.send(Server.membership.join(code))
+    expect (own_label(id, first_bo), own_label(id, second_bo)) == (some("Bo"), some("Bo (2)"))
+
+    ann.send(Server.bars.start(id, 3))
+    for step in ["start", "finish", "restart", "leave", "rejoin"] {
+      match step {
+        "finish" => quench_out(id, people)
+        "restart" => {
+          kill()
+          start([])
+        }
+        "leave" => first_bo.send(Server.departures.leave(id))
+        "rejoin" => _ = first_bo.send(Server.membership.join(code))
+        else => {}
+      }
+
+      players = second_bo.send(Server.bar_views.numbered(id, 3)).players
+      expect players.map(it => it.name) == ["Bo (2)", "Ann", "Bo", third] and players[0].is_you
+    }
+
+    expect (own_label(id, first_bo), own_label(id, second_bo)) == (some("Bo"), some("Bo (2)"))
+  })
+}
+
+fn bring_in(third: Str, ann: TestClient, cy: TestClient, id: Text, code: Text) {
+  if third == "Cy" {
+    _ = cy.send(Server.membership.join(code))
+  } else {
+    ann.send(Server.membership.add_apprentice(id))
+  }
 }
