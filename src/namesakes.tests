@@ -198,3 +198,35 @@ fn bring_in(third: Str, ann: TestClient, cy: TestClient, id: Text, code: Text) {
     ann.send(Server.membership.add_apprentice(id))
   }
 }
+
+type Visitor = Int where 0 <= it < 6
+
+// Before each bar, five visitors in turn join if they're out, or leave if they're in.
+test "starting a bar never changes what anyone is called" (rounds: [[Visitor; 5]; 4]) {
+  set_time_limit(2m)
+  play(() => {
+    shed = without_cy()
+    var bos: List<TestClient> = [copy shed.bo], number = 0
+    for i in 0..5 { bos.push(joined_as("bo{i}", "Bo")) }
+    for visitors in rounds {
+      for visitor in visitors {
+        if bos[visitor].send(Server.workshops.mine()).is_empty() {
+          if labels_of(shed).size < 6 { _ = bos[visitor].send(Server.membership.join(shed.code)) }
+        } else {
+          bos[visitor].send(Server.departures.leave(shed.id))
+        }
+      }
+
+      before = labels_of(shed)
+      if before.size < 2 { continue }
+      number += 1
+      shed.ann.send(Server.bars.start(shed.id, number))
+      expect labels_of(shed) == before
+      shed.abandon(shed.ann)
+    }
+  })
+}
+
+fn labels_of(shed: Friends) -> List<Text> {
+  shed.ann.send(Server.workshops.details(shed.id)).toolmakers.map(it => it.name)
+}
