@@ -44,6 +44,9 @@ None.
 - While it's open, the host may remove an entrant only if they walked away from the latest bar: their
   last turn on it was skipped, they held the torch when it was scrapped, or they bowed out of it.
 
+### What people are called
+- Starting a bar never changes what anyone is called.
+
 ### On a phone
 - From 320 pixels wide, each band's label is over its own heats, and no screen scrolls sideways.
 - Nothing covers Torch or Quench but a question that the player opened, and no message covers the
@@ -136,8 +139,10 @@ None.
   to 9 in any script, so ² and Ⅷ don't count. Names that have none of these are all namesakes.
 - At any moment every member sees the same label for a person, everywhere in that workshop, and its
   number stays visible when the name is cut short.
-- Whoever was on a bar there first keeps the plain name, or else whoever joined first. A number is
-  passed over if it would give the name of someone who is really called "Bo (2)" or "Bo2".
+- Whoever was on a bar there first keeps the plain name, or else whoever joined first. If they have
+  the same first bar, it's whoever had joined first when that started, even after leaving and
+  rejoining. On a bar that was saved before that was recorded, it's whoever has the earlier seat.
+- A number is passed over if it would give the name of someone who is really called "Bo (2)" or "Bo2".
 - No name, of a person or a workshop, makes a page scroll sideways or reverses the text around it.
   Names are saved as they were typed, and shown without the characters that set a text's direction.
 

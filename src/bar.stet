@@ -11,6 +11,8 @@ pub data Turn { round: Int, seat: Size, move: Move }
 
 // A seat is a place in `players`, which has their ids. `seat` is the one whose turn it is, and
 // `changed_at` is when that turn began or the bar ended. `bowed_out` has the ids of those who have.
+// `opener_rank` is how many of the players had joined the workshop before the one in seat 0. Older
+// bars didn't record that, and have 0.
 pub data Bar {
   players: List<Text>,
   sections: List<Section>,
@@ -20,17 +22,18 @@ pub data Bar {
   history: List<Turn> = [],
   changed_at: Moment,
   bowed_out: List<Text> = [],
+  opener_rank: Size = 0,
 }
   where fewest_players <= players.size <= most_players
     and sections.size == 2 * players.size
     and seat < players.size
     and 1 <= round <= rounds
 
-pub fn Bar.new(players: [Text], now: Moment) -> Bar {
+pub fn Bar.new(players: [Text], now: Moment, opener_rank: Size = 0) -> Bar {
   require fewest_players <= players.size <= most_players
   claim result.follows_history()
 
-  Bar { players, sections: List.filled(2 * players.size, Section {}), changed_at: now }
+  Bar { players, sections: List.filled(2 * players.size, Section {}), changed_at: now, opener_rank }
 }
 
 pub fn Bar.is_untouched(self) -> Bool {
@@ -45,6 +48,9 @@ pub spec fn Bar.follows_history(self) -> Bool {
   opaque
   steel.follows_from(@sections, @history.map(turn => turn.move))
 }
+
+// How many of the players had joined the workshop before this seat's, when the bar started.
+pub fn Bar.joining_rank(self, seat: Size) -> Size { (@opener_rank + seat) % @players.size }
 
 // ## Who owns what
 
@@ -222,6 +228,7 @@ pub fn Bar.after(self, move: Move, now: Moment) -> Bar {
   require @status == :in_play
   claim result.players == @players and result.sections == steel.after_move(@sections, move)
   claim result.status != :scrapped and result.bowed_out == @bowed_out
+  claim result.opener_rank == @opener_rank
 
   // The history gains just this move, and the next player's time to think starts now.
   claim result.history == @history + [Turn { round: @round, seat: @seat, move }]
@@ -267,7 +274,7 @@ pub fn Bar.after(self, move: Move, now: Moment) -> Bar {
 pub fn Bar.scrapped(self, now: Moment) -> Bar {
   claim result.status == :scrapped and result.sections == @sections
   claim result.players == @players and result.history == @history
-  claim result.bowed_out == @bowed_out
+  claim result.bowed_out == @bowed_out and result.opener_rank == @opener_rank
   claim result.follows_history() == @follows_history()
 
   Bar { ..self, status: :scrapped, changed_at: now }

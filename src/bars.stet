@@ -52,6 +52,13 @@ pub Deal is backend.Change {
         == db.workshops.row(@workshop_id)?.seating(last_players)
     }
 
+    // The bar records the order in which its players had joined, which their labels go by.
+    claim if succeeds {
+      db.bars.row((@workshop_id, @number)) is some(bar)
+        and db.workshops.row(@workshop_id) is some(workshop)
+        and every seat, id in bar.players { workshop.members[bar.joining_rank(seat)] == id }
+    }
+
     // `State.rules` asks these of every change, but they're too much for one search there.
     claim if succeeds and consistency.is_valid(old db) { consistency.is_valid(db) }
     claim if succeeds and consistency.is_valid(old db) and contest_consistency.is_valid(old db) {
@@ -73,8 +80,9 @@ pub Deal is backend.Change {
       fail calls.invalid("A bar needs at least {fewest_players} toolmakers.")
     }
 
-    players = host.workshop.seating(db.bars.get((@workshop_id, @number - 1))?.players else [])
-    db.bars.insert((@workshop_id, @number), Bar(players, tx.now))
+    previous = db.bars.get((@workshop_id, @number - 1))?.players else []
+    (players, rank) = (host.workshop.seating(previous), host.workshop.first_to_play(previous))
+    db.bars.insert((@workshop_id, @number), Bar(players, tx.now, opener_rank: rank))
     db.deal((@workshop_id, @number), players, @orders)
     db.update_contest(@workshop_id)
 

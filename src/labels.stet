@@ -84,8 +84,9 @@ fn is_letter_mark(char: Char) -> Bool {
     and char is not ('\u{338}' | '\u{20d0}'..='\u{20ff}' | '\u{1d165}'..='\u{1d172}')
 }
 
-// Gives each player in the order that they were first dealt in, and then the other members. It
-// reads one bar for each player, since a person's list of workshops may cover 200,000.
+// Gives each player in the order of their first bars, and then the other members. Ties go by who
+// had joined first, so starting a bar changes nothing. It reads one bar for each player, since a
+// person's list of workshops may cover 200,000.
 fn everyone(bars: Bars, workshop_id: Text, members: [Text]) -> List<Text> {
   var debuts = List<(Int, Int, Text)>(), last_id = ""
   loop {
@@ -94,7 +95,7 @@ fn everyone(bars: Bars, workshop_id: Text, members: [Text]) -> List<Text> {
     ((_, number), bar) = later.limit(1).to_list().first() else break
     last_id = bar.players.filter(id => id > last_id).min() else panic("the index found one")
     seat = bar.players.find(last_id) else panic("they're on it")
-    debuts.push((number, seat, last_id))
+    debuts.push((number, bar.joining_rank(seat), last_id))
   }
 
   players = debuts.sorted().map(it => copy it.2)

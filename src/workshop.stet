@@ -73,8 +73,9 @@ pub fn Workshop.seating(self, last_players: [Text]) -> List<Text> {
   @members[first..] + @members[..first]
 }
 
-// This goes by who went first last time, and not by the bar's number, since members come and go.
-fn Workshop.first_to_play(self, last_players: [Text]) -> Size {
+// Returns their place in `members`. This goes by who went first last time, and not by the bar's
+// number, since members come and go.
+pub fn Workshop.first_to_play(self, last_players: [Text]) -> Size {
   opener = last_players.first() else return 0
   if @members.find(opener) is some(place) { return (place + 1) % @members.size }
   next_in_line = last_players.first_where(id => @members.has(id)) else return 0
