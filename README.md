@@ -53,6 +53,7 @@ Of moves, scores and names:
 - The player with the torch may torch any section, or quench one of their own that isn't quenched yet. After 90 seconds, anyone else may skip them. No other move is allowed, and none of these is if that player has bowed out.
 - Each move is logged once, and starts the 90 seconds again. The torch then goes to the very next player with a section that's neither quenched nor gray. A bar finishes just when nobody has a turn left in its ten rounds.
 - The server is only due to take a person's turn if they've bowed out of that bar, and then it always is, within two seconds. That it does so on time is only tested.
+- Each new bar records the order in which its players had joined, and that record never changes. That labels go by it, so that starting a bar changes nobody's, is only tested.
 - Turns go round in the order that the members joined, and joining and leaving keep the others in that order.
 - Each heat has the color of its posted band. A player scores one point for each of their two sections that has the color wanted there. Each match earns its heat above the bottom of its band as nerve, and a miss earns none.
 - Everyone who is given a label in a workshop, such as "Bo (2)", gets a different one, and nobody's is "You". Finding everyone who needs one, and which characters count in telling labels apart, are only tested.

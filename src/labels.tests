@@ -1,3 +1,5 @@
+import bytes
+import codec
 import ./bar { Bar }
 
 fn labels_for(names: [Text]) -> List<Text> {
@@ -114,4 +116,29 @@ test "everyone on a workshop's bars is found" (deals: List<(Bool, Choice, Choice
 
   members: List<Text> = ["new", "b"]
   expect everyone(db.bars, "shed", members) == expected + members.filter(id => not expected.has(id))
+}
+
+// The release before `opener_rank` wrote these. Ann and "z" finished the first. Then "a" joined,
+// and has torched section 1 of the second.
+const old_rows: List<Text> = [
+  "880707380cc831373330adaecba4cd56de6243616e6e417a01006002a403380c5f1830ad00c12100000101c121000101"
+    + "00c12100020201c121000302c042dba402fa1022ab0001000100010001",
+  "880707380cc831373330adaecba4cd56de63416143616e6e417a01006001a103380c5f1830ad00c1153b0001c0a815a6"
+    + "02fa1022ab030001000000000000000000",
+]
+
+test "bars that an earlier release saved give the same labels, and can be finished" {
+  var db = State()
+  for (id, name) in [("ann", "Ann"), ("z", "Bo"), ("a", "Bo")] { db.names.put(id, name) }
+  for i, hex in old_rows {
+    row = bytes.read_row<Bar>(codec.from_hex(hex) else panic("it's hex"))
+    db.bars.put(("shed", i + 1), row else panic("it's a bar"))
+  }
+
+  labels = in_workshop(db, "shed")
+  expect [labels.of("ann"), labels.of("z"), labels.of("a")] == ["Ann", "Bo", "Bo (2)"]
+  var bar = db.bars.get(("shed", 2)) else panic("it was put there")
+  expect bar == Bar(["a", "ann", "z"], Moment.epoch()).after(:torch(0), Moment.epoch())
+  for position in [1, 2, 0, 4, 5, 3] { bar = bar.after(:quench(position), Moment.epoch()) }
+  expect bar.status == :finished
 }
