@@ -5,7 +5,7 @@ import ./account { signed_in }
 import ./bars
 import ./friends { Friends, gather }
 import ./main { play }
-import ./phone { fill, is_in_full_view }
+import ./phone { fill, give_touch_screen, is_in_full_view }
 import ./ways { load_usual_orders }
 
 with scenarios, test_tabs
@@ -57,6 +57,7 @@ test "a purple target is under the purple label, in play, once it's finished and
   play(() => {
     shed = gather()
     people = reach_last_turn(shed)
+    if each(false, true) { give_touch_screen(people[5]) }
     tab = people[5].open_tab(shed.address())
     tab.resize(width, height)
     tab.click(css(".section:nth-of-type(12)"))
@@ -90,6 +91,7 @@ test "at any width of phone, the bands and the buttons fit the bench" {
   play(() => {
     shed = gather()
     people = reach_last_turn(shed)
+    if each(false, true) { give_touch_screen(people[5]) }
     tab = people[5].open_tab(shed.address())
     tab.click(css(".section:nth-of-type(12)"))
     for width in widths {
@@ -104,11 +106,13 @@ test "at any width of phone, the bands and the buttons fit the bench" {
 // odd_names.tests and phone.tests do the same for the screens that show a workshop or a contest.
 test "no other screen scrolls sideways" {
   set_time_limit(3m)
+  is_touch = each(false, true)
   play(() => {
     for (person, screens) in [
       (anonymous(), ["/", "/rules", "/forgot-password", "/reset"]),
       (signed_in("admin"), ["/", "/rules", "/account", "/nowhere"]),
     ] {
+      if is_touch { give_touch_screen(person) }
       for screen in screens {
         tab = person.open_tab(screen)
         for width in [320, 360, 390] {
@@ -123,8 +127,11 @@ test "no other screen scrolls sideways" {
 }
 
 test "the bands on the rules page are clear of one another" {
+  set_time_limit(3m)
   play(() => {
-    tab = anonymous().open_tab("/rules")
+    visitor = anonymous()
+    if each(false, true) { give_touch_screen(visitor) }
+    tab = visitor.open_tab("/rules")
     tab.resize(each(320, 360), 700)
     expect not tab.overflows_horizontally(css(".posted, .posted li"))
     names = tab.bounding_boxes(css(".posted b"))

@@ -6,6 +6,7 @@ import ./account { joined_as, signed_in }
 import ./bars
 import ./friends { without_cy }
 import ./main { play }
+import ./phone { give_touch_screen }
 import ./workshops
 
 with scenarios, test_tabs
@@ -40,8 +41,13 @@ test "a name doesn't reverse the words after it" {
 
 // Two people and their workshop have this name. `check` gets each screen and question that shows
 // it.
-fn tour(name: Str, check: fn(BrowserTab)) {
+fn tour(name: Str, is_touch: Bool = false, check: fn(BrowserTab)) {
   (host, guest) = (joined_as("di", name), joined_as("ed", name))
+  admin = signed_in("admin")
+  if is_touch {
+    for person in [copy host, copy guest, copy admin] { give_touch_screen(person) }
+  }
+
   id = host.send(Server.workshops.open(name.first_chars(40)))
   (address, code) = ("/workshops/{id}", host.send(Server.workshops.details(id)).code)
   guests = guest.open_tab("/join/{code}")
@@ -78,7 +84,7 @@ fn tour(name: Str, check: fn(BrowserTab)) {
   host.send(Server.bars.start(id, 2))
   host.send(Server.bars.bow_out(id, 2))
   check(guest.open_tab(address))
-  check(signed_in("admin").open_tab("/people"))
+  check(admin.open_tab("/people"))
 }
 
 test "no name makes any screen scroll sideways, or pushes a button or a score off it" {
@@ -86,7 +92,7 @@ test "no name makes any screen scroll sideways, or pushes a button or a score of
 
   // The last is all one letter to a browser, which has nowhere to break it.
   name = each("W".repeat(100), "Wanda Wu! ".repeat(10), "\u{915}" + "\u{93e}".repeat(99))
-  play(() => tour(name, tab => {
+  play(() => tour(name, is_touch: each(false, true), tab => {
     for width in [320, 390, 700, 1280] {
       tab.resize(width, 800)
       expect not tab.overflows_horizontally(css("html, dialog"))

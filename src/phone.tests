@@ -1,5 +1,5 @@
 // A contest of six on a small screen.
-import test_tabs { BrowserTab, css }
+import test_tabs { BrowserTab, css, open_blank_tab }
 import server/scenarios { TestClient, wait }
 import ../share/steel { Move }
 import ./bars
@@ -15,6 +15,13 @@ const long_name = "W".repeat(100)
 pub fn fill(shed: Friends) -> List<TestClient> {
   newcomers = [shed.welcome_as("bo2", "Bo"), shed.welcome_as("di", long_name), shed.welcome("Ed")]
   [copy shed.ann, copy shed.bo, copy shed.cy] + newcomers
+}
+
+// Stet's look draws larger text on a touch screen. This has to come before their first page.
+pub fn give_touch_screen(person: TestClient) {
+  blank = open_blank_tab(browser: person.name)
+  blank.add_touch_screen()
+  blank.close()
 }
 
 pub fn anns_phone(shed: Friends, width: Int = 390, height: Int = 800) -> BrowserTab {
@@ -126,6 +133,7 @@ test "no screen of a contest scrolls sideways, and each tells the Bos apart" {
     shed = gather()
     people = fill(shed)
     start_contest(shed, 1)
+    if each(false, true) { give_touch_screen(shed.ann) }
     tab = anns_phone(shed)
     check_screen(tab, ".contest-table")
     finish_bar(shed, people, true)

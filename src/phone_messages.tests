@@ -5,7 +5,7 @@ import ./bars
 import ./friends { Friends, gather }
 import ./main { play }
 import ./narrow_screens { is_on_screen }
-import ./phone { anns_phone, fill, is_in_full_view }
+import ./phone { anns_phone, fill, give_touch_screen, is_in_full_view }
 
 with scenarios, test_tabs
 
@@ -14,6 +14,7 @@ const refusal = "You're on the bar that's in play. You can leave once it has end
 fn six_on_a_bar() -> Friends {
   shed = gather()
   _ = fill(shed)
+  give_touch_screen(shed.ann)
   shed.ann.send(Server.bars.start(shed.id, 1))
   shed
 }
