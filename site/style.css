@@ -87,12 +87,15 @@ fieldset[name=code] { display: contents }
 }
 @media (max-width: 30rem) { :root { --controls-height: 13rem; --message-height: 4.25rem } }
 
-/* On the narrowest phones the site's title takes two lines, and the bar needs the bench's margins. */
-@media (max-width: 24rem) {
-  .shell > header, .shell > header .row { column-gap: 0.125rem }
-  .brand { line-height: 1.1 }
-  .bench { padding-inline: 0.5rem }
+/* The site's title has to fit its header in two lines, even in a touch screen's larger text. */
+@media (max-width: 30rem) {
+  .shell > header, .shell > header .row { column-gap: 0.25rem }
+  .shell > header .small { padding-inline: 0.375rem }
+  .brand { font-size: 0.9375rem; line-height: 1.1 }
 }
+
+/* On the narrowest phones the bar needs the bench's margins. */
+@media (max-width: 24rem) { .bench { padding-inline: 0.5rem } }
 
 /* A grid of cards, each of which is one big link. */
 .tiles { display: grid; grid-template-columns: repeat(auto-fill, minmax(min(var(--tile-width, 19rem), 100%), 1fr)); gap: 1rem; padding: 0; list-style: none }
