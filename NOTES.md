@@ -136,7 +136,8 @@ None.
 - Within a workshop, namesakes are told apart by a number, as in "Bo" and "Bo (2)". That counts
   apprentices, and people who have left but are on its bars. Someone called You always gets a number.
 - Only letters, their accents and marks, and digits tell names apart, as README.md says. A digit is 0
-  to 9 in any script, so ² and Ⅷ don't count. Names that have none of these are all namesakes.
+  to 9 in any script, so ² and Ⅷ don't count. Nor does a mark that follows no letter, or that's for
+  symbols, such as a keycap or the stroke of ≠. Names in which nothing counts are all namesakes.
 - At any moment every member sees the same label for a person, everywhere in that workshop, and its
   number stays visible when the name is cut short.
 - Whoever was on a bar there first keeps the plain name, or else whoever joined first. If they have

@@ -91,7 +91,7 @@ Of secrets:
 - Everything that the page shows, and looking up people's names.
 - That a hidden tab's title follows the turn within 10 seconds, in a simulated browser that never slows a page.
 - That a name only gets a number when it needs one, and that every screen of a workshop uses the same labels.
-- That no screen scrolls sideways, whatever the names on it, at several widths from 320 pixels in Chromium, and that no name reverses the text around it.
+- That no screen scrolls sideways, whatever the names on it, at several widths from 320 pixels in Chromium, with and without a touch screen, and that no name reverses the text around it.
 - That on a phone each band's label is over its own notches and clear of the next, at 23 widths from 320 pixels.
 - That on a phone the picked section stays clear of the pinned buttons, that no message covers either, that Bow out is far from them, and that a contest doesn't push the bar down during play.
 - What a reply says of who has voted, of which contest a bar counted in, and of each contest in the list.
