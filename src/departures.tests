@@ -1,8 +1,8 @@
 import tasks
 import test_tabs { css }
-import server/scenarios { becomes_true, stored_rows }
+import server/scenarios { becomes_true, stored_rows, wait }
 import ./bars
-import ./friends { at_first_bar, gather }
+import ./friends { at_first_bar, gather, without_cy }
 import ./main { play }
 import ./membership
 import ./standings
@@ -23,6 +23,21 @@ test "someone who is removed loses sight of the workshop, and their code stops w
     expect becomes_true(5s, () => cys.has_text(css("body"), "You aren't in this workshop."))
     expect shed.cy.send(Server.membership.join(shed.code)) fails e and e.kind is :not_found
     expect shed.cy.send(Server.membership.join(anns.texts(css(".invitation code"))[0])) == shed.id
+  })
+}
+
+test "an apprentice is removed with no question and no new code, and its name is used again"
+    with test_tabs {
+  play(() => {
+    shed = without_cy()
+    tab = shed.ann.open_tab(shed.address())
+    for _ in 0..2 { tab.click("Add an apprentice") }
+    tab.click("Options for Cinder")
+    tab.click("Remove")
+    expect tab.count(css("dialog")) == 0 and shed.names() == ["Ann", "Bo", "Flint"]
+    tab.click("Add an apprentice")
+    expect tab.texts(css(".toolmakers .name")) == ["Ann (you)", "Bo", "Flint", "Cinder"]
+    expect tab.texts(css(".invitation code")) == [shed.code]
   })
 }
 
@@ -51,6 +66,28 @@ test "when the host leaves, the next person takes over, and their points stay" w
     best = copy shed.bo.send(Server.standings.list(shed.id))[0]
     expect best.name == "Ann" and best.points == 1
     shed.bo.send(Server.bars.start(shed.id, 2))
+  })
+}
+
+test "the question for leaving says whether the workshop would be deleted" with test_tabs {
+  play(() => {
+    shed = without_cy()
+    shed.ann.send(Server.membership.add_apprentice(shed.id))
+    tab = shed.ann.open_tab(shed.address())
+    tab.click("Leave workshop")
+    expect tab.is_visible(
+      "Your points stay in the standings. If the others all leave too, it will be deleted."
+    )
+    tab.click("Cancel")
+
+    shed.bo.send(Server.departures.leave(shed.id))
+    wait(1s)
+    tab.click("Leave workshop")
+    expect tab.is_visible(
+      "You're the last one here, so it will be deleted with all of its bars and contests."
+    )
+    tab.click("Cancel")
+    expect shed.ann.send(Server.workshops.mine()).map(it => it.name) == ["The Shed"]
   })
 }
 

@@ -1,6 +1,7 @@
 // What the title of a workshop's tab says while its player looks at another.
 import test_tabs { BrowserTab }
 import server/scenarios { TestClient, becomes_true, kill, start, wait }
+import ./bars
 import ./departures
 import ./friends { Friends }
 import ./main { play }
@@ -51,6 +52,24 @@ test "a tab that has been hidden for minutes hears of a new bar, and an onlooker
       shed.take_turns([move])
       expect not soon_says(cys, calling) and cys.title() == plain
     }
+  })
+}
+
+test "each of a player's hidden tabs follows the turn in its own workshop" {
+  play(() => {
+    shed = at_usual_bar()
+    garage_id = shed.bo.send(Server.workshops.open("Bo's Garage"))
+    shed.bo.send(Server.membership.add_apprentice(garage_id))
+    tabs = [hidden_tab(shed, shed.bo), shed.bo.open_tab("/workshops/{garage_id}")]
+    tabs[1].hide()
+
+    shed.move(shed.ann, :torch(0))
+    wait(10s)
+    expect tabs.map(tab => tab.title()) == [calling, "Bo's Garage"]
+    shed.move(shed.bo, :torch(1))
+    shed.bo.send(Server.bars.start(garage_id, 1))
+    wait(10s)
+    expect tabs.map(tab => tab.title()) == [plain, "Your turn · Bo's Garage"]
   })
 }
 

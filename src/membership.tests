@@ -4,7 +4,7 @@ import server/scenarios { anonymous, becomes_true }
 import ./account { join_by_form, joined }
 import ./bars
 import ./departures
-import ./friends { gather }
+import ./friends { gather, without_cy }
 import ./main { play }
 import ./workshops
 
@@ -135,6 +135,17 @@ test "joining twice takes one place" {
     shed = gather()
     expect shed.bo.send(Server.membership.join(shed.code)) == shed.id
     expect shed.names() == ["Ann", "Bo", "Cy"]
+  })
+}
+
+test "the invitation link takes someone who is a member already to the workshop" with test_tabs {
+  play(() => {
+    shed = without_cy()
+    tab = shed.bo.open_tab("/join/{shed.code}")
+    expect not tab.is_visible("Join workshop")
+    tab.click("Go to the workshop")
+    expect tab.address() == shed.address()
+    expect tab.texts(css(".toolmakers .name")) == ["Ann", "Bo (you)"]
   })
 }
 

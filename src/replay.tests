@@ -1,10 +1,11 @@
 // Looking back at earlier bars.
 import test_tabs { css }
-import server/scenarios
+import server/scenarios { becomes_true, wait }
 import ./account { joined }
 import ./bars
 import ./friends { at_first_bar, quench_all }
 import ./main { play }
+import ./ways { at_usual_bar, play_ways }
 
 with scenarios, test_tabs
 
@@ -58,5 +59,38 @@ test "the replay of a bar that's in play keeps its secrets, and a stranger can't
     expect joined("Mal")
       .open_tab("{shed.address()}/bars/1")
       .has_text(css("main"), "You aren't in this workshop.")
+  })
+}
+
+test "the replay of a bar that's in play follows its moves, until it's wound back" {
+  play(() => {
+    shed = at_first_bar()
+    shed.move(shed.ann, :torch(1))
+    replay = shed.cy.open_tab("{shed.address()}/bars/1")
+    shed.move(shed.bo, :torch(2))
+    expect becomes_true(5s, () => replay.is_visible("Move 2 of 2: Bo torched your section 3."))
+
+    replay.click("Previous move")
+    bench = shed.cy.open_tab(shed.address())
+    bench.click("Section 6")
+    bench.click("Torch section 6")
+    expect becomes_true(5s, () => replay.is_visible("Move 1 of 3: Ann torched Bo's section 2."))
+    expect replay.texts(css(".heat")) == ["1", "3", "1", "0", "0", "0"]
+  })
+}
+
+test "the replay of a scrapped bar keeps its secrets after a later bar is finished" {
+  play(() => {
+    shed = at_usual_bar()
+    shed.take_turns([:torch(1), :quench(1), :torch(1), :torch(3), :torch(0)])
+    wait(90s)
+    shed.ann.send(Server.bars.scrap(shed.id, 1))
+    play_ways(shed, [:z])
+
+    tab = shed.bo.open_tab(shed.address())
+    tab.click("Bar 1")
+    expect tab.is_visible("The host scrapped this bar")
+    expect tab.texts(css(".heat")) == ["5", "3", "3", "3"]
+    expect tab.texts(css(".wanted")) == ["Secret", "Wants Straw", "Secret", "Wants Purple"]
   })
 }
