@@ -80,7 +80,7 @@ Of secrets:
 - They share a few things with the code, so a mistake in one would go unnoticed by them. Those are the numbers in share/limits.stet, telling an apprentice from a person, and counting a person's workshops, which are only tested.
 - They start from an empty server, and cover every change from there. Data that another release saved is checked at the start, as below.
 - They end at the server's answer. Of the page's code, only what's in share/ is proved.
-- The proofs of secrecy cover the routes that src/secrecy.stet names, so add any new one there. A test fails until a new route is listed as proved, though it takes that list on trust. The proofs leave out the account routes, and how long an answer takes. What people and apprentices give away by their moves is part of the game.
+- Each route of the game has its own proof of secrecy in src/secrecy.stet. A test fails until a new route has one, though it only goes by the proof's name. The proofs leave out the account routes, and how long an answer takes. What people and apprentices give away by their moves is part of the game.
 
 ## What's checked as it runs
 - That only staff can set someone else's name, at every change. This isn't proved.

@@ -1,474 +1,290 @@
 // Proofs that a secret order makes no difference to what anyone else is sent. Each makes a call,
-// swaps the order for another, and calls again. Nothing calls them. secrecy.tests lists the routes
-// that they cover, and fails if the server has any other.
-import calls
-import error
+// swaps the order for another, and calls again. Nothing calls them.
+//
+// Each route of the game has one proof, which is named after it: that of `bars.play` is
+// `bars_play`. For a new route, copy the proof of another query or mutation, and change its
+// name, its parameters and its call. secrecy.tests fails until there's one of that name. A new job
+// needs a proof too, like those under "The server's turns", but no test asks for that.
 import server/backend { Now, Tx, User }
 import server/saved_state { Operator }
 import ../share/steel { Move }
 import ./bar_views
-import ./bars
+import ./bars { Deal }
 import ./contest { Contest }
 import ./contest_scores { has_won, nerve_in, place_in, points_in }
 import ./contest_views
-import ./contests
-import ./departures
-import ./membership
+import ./contests { Launch }
+import ./departures { Removal }
+import ./membership { NewCode }
 import ./order { Order }
 import ./server_turns
 import ./standings
 import ./state { BarKey, State }
-import ./workshops
+import ./workshops { Opening }
+
+// Each proof holds for any saved rows, any caller, any transaction and any swap.
+pub data Trial { db: State, user: User, tx: Tx, swap: Swap }
 
 // Another order, and the place where it's to be put.
 pub data Swap { workshop_id: Text, number: Int, seat: Int, order: Order }
 
+// Whether both calls ended alike.
+pub type Alike = ProofOnly<Bool>
+
 // ## Queries
 
-pub fn latest_keeps_secrets(
-  edit db: State,
-  user: User,
-  now: Now,
-  id: Text,
-  swap: Swap,
-) -> ProofOnly<Bool> fails nothing {
+pub fn bar_views_latest(trial: Trial, now: Now, id: Text) -> Alike {
   claim result
 
-  before = outcome(() => bar_views.latest(user, db, now, id))
-  swap_if_secret(edit db, user.id, swap)
-  after = outcome(() => bar_views.latest(user, db, now, id))
-  proof_only(identical(before, after))
+  trial.reads_alike((user, db) => bar_views.latest(user, db, now, id))
 }
 
-pub fn numbered_keeps_secrets(
-  edit db: State,
-  user: User,
-  now: Now,
-  id: Text,
-  number: Int,
-  swap: Swap,
-) -> ProofOnly<Bool> fails nothing {
+pub fn bar_views_numbered(trial: Trial, now: Now, id: Text, number: Int) -> Alike {
   claim result
 
-  before = outcome(() => bar_views.numbered(user, db, now, id, number))
-  swap_if_secret(edit db, user.id, swap)
-  after = outcome(() => bar_views.numbered(user, db, now, id, number))
-  proof_only(identical(before, after))
+  trial.reads_alike((user, db) => bar_views.numbered(user, db, now, id, number))
 }
 
-pub fn standings_keep_secrets(edit db: State, user: User, id: Text, swap: Swap) -> ProofOnly<Bool>
-    fails nothing {
+pub fn contest_views_current(trial: Trial, id: Text) -> Alike {
   claim result
 
-  before = outcome(() => standings.list(user, db, id))
-  swap_outside_contests(edit db, user.id, swap)
-  after = outcome(() => standings.list(user, db, id))
-  proof_only(identical(before, after))
+  trial.reads_alike((user, db) => contest_views.current(user, db, id))
 }
 
-pub fn current_contest_keeps_secrets(
-  edit db: State,
-  user: User,
-  id: Text,
-  swap: Swap,
-) -> ProofOnly<Bool> fails nothing {
+pub fn contest_views_list(trial: Trial, id: Text) -> Alike {
   claim result
 
-  before = outcome(() => contest_views.current(user, db, id))
-  swap_outside_contests(edit db, user.id, swap)
-  after = outcome(() => contest_views.current(user, db, id))
-  proof_only(identical(before, after))
+  trial.reads_alike((user, db) => contest_views.list(user, db, id))
 }
 
-pub fn numbered_contest_keeps_secrets(
-  edit db: State,
-  user: User,
-  id: Text,
-  number: Int,
-  swap: Swap,
-) -> ProofOnly<Bool> fails nothing {
+pub fn contest_views_numbered(trial: Trial, id: Text, number: Int) -> Alike {
   claim result
 
-  before = outcome(() => contest_views.numbered(user, db, id, number))
-  swap_outside_contests(edit db, user.id, swap)
-  after = outcome(() => contest_views.numbered(user, db, id, number))
-  proof_only(identical(before, after))
+  trial.reads_alike((user, db) => contest_views.numbered(user, db, id, number))
 }
 
-pub fn contest_list_keeps_secrets(
-  edit db: State,
-  user: User,
-  id: Text,
-  swap: Swap,
-) -> ProofOnly<Bool> fails nothing {
+pub fn membership_invitation(trial: Trial, code: Text) -> Alike {
   claim result
 
-  before = outcome(() => contest_views.list(user, db, id))
-  swap_outside_contests(edit db, user.id, swap)
-  after = outcome(() => contest_views.list(user, db, id))
-  proof_only(identical(before, after))
+  trial.reads_alike((user, db) => membership.invitation(user, db, code))
 }
 
-pub fn workshops_keep_secrets(
-  edit db: State,
-  user: User,
-  now: Now,
-  id: Text,
-  code: Text,
-  swap: Swap,
-) -> ProofOnly<Bool> fails nothing {
+pub fn standings_list(trial: Trial, id: Text) -> Alike {
   claim result
 
-  before = (
-    outcome(() => workshops.mine(user, db)),
-    outcome(() => workshops.details(user, db, now, id)),
-    outcome(() => membership.invitation(user, db, code)),
-  )
-  swap_if_secret(edit db, user.id, swap)
-  after = (
-    outcome(() => workshops.mine(user, db)),
-    outcome(() => workshops.details(user, db, now, id)),
-    outcome(() => membership.invitation(user, db, code)),
-  )
-  proof_only(identical(before, after))
+  trial.reads_alike((user, db) => standings.list(user, db, id))
+}
+
+pub fn workshops_details(trial: Trial, now: Now, id: Text) -> Alike {
+  claim result
+
+  trial.reads_alike((user, db) => workshops.details(user, db, now, id))
+}
+
+pub fn workshops_mine(trial: Trial) -> Alike {
+  claim result
+
+  trial.reads_alike((user, db) => workshops.mine(user, db))
 }
 
 // ## Mutations
+// One that draws random numbers first is proved by the change that it saves, for any draw.
 
-pub type Write =
-  | open(workshops.Opening)
-  | play(id: Text, number: Int, moves_seen: Int, move: Move)
-  | bow_out(id: Text, number: Int)
-  | scrap(id: Text, number: Int)
-  | start(bars.Deal)
-  | start_contest(contests.Launch)
-  | vote(id: Text, last_bar: Int, is_for: Bool)
-  | leave(id: Text)
-  | remove(departures.Removal)
-  | hand_over(id: Text, member_id: Text)
-  | take_over(id: Text)
-  | join(code: Text)
-  | change_code(membership.NewCode)
-  | add_apprentice(id: Text)
-
-pub fn writes_keep_secrets(
-  edit db: State,
-  user: User,
-  edit tx: Tx,
-  write: Write,
-  swap: Swap,
-) -> ProofOnly<Bool> fails nothing {
+pub fn bars_bow_out(trial: Trial, id: Text, number: Int) -> Alike {
   claim result
 
-  // These take long enough to need a proof each, below.
-  if write is :open(_)
-      | :play(_, _, _, _)
-      | :bow_out(_, _)
-      | :scrap(_, _)
-      | :start(_)
-      | :start_contest(_)
-      | :vote(_, _, _)
-      | :leave(_)
-      | :remove(_)
-      | :join(_)
-      | :add_apprentice(_) {
-    return proof_only(true)
-  }
-
-  ends_alike(edit db, user, edit tx, write, swap)
+  trial.writes_alike((user, db, _) => bars.bow_out(user, edit db, id, number))
 }
 
-pub fn play_keeps_secrets(
-  edit db: State,
-  user: User,
-  edit tx: Tx,
-  id: Text,
-  number: Int,
-  moves_seen: Int,
-  move: Move,
-  swap: Swap,
-) -> ProofOnly<Bool> fails nothing {
+pub fn bars_play(trial: Trial, id: Text, number: Int, moves_seen: Int, move: Move) -> Alike {
   claim result
 
-  ends_alike(edit db, user, edit tx, :play(id, number, moves_seen, move), swap)
+  trial.writes_alike((user, db, tx) => {
+    bars.play(user, edit db, edit tx, id, number, moves_seen, move)
+  })
 }
 
-pub fn bow_out_keeps_secrets(
-  edit db: State,
-  user: User,
-  edit tx: Tx,
-  id: Text,
-  number: Int,
-  swap: Swap,
-) -> ProofOnly<Bool> fails nothing {
+pub fn bars_scrap(trial: Trial, id: Text, number: Int) -> Alike {
   claim result
 
-  ends_alike(edit db, user, edit tx, :bow_out(id, number), swap)
+  trial.writes_alike((user, db, tx) => bars.scrap(user, edit db, edit tx, id, number))
 }
 
-pub fn scrap_keeps_secrets(
-  edit db: State,
-  user: User,
-  edit tx: Tx,
-  id: Text,
-  number: Int,
-  swap: Swap,
-) -> ProofOnly<Bool> fails nothing {
+pub fn bars_start(trial: Trial, deal: Deal) -> Alike {
   claim result
 
-  ends_alike(edit db, user, edit tx, :scrap(id, number), swap)
+  trial.writes_alike((user, db, tx) => deal.save(user, edit db, edit tx))
 }
 
-pub fn start_keeps_secrets(
-  edit db: State,
-  user: User,
-  edit tx: Tx,
-  deal: bars.Deal,
-  swap: Swap,
-) -> ProofOnly<Bool> fails nothing {
+pub fn contests_start(trial: Trial, launch: Launch) -> Alike {
   claim result
 
-  ends_alike(edit db, user, edit tx, :start(deal), swap)
+  trial.writes_alike((user, db, tx) => launch.save(user, edit db, edit tx))
 }
 
-pub fn start_contest_keeps_secrets(
-  edit db: State,
-  user: User,
-  edit tx: Tx,
-  launch: contests.Launch,
-  swap: Swap,
-) -> ProofOnly<Bool> fails nothing {
+pub fn contests_vote(trial: Trial, id: Text, last_bar: Int, is_for: Bool) -> Alike {
   claim result
 
-  ends_alike(edit db, user, edit tx, :start_contest(launch), swap)
+  trial.writes_alike((user, db, _) => contests.vote(user, edit db, id, last_bar, is_for))
 }
 
-pub fn vote_keeps_secrets(
-  edit db: State,
-  user: User,
-  edit tx: Tx,
-  id: Text,
-  last_bar: Int,
-  is_for: Bool,
-  swap: Swap,
-) -> ProofOnly<Bool> fails nothing {
+pub fn departures_hand_over(trial: Trial, id: Text, member_id: Text) -> Alike {
   claim result
 
-  ends_alike(edit db, user, edit tx, :vote(id, last_bar, is_for), swap)
+  trial.writes_alike((user, db, _) => departures.hand_over(user, edit db, id, member_id))
 }
 
-pub fn leave_keeps_secrets(
-  edit db: State,
-  user: User,
-  edit tx: Tx,
-  id: Text,
-  swap: Swap,
-) -> ProofOnly<Bool> fails nothing {
+pub fn departures_leave(trial: Trial, id: Text) -> Alike {
   claim result
 
-  ends_alike(edit db, user, edit tx, :leave(id), swap)
+  trial.writes_alike((user, db, _) => departures.leave(user, edit db, id))
 }
 
-pub fn open_keeps_secrets(
-  edit db: State,
-  user: User,
-  edit tx: Tx,
-  opening: workshops.Opening,
-  swap: Swap,
-) -> ProofOnly<Bool> fails nothing {
+pub fn departures_remove(trial: Trial, removal: Removal) -> Alike {
   claim result
 
-  ends_alike(edit db, user, edit tx, :open(opening), swap)
+  trial.writes_alike((user, db, tx) => removal.save(user, edit db, edit tx))
 }
 
-pub fn remove_keeps_secrets(
-  edit db: State,
-  user: User,
-  edit tx: Tx,
-  removal: departures.Removal,
-  swap: Swap,
-) -> ProofOnly<Bool> fails nothing {
+pub fn departures_take_over(trial: Trial, id: Text) -> Alike {
   claim result
 
-  ends_alike(edit db, user, edit tx, :remove(removal), swap)
+  trial.writes_alike((user, db, tx) => departures.take_over(user, edit db, edit tx, id))
 }
 
-pub fn join_keeps_secrets(
-  edit db: State,
-  user: User,
-  edit tx: Tx,
-  code: Text,
-  swap: Swap,
-) -> ProofOnly<Bool> fails nothing {
+pub fn membership_add_apprentice(trial: Trial, id: Text) -> Alike {
   claim result
 
-  ends_alike(edit db, user, edit tx, :join(code), swap)
+  trial.writes_alike((user, db, _) => membership.add_apprentice(user, edit db, id))
 }
 
-pub fn add_apprentice_keeps_secrets(
-  edit db: State,
-  user: User,
-  edit tx: Tx,
-  id: Text,
-  swap: Swap,
-) -> ProofOnly<Bool> fails nothing {
+pub fn membership_change_code(trial: Trial, new_code: NewCode) -> Alike {
   claim result
 
-  ends_alike(edit db, user, edit tx, :add_apprentice(id), swap)
+  trial.writes_alike((user, db, tx) => new_code.save(user, edit db, edit tx))
 }
 
-// The reply or refusal is the same, and so is every table that can be read without a check.
-fn ends_alike(
-  edit db: State,
-  user: User,
-  edit tx: Tx,
-  write: Write,
-  swap: Swap,
-) -> ProofOnly<Bool> {
-  var other_tx = copy tx
-  (reply, saved) = attempt(copy db, edit tx, user, write)
-  swap_if_secret(edit db, user.id, swap)
-  (other_reply, other_saved) = attempt(copy db, edit other_tx, user, write)
-  proof_only(
-    identical(reply, other_reply)
-      and identical(saved.names, other_saved.names)
-      and identical(saved.workshops, other_saved.workshops)
-      and identical(saved.bars, other_saved.bars)
-      and identical(saved.contests, other_saved.contests)
-  )
+pub fn membership_join(trial: Trial, code: Text) -> Alike {
+  claim result
+
+  trial.writes_alike((user, db, _) => membership.join(user, edit db, code))
 }
 
-type WriteOutcome = saved(Text?) | refused(calls.CallError) | failed(error.Error)
+pub fn workshops_open(trial: Trial, opening: Opening) -> Alike {
+  claim result
 
-fn attempt(take db: State, edit tx: Tx, user: User, write: Write) -> (WriteOutcome, State) {
-  reply = make(edit db, edit tx, user, write) catch failure {
-    return match failure {
-      calls.CallError(refusal) => (:refused(refusal), db)
-      error.Error(cause) => (:failed(cause), db)
-    }
-  }
-
-  (:saved(reply), db)
-}
-
-fn make(edit db: State, edit tx: Tx, user: User, write: Write) -> Text? {
-  match write {
-    :open(opening) => return opening.save(user, edit db, edit tx)
-    :play(id, number, moves_seen, move) =>
-      bars.play(user, edit db, edit tx, id, number, moves_seen, move)
-    :bow_out(id, number) => bars.bow_out(user, edit db, id, number)
-    :scrap(id, number) => bars.scrap(user, edit db, edit tx, id, number)
-    :start(deal) => deal.save(user, edit db, edit tx)
-    :start_contest(launch) => launch.save(user, edit db, edit tx)
-    :vote(id, last_bar, is_for) => contests.vote(user, edit db, id, last_bar, is_for)
-    :leave(id) => departures.leave(user, edit db, id)
-    :remove(removal) => removal.save(user, edit db, edit tx)
-    :hand_over(id, member_id) => departures.hand_over(user, edit db, id, member_id)
-    :take_over(id) => departures.take_over(user, edit db, edit tx, id)
-    :join(code) => return membership.join(user, edit db, code)
-    :change_code(new_code) => new_code.save(user, edit db, edit tx)
-    :add_apprentice(id) => membership.add_apprentice(user, edit db, id)
-  }
-
-  none
+  trial.writes_alike((user, db, tx) => opening.save(user, edit db, edit tx))
 }
 
 // ## The server's turns
 
 // An apprentice makes the same move whatever the others want.
-pub fn apprentice_keeps_secrets(
-  edit db: State,
-  edit tx: Tx,
-  operator: Operator,
-  key: BarKey,
-  swap: Swap,
-) -> ProofOnly<Bool> fails nothing {
+pub fn apprentice_turn(trial: Trial, operator: Operator, key: BarKey) -> Alike fails nothing {
   claim result
 
-  bar = db.bars.get(key) else return proof_only(true)
+  bar = trial.db.bars.get(key) else return proof_only(true)
   player_id = bar.torch_holder() else return proof_only(true)
   if bar.bowed_out.has(player_id) { return proof_only(true) }  // The next proof covers that.
-  turns_end_alike(edit db, edit tx, operator, key, player_id, swap)
+  trial.turns_alike(operator, key, player_id)
 }
 
 // The quench for someone who has bowed out is the same whatever anyone wants. `viewer_id` can be
 // anyone, so their own order is swapped too.
-pub fn parting_quench_keeps_secrets(
-  edit db: State,
-  edit tx: Tx,
-  operator: Operator,
-  key: BarKey,
-  viewer_id: Text,
-  swap: Swap,
-) -> ProofOnly<Bool> fails nothing {
+pub fn parting_turn(trial: Trial, operator: Operator, key: BarKey, viewer_id: Text) -> Alike
+    fails nothing {
   claim result
 
-  bar = db.bars.get(key) else return proof_only(true)
+  bar = trial.db.bars.get(key) else return proof_only(true)
   player_id = bar.torch_holder() else return proof_only(true)
-  if not bar.bowed_out.has(player_id) { return proof_only(true) }
-  turns_end_alike(edit db, edit tx, operator, key, viewer_id, swap)
+  if not bar.bowed_out.has(player_id) { return proof_only(true) }  // The last proof covers that.
+  trial.turns_alike(operator, key, viewer_id)
 }
 
-fn turns_end_alike(
-  edit db: State,
-  edit tx: Tx,
-  operator: Operator,
-  key: BarKey,
-  viewer_id: Str,
-  swap: Swap,
-) -> ProofOnly<Bool> {
-  var other_tx = copy tx
-  saved = after_turn(copy db, edit tx, operator, key)
-  swap_if_secret(edit db, viewer_id, swap)
-  other_saved = after_turn(copy db, edit other_tx, operator, key)
+// ## What "alike" means
+
+// The reply or refusal is the same.
+fn Trial.reads_alike<T, E>(self, query: fn(User, State) -> T fails E) -> Alike fails nothing {
+  other_db = swap_if_secret(@db, @user.id, @swap)
+  reply = outcome(() => query(@user, @db))
+  other_reply = outcome(() => query(@user, other_db))
+  proof_only(identical(reply, other_reply))
+}
+
+// The reply or refusal is the same, and so is every table that can be read without a check.
+fn Trial.writes_alike<T, E>(self, write: fn(User, edit State, edit Tx) -> T fails E) -> Alike
+    fails nothing {
+  var db = copy @db, other_db = swap_if_secret(@db, @user.id, @swap)
+  var tx = copy @tx, other_tx = copy @tx
+
+  // allow(lost-edit): both calls are dry runs.
+  (reply, other_reply) = (
+    outcome(() => write(@user, edit db, edit tx)),
+    outcome(() => write(@user, edit other_db, edit other_tx)),
+  )
+
+  proof_only(
+    identical(reply, other_reply)
+      and identical(db.names, other_db.names)
+      and identical(db.workshops, other_db.workshops)
+      and identical(db.bars, other_db.bars)
+      and identical(db.contests, other_db.contests)
+  )
+}
+
+// The server's turn leaves the same bars and contests, whatever is secret from this viewer.
+fn Trial.turns_alike(self, operator: Operator, key: BarKey, viewer_id: Str) -> Alike {
+  saved = after_turn(copy @db, copy @tx, operator, key)
+  other_saved = after_turn(swap_if_secret(@db, viewer_id, @swap), copy @tx, operator, key)
   proof_only(
     identical(saved?.bars, other_saved?.bars) and identical(saved?.contests, other_saved?.contests)
   )
 }
 
-fn after_turn(take db: State, edit tx: Tx, operator: Operator, key: BarKey) -> State? {
+fn after_turn(take db: State, take tx: Tx, operator: Operator, key: BarKey) -> State? {
+  // allow(lost-edit): it's a dry run.
   server_turns.take_turn(edit db, edit tx, operator, key) catch _ { return none }
   db
-}
-
-// ## Helpers
-
-// An order is secret from a person if it's someone else's and its bar isn't finished.
-fn swap_if_secret(edit db: State, person_id: Str, swap: Swap) {
-  key = (swap.workshop_id, swap.number, swap.seat)
-  owner = db.order_owner(key) else return
-  if owner != person_id and db.bars.get((swap.workshop_id, swap.number))?.status != :finished {
-    db.swap_order(key, owner, swap.order)
-  }
-}
-
-// The same swap. It isn't on a finished bar, so it changes nobody's score in any contest.
-fn swap_outside_contests(edit db: State, person_id: Str, swap: Swap) {
-  claim every id: Text {
-    every contest: Contest {
-      every player_id: Text {
-        points_in(db, id, contest, player_id) == points_in(old db, id, contest, player_id)
-          and nerve_in(db, id, contest, player_id) == nerve_in(old db, id, contest, player_id)
-          and place_in(db, id, contest, player_id) == place_in(old db, id, contest, player_id)
-          and has_won(db, id, contest, player_id) == has_won(old db, id, contest, player_id)
-      }
-    }
-  }
-
-  swap_if_secret(edit db, person_id, swap)
-  prove every id: Text {
-    every contest: Contest {
-      every player_id: Text {
-        points_in(db, id, contest, player_id) == points_in(old db, id, contest, player_id)
-          and nerve_in(db, id, contest, player_id) == nerve_in(old db, id, contest, player_id)
-      }
-    }
-  }
 }
 
 // A refusal could give a secret away too, so those are compared as well.
 type Outcome<T, E> = replied(T) | refused(E)
 
-fn outcome<T, E>(query: fn() -> T fails E) -> Outcome<T, E> {
-  :replied(query() catch refusal { return :refused(refusal) })
+fn outcome<T, E>(call: fn() -> T fails E) -> Outcome<T, E> {
+  :replied(call() catch refusal { return :refused(refusal) })
+}
+
+// ## The swap
+
+// Returns the rows with the swap made, if that order is secret from this person. It is if it's
+// someone else's, and its bar isn't finished.
+fn swap_if_secret(db: State, person_id: Str, swap: Swap) -> State {
+  // So it changes nobody's score in any contest, as the proofs of the standings and contests need.
+  claim every id: Text {
+    every contest: Contest {
+      every player_id: Text {
+        points_in(result, id, contest, player_id) == points_in(db, id, contest, player_id)
+          and nerve_in(result, id, contest, player_id) == nerve_in(db, id, contest, player_id)
+          and place_in(result, id, contest, player_id) == place_in(db, id, contest, player_id)
+          and has_won(result, id, contest, player_id) == has_won(db, id, contest, player_id)
+      }
+    }
+  }
+
+  var other = copy db
+  key = (swap.workshop_id, swap.number, swap.seat)
+  is_finished = db.bars.get((swap.workshop_id, swap.number))?.status == :finished
+  if db.order_owner(key) is some(owner) and owner != person_id and not is_finished {
+    other.swap_order(key, owner, swap.order)
+  }
+
+  prove every id: Text {
+    every contest: Contest {
+      every player_id: Text {
+        points_in(other, id, contest, player_id) == points_in(db, id, contest, player_id)
+          and nerve_in(other, id, contest, player_id) == nerve_in(db, id, contest, player_id)
+      }
+    }
+  }
+
+  other
 }

@@ -13,15 +13,7 @@ import ./order { Order }
 import ./ways { Way, in_contest, play_ways, usual }
 import ./workshops
 
-// Add a route here only once secrecy.stet proves that it keeps secrets.
-const proved_routes = """
-  bar_views/latest bar_views/numbered standings/list
-  bars/start bars/play bars/bow_out bars/scrap
-  contest_views/current contest_views/numbered contest_views/list contests/start contests/vote
-  departures/leave departures/remove departures/hand_over departures/take_over
-  membership/invitation membership/join membership/change_code membership/add_apprentice
-  workshops/mine workshops/details workshops/open
-  """
+const proofs: Str = embed "secrecy.stet"
 
 // These are no part of the game, and are left to the searches below.
 const other_routes = """
@@ -35,8 +27,8 @@ test "every route of the game has a proof in secrecy.stet, so give a new one its
     with scenarios {
   play(() => {
     served = served_routes().map(((_, path)) => Text(path.trim_prefix("/_calls/")))
-    listed = "{proved_routes} {other_routes}".words().list().map(route => Text(route))
-    expect served.sorted() == listed.sorted()
+    unproved = served.filter(route => not proofs.contains("\npub fn {route.replace("/", "_")}("))
+    expect unproved.sorted() == other_routes.words().list().map(route => Text(route)).sorted()
   })
 }
 
