@@ -1,4 +1,4 @@
-// One bar: who owns what, whose turn it is, which moves are allowed and when it's finished.
+// One bar: who owns what, whose turn it is, which moves are allowed, and what each player scores.
 import ../share/colors { Color }
 import ../share/limits { fewest_players, most_players, patience, rounds }
 import ../share/steel { Move, Section }
@@ -49,10 +49,7 @@ pub spec fn Bar.follows_history(self) -> Bool {
   steel.follows_from(@sections, @history.map(turn => turn.move))
 }
 
-// How many of the players had joined the workshop before this seat's, when the bar started.
-pub fn Bar.joining_rank(self, seat: Size) -> Size { (@opener_rank + seat) % @players.size }
-
-// ## Who owns what
+// ## Seats and sections
 
 // Sections are dealt round twice, like cards, so that a player's two are never side by side.
 pub fn Bar.seat_owning(self, position: Size) -> Size {
@@ -68,6 +65,11 @@ pub fn Bar.sections_of(self, seat: Size) -> (Section, Section) {
   (@sections[seat], @sections[seat + @players.size])
 }
 
+// How many of the players had joined the workshop before this seat's, when the bar started.
+pub fn Bar.joining_rank(self, seat: Size) -> Size { (@opener_rank + seat) % @players.size }
+
+// ## Whose turn it is
+
 // Returns the id of the player whose turn it is, or none if the bar has ended.
 pub fn Bar.torch_holder(self) -> Text? {
   if @status == :in_play { @players[@seat] } else { none }
@@ -75,6 +77,27 @@ pub fn Bar.torch_holder(self) -> Text? {
 
 // What's left of the time that they have before the others can go on without them.
 pub fn Bar.time_to_think(self, now: Moment) -> Duration { max(0s, patience - (now - @changed_at)) }
+
+// A player takes turns while either of their sections is live.
+pub fn Bar.is_working(self, seat: Size) -> Bool {
+  claim result == any position in [seat, seat + @players.size] {
+    not @sections[position].is_quenched and @sections[position].heat < Color.gray.coolest
+  }
+
+  (first, second) = @sections_of(seat)
+  first.is_live() or second.is_live()
+}
+
+fn Bar.first_working(self, from: Size) -> Size? {
+  claim if result is some(found) { from <= found < @players.size and @is_working(found) }
+  claim every seat in from..(result else @players.size) { not @is_working(seat) }
+
+  for seat in from..@players.size {
+    if @is_working(seat) { return seat }
+  }
+
+  none
+}
 
 // ## Which moves are allowed
 
@@ -120,6 +143,54 @@ pub fn Bar.refusal(self, person_id: Str, move: Move, now: Moment) -> Refusal? {
   }
 }
 
+// ## Playing a move
+
+// Returns the bar after a move that `refusal` has allowed, or that `parting_quench` has given.
+pub fn Bar.after(self, move: Move, now: Moment) -> Bar {
+  require @status == :in_play
+  claim result.players == @players and result.sections == steel.after_move(@sections, move)
+  claim result.status != :scrapped and result.bowed_out == @bowed_out
+  claim result.opener_rank == @opener_rank
+
+  // The history gains just this move, and the next player's time to think starts now.
+  claim result.history == @history + [Turn { round: @round, seat: @seat, move }]
+  claim result.changed_at == now
+  claim if @follows_history() { result.follows_history() }
+
+  // Play only goes forward, and there are only so many rounds, so every bar comes to an end.
+  claim result.status == :finished or (result.round, result.seat) > (@round, @seat)
+  claim result.round == @round or (result.round == @round + 1 and result.status == :in_play)
+
+  // The torch never goes to someone who has nothing left to play for.
+  claim result.status == :finished or result.is_working(result.seat)
+
+  // Nobody who has something left to play for misses a turn, in any round up to the last. So a bar
+  // isn't finished early while anyone has.
+  claim every round in 1..=rounds {
+    every seat in 0..@players.size {
+      if (round, seat) > (@round, @seat) and result.is_working(seat) {
+        result.status == :in_play and (result.round, result.seat) <= (round, seat)
+      }
+    }
+  }
+
+  played = Bar {
+    ..self,
+    sections: steel.after_move(@sections, move),
+    history: @history + [Turn { round: @round, seat: @seat, move }],
+    changed_at: now,
+  }
+
+  if played.first_working(@seat + 1) is some(seat) { return Bar { ..played, seat } }
+  if @round < rounds and played.first_working(0) is some(seat) {
+    return Bar { ..played, seat, round: @round + 1 }
+  }
+
+  Bar { ..played, status: :finished }
+}
+
+// ## Scrapping
+
 // Returns how long the host has to wait to scrap this bar, or none if waiting wouldn't help.
 pub fn Bar.time_to_scrap(self, host_id: Str, now: Moment) -> Duration? {
   claim (result == 0s) == @may_be_scrapped(host_id, now)
@@ -135,25 +206,16 @@ pub spec fn Bar.may_be_scrapped(self, host_id: Str, now: Moment) -> Bool {
       or every id in @players { id == host_id or apprentice.is_apprentice(id) })
 }
 
-// Whether they bowed out, held the torch when the bar was scrapped, or had their last turn skipped.
-pub fn Bar.was_walked_away_from(self, player_id: Str) -> Bool {
-  claim result == @shows_walking_away(player_id)
+pub fn Bar.scrapped(self, now: Moment) -> Bar {
+  claim result.status == :scrapped and result.sections == @sections
+  claim result.players == @players and result.history == @history
+  claim result.bowed_out == @bowed_out and result.opener_rank == @opener_rank
+  claim result.follows_history() == @follows_history()
 
-  if @bowed_out.has(player_id) { return true }
-  if @status == :scrapped and @players[@seat] == player_id { return true }
-  @history.last_where(turn => @players.get(turn.seat) == player_id)?.move == :skip
+  Bar { ..self, status: :scrapped, changed_at: now }
 }
 
-pub spec fn Bar.shows_walking_away(self, player_id: Str) -> Bool {
-  if @bowed_out.has(player_id) { return true }
-  (@status == :scrapped and @players[@seat] == player_id) or any i, turn in @history {
-    turn.move == :skip
-      and @players.get(turn.seat) == player_id
-      and every later in i + 1..@history.size { @players.get(@history[later].seat) != player_id }
-  }
-}
-
-// ## Bowing out
+// ## Bowing out and walking away
 
 // Returns why this person may not bow out, or none if they may.
 pub fn Bar.bow_out_refusal(self, person_id: Str) -> Refusal? {
@@ -205,7 +267,25 @@ pub fn Bar.parting_quench(self) -> Move? {
   if right.is_live() { :quench(@seat + @players.size) } else { none }
 }
 
-// ## Playing
+// Whether they bowed out, held the torch when the bar was scrapped, or had their last turn skipped.
+pub fn Bar.was_walked_away_from(self, player_id: Str) -> Bool {
+  claim result == @shows_walking_away(player_id)
+
+  if @bowed_out.has(player_id) { return true }
+  if @status == :scrapped and @players[@seat] == player_id { return true }
+  @history.last_where(turn => @players.get(turn.seat) == player_id)?.move == :skip
+}
+
+pub spec fn Bar.shows_walking_away(self, player_id: Str) -> Bool {
+  if @bowed_out.has(player_id) { return true }
+  (@status == :scrapped and @players[@seat] == player_id) or any i, turn in @history {
+    turn.move == :skip
+      and @players.get(turn.seat) == player_id
+      and every later in i + 1..@history.size { @players.get(@history[later].seat) != player_id }
+  }
+}
+
+// ## The server's turns
 
 // Returns when the server is to take this turn, or none if it's left to a person.
 pub fn Bar.server_turn_at(self) -> Moment? {
@@ -223,83 +303,7 @@ pub fn Bar.server_turn_at(self) -> Moment? {
 // to change the time at which its row is due.
 const parting_pause = 100ms
 
-// Returns the bar after a move that `refusal` has allowed, or that `parting_quench` has given.
-pub fn Bar.after(self, move: Move, now: Moment) -> Bar {
-  require @status == :in_play
-  claim result.players == @players and result.sections == steel.after_move(@sections, move)
-  claim result.status != :scrapped and result.bowed_out == @bowed_out
-  claim result.opener_rank == @opener_rank
-
-  // The history gains just this move, and the next player's time to think starts now.
-  claim result.history == @history + [Turn { round: @round, seat: @seat, move }]
-  claim result.changed_at == now
-  claim if @follows_history() { result.follows_history() }
-
-  // Play only goes forward, and there are only so many rounds, so every bar comes to an end.
-  claim result.status == :finished or (result.round, result.seat) > (@round, @seat)
-  claim result.round == @round or (result.round == @round + 1 and result.status == :in_play)
-
-  // The torch never goes to someone who has nothing left to play for.
-  claim result.status == :finished or result.is_working(result.seat)
-
-  // Nobody who has something left to play for misses a turn, in any round up to the last.
-  claim every round in 1..=rounds {
-    every seat in 0..@players.size {
-      if (round, seat) > (@round, @seat) and result.is_working(seat) {
-        result.status == :in_play and (result.round, result.seat) <= (round, seat)
-      }
-    }
-  }
-
-  // Nobody who has something left to play for is cut short before the last round.
-  claim if result.status == :finished and @round < rounds {
-    every seat in 0..@players.size { not result.is_working(seat) }
-  }
-
-  played = Bar {
-    ..self,
-    sections: steel.after_move(@sections, move),
-    history: @history + [Turn { round: @round, seat: @seat, move }],
-    changed_at: now,
-  }
-
-  if played.first_working(@seat + 1) is some(seat) { return Bar { ..played, seat } }
-  if @round < rounds and played.first_working(0) is some(seat) {
-    return Bar { ..played, seat, round: @round + 1 }
-  }
-
-  Bar { ..played, status: :finished }
-}
-
-pub fn Bar.scrapped(self, now: Moment) -> Bar {
-  claim result.status == :scrapped and result.sections == @sections
-  claim result.players == @players and result.history == @history
-  claim result.bowed_out == @bowed_out and result.opener_rank == @opener_rank
-  claim result.follows_history() == @follows_history()
-
-  Bar { ..self, status: :scrapped, changed_at: now }
-}
-
-// A player takes turns while either of their sections is live.
-pub fn Bar.is_working(self, seat: Size) -> Bool {
-  claim result == any position in [seat, seat + @players.size] {
-    not @sections[position].is_quenched and @sections[position].heat < Color.gray.coolest
-  }
-
-  (first, second) = @sections_of(seat)
-  first.is_live() or second.is_live()
-}
-
-fn Bar.first_working(self, from: Size) -> Size? {
-  claim if result is some(found) { from <= found < @players.size and @is_working(found) }
-  claim every seat in from..(result else @players.size) { not @is_working(seat) }
-
-  for seat in from..@players.size {
-    if @is_working(seat) { return seat }
-  }
-
-  none
-}
+// ## Scoring
 
 // The color that a section's owner wants in it. An order's first color is for the one on the left.
 pub spec fn Bar.wanted_at(self, position: Int, order: Order) -> Color {

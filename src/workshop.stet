@@ -30,26 +30,17 @@ pub fn Workshop.with_member(self, id: Text) -> Workshop {
 // If it's the host who goes, the person who has been there longest takes over. Returns none if
 // there would be nobody left but apprentices.
 pub fn Workshop.without(self, id: Str) -> Workshop? {
-  // Anyone else's going changes nothing but their own place.
-  claim if id != @host_id {
-    result is some(rest) and rest.host_id == @host_id and rest.code == @code and rest.name == @name
-  }
-
+  // The others all stay, in the same order, and the invitation still works.
   claim if result is some(rest) {
-    every other: Text {
-      rest.members.has(other) == (@members.has(other) and other != id)
-    }
-  }
-
-  // The others keep their order, and the invitation still works.
-  claim if result is some(rest) {
-    rest.members == @members.filter(other => other != id) and rest.code == @code
+    rest.members == @members.filter(other => other != id)
+      and (rest.name, rest.code) == (@name, @code)
   }
 
   claim if result is some(rest) and @members.all_distinct(it => it) {
     rest.members.all_distinct(it => it)
   }
 
+  claim if id != @host_id { result?.host_id == @host_id }
   claim if id == @host_id {
     result?.host_id
       == @members.first_where(other => other != id and not apprentice.is_apprentice(other))
