@@ -10,6 +10,7 @@ import ./consistency
 import ./contest_consistency
 import ./order { Order }
 import ./state { State }
+import ./workshop { Seating }
 
 const starts = rate.Rate { name: "starts", n: most_daily_starts, per: 24h }
 
@@ -49,7 +50,7 @@ pub Deal is backend.Change {
     claim if succeeds {
       last_players = (old db).bars.row((@workshop_id, @number - 1))?.players else []
       db.bars.row((@workshop_id, @number))?.players
-        == db.workshops.row(@workshop_id)?.seating(last_players)
+        == db.workshops.row(@workshop_id)?.seating(last_players).players
     }
 
     // The bar records the order in which its players had joined, which their labels go by.
@@ -81,8 +82,8 @@ pub Deal is backend.Change {
     }
 
     previous = db.bars.get((@workshop_id, @number - 1))?.players else []
-    (players, rank) = (host.workshop.seating(previous), host.workshop.first_to_play(previous))
-    db.bars.insert((@workshop_id, @number), Bar(players, tx.now, opener_rank: rank))
+    Seating { players, opener_rank } = host.workshop.seating(previous)
+    db.bars.insert((@workshop_id, @number), Bar(players, tx.now, opener_rank: opener_rank))
     db.deal((@workshop_id, @number), players, @orders)
     db.update_contest(@workshop_id)
 

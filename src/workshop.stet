@@ -52,21 +52,25 @@ pub fn Workshop.without(self, id: Str) -> Workshop? {
   Workshop { ..self, host_id, members }
 }
 
-// The players of the next bar in turn order, given those of the last, if there was one.
-pub fn Workshop.seating(self, last_players: [Text]) -> List<Text> {
-  claim is_permutation(result, @members)
+// `players` are in turn order, and `opener_rank` is the first one's place in `members`.
+pub data Seating { players: List<Text>, opener_rank: Size }
+
+// Seats the next bar, given the players of the last, if there was one.
+pub fn Workshop.seating(self, last_players: [Text]) -> Seating {
+  claim is_permutation(result.players, @members)
 
   // Turns go round in the order that people joined.
-  claim any first in 0..@members.size { result == @members[first..] + @members[..first] }
-  claim if last_players.is_empty() { result == @members }
+  claim result.opener_rank < @members.size
+    and result.players == @members[result.opener_rank..] + @members[..result.opener_rank]
+  claim if last_players.is_empty() { result.players == @members }
 
   first = @first_to_play(last_players)
-  @members[first..] + @members[..first]
+  Seating { players: @members[first..] + @members[..first], opener_rank: first }
 }
 
 // Returns their place in `members`. This goes by who went first last time, and not by the bar's
 // number, since members come and go.
-pub fn Workshop.first_to_play(self, last_players: [Text]) -> Size {
+fn Workshop.first_to_play(self, last_players: [Text]) -> Size {
   opener = last_players.first() else return 0
   if @members.find(opener) is some(place) { return (place + 1) % @members.size }
   next_in_line = last_players.first_where(id => @members.has(id)) else return 0
