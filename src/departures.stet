@@ -6,7 +6,7 @@ import ./apprentice
 import ./consistency
 import ./contest_consistency
 import ./invitation_code
-import ./state { BarKey, State }
+import ./state { State }
 import ./workshop { Workshop }
 
 export mutation leave(user: User, edit db: State, id: Text) {
@@ -23,43 +23,13 @@ export mutation leave(user: User, edit db: State, id: Text) {
     fail calls.invalid("You're on the bar that's in play. You can leave once it has ended.")
   }
 
-  if me.workshop.without(me.id) is some(rest) {
-    db.workshops.put(id, rest)
-    prove if consistency.is_valid(old db) and contest_consistency.is_valid(old db) {
-      contest_consistency.is_only_behind_in(db, id)
-    }
-
-    db.update_contest(id)
-  } else {
-    db.workshops.remove(id)
-    _ = db.bars.remove_range(:under(id))
-    _ = db.contests.remove_range(:under(id))
-    db.remove_orders(id)
-
-    // So every other workshop's orders, latest bar and contests are as they were.
-    prove every key: BarKey {
-      key.0 == id or db.has_every_order(key) == (old db).has_every_order(key)
-    }
-
-    prove every other: Text {
-      other == id or db.bars.count_in(:under(other)) == (old db).bars.count_in(:under(other))
-    }
-
-    prove every other: Text {
-      other == id
-        or db.contests.count_in(:under(other)) == (old db).contests.count_in(:under(other))
-    }
-
-    prove every key: BarKey {
-      key.0 == id
-        or (identical(db.bars.row(key), (old db).bars.row(key))
-          and identical(db.contests.row(key), (old db).contests.row(key)))
-    }
-
-    prove every key: BarKey {
-      if contest_consistency.agrees(old db, key) { contest_consistency.agrees(db, key) }
-    }
+  rest = me.workshop.without(me.id) else return db.delete_workshop(id)
+  db.workshops.put(id, rest)
+  prove if consistency.is_valid(old db) and contest_consistency.is_valid(old db) {
+    contest_consistency.is_only_behind_in(db, id)
   }
+
+  db.update_contest(id)
 }
 
 // A transaction can't draw the new invitation code, so that comes first.

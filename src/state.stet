@@ -63,6 +63,40 @@ pub fn State.workshop_count(self, person_id: Text) -> Int {
   @workshops.count_by(it => it.member, person_id)
 }
 
+// Its bars, contests and orders go with it.
+pub fn State.delete_workshop(edit self, id: Text) {
+  claim if consistency.is_valid(old self) { consistency.is_valid(self) }
+  claim if contest_consistency.is_valid(old self) { contest_consistency.is_valid(self) }
+
+  @workshops.remove(id)
+  _ = @bars.remove_range(:under(id))
+  _ = @contests.remove_range(:under(id))
+  _ = @orders.remove_range(:under(id))
+
+  // So every other workshop's orders, latest bar and contests are as they were.
+  prove every key: BarKey {
+    key.0 == id or @has_every_order(key) == (old self).has_every_order(key)
+  }
+
+  prove every other: Text {
+    other == id or @bars.count_in(:under(other)) == (old @bars).count_in(:under(other))
+  }
+
+  prove every other: Text {
+    other == id or @contests.count_in(:under(other)) == (old @contests).count_in(:under(other))
+  }
+
+  prove every key: BarKey {
+    key.0 == id
+      or (identical(@bars.row(key), (old @bars).row(key))
+        and identical(@contests.row(key), (old @contests).row(key)))
+  }
+
+  prove every key: BarKey {
+    if contest_consistency.agrees(old self, key) { contest_consistency.agrees(self, key) }
+  }
+}
+
 // ## Contests
 
 // Returns its number too. Only a workshop's latest contest can be open.
@@ -135,10 +169,6 @@ fn hand_out(
   for seat, player_id in players {
     saved.insert((key.0, key.1, seat), Private(player_id, drawn[seat]))
   }
-}
-
-pub fn State.remove_orders(edit self, workshop_id: Text) {
-  _ = @orders.remove_range(:under(workshop_id))
 }
 
 // This is only for the proofs of secrecy.
