@@ -133,8 +133,8 @@ pub fn bars_are_limited(before: State, after: State) -> Bool {
   )
 }
 
-// ## Playing
-// The first six don't use the code that plays a move, so they can't share its mistakes.
+// ## The steel
+// These don't use the code that plays a move, so they can't share its mistakes.
 
 pub fn heat_stays(before: State, after: State) -> Bool {
   each_section(before, after, (_, was, is_now) => is_now.heat >= was.heat)
@@ -151,6 +151,9 @@ pub fn owner_quenches(before: State, after: State, tx: Tx) -> Bool {
     (owner_id, was, is_now) => is_now.is_quenched == was.is_quenched or owner_id == tx.user_id,
   )
 }
+
+// ## Turns, scraps and bowing out
+// Nor do these, apart from `play_is_fair`.
 
 // Scrapping is for when someone has walked away, so the host can't use it to wipe out a match.
 pub fn scraps_wait(before: State, after: State, tx: Tx) -> Bool {
@@ -200,6 +203,8 @@ fn is_one_move(was: Bar, is_now: Bar, tx: Tx) -> Bool {
 fn is_bowing_out(was: Bar, is_now: Bar, tx: Tx) -> Bool {
   was.bow_out_refusal(tx.user_id) is none and is_now == was.with_bowed_out(tx.user_id)
 }
+
+// ## Helpers
 
 // Tests each bar that was edited. `is_allowed` gets its workshop's id, and it before and after.
 fn each_bar(before: State, after: State, is_allowed: fn(Str, Bar, Bar) -> Bool) -> Bool {

@@ -246,15 +246,20 @@ pub State is saved_state.Stored {
   staff_role = Role.staff.rank()  // The lowest rank for an export that takes `Staff`.
 
   // This runs after every change, whichever mutation, job or sign-up made it. If a rule is broken,
-  // nothing is saved. state.tests breaks each rule on purpose.
+  // nothing is saved. state.tests breaks each rule on purpose. The groups stay in this one
+  // function, since that's where `stet review` looks for a rule that has changed.
   fn rules(before: State, after: State, edit tx: saved_state.Tx) {
     State { names, workshops: _, bars: _, contests: _, orders: _ } = after
+
+    // ### Names
 
     only_own_name = names.all_changes(before.names, (member_id, _, _) => member_id == tx.user_id)
     tx.guard_rule(
       "only staff can set someone else's name",
       only_own_name or tx.role >= Role.staff.rank(),
     )
+
+    // ### Workshops
 
     kept_hosts =
       tx.keeps_rule("whoever opens a workshop is its host", changes.opener_hosts(before, after, tx))
@@ -284,6 +289,8 @@ pub State is saved_state.Stored {
     )
     proved require kept_workshops
 
+    // ### Starting and keeping bars
+
     kept_starts = tx.keeps_rule(
       "only the host starts a bar, and one at a time",
       changes.host_starts_bars(before, after, tx),
@@ -312,6 +319,8 @@ pub State is saved_state.Stored {
     )
     proved require kept_orders
 
+    // ### Limits
+
     kept_workshop_limit = tx.keeps_rule(
       "nobody joins more workshops than the limit",
       changes.workshops_are_limited(before, after, tx),
@@ -323,6 +332,8 @@ pub State is saved_state.Stored {
       changes.bars_are_limited(before, after),
     )
     proved require kept_bar_limit
+
+    // ### The steel
 
     kept_heat = tx.keeps_rule("heat never decreases", changes.heat_stays(before, after))
     proved require kept_heat
@@ -338,6 +349,8 @@ pub State is saved_state.Stored {
       changes.owner_quenches(before, after, tx),
     )
     proved require kept_owners
+
+    // ### Turns, scraps and bowing out
 
     kept_scraps = tx.keeps_rule(
       "a rival's bar is only scrapped once someone besides the host has held the torch too long",
@@ -362,6 +375,8 @@ pub State is saved_state.Stored {
       changes.play_is_fair(before, after, tx),
     )
     proved require kept_fair
+
+    // ### Contests
 
     kept_contest_starts = tx.keeps_rule(
       "only the host starts a contest, with its first bar and everyone there, and one at a time",
@@ -392,6 +407,8 @@ pub State is saved_state.Stored {
       contest_changes.entrants_stay(before, after, tx),
     )
     proved require kept_entrants
+
+    // ### How the rows agree
 
     // Every mutation and job leaves the rows valid by itself, without `invariants` to stop it.
     if not tx.skips_proof {
