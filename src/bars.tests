@@ -78,8 +78,9 @@ test "a person can start 1,000 bars in a day, and a workshop holds 2,000" {
 
 test "each player is sent their own wanted colors, and a latecomer none" {
   play(() => {
-    shed = at_first_bar()
-    shown = [copy shed.ann, shed.bo, shed.cy, shed.welcome("Di")].map(member => {
+    var shed = at_first_bar()
+    _ = shed.welcome("Di")
+    shown = shed.everyone().map(member => {
       shed.seen_by(member).sections.map(it => if it.wanted is none { "-" } else { "x" }).join("")
     })
 
@@ -90,12 +91,11 @@ test "each player is sent their own wanted colors, and a latecomer none" {
 // If two seats shared a draw, each player would know the other's order from their own.
 test "each of six seats gets an order that was drawn for it alone" {
   play(() => {
-    shed = gather()
-    players = [copy shed.ann, copy shed.bo, copy shed.cy]
-      + ["Di", "Ed", "Flo"].map(name => shed.welcome(name))
+    var shed = gather()
+    for name in ["Di", "Ed", "Flo"] { _ = shed.welcome(name) }
     drawn = [7, 0, 5, 2, 6, 3].map(index => order.possible[index])
     _ = shed.deal(1, drawn)
-    for seat, player in players {
+    for seat, player in shed.everyone() {
       sections = shed.seen_by(player).sections
       expect sections[seat].wanted == drawn[seat].first
       expect sections[seat + 6].wanted == drawn[seat].second
@@ -105,11 +105,11 @@ test "each of six seats gets an order that was drawn for it alone" {
 
 test "the colors that a player was shown are the ones revealed, on the same sections" {
   play(() => {
-    shed = at_first_bar()
+    var shed = at_first_bar()
     owners = [copy shed.ann, shed.bo, shed.cy]
     wanted =
       List.filled_by(6, position => shed.seen_by(owners[position % 3]).sections[position].wanted)
-    shed.take_turns(quench_all)
+    shed.quench_out()
     shed.ann.send(Server.bars.start(shed.id, 2))
     revealed = shed.welcome("Di").send(Server.bar_views.numbered(shed.id, 1))
     expect revealed.sections.map(section => section.wanted) == wanted
@@ -118,7 +118,7 @@ test "the colors that a player was shown are the ones revealed, on the same sect
 
 test "the server refuses a move out of turn, on another's section, or from outside" {
   play(() => {
-    shed = at_first_bar()
+    var shed = at_first_bar()
     for other in [copy shed.bo, shed.welcome("Di")] {
       expect shed.move(other, :torch(1)) fails e and e.message == "It isn't your turn."
     }
@@ -212,7 +212,7 @@ fn seating_of(shed: Friends, host: TestClient, number: Int) -> List<Text> {
 
 test "nobody goes first twice running because someone has joined" {
   play(() => {
-    shed = gather()
+    var shed = gather()
     expect [1, 2, 3, 4].map(number => copy seating_of(shed, shed.ann, number)[0])
       == ["Ann", "Bo", "Cy", "Ann"]
     _ = shed.welcome("Di")

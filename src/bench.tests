@@ -200,7 +200,7 @@ test "a player whose move is overtaken by a skip is told so" {
 
 test "those who have no more turns are told why, and have nothing to press" {
   play(() => {
-    shed = at_first_bar()
+    var shed = at_first_bar()
     shed.take_turns(quench_all[..4])
     (anns, dis) = (shed.ann.open_tab(shed.address()), shed.welcome("Di").open_tab(shed.address()))
     expect anns.has_text(css(".bench"), "Both of your sections are quenched or gray")

@@ -83,9 +83,10 @@ fn check_refused(shed: Friends, person: TestClient, number: Int, reason: Str) {
 
 test "it's refused for a stranger, an onlooker and someone with nothing left to quench" {
   play(() => {
-    shed = at_usual_bar()
+    var shed = at_usual_bar()
     check_refused(shed, shed.cy, 1, "You aren't in this workshop.")
-    check_refused(shed, shed.welcome("Di"), 1, "You aren't on this bar.")
+    di = shed.welcome("Di")
+    check_refused(shed, di, 1, "You aren't on this bar.")
     shed.take_turns(Way.z.moves()[..3])
     check_refused(shed, shed.ann, 1, "Both of your sections are already quenched or gray.")
   })
@@ -183,9 +184,9 @@ test "the bar ends after round 10 as ever, and a match that's left unquenched sc
 
 test "when all six bow out at once, the bar is finished within two seconds" {
   play(() => {
-    shed = gather()
-    people = [copy shed.ann, copy shed.bo, copy shed.cy]
-      + ["Di", "Ed", "Flo"].map(name => shed.welcome(name))
+    var shed = gather()
+    for name in ["Di", "Ed", "Flo"] { _ = shed.welcome(name) }
+    people = shed.everyone()
     shed.ann.send(Server.bars.start(shed.id, 1))
     simulate(only: [], () => {
       replies = tasks.map_index(6, i => people[i].post_call(Server.bars.bow_out(shed.id, 1)))

@@ -44,9 +44,9 @@ test "someone bows out and closes their page, and the other plays on" {
 
 test "it's offered to each player with a live section, whoever has the torch" {
   play(() => {
-    shed = at_first_bar()
-    people = [copy shed.ann, copy shed.bo, copy shed.cy, shed.welcome("Di")]
-    tabs = people.map(person => person.open_tab(shed.address()))
+    var shed = at_first_bar()
+    _ = shed.welcome("Di")
+    tabs = shed.everyone().map(person => person.open_tab(shed.address()))
     expect offered_on(tabs) == [true, true, true, false]
     shed.take_turns(quench_all[..4])
     shed.bow_out(shed.cy)
@@ -120,7 +120,7 @@ test "a quench for someone who has bowed out can decide a contest" {
 
 test "every member sees who has bowed out, without a reload and before any quench" {
   play(() => {
-    shed = at_first_bar()
+    var shed = at_first_bar()
     tabs = [
       shed.ann.open_tab(shed.address()),
       shed.bo.open_tab(shed.address()),

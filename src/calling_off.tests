@@ -30,7 +30,7 @@ fn after_bos_vote() -> Friends {
     expect vote(shed, shed.bo, is_for: number == 1) fails e
       and e.message == "You can only vote between bars."
     expect vote(shed, shed.cy) fails e and e.kind is :forbidden
-    shed.sit_out()
+    shed.quench_out()
     expect vote(shed, shed.cy) fails e and e.kind is :forbidden
     expect voted(shed) == []
     vote(shed, if number == 1 { shed.ann } else { shed.bo })
@@ -65,7 +65,7 @@ test "a vote can be taken back, and a contest is called off when the last holdou
 
     _ = shed.bo.send(Server.membership.join(shed.code))
     start_next_bar(shed)
-    shed.sit_out()
+    shed.quench_out()
     expect contest_of(shed) == ended
   })
 }

@@ -113,7 +113,7 @@ test "an apprentice is an entrant, and its move can decide the contest" {
     start_contest(shed, 1)
     for number in 1..=3 {
       if number > 1 { start_next_bar(shed) }
-      shed.sit_out()
+      shed.quench_out()
       expect contest_of(shed).counted.size == number
     }
 

@@ -78,7 +78,7 @@ test "a contest is open until it has its last finished bar, and goes with its wo
     for number in 2..=4 {
       expect shed.ann.send(Server.contests.start(shed.id, number, 3)) fails e and e.kind is :invalid
       shed.ann.send(Server.bars.start(shed.id, number))
-      shed.take_turns([:quench(0), :quench(1), :quench(2), :quench(3)])
+      shed.quench_out()
     }
 
     shed.ann.send(Server.contests.start(shed.id, 5, 3))

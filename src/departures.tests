@@ -108,7 +108,7 @@ test "a workshop goes when its last person does, whatever apprentices are left" 
 
 test "nobody leaves or is removed from a bar that's in play, but an onlooker may go" {
   play(() => {
-    shed = at_first_bar()
+    var shed = at_first_bar()
     expect shed.bo.send(Server.departures.leave(shed.id)) fails e
       and e.message.starts_with("You're on the bar")
     expect shed.ann.send(Server.departures.remove(shed.id, shed.id_of("Bo"))) fails e

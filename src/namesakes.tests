@@ -5,41 +5,31 @@ import ./account { joined, joined_as }
 import ./bar_views
 import ./bars
 import ./departures
-import ./friends { Friends, without_cy }
+import ./friends { Friends, ann_alone, without_cy }
 import ./main { play }
 import ./membership
 import ./workshops
 
 with scenarios, test_tabs
 
-// Fills the workshop, and starts a bar. Returns the five people, in turn order.
-fn fill_with_namesakes(shed: Friends) -> List<TestClient> {
-  newcomers = [
-    shed.welcome_as("bo2", "Bo"), shed.welcome_as("you", "You"), shed.welcome_as("ci", "Cinder"),
-  ]
+// Ann, Bo, another Bo, You, a person called Cinder and the apprentice are on bar 1, in that order.
+fn among_namesakes() -> Friends {
+  var shed = without_cy()
+  for (handle, name) in [("bo2", "Bo"), ("you", "You"), ("ci", "Cinder")] {
+    _ = shed.welcome_as(handle, name)
+  }
+
   shed.ann.send(Server.membership.add_apprentice(shed.id))
   shed.ann.send(Server.bars.start(shed.id, 1))
-  [copy shed.ann, copy shed.bo] + newcomers
-}
-
-// Each person quenches a section. Then the apprentice moves, until it's Ann's turn or the end.
-fn quench_round(shed: Friends, people: [TestClient], first_position: Int) {
-  for seat, person in people { shed.move(person, :quench(first_position + seat)) }
-  expect becomes_true(1m, () => {
-    shown = shed.seen_by(shed.ann)
-    shown.seat == 0 or shown.status == :finished
-  })
+  shed
 }
 
 const others: List<Text> = ["Bo", "Bo (2)", "You (2)", "Cinder", "Cinder (2)"]
 
 test "the member list, the bar, the log and the invitation tell namesakes apart alike" {
   play(() => {
-    shed = without_cy()
-    people = fill_with_namesakes(shed)
-    shed.move(shed.ann, :torch(3))
-    shed.move(shed.bo, :torch(2))
-    shed.move(people[2], :torch(1))
+    shed = among_namesakes()
+    shed.take_turns([:torch(3), :torch(2), :torch(1)])
     tab = shed.ann.open_tab(shed.address())
     expect tab.texts(css(".toolmakers .name")) == ["Ann (you)"] + others
     expect tab.texts(css(".owner"))
@@ -61,11 +51,10 @@ test "the member list, the bar, the log and the invitation tell namesakes apart 
 
 test "the standings and the replay still tell two Bos apart after either has left" {
   play(() => {
-    shed = without_cy()
-    people = fill_with_namesakes(shed)
-    quench_round(shed, people, 0)
-    quench_round(shed, people, 6)
-    people[each(1, 2)].send(Server.departures.leave(shed.id))
+    shed = among_namesakes()
+    shed.quench_out()
+    bos = [copy shed.bo, copy shed.newcomers[0]]
+    bos[each(0, 1)].send(Server.departures.leave(shed.id))
 
     tab = shed.ann.open_tab(shed.address())
     expect tab.texts(css(".standings td")).chunks(6).map(row => copy row[1]).sorted()
@@ -79,7 +68,7 @@ test "the standings and the replay still tell two Bos apart after either has lef
 
 test "someone who has left counts as a namesake just if they're on a bar, in that workshop" {
   play(() => {
-    shed = without_cy()
+    var shed = without_cy()
     shed.ann.send(Server.bars.start(shed.id, 1))
     shed.abandon(shed.ann)
     _ = shed.cy.send(Server.membership.join(shed.code))
@@ -92,7 +81,7 @@ test "someone who has left counts as a namesake just if they're on a bar, in tha
 
 test "a number stays in sight when its name is cut short" {
   play(() => {
-    shed = without_cy()
+    var shed = without_cy()
     for handle in ["di", "ed"] { _ = shed.welcome_as(handle, "Wilhelmina ".repeat(9)) }
     shed.ann.send(Server.bars.start(shed.id, 1))
     tab = shed.ann.open_tab(shed.address())
@@ -105,7 +94,7 @@ test "a number stays in sight when its name is cut short" {
 
 test "a character that isn't drawn doesn't let anyone pass for another, or for You" {
   play(() => {
-    shed = without_cy()
+    var shed = without_cy()
     for i, name in ["Bo\u{2800}", "Bo\u{fffc}", "Bo\u{fff9}", "You\u{2800}"] {
       _ = shed.welcome_as("new{i}", name)
     }
@@ -124,78 +113,57 @@ test "a character that isn't drawn doesn't let anyone pass for another, or for Y
   })
 }
 
-// Whoever has the torch quenches a section, until the bar is finished.
-fn quench_out(id: Text, people: [TestClient]) {
-  loop {
-    wait(2s)
-    views = people.filter_map(person => person.send(Server.bar_views.latest(id)) catch _ { none })
-    if views.all(it => it.status != :in_play) { return }
-    for person in people {
-      shown = (person.send(Server.bar_views.latest(id)) catch _ { none }) else continue
-      if shown.status != :in_play or not shown.players[shown.seat].is_you { continue }
-      own = [shown.seat, shown.seat + shown.players.size]
-      position =
-        own.first_where(it => shown.sections[it].steel.is_live()) else panic("they have a turn")
-      person.send(Server.bars.play(id, shown.number, shown.history.size, :quench(position)))
-    }
-  }
-}
-
-fn own_label(id: Text, person: TestClient) -> Text? {
-  person.send(Server.workshops.details(id)).toolmakers.first_where(it => it.is_you)?.name
+fn own_label(shed: Friends, person: TestClient) -> Text? {
+  person.send(Server.workshops.details(shed.id)).toolmakers.first_where(it => it.is_you)?.name
 }
 
 test "two Bos keep their labels, though the later one is seated first" {
   third = each("Cy", "Cinder")
   play(() => {
-    (ann, cy) = (joined("Ann"), joined("Cy"))
-    (first_bo, second_bo) = (joined_as("bo1", "Bo"), joined_as("bo2", "Bo"))
-    people = [copy ann, copy cy, copy first_bo, copy second_bo]
-    id = ann.send(Server.workshops.open("The Shed"))
-    code = ann.send(Server.workshops.details(id)).code
-    bring_in(third, ann, cy, id, code)
+    var shed = ann_alone()
+    bring_in(shed, third)
     for number in 1..=2 {
-      ann.send(Server.bars.start(id, number))
-      quench_out(id, people)
+      shed.ann.send(Server.bars.start(shed.id, number))
+      shed.quench_out()
     }
 
     if third == "Cy" {
-      cy.send(Server.departures.leave(id))
+      shed.cy.send(Server.departures.leave(shed.id))
     } else {
-      ann.send(Server.departures.remove(id, "apprentice:Cinder"))
+      shed.ann.send(Server.departures.remove(shed.id, shed.id_of("Cinder")))
     }
 
-    _ = first_bo.send(Server.membership.join(code))
-    bring_in(third, ann, cy, id, code)
-    _ = second_bo.send(Server.membership.join(code))
-    expect (own_label(id, first_bo), own_label(id, second_bo)) == (some("Bo"), some("Bo (2)"))
+    _ = shed.bo.send(Server.membership.join(shed.code))
+    bring_in(shed, third)
+    second_bo = shed.welcome_as("bo2", "Bo")
+    expect own_label(shed, shed.bo) == "Bo" and own_label(shed, second_bo) == "Bo (2)"
 
-    ann.send(Server.bars.start(id, 3))
+    shed.ann.send(Server.bars.start(shed.id, 3))
     for step in ["start", "finish", "restart", "leave", "rejoin"] {
       match step {
-        "finish" => quench_out(id, people)
+        "finish" => shed.quench_out()
         "restart" => {
           kill()
           start([])
         }
-        "leave" => first_bo.send(Server.departures.leave(id))
-        "rejoin" => _ = first_bo.send(Server.membership.join(code))
+        "leave" => shed.bo.send(Server.departures.leave(shed.id))
+        "rejoin" => _ = shed.bo.send(Server.membership.join(shed.code))
         else => {}
       }
 
-      players = second_bo.send(Server.bar_views.numbered(id, 3)).players
+      players = second_bo.send(Server.bar_views.numbered(shed.id, 3)).players
       expect players.map(it => it.name) == ["Bo (2)", "Ann", "Bo", third] and players[0].is_you
     }
 
-    expect (own_label(id, first_bo), own_label(id, second_bo)) == (some("Bo"), some("Bo (2)"))
+    expect own_label(shed, shed.bo) == "Bo" and own_label(shed, second_bo) == "Bo (2)"
   })
 }
 
-fn bring_in(third: Str, ann: TestClient, cy: TestClient, id: Text, code: Text) {
+fn bring_in(shed: Friends, third: Str) {
   if third == "Cy" {
-    _ = cy.send(Server.membership.join(code))
+    _ = shed.cy.send(Server.membership.join(shed.code))
   } else {
-    ann.send(Server.membership.add_apprentice(id))
+    shed.ann.send(Server.membership.add_apprentice(shed.id))
   }
 }
 
@@ -211,22 +179,18 @@ test "starting a bar never changes what anyone is called" (rounds: [[Visitor; 5]
     for visitors in rounds {
       for visitor in visitors {
         if bos[visitor].send(Server.workshops.mine()).is_empty() {
-          if labels_of(shed).size < 6 { _ = bos[visitor].send(Server.membership.join(shed.code)) }
+          if shed.names().size < 6 { _ = bos[visitor].send(Server.membership.join(shed.code)) }
         } else {
           bos[visitor].send(Server.departures.leave(shed.id))
         }
       }
 
-      before = labels_of(shed)
+      before = shed.names()
       if before.size < 2 { continue }
       number += 1
       shed.ann.send(Server.bars.start(shed.id, number))
-      expect labels_of(shed) == before
+      expect shed.names() == before
       shed.abandon(shed.ann)
     }
   })
-}
-
-fn labels_of(shed: Friends) -> List<Text> {
-  shed.ann.send(Server.workshops.details(shed.id)).toolmakers.map(it => it.name)
 }

@@ -1,11 +1,12 @@
 // What has to fit across a phone, from 320 pixels wide.
 import test_tabs { BoundingBox, BrowserTab, css }
 import server/scenarios { TestClient, anonymous }
+import ../share/steel { Move }
 import ./account { signed_in }
 import ./bars
 import ./friends { Friends, gather }
 import ./main { play }
-import ./phone { fill, give_touch_screen, is_in_full_view }
+import ./phone { gather_six, give_touch_screen, is_in_full_view }
 import ./ways { load_usual_orders }
 
 with scenarios, test_tabs
@@ -42,23 +43,24 @@ fn check_frame(tab: BrowserTab) {
   }
 }
 
-// Returns the six, once it's the last one's first turn. Each wants purple on their right.
-fn reach_last_turn(shed: Friends) -> List<TestClient> {
-  people = fill(shed)
+// Six are on a bar, and it's the first turn of Ed, who is the last. Each wants purple on their
+// right.
+fn at_eds_turn() -> Friends {
+  shed = gather_six()
   load_usual_orders()
   shed.ann.send(Server.bars.start(shed.id, 1))
-  for seat in 0..5 { shed.move(people[seat], :quench(seat)) }
-  people
+  shed.take_turns(List.filled_by(5, position => Move.quench(position)))
+  shed
 }
 
 test "a purple target is under the purple label, in play, once it's finished and in the replay" {
   set_time_limit(3m)
   (width, height) = each((320, 568), (320, 700), (360, 740), (390, 800))
   play(() => {
-    shed = gather()
-    people = reach_last_turn(shed)
-    if each(false, true) { give_touch_screen(people[5]) }
-    tab = people[5].open_tab(shed.address())
+    shed = at_eds_turn()
+    ed = shed.everyone()[5]
+    if each(false, true) { give_touch_screen(ed) }
+    tab = ed.open_tab(shed.address())
     tab.resize(width, height)
     tab.click(css(".section:nth-of-type(12)"))
     target = tab.bounding_box(css(".aimed .goal"))
@@ -73,7 +75,7 @@ test "a purple target is under the purple label, in play, once it's finished and
 
     expect is_in_full_view(tab, 12)
 
-    for position in 5..12 { shed.move(people[position % 6], :quench(position)) }
+    shed.quench_out()
     for screen in [shed.address(), "{shed.address()}/bars/1"] {
       tab.visit(screen)
       expect tab.is_visible("Nobody matched a color")
@@ -89,10 +91,10 @@ const widths: List<Int> = List.filled_by(19, i => 320 + 10 * i) + [568, 667, 844
 test "at any width of phone, the bands and the buttons fit the bench" {
   set_time_limit(3m)
   play(() => {
-    shed = gather()
-    people = reach_last_turn(shed)
-    if each(false, true) { give_touch_screen(people[5]) }
-    tab = people[5].open_tab(shed.address())
+    shed = at_eds_turn()
+    ed = shed.everyone()[5]
+    if each(false, true) { give_touch_screen(ed) }
+    tab = ed.open_tab(shed.address())
     tab.click(css(".section:nth-of-type(12)"))
     for width in widths {
       tab.resize(width, 700)

@@ -13,7 +13,7 @@ with scenarios, test_tabs
 
 // Returns Ann's page, once someone with this name has held the torch for 90 seconds.
 fn waiting_for(name: Str) -> BrowserTab {
-  shed = without_cy()
+  var shed = without_cy()
   _ = shed.welcome_as("di", name)
   shed.ann.send(Server.bars.start(shed.id, 1))
   shed.take_turns([:torch(0), :torch(0)])

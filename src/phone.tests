@@ -11,10 +11,14 @@ with scenarios, test_tabs
 
 const long_name = "W".repeat(100)
 
-// Returns the six in the order that they joined.
-pub fn fill(shed: Friends) -> List<TestClient> {
-  newcomers = [shed.welcome_as("bo2", "Bo"), shed.welcome_as("di", long_name), shed.welcome("Ed")]
-  [copy shed.ann, copy shed.bo, copy shed.cy] + newcomers
+// Ann, Bo and Cy, and then another Bo, someone with the widest name there can be, and Ed.
+pub fn gather_six() -> Friends {
+  var shed = gather()
+  for (handle, name) in [("bo2", "Bo"), ("di", long_name), ("ed", "Ed")] {
+    _ = shed.welcome_as(handle, name)
+  }
+
+  shed
 }
 
 // Stet's look draws larger text on a touch screen. This has to come before their first page.
@@ -42,8 +46,7 @@ test "whichever section is picked stays in full view, clear of the pinned button
   set_time_limit(3m)
   (width, height) = each((390, 800), (320, 568), (844, 390))
   play(() => {
-    shed = gather()
-    _ = fill(shed)
+    shed = gather_six()
     start_contest(shed, 1)
     tab = anns_phone(shed, width: width, height: height)
     for number in [7, 8, 9, 10, 11, 12, 1, 12, 6, 5, 4, 3, 2] {
@@ -62,8 +65,7 @@ test "Bow out is in reach at the top of the screen, far from the pinned buttons"
   set_time_limit(3m)
   (width, height) = each((390, 800), (320, 568), (844, 390))
   play(() => {
-    shed = gather()
-    _ = fill(shed)
+    shed = gather_six()
     start_contest(shed, 1)
     tab = anns_phone(shed, width: width, height: height)
     for number in [1, 7, 12] {
@@ -80,31 +82,20 @@ test "Bow out is in reach at the top of the screen, far from the pinned buttons"
   })
 }
 
-// Plays out a new bar. Each player torches their left section and quenches it if `is_matching`, so
-// that they all get straw there.
-fn finish_bar(shed: Friends, people: [TestClient], is_matching: Bool) {
-  first = shed.seen_by(shed.ann).number - 1
-  torches = if is_matching { List.filled_by(6, seat => Move.torch(seat)) } else { [] }
-  for turn, move in torches + List.filled_by(12, position => Move.quench(position)) {
-    shed.move(people[(first + turn) % 6], move)
-  }
-}
-
 test "during play, a contest leaves the bar where it would be without one" {
   set_time_limit(3m)
   play(() => {
-    shed = gather()
-    people = fill(shed)
+    shed = gather_six()
     shed.ann.send(Server.bars.start(shed.id, 1))
     tab = anns_phone(shed)
     usual = tab.bounding_box(css(".steel-bar"))
     tab.close()
 
     // Ann goes first again on bar 7.
-    finish_bar(shed, people, false)
+    shed.quench_out()
     start_contest(shed, 2, length: 7)
     for _ in 2..=6 {
-      finish_bar(shed, people, false)
+      shed.quench_out()
       start_next_bar(shed)
     }
 
@@ -113,6 +104,12 @@ test "during play, a contest leaves the bar where it would be without one" {
     expect in_contest.bounding_box(css(".steel-bar")) == usual
     expect in_contest.bounding_box(css(".contest-table")).y > usual.y + usual.height
   })
+}
+
+// Everyone gets straw in their left section.
+fn finish_with_matches(shed: Friends) {
+  shed.take_turns(List.filled_by(6, position => Move.torch(position)))
+  shed.quench_out()
 }
 
 // `names` is the part of the screen that has to tell the Bos apart.
@@ -130,18 +127,17 @@ fn check_screen(tab: BrowserTab, names: Str) {
 test "no screen of a contest scrolls sideways, and each tells the Bos apart" {
   set_time_limit(3m)
   play(() => {
-    shed = gather()
-    people = fill(shed)
+    shed = gather_six()
     start_contest(shed, 1)
     if each(false, true) { give_touch_screen(shed.ann) }
     tab = anns_phone(shed)
     check_screen(tab, ".contest-table")
-    finish_bar(shed, people, true)
+    finish_with_matches(shed)
     check_screen(tab, ".votes")
     check_screen(tab, ".bench hgroup p:last-child")
     for _ in 2..=3 {
       start_next_bar(shed)
-      finish_bar(shed, people, true)
+      finish_with_matches(shed)
     }
 
     check_screen(tab, ".verdict")

@@ -5,15 +5,14 @@ import ./bars
 import ./friends { Friends, gather }
 import ./main { play }
 import ./narrow_screens { is_on_screen }
-import ./phone { anns_phone, fill, give_touch_screen, is_in_full_view }
+import ./phone { anns_phone, gather_six, give_touch_screen, is_in_full_view }
 
 with scenarios, test_tabs
 
 const refusal = "You're on the bar that's in play. You can leave once it has ended."
 
 fn six_on_a_bar() -> Friends {
-  shed = gather()
-  _ = fill(shed)
+  shed = gather_six()
   give_touch_screen(shed.ann)
   shed.ann.send(Server.bars.start(shed.id, 1))
   shed

@@ -45,7 +45,7 @@ test "an entrant is only removed once they've walked away, and can still win" {
     // Ann makes no match, and the apprentice is a guest.
     shed.ann.send(Server.membership.add_apprentice(shed.id))
     start_next_bar(shed)
-    shed.sit_out()
+    shed.quench_out()
     expect table_of(shed) == ["1 Bo 1 0 wins", "2 Ann 0 0"]
   })
 }
@@ -82,7 +82,7 @@ test "only the latest bar counts as walking away, and missing it altogether does
     start_next_bar(shed)
     _ = shed.bo.send(Server.membership.join(shed.code))
     expect remove(shed, "Bo") fails e and e.kind is :invalid
-    shed.sit_out()
+    shed.quench_out()
     expect remove(shed, "Bo") fails e and e.message == refusal
   })
 }
@@ -123,13 +123,13 @@ test "a guest can be removed as ever, but an apprentice who is an entrant only a
     shed.ann.send(Server.membership.add_apprentice(shed.id))
     start_contest(shed, 1)
     _ = shed.cy.send(Server.membership.join(shed.code))
-    shed.sit_out()
+    shed.quench_out()
     start_next_bar(shed)
-    shed.sit_out()
+    shed.quench_out()
     remove(shed, "Cy")
     expect remove(shed, "Cinder") fails e and e.message == refusal
     start_next_bar(shed)
-    shed.sit_out()
+    shed.quench_out()
     for name in ["Cinder", "Bo"] { remove(shed, name) }
   })
 }

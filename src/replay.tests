@@ -3,7 +3,7 @@ import test_tabs { css }
 import server/scenarios { becomes_true, wait }
 import ./account { joined }
 import ./bars
-import ./friends { at_first_bar, quench_all }
+import ./friends { at_first_bar }
 import ./main { play }
 import ./ways { at_usual_bar, play_ways }
 
@@ -12,7 +12,8 @@ with scenarios, test_tabs
 test "a finished bar can be wound back, move by move" {
   play(() => {
     shed = at_first_bar()
-    shed.take_turns([:torch(1), :torch(2), :torch(5)] + quench_all)
+    shed.take_turns([:torch(1), :torch(2), :torch(5)])
+    shed.quench_out()
     tab = shed.bo.open_tab(shed.address())
     expect tab.count(css(".miniature .temper-straw")) == 3
     tab.click("Bar 1")

@@ -7,22 +7,15 @@ import ./departures
 import ./friends { Friends, without_cy }
 import ./main { play }
 import ./membership
-import ./order { Order }
+import ./ways { at_usual_bar }
 
 with scenarios, test_tabs
 
 const reason = "You can only scrap a bar once someone else has held the torch for 90 seconds."
 
-// Bo wants straw in position 1.
-fn ann_against_bo() -> Friends {
-  shed = without_cy()
-  _ = shed.deal(1, List.filled(2, Order { first: :straw, second: :purple }))
-  shed
-}
-
 test "the host can't wipe out a rival's match, even by sitting on the torch" {
   play(() => {
-    shed = ann_against_bo()
+    shed = at_usual_bar()
     scrap = Server.bars.scrap(shed.id, 1)
     expect shed.ann.send(scrap) fails e and e.message == reason
     shed.take_turns([:torch(1), :quench(1)])
@@ -40,7 +33,7 @@ test "the host can't wipe out a rival's match, even by sitting on the torch" {
 
 test "a scrap is offered and accepted once someone else has held the torch for 90 seconds" {
   play(() => {
-    shed = ann_against_bo()
+    shed = at_usual_bar()
     tab = shed.ann.open_tab(shed.address())
     shed.take_turns([:torch(0)])
     moved_at = Clock.now()
@@ -58,7 +51,7 @@ test "a scrap is offered and accepted once someone else has held the torch for 9
 
 test "a scrap is refused if the slow player moves while the host is confirming it" {
   play(() => {
-    shed = ann_against_bo()
+    shed = at_usual_bar()
     shed.take_turns([:torch(0)])
     wait(90s)
     tab = shed.ann.open_tab(shed.address())
@@ -81,7 +74,7 @@ test "a scrap is refused if the slow player moves while the host is confirming i
 
 test "when a slow player moves just as the host scraps, only one of them succeeds" {
   play(() => {
-    shed = ann_against_bo()
+    shed = at_usual_bar()
     shed.take_turns([:torch(0)])
     wait(90s)
     simulate(only: [], () => {

@@ -63,7 +63,7 @@ test "nothing that a rival or the host can call depends on another player's orde
   set_time_limit(5m)
   is_scrapped = each(false, true)
   two_worlds.run(play_unthrottled, worlds => {
-    shed = gather()
+    var shed = gather()
     others = Order { first: :brown, second: :blue }
     _ = worlds.secretly_either(
       owner: shed.bo,
@@ -111,7 +111,7 @@ test "nothing that a rival can call tells whether a player's order is the same a
     (anns, shown) =
       (Order { first: :brown, second: :blue }, Order { first: :straw, second: :purple })
     _ = shed.deal(1, [anns, shown])
-    shed.take_turns([:quench(0), :quench(1), :quench(2), :quench(3)])
+    shed.quench_out()
 
     // Bo has the first seat on bar 2.
     _ = worlds.secretly_either(

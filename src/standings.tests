@@ -59,21 +59,12 @@ test "the standings add up the finished bars, and equal points share a place" {
 
 test "the standings count only the bars that each person was on, in this workshop" {
   play(() => {
-    shed = at_first_bar()
+    var shed = at_first_bar()
     shed.finish_matching([1, 4])  // Bo matches both.
     di = shed.welcome("Di")
     shed.ann.send(Server.departures.leave(shed.id))
     shed.bo.send(Server.bars.start(shed.id, 2))
-    for position, player in [
-      copy shed.bo,
-      copy shed.cy,
-      copy di,
-      copy shed.bo,
-      copy shed.cy,
-      copy di,
-    ] {
-      shed.move(player, :quench(position))
-    }
+    shed.quench_out()
 
     garage_id = shed.bo.send(Server.workshops.open("Bo's Garage"))
     expect shed.bo.send(Server.standings.list(garage_id)).is_empty()

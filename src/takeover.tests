@@ -24,7 +24,7 @@ test "after 7 days, a player of the last bar takes over, and nothing else change
   play(() => {
     shed = without_cy()
     shed.ann.send(Server.bars.start(shed.id, 1))
-    shed.take_turns([:quench(0), :quench(1), :quench(2), :quench(3)])
+    shed.quench_out()
     ended_at = Clock.now()
     _ = shed.cy.send(Server.membership.join(shed.code))
     (taking_over, listing) = (Server.departures.take_over(shed.id), Server.standings.list(shed.id))
