@@ -9,10 +9,10 @@ import ./contests
 import ./departures
 import ./main { play_unthrottled }
 import ./people { id_of, invited }
-import ./ways { Way, load_usual_orders }
 import ./workshops
 import ./membership
 import ./bars
+import ./scripted_bars { Ending, load_usual_orders }
 
 // This fails if a user can see or change what's another's, or use what's only for staff. It finds
 // each export by itself. What the app is meant to share is listed here.
@@ -75,7 +75,7 @@ fn set_up_workshop(host: TestClient, friend: TestClient, name: Str) {
   id = host.send(Server.workshops.open("{name}'s shed"))
   code = host.send(Server.workshops.details(id)).code
   _ = friend.send(Server.membership.join(code))
-  for i, way in [Way.b, :z, :z, :z] {
+  for i, ending in [Ending.second_scores, :no_score, :no_score, :no_score] {
     number = i + 1
     load_usual_orders()
     if number is 1 | 4 {
@@ -84,7 +84,7 @@ fn set_up_workshop(host: TestClient, friend: TestClient, name: Str) {
       host.send(Server.bars.start(id, number))
     }
 
-    for turn, move in way.moves() {
+    for turn, move in ending.moves() {
       player = if (i + turn) % 2 == 0 { host } else { friend }
       player.send(Server.bars.play(id, number, turn, move))
     }

@@ -9,8 +9,8 @@ import ./friends { Friends, at_first_bar, gather, quench_all }
 import ./main { play }
 import ./membership
 import ./people
+import ./scripted_bars { Ending, after_bo_goes, at_usual_bar, start_next_bar, until_bo_goes }
 import ./standings
-import ./ways { Way, after_bo_goes, at_usual_bar, start_next_bar, until_bo_goes }
 import ./workshops
 
 with scenarios
@@ -87,7 +87,7 @@ test "it's refused for a stranger, an onlooker and someone with nothing left to 
     check_refused(shed, shed.cy, 1, "You aren't in this workshop.")
     di = shed.welcome("Di")
     check_refused(shed, di, 1, "You aren't on this bar.")
-    shed.take_turns(Way.z.moves()[..3])
+    shed.take_turns(Ending.no_score.moves()[..3])
     check_refused(shed, shed.ann, 1, "Both of your sections are already quenched or gray.")
   })
 }
@@ -96,7 +96,7 @@ test "it's refused on a bar that has ended, before the next and during it" {
   is_scrapped = each(false, true)
   play(() => {
     shed = at_usual_bar()
-    if is_scrapped { shed.abandon(shed.ann) } else { shed.take_turns(Way.z.moves()) }
+    if is_scrapped { shed.abandon(shed.ann) } else { shed.quench_out() }
     check_refused(shed, shed.bo, 1, "This bar has ended.")
     check_refused(shed, shed.bo, 2, "There's no such bar.")
     start_next_bar(shed)

@@ -5,9 +5,10 @@ import ../share/steel { Move }
 import ./account { joined }
 import ./friends { at_first_bar, quench_all }
 import ./main { play }
-import ./ways {
-  Way, after_bo_goes, at_usual_bar, in_contest, play_ways, start_next_bar, until_bo_goes,
+import ./scripted_bars {
+  Ending, after_bo_goes, at_usual_bar, play_bars, start_next_bar, until_bo_goes,
 }
+import ./scripted_contests { in_contest }
 
 with scenarios, test_tabs
 
@@ -96,7 +97,7 @@ test "a screen that still shows bar 1 can't bow anyone out of bar 2, and is told
     tab.click("Bow out")
     tab.set_network(:late_request(5s))
     tab.click("Yes, bow out")
-    play_ways(shed, [:z])
+    play_bars(shed, [:no_score])
     start_next_bar(shed)
     expect becomes_true(10s, () => tab.has_text(css("body"), "This bar has ended."))
     tab.set_network(:ok)
@@ -108,9 +109,9 @@ test "a screen that still shows bar 1 can't bow anyone out of bar 2, and is told
 test "a quench for someone who has bowed out can decide a contest" {
   play(() => {
     shed = in_contest()
-    play_ways(shed, [:b, :z])
+    play_bars(shed, [:second_scores, :no_score])
     start_next_bar(shed)
-    shed.take_turns(Way.z.moves()[..3])
+    shed.take_turns(Ending.no_score.moves()[..3])
     anns = shed.ann.open_tab(shed.address())
     bow_out_on(shed.bo.open_tab(shed.address()))
     expect bowed_out_on(anns) == ["Bo bowed out."] and anns.is_visible("Bo wins the contest")
@@ -150,7 +151,7 @@ test "a replay shows who bowed out of just that bar, after a restart too" {
     expect bowed_out_on(tab) == ["Bo bowed out."]
     start_next_bar(shed)
     expect bowed_out_on(tab) == []
-    play_ways(shed, [Way.z])
+    play_bars(shed, [Ending.no_score])
 
     tab.click("Bar 1")
     tab.type("Moves shown", "6")

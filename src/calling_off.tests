@@ -6,8 +6,9 @@ import ./departures
 import ./friends { Friends, without_cy }
 import ./main { play }
 import ./membership
+import ./scripted_bars { play_bars, start_next_bar }
+import ./scripted_contests { contest_of, in_contest, start_contest, table_of }
 import ./standings
-import ./ways { contest_of, in_contest, play_ways, start_contest, start_next_bar, table_of }
 
 with scenarios
 
@@ -88,7 +89,7 @@ test "going clears your own vote, and a change of host clears none" {
 test "a contest is called off when only guests are left" {
   play(() => {
     shed = in_contest()
-    play_ways(shed, [:b])
+    play_bars(shed, [:second_scores])
     _ = shed.cy.send(Server.membership.join(shed.code))
     shed.bo.send(Server.departures.leave(shed.id))
     expect contest_of(shed).status == :open
@@ -100,7 +101,7 @@ test "a contest is called off when only guests are left" {
 test "a vote from before the latest bar is refused, and so is an outsider's" {
   play(() => {
     shed = in_contest()
-    play_ways(shed, [:b, :z])
+    play_bars(shed, [:second_scores, :no_score])
     expect shed.bo.send(Server.contests.vote(shed.id, each(1, 3), true)) fails e
       and e.message == "Another bar has been played since your screen was drawn."
     expect shed.cy.send(Server.contests.vote(shed.id, 2, true)) fails e and e.kind is :not_found
@@ -111,7 +112,7 @@ test "a vote from before the latest bar is refused, and so is an outsider's" {
 test "votes at the same time all count" {
   play(() => {
     shed = in_contest()
-    play_ways(shed, [:b])
+    play_bars(shed, [:second_scores])
     simulate(only: [], () => {
       voters = [copy shed.ann, copy shed.bo]
       _ = tasks.map_index(2, i => voters[i].post_call(Server.contests.vote(shed.id, 1, true)))
@@ -123,7 +124,7 @@ test "votes at the same time all count" {
 test "if the last vote races a start, it either calls the contest off or is refused" {
   play(() => {
     shed = in_contest()
-    play_ways(shed, [:b])
+    play_bars(shed, [:second_scores])
     vote(shed, shed.ann)
     simulate(only: [], () => {
       replies = tasks.map_index(2, i => if i == 0 {
@@ -132,7 +133,7 @@ test "if the last vote races a start, it either calls the contest off or is refu
         shed.ann.post_call(Server.bars.start(shed.id, 2))
       })
 
-      play_ways(shed, [:z])
+      play_bars(shed, [:no_score])
       contest = contest_of(shed)
       if replies[0].status() < 300 {
         expect contest.status == :called_off and contest.counted == [1]

@@ -5,8 +5,9 @@ import ./bar { Bar, Status }
 import ./contest { Contest }
 import ./contests
 import ./main { play }
+import ./scripted_bars { play_bars }
+import ./scripted_contests { in_contest, start_contest, table_of }
 import ./state { open_contest, sample_state }
-import ./ways { in_contest, play_ways, start_contest, table_of }
 
 // The shed's first bar is finished, and its second has this status.
 fn fault_with(saved: [Contest], status: Status = :scrapped) -> Fault? {
@@ -52,9 +53,9 @@ test "a new release starts on the contests that real play leaves" with scenarios
   play(() => {
     shed = in_contest()
     shed.abandon(shed.ann)
-    play_ways(shed, [:a, :c, :z])
+    play_bars(shed, [:tie, :second_on_nerve, :no_score])
     start_contest(shed, 5)
-    play_ways(shed, [:b])
+    play_bars(shed, [:second_scores])
     shed.bo.send(Server.contests.vote(shed.id, 5, true))
     kill()
     start_build(1, [])

@@ -7,7 +7,8 @@ import ./departures
 import ./friends { without_cy }
 import ./main { play }
 import ./membership
-import ./ways { Way, in_contest, load_usual_orders, play_ways, start_contest, start_next_bar }
+import ./scripted_bars { Ending, load_usual_orders, play_bars, start_next_bar }
+import ./scripted_contests { in_contest, start_contest }
 import ./workshops
 
 with scenarios, test_tabs
@@ -31,7 +32,7 @@ test "the host starts a contest, and everyone follows it without a reload" {
     expect bos.texts(css(".contest th")) == ["Place", "Entrant", "Points", "Nerve"]
     expect bos.is_visible("First of 5 in the contest") and anns.is_visible("Your turn")
 
-    play_ways(shed, [:c])
+    play_bars(shed, [:second_on_nerve])
     expect table_on(bos) == ["1 Bo (you) 1 2", "2 Ann 1 1"]
     expect bos.is_visible("Contest 1 1 of 5 bars played")
     expect bos.is_visible("Next: second of 5 in the contest")
@@ -50,7 +51,7 @@ test "a host who is alone can't start a contest" {
 test "after a scrap, bar 3 is shown as the second of 3, and a guest is told that they are one" {
   play(() => {
     shed = in_contest()
-    play_ways(shed, [:b])
+    play_bars(shed, [:second_scores])
     start_next_bar(shed)
     shed.abandon(shed.ann)
     start_next_bar(shed)
@@ -75,7 +76,7 @@ test "entrants vote between bars, everyone sees who has, and the last vote asks 
     (anns, bos) = (shed.ann.open_tab(shed.address()), shed.bo.open_tab(shed.address()))
     cys = shed.cy.open_tab(shed.address())
     expect votes_on(bos) == [] and not bos.is_visible("Vote to call it off")
-    play_ways(shed, [:b])
+    play_bars(shed, [:second_scores])
     wait(1s)
     bos.click("Vote to call it off")
     expect votes_on(cys) == ["Ann", "Hasn't voted", "Bo", "Voted"]
@@ -96,21 +97,30 @@ test "entrants vote between bars, everyone sees who has, and the last vote asks 
 }
 
 test "an open page announces the winners, until the next bar starts" {
-  (played, announced): (List<Way>, List<Text>) = each(
-    ([:a, :c, :z], ["Ann wins the contest", "2 points and 3 nerve over 3 bars."]),
-    ([:z, :z, :b], ["Bo wins the contest", "1 point and 0 nerve over 3 bars."]),
-    ([:a, :a, :a], ["Ann and Bo win the contest", "3 points and 3 nerve over 3 bars."]),
-    ([:z, :z, :z], ["Nobody wins the contest", "No entrant matched a color on any of its 3 bars."]),
+  (played, announced): (List<Ending>, List<Text>) = each(
+    (
+      [:tie, :second_on_nerve, :no_score],
+      ["Ann wins the contest", "2 points and 3 nerve over 3 bars."],
+    ),
+    (
+      [:no_score, :no_score, :second_scores],
+      ["Bo wins the contest", "1 point and 0 nerve over 3 bars."],
+    ),
+    ([:tie, :tie, :tie], ["Ann and Bo win the contest", "3 points and 3 nerve over 3 bars."]),
+    (
+      [:no_score, :no_score, :no_score],
+      ["Nobody wins the contest", "No entrant matched a color on any of its 3 bars."],
+    ),
   )
 
   play(() => {
     shed = in_contest()
     bos = shed.bo.open_tab(shed.address())
-    play_ways(shed, played[..2])
+    play_bars(shed, played[..2])
     expect table_on(bos).size == 2 and bos.count(css(".verdict")) == 0
-    play_ways(shed, played[2..])
+    play_bars(shed, played[2..])
     expect table_on(bos).size == 2 and bos.texts(css(".verdict :is(h2, p)")) == announced
-    expect bos.count(css(".trophy")) == Int(played != [:z, :z, :z])
+    expect bos.count(css(".trophy")) == Int(played != [:no_score, :no_score, :no_score])
     bos.reload()
     expect bos.is_visible(announced[0])
     start_next_bar(shed)
@@ -128,10 +138,10 @@ test "a contest's finished bars show each player's nerve, and no other bar does"
   play(() => {
     shed = in_contest()
     bos = shed.bo.open_tab(shed.address())
-    play_ways(shed, [:c])
+    play_bars(shed, [:second_on_nerve])
     expect result_on(bos) == ["Points: Ann 1, Bo 1", "Nerve: Bo 2, Ann 1"]
     start_next_bar(shed)
-    shed.take_turns(Way.c.moves()[..4])
+    shed.take_turns(Ending.second_on_nerve.moves()[..4])
     expect shed.seen_by(shed.ann).players.all(player => player.nerve is none)
     shed.abandon(shed.ann)
     expect result_on(bos) == ["Nobody scores, and the wanted colors stay secret."]
@@ -143,7 +153,7 @@ test "a contest's finished bars show each player's nerve, and no other bar does"
     shed.take_turns([:quench(5), :quench(3), :quench(4)])
     expect result_on(bos) == ["Points: Cy 1, Ann 1, Bo 0", "Nerve: Cy 1, Ann 1, Bo 0"]
     shed.cy.send(Server.departures.leave(shed.id))
-    play_ways(shed, [:z, :a])
+    play_bars(shed, [:no_score, :tie])
     expect result_on(bos) == ["Points: Bo 1, Ann 1"]
     bos.visit("{shed.address()}/bars/1")
     expect result_on(bos) == ["Points: Ann 1, Bo 1", "Nerve: Bo 2, Ann 1"]
@@ -154,7 +164,7 @@ test "a member looks up every past contest, with its table and its bars' replays
   play(() => {
     shed = in_contest()
     shed.abandon(shed.ann)
-    play_ways(shed, [:c, :a, :z, :z])
+    play_bars(shed, [:second_on_nerve, :tie, :no_score, :no_score])
     start_contest(shed, 6, length: 5)
     shed.abandon(shed.ann)
     for voter in [copy shed.ann, copy shed.bo] {
@@ -162,7 +172,7 @@ test "a member looks up every past contest, with its table and its bars' replays
     }
 
     start_contest(shed, 7, length: 7)
-    play_ways(shed, [:b])
+    play_bars(shed, [:second_scores])
     shed.ann.send(Server.departures.leave(shed.id))
     _ = shed.cy.send(Server.membership.join(shed.code))
 

@@ -3,8 +3,9 @@ import ./departures
 import ./friends { without_cy }
 import ./main { play }
 import ./membership
+import ./scripted_bars { Ending, play_bars, start_next_bar }
+import ./scripted_contests { contest_of, in_contest, start_contest, table_of }
 import ./standings
-import ./ways { Way, contest_of, in_contest, play_ways, start_contest, start_next_bar, table_of }
 
 with scenarios
 
@@ -12,30 +13,30 @@ test "nerve breaks a tie on points, and a bar counts only from its last move" {
   play(() => {
     shed = in_contest()
     expect table_of(shed) == ["1 Ann 0 0", "1 Bo 0 0"]
-    play_ways(shed, [:a])
+    play_bars(shed, [:tie])
     start_next_bar(shed)
-    for move in Way.c.moves() {
+    for move in Ending.second_on_nerve.moves() {
       expect table_of(shed) == ["1 Ann 1 1", "1 Bo 1 1"] and contest_of(shed).counted == [1]
       shed.take_turns([move])
     }
 
     expect shed.heats() == [4, 5, 4, 1]
     expect table_of(shed) == ["1 Ann 2 3", "2 Bo 2 2"] and contest_of(shed).status == :open
-    play_ways(shed, [:z])
+    play_bars(shed, [:no_score])
     expect table_of(shed) == ["1 Ann 2 3 wins", "2 Bo 2 2"]
   })
 }
 
 test "points come before nerve, a tie on both is shared, and nobody wins with no points" {
-  (played, expected): (List<Way>, List<Text>) = each(
-    ([:c, :b, :z], ["1 Ann 2 1 wins", "2 Bo 1 2"]),
-    ([:a, :a, :a], ["1 Ann 3 3 wins", "1 Bo 3 3 wins"]),
-    ([:z, :z, :z], ["1 Ann 0 0", "1 Bo 0 0"]),
+  (played, expected): (List<Ending>, List<Text>) = each(
+    ([:second_on_nerve, :second_scores, :no_score], ["1 Ann 2 1 wins", "2 Bo 1 2"]),
+    ([:tie, :tie, :tie], ["1 Ann 3 3 wins", "1 Bo 3 3 wins"]),
+    ([:no_score, :no_score, :no_score], ["1 Ann 0 0", "1 Bo 0 0"]),
   )
 
   play(() => {
     shed = in_contest()
-    play_ways(shed, played)
+    play_bars(shed, played)
     expect table_of(shed) == expected and contest_of(shed).status == :decided
   })
 }
@@ -45,9 +46,9 @@ test "a longer contest is decided by its own last bar" {
   play(() => {
     shed = without_cy()
     start_contest(shed, 1, length: length)
-    play_ways(shed, List.filled(length - 1, Way.z))
+    play_bars(shed, List.filled(length - 1, Ending.no_score))
     expect contest_of(shed).status == :open
-    play_ways(shed, [:b])
+    play_bars(shed, [:second_scores])
     expect table_of(shed) == ["1 Bo 1 0 wins", "2 Ann 0 0"]
   })
 }
@@ -55,18 +56,18 @@ test "a longer contest is decided by its own last bar" {
 test "a contest outlasts a scrap, a restart and a new host, and later bars leave it as it was" {
   play(() => {
     shed = in_contest()
-    play_ways(shed, [:b])
+    play_bars(shed, [:second_scores])
     start_next_bar(shed)
     shed.abandon(shed.ann)
     kill()
     start([])
     shed.ann.send(Server.departures.hand_over(shed.id, shed.id_of("Bo")))
-    play_ways(shed, [:z, :a])
+    play_bars(shed, [:no_score, :tie])
     ended = contest_of(shed)
     expect table_of(shed) == ["1 Bo 2 1 wins", "2 Ann 1 1"] and ended.counted == [1, 3, 4]
     expect shed.bo.send(Server.contest_views.current(shed.id)) == ended
 
-    play_ways(shed, [:b])
+    play_bars(shed, [:second_scores])
     expect shed.bo.send(Server.standings.list(shed.id)).map(it => it.points) == [3, 1]
     expect shed.bo.send(Server.contest_views.current(shed.id)) is none
     start_contest(shed, 6)
@@ -78,7 +79,7 @@ test "a contest outlasts a scrap, a restart and a new host, and later bars leave
 test "a guest scores in the standings, but has no place in the contest" {
   play(() => {
     shed = in_contest()
-    play_ways(shed, [:b])
+    play_bars(shed, [:second_scores])
     _ = shed.cy.send(Server.membership.join(shed.code))
     start_next_bar(shed)
     shed.finish_matching([1, 4])  // The seats are Bo, Cy and Ann.
@@ -93,14 +94,14 @@ test "a guest scores in the standings, but has no place in the contest" {
 test "an entrant who leaves keeps their score, and scores again when they're back" {
   play(() => {
     shed = in_contest()
-    play_ways(shed, [:c])
+    play_bars(shed, [:second_on_nerve])
     shed.ann.send(Server.departures.leave(shed.id))
     _ = shed.cy.send(Server.membership.join(shed.code))
-    play_ways(shed, [:b])  // Cy scores.
+    play_bars(shed, [:second_scores])  // Cy scores.
     expect table_of(shed) == ["1 Bo 1 2", "2 Ann 1 1"]
     shed.cy.send(Server.departures.leave(shed.id))
     _ = shed.ann.send(Server.membership.join(shed.code))
-    play_ways(shed, [:a])
+    play_bars(shed, [:tie])
     expect table_of(shed) == ["1 Bo 2 3 wins", "2 Ann 2 2"]
   })
 }

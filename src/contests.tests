@@ -5,7 +5,7 @@ import ./departures
 import ./friends { Friends, without_cy }
 import ./main { play }
 import ./membership
-import ./ways { contest_of }
+import ./scripted_contests { contest_of }
 
 with scenarios
 

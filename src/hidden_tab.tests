@@ -6,7 +6,7 @@ import ./departures
 import ./friends { Friends }
 import ./main { play }
 import ./membership
-import ./ways { Way, at_usual_bar, start_next_bar }
+import ./scripted_bars { Ending, at_usual_bar, start_next_bar }
 import ./workshops
 
 with scenarios, test_tabs
@@ -39,7 +39,7 @@ test "a hidden tab says when the turn has come, and stops when it's skipped" {
 test "a tab that has been hidden for minutes hears of a new bar, and an onlooker's stays quiet" {
   play(() => {
     shed = at_usual_bar()
-    shed.take_turns(Way.z.moves())
+    shed.quench_out()
     bos = hidden_tab(shed, shed.bo)
     wait(5m)
     expect bos.title() == plain
@@ -48,7 +48,7 @@ test "a tab that has been hidden for minutes hears of a new bar, and an onlooker
 
     _ = shed.cy.send(Server.membership.join(shed.code))
     cys = hidden_tab(shed, shed.cy)
-    for move in Way.z.moves() {
+    for move in Ending.no_score.moves() {
       shed.take_turns([move])
       expect not soon_says(cys, calling) and cys.title() == plain
     }

@@ -7,7 +7,7 @@ import ./bars
 import ./friends { Friends, gather }
 import ./main { play }
 import ./phone { gather_six, give_touch_screen, is_in_full_view }
-import ./ways { load_usual_orders }
+import ./scripted_bars { load_usual_orders }
 
 with scenarios, test_tabs
 

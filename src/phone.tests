@@ -5,7 +5,8 @@ import ../share/steel { Move }
 import ./bars
 import ./friends { Friends, gather }
 import ./main { play }
-import ./ways { load_usual_orders, start_contest, start_next_bar }
+import ./scripted_bars { load_usual_orders, start_next_bar }
+import ./scripted_contests { start_contest }
 
 with scenarios, test_tabs
 

@@ -5,10 +5,8 @@ import ./departures
 import ./friends { Friends, without_cy }
 import ./main { play }
 import ./membership
-import ./ways {
-  after_bo_goes, contest_of, in_contest, play_ways, start_contest, start_next_bar, table_of,
-  until_bo_goes,
-}
+import ./scripted_bars { after_bo_goes, play_bars, start_next_bar, until_bo_goes }
+import ./scripted_contests { contest_of, in_contest, start_contest, table_of }
 
 with scenarios
 
@@ -26,7 +24,7 @@ fn skip_bo(shed: Friends) {
 test "an entrant is only removed once they've walked away, and can still win" {
   play(() => {
     shed = in_contest()
-    play_ways(shed, [:b])
+    play_bars(shed, [:second_scores])
     expect remove(shed, "Bo") fails e and e.message == refusal
 
     // His first turn is skipped, but he comes back.
@@ -112,7 +110,7 @@ test "if they stay, they play the next bar themselves, and can't be removed afte
     wait(1m)
     shown = shed.seen_by(shed.bo)
     expect shown.players[shown.seat].is_you and shown.history.is_empty()
-    play_ways(shed, [:z])
+    play_bars(shed, [:no_score])
     expect remove(shed, "Bo") fails e and e.message == refusal
   })
 }

@@ -5,7 +5,7 @@ import ./account { joined }
 import ./bars
 import ./friends { at_first_bar }
 import ./main { play }
-import ./ways { at_usual_bar, play_ways }
+import ./scripted_bars { at_usual_bar, play_bars }
 
 with scenarios, test_tabs
 
@@ -86,7 +86,7 @@ test "the replay of a scrapped bar keeps its secrets after a later bar is finish
     shed.take_turns([:torch(1), :quench(1), :torch(1), :torch(3), :torch(0)])
     wait(90s)
     shed.ann.send(Server.bars.scrap(shed.id, 1))
-    play_ways(shed, [:z])
+    play_bars(shed, [:no_score])
 
     tab = shed.bo.open_tab(shed.address())
     tab.click("Bar 1")

@@ -7,7 +7,7 @@ import ./departures
 import ./friends { Friends, without_cy }
 import ./main { play }
 import ./membership
-import ./ways { at_usual_bar }
+import ./scripted_bars { at_usual_bar }
 
 with scenarios, test_tabs
 

@@ -10,7 +10,8 @@ import ./friends { Friends, gather, without_cy }
 import ./main { play, play_unthrottled }
 import ./membership
 import ./order { Order }
-import ./ways { Way, in_contest, play_ways, usual }
+import ./scripted_bars { Ending, play_bars, usual }
+import ./scripted_contests { in_contest }
 import ./workshops
 
 const proofs: Str = embed "secrecy.stet"
@@ -138,7 +139,7 @@ test "nothing that a rival in a contest can call depends on an order, until its 
   is_scrapped = each(false, true)
   two_worlds.run(play_unthrottled, worlds => {
     shed = in_contest()
-    play_ways(shed, [:a])
+    play_bars(shed, [:tie])
     shed.ann.send(Server.contests.vote(shed.id, 1, true))
     _ = worlds.secretly_either(
       owner: shed.bo,
@@ -147,7 +148,7 @@ test "nothing that a rival in a contest can call depends on an order, until its 
       () => shed.deal(2, [Order { first: :blue, second: :brown }, usual]),
     )
 
-    shed.take_turns(Way.c.moves()[..4])
+    shed.take_turns(Ending.second_on_nerve.moves()[..4])
     _ = shed.cy.send(Server.membership.join(shed.code))
     expect shed.ann.send(Server.contests.vote(shed.id, 2, true)) fails e and e.kind is :invalid
     _ = practice_contest(shed.ann)

@@ -4,7 +4,8 @@ import ./friends { at_first_bar }
 import ./bars
 import ./departures
 import ./main { play }
-import ./ways { Way, in_contest, play_ways, start_contest }
+import ./scripted_bars { Ending, play_bars }
+import ./scripted_contests { in_contest, start_contest }
 import ./workshops
 
 with scenarios, test_tabs
@@ -90,19 +91,19 @@ test "the standings count each contest won, once it's decided, and still go by p
   play(() => {
     shed = in_contest()
     tab = shed.bo.open_tab(shed.address())
-    play_ways(shed, [:a, :c])
+    play_bars(shed, [:tie, :second_on_nerve])
     expect rows_on(tab) == ["1 Ann 2 0 2 0", "1 Bo (you) 2 0 2 0"]
-    play_ways(shed, [:z])
+    play_bars(shed, [:no_score])
     expect tab.texts(css(".standings th")).last() == "Contests won"
     expect rows_on(tab) == ["1 Ann 2 0 3 1", "1 Bo (you) 2 0 3 0"]
 
     // They share the second, and nobody wins the third. Then Bo scores outside any contest.
-    for (first_bar, way) in [(4, Way.a), (7, Way.z)] {
+    for (first_bar, ending) in [(4, Ending.tie), (7, Ending.no_score)] {
       start_contest(shed, first_bar)
-      play_ways(shed, [way, way, way])
+      play_bars(shed, [ending, ending, ending])
     }
 
-    play_ways(shed, [:z, :b])
+    play_bars(shed, [:no_score, :second_scores])
     expect rows_on(tab) == ["1 Bo (you) 6 0 11 1", "2 Ann 5 0 11 2"]
   })
 }
