@@ -8,6 +8,8 @@ import ./departures
 import ./friends { Friends, ann_alone, without_cy }
 import ./main { play }
 import ./membership
+import ./phone { widest_name }
+import ./screens { tour_contest }
 import ./workshops
 
 with scenarios, test_tabs
@@ -64,6 +66,12 @@ test "the standings and the replay still tell two Bos apart after either has lef
     tab.type("Moves shown", "3")
     expect tab.is_visible("Move 3 of {tab.count(css(".moves li"))}: Bo (2) quenched section 3.")
   })
+}
+
+test "each screen of a contest tells the Bos apart" {
+  play(() => tour_contest(false, (tab, names) => {
+    expect tab.has_text(css(names), "Bo (2)") and tab.has_text(css(names), widest_name)
+  }))
 }
 
 test "someone who has left counts as a namesake just if they're on a bar, in that workshop" {

@@ -1,27 +1,17 @@
-// What has to fit across a phone, from 320 pixels wide.
-import test_tabs { BoundingBox, BrowserTab, css }
-import server/scenarios { TestClient, anonymous }
+// The posted bands fit across a phone, and line up with the gauges.
+import test_tabs { BrowserTab, css }
+import server/scenarios { anonymous }
 import ../share/steel { Move }
-import ./account { signed_in }
 import ./bars
-import ./friends { Friends, gather }
+import ./friends { Friends }
 import ./main { play }
-import ./phone { gather_six, give_touch_screen, is_in_full_view }
+import ./phone {
+  bottom, check_fits, gather_six, give_touch_screen, is_between, is_in_full_view, is_on_screen,
+  open_on_phone, phone_widths, pick, right, upright_phones,
+}
 import ./scripted_bars { load_usual_orders }
 
 with scenarios, test_tabs
-
-fn right(box: BoundingBox) -> F64 { box.x + box.width }
-fn bottom(box: BoundingBox) -> F64 { box.y + box.height }
-
-// Half a pixel is allowed for rounding.
-fn is_between(box: BoundingBox, from: F64, to: F64) -> Bool {
-  from - 0.5 <= box.x and right(box) <= to + 0.5
-}
-
-pub fn is_on_screen(box: BoundingBox, width: Int, height: Int) -> Bool {
-  is_between(box, 0.0, F64(width)) and -0.5 <= box.y and bottom(box) <= F64(height) + 0.5
-}
 
 // Each band's name and heats are over its own notches on every gauge, and clear of the next band's.
 fn check_bands(tab: BrowserTab, width: Int) {
@@ -32,15 +22,6 @@ fn check_bands(tab: BrowserTab, width: Int) {
   }
 
   for i in 2..12 { expect words[i].x - right(words[i - 2]) >= 3.0 }
-}
-
-fn check_frame(tab: BrowserTab) {
-  expect not tab.overflows_horizontally(css("html"))
-  header = tab.bounding_box(css(".shell > header"))
-  for part in tab.bounding_boxes(css(".shell > header :is(a, button)")) {
-    expect is_between(part, header.x, right(header))
-    expect header.y <= part.y and bottom(part) <= bottom(header)
-  }
 }
 
 // Six are on a bar, and it's the first turn of Ed, who is the last. Each wants purple on their
@@ -55,18 +36,17 @@ fn at_eds_turn() -> Friends {
 
 test "a purple target is under the purple label, in play, once it's finished and in the replay" {
   set_time_limit(3m)
-  (width, height) = each((320, 568), (320, 700), (360, 740), (390, 800))
+  (width, height) = each(upright_phones)
   play(() => {
     shed = at_eds_turn()
     ed = shed.everyone()[5]
     if each(false, true) { give_touch_screen(ed) }
-    tab = ed.open_tab(shed.address())
-    tab.resize(width, height)
-    tab.click(css(".section:nth-of-type(12)"))
+    tab = open_on_phone(shed, ed, width, height)
+    pick(tab, 12)
     target = tab.bounding_box(css(".aimed .goal"))
     expect is_between(tab.bounding_box(css(".bands .temper-purple")), target.x, right(target))
     check_bands(tab, width)
-    check_frame(tab)
+    check_fits(tab, width)
     (header, bands) = (tab.bounding_box(css(".shell > header")), tab.bounding_box(css(".bands")))
     expect is_on_screen(bands, width, height) and bands.y >= bottom(header) - 0.5
     for verb in ["Quench", "Torch"] {
@@ -80,13 +60,10 @@ test "a purple target is under the purple label, in play, once it's finished and
       tab.visit(screen)
       expect tab.is_visible("Nobody matched a color")
       check_bands(tab, width)
-      check_frame(tab)
+      check_fits(tab, width)
     }
   })
 }
-
-// Every tenth width of a phone that's upright, and then some on their sides.
-const widths: List<Int> = List.filled_by(19, i => 320 + 10 * i) + [568, 667, 844, 956]
 
 test "at any width of phone, the bands and the buttons fit the bench" {
   set_time_limit(3m)
@@ -95,35 +72,12 @@ test "at any width of phone, the bands and the buttons fit the bench" {
     ed = shed.everyone()[5]
     if each(false, true) { give_touch_screen(ed) }
     tab = ed.open_tab(shed.address())
-    tab.click(css(".section:nth-of-type(12)"))
-    for width in widths {
+    pick(tab, 12)
+    for width in phone_widths {
       tab.resize(width, 700)
       check_bands(tab, width)
-      check_frame(tab)
+      check_fits(tab, width)
       expect not tab.overflows_horizontally(css(".bench, .controls, .controls button"))
-    }
-  })
-}
-
-// odd_names.tests and phone.tests do the same for the screens that show a workshop or a contest.
-test "no other screen scrolls sideways" {
-  set_time_limit(3m)
-  is_touch = each(false, true)
-  play(() => {
-    for (person, screens) in [
-      (anonymous(), ["/", "/rules", "/forgot-password", "/reset"]),
-      (signed_in("admin"), ["/", "/rules", "/account", "/nowhere"]),
-    ] {
-      if is_touch { give_touch_screen(person) }
-      for screen in screens {
-        tab = person.open_tab(screen)
-        for width in [320, 360, 390] {
-          tab.resize(width, 700)
-          expect not tab.overflows_horizontally(css("html"))
-        }
-
-        tab.close()
-      }
     }
   })
 }
