@@ -1,4 +1,5 @@
 @import "stet/look";
+@import "./phone.css";
 
 /* A dim workshop, lit by the torch. Tempering colors are easiest to read in the dark. */
 @palette { color: #f59a3c; gray: warm }
@@ -16,10 +17,6 @@ td.wrap { max-width: 8rem } /* It still gets a share of any room that's left. */
 /* The standings have six columns to fit on a phone, or beside the moves. */
 .standings :is(th, td) { padding-inline: 0.3125rem }
 .standings th, .standings th * { white-space: normal }
-@media (max-width: 24rem) {
-  .standings :is(th, td) { padding-inline: 0.1875rem }
-  .standings td.wrap { max-width: 4rem }
-}
 
 .account { display: flex; align-items: center; gap: 0.5rem; color: inherit; text-decoration: none }
 .account .wide-only { max-width: 12rem; overflow: hidden; text-overflow: ellipsis; white-space: nowrap }
@@ -52,50 +49,15 @@ fieldset[name=code] { display: contents }
   box-shadow: 0 10px 18px -8px #000;
 }
 
+/* Of Torch and Quench. phone.css adds this to the room that it keeps for them. */
+:root { --move-button-height: 2.75rem }
+
 .bench { display: grid; grid-template-columns: minmax(0, 1fr); gap: 1rem }
 .bench > header { display: flex; flex-wrap: wrap; align-items: center; justify-content: space-between; gap: 0.75rem 1.5rem }
 .bench > header > *, .tile > * { min-width: 0 }
 .bench:focus { outline: none }
 .bench h2 { font: 700 1.75rem/1.2 var(--font-heading) }
 .bench.your-turn { border-color: var(--primary); box-shadow: 0 0 2.5rem -1rem var(--primary) }
-
-/* A phone pins the site's header and the bands above the bar, and the controls and any messages below
-   it. `--controls-height` is the most that those take, and `--message-height` is one message's. */
-@media (max-width: 60rem) {
-  :root {
-    --header-height: 3.25rem;
-    --controls-height: 10rem;
-    --message-height: 2.75rem;
-    --message-count: 0;
-    --messages-height: min(var(--message-count) * var(--message-height), max(var(--message-height), 100dvh - 9.5rem - var(--controls-height)));
-  }
-  :root:has(#notices p, .toast) { --message-count: 1 }
-  :root:has(#notices p + p) { --message-count: 2 }
-  :root:has(#notices p + p + p) { --message-count: 3 }
-  .shell > header { height: var(--header-height) }
-
-  /* The messages get a strip along the foot, for the controls to stand on. It scrolls if they don't fit. */
-  :root:has(.controls) {
-    #notices { inset: auto 0 0; width: auto; max-width: none; height: var(--messages-height); max-height: none; padding-inline: 0.75rem; border-radius: 0; box-shadow: none }
-    #notices:has(p) { display: flex; flex-direction: column }
-    #notices p:last-child { order: -1 }
-    .toasts { --toasts-inset: auto 0 0; width: auto }
-    .toast:not(:last-child) { display: none }
-    .toast { width: auto; max-width: none; border-radius: 0; box-shadow: none }
-    #notices p, .toast { flex: none; align-items: center; min-height: var(--message-height); margin: 0; padding-block: 0.125rem; font-size: 0.8125rem; line-height: 1.3 }
-  }
-}
-@media (max-width: 30rem) { :root { --controls-height: 13rem; --message-height: 4.25rem } }
-
-/* The site's title has to fit its header in two lines, even in a touch screen's larger text. */
-@media (max-width: 30rem) {
-  .shell > header, .shell > header .row { column-gap: 0.25rem }
-  .shell > header .small { padding-inline: 0.375rem }
-  .brand { font-size: 0.9375rem; line-height: 1.1 }
-}
-
-/* On the narrowest phones the bar needs the bench's margins. */
-@media (max-width: 24rem) { .bench { padding-inline: 0.5rem } }
 
 /* A grid of cards, each of which is one big link. */
 .tiles { display: grid; grid-template-columns: repeat(auto-fill, minmax(min(var(--tile-width, 19rem), 100%), 1fr)); gap: 1rem; padding: 0; list-style: none }

@@ -70,8 +70,8 @@ pub fn is_in_full_view(tab: BrowserTab, number: Int) -> Bool {
     and bottom(section) <= tab.bounding_box(css(".controls")).y + 0.5
 }
 
-// Nothing scrolls sideways, no heading, button or score is pushed off the screen, and nothing spills
-// out of the site's header. `width` is the tab's.
+// Nothing scrolls sideways, no heading, button or score is pushed off the screen, and nothing
+// spills out of the site's header. `width` is the tab's.
 pub fn check_fits(tab: BrowserTab, width: Int) {
   expect not tab.overflows_horizontally(css("html, dialog"))
   for box in tab.bounding_boxes(css("h1, button, .button, td, .badge, .verdict h2")) {

@@ -1,3 +1,4 @@
+/* On a phone these are pinned, and site/phone.css keeps room for them. */
 .controls {
   display: flex;
   flex-wrap: wrap;
@@ -9,7 +10,7 @@
   border-top: 1px solid var(--border);
   background: var(--card);
 }
-.controls button { min-height: 2.75rem; padding-inline: 1.125rem; font-weight: 600 }
+.controls button { min-height: var(--move-button-height); padding-inline: 1.125rem; font-weight: 600 }
 .quench:enabled { color: #0b3550; background: #bfeaff }
 .quench:enabled:hover { background: #dcf4ff }
 
@@ -20,15 +21,3 @@
 .forecast ul { display: flex; flex-wrap: wrap; gap: 0 1.25rem; margin: 0; padding: 0; list-style: none }
 .forecast li { margin: 0 }
 .forecast li::before { content: ""; display: inline-block; width: 0.625rem; height: 0.625rem; margin-inline-end: 0.375rem; border-radius: 50%; background: var(--temper) }
-
-/* A bar that stands on end can be taller than the screen, so the buttons stay in reach. */
-@media (max-width: 60rem) {
-  .controls { position: sticky; bottom: var(--messages-height); z-index: 2; padding-block: 0.625rem; font-size: 0.875rem }
-  .controls .row { flex: 1 1 100%; flex-wrap: nowrap }
-  .controls button { flex: 1; min-width: 0; padding-inline: 0.375rem; font-size: 0.875rem; line-height: 1.15; white-space: normal }
-}
-
-@media (max-width: 22rem) {
-  .controls button { font-size: 0.8125rem }
-  .controls button :global(svg) { display: none }
-}

@@ -1,4 +1,5 @@
-/* The bar lies across a wide screen, with each gauge rising from its steel. */
+/* The bar lies across a wide screen, with each gauge rising from its steel. site/phone.css
+   stands it on end. */
 .steel-bar { display: flex; --rise: column-reverse }
 .section, .bands { display: grid; grid-template: "gauge" 12.5rem "steel" 5rem "tag" auto / minmax(0, 1fr); align-items: stretch; gap: 0.625rem; padding-block: 0.625rem }
 .section { position: relative; flex: 1 1 0; min-width: 0; border-radius: var(--radius); font-weight: 400 }
@@ -56,37 +57,3 @@
 .wanted { display: flex; align-items: center; gap: 0.1875rem; padding: 0.125rem 0.4375rem; border-radius: 1rem; font-size: 0.75rem; font-weight: 600; color: var(--on-temper); background: var(--temper) }
 .wanted.missed { color: var(--muted-foreground); background: none; box-shadow: inset 0 0 0 1.5px var(--temper) }
 .wanted.secret { color: var(--muted-foreground); background: none; outline: 1px dashed var(--input); outline-offset: -1px; font-weight: 400 }
-
-/* On a narrow screen it stands on end, so that twelve sections still fit. */
-@media (max-width: 60rem) {
-  .steel-bar { flex-direction: column; --rise: row }
-  .section, .bands { flex: none; grid-template: "tag steel gauge" auto / 4.75rem 3.75rem minmax(0, 1fr); gap: 0.5rem; padding: 0 0.375rem 0 0 }
-
-  /* A picked section is scrolled clear of the page's header, and of the pinned buttons at their tallest. */
-  .section { scroll-margin-block: 3.5rem calc(var(--controls-height) + var(--messages-height)) }
-  .tag { align-content: center; justify-items: start; gap: 0.125rem }
-  .steel { height: 3.375rem }
-  .section .gauge { width: 100%; height: 1.375rem; align-self: center }
-  .band i { margin: 1px }
-  .bands { font-size: min(0.75rem, 3.125vw); line-height: 1.3 }
-  .bands .band { flex-direction: column; gap: 0; margin: 0; padding: 0 0 0.125rem; border: 0; border-bottom: 3px solid var(--temper) }
-  .heat { font-size: 1.375rem }
-  .color { font-size: 0.6875rem }
-  .seal { inset: 0.25rem -0.375rem auto auto; width: 1.25rem; height: 1.25rem }
-  .section:first-of-type .steel { border-radius: 8px 8px 0 0 }
-  .section:last-of-type .steel { border-radius: 0 0 8px 8px }
-}
-
-/* On an upright phone the tag goes above the gauge, which is then wide enough for the bands' labels. */
-@media (max-width: 30rem) {
-  .section, .bands { grid-template: "steel tag" auto "steel gauge" auto / 3.25rem minmax(0, 1fr); gap: 0 0.5rem }
-  .tag { display: flex; align-items: center; justify-content: space-between; gap: 0.5rem; padding: 0.125rem 0 0 0.125rem }
-  .wanted { flex: none; padding-block: 0 }
-  .section .gauge { height: 1.125rem; align-self: start }
-}
-
-/* The bands stay in sight as the bar scrolls, if there's the height to spare. */
-@media (max-width: 60rem) and (min-height: 30rem) {
-  .bands { position: sticky; top: var(--header-height); z-index: 2; background: var(--card) }
-  .section { scroll-margin-top: 6rem }
-}

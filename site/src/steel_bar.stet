@@ -1,5 +1,5 @@
 // The drawing of a bar. Each section has its steel, a gauge of its heat, and its owner's tag.
-import browser { document }
+import browser { document, window }
 import icons { Icon }
 import notices
 import ../../share/colors { Color }
@@ -28,9 +28,10 @@ pub view SteelBar(
   task keep_aim_in_view {
     restart on notices.all
 
-    if notices.all.is_empty() or not Window.matches_media("(max-width: 60rem)") { return }
+    if notices.all.is_empty() { return }
     await next_draw()
     position = aim else return
+    if not has_pinned_controls() { return }
     picked = document.get_element_by_id("section-{position}") else return
     box = picked.get_bounding_client_rect()
     if box.bottom > 0.0 and box.top < F64(Window.size().1) { Window.scroll_into_view(picked.id) }
@@ -72,6 +73,12 @@ pub view SteelBar(
       </label>
     }
   </div>
+}
+
+// site/phone.css decides that.
+fn has_pinned_controls() -> Bool {
+  style = window.get_computed_style(document.document_element)
+  style.get_property_value("--has-pinned-controls") == "yes"
 }
 
 // A long name is cut short, but not the number that tells it from a namesake's.
