@@ -1,11 +1,13 @@
 // What the title of a workshop's tab says while its player looks at another.
 import test_tabs { BrowserTab }
 import server/scenarios { TestClient, becomes_true, kill, start, wait }
+import ./account { signed_in }
 import ./bars
 import ./departures
 import ./friends { Friends }
 import ./main { play }
 import ./membership
+import ./people
 import ./scripted_bars { Ending, at_usual_bar, start_next_bar }
 import ./workshops
 
@@ -132,5 +134,15 @@ test "10 seconds after anything happens, a hidden tab's title is right" (events:
       expect bos.title().starts_with("Your turn") == is_bos_turn(shed)
       if shed.ann.send(Server.workshops.details(shed.id)).toolmakers.size == 1 { return }
     }
+  })
+}
+
+test "once the session has ended, the title gives away neither the workshop nor the turn" {
+  play(() => {
+    shed = at_usual_bar()
+    tab = shed.ann.open_tab(shed.address())
+    expect tab.title() == calling
+    signed_in("admin").send(Server.people.set_disabled(shed.id_of("Ann"), true))
+    expect soon_says(tab, "Sign in again")
   })
 }

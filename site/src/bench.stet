@@ -13,9 +13,10 @@ import ./controls { Controls, SkipButton }
 import ./later { Later }
 import ./steel_bar { SteelBar }
 import ./wording
+import ./your_turn { has_moves_to_make, is_your_turn }
 
 pub view Bench(workshop: Details, latest: BarView?, open_contest: ContestView?) {
-  <div class="card bench" tabindex="-1" class.your-turn={latest is some(bar) and is_your_turn(bar)}>
+  <div class="card bench" tabindex="-1" class.your-turn={is_your_turn(latest)}>
     match latest {
       none => <ColdBench workshop={workshop}/>
       some(bar) if bar.status == :in_play => <BarInPlay
@@ -28,16 +29,6 @@ pub view Bench(workshop: Details, latest: BarView?, open_contest: ContestView?) 
       </EndedBar>
     }
   </div>
-}
-
-pub fn is_your_turn(bar: BarView) -> Bool {
-  has_moves_to_make(bar) and bar.players[bar.seat].is_you
-}
-
-// Whether you still take turns of your own on this bar, and so can bow out of it.
-pub fn has_moves_to_make(bar: BarView) -> Bool {
-  bar.status == :in_play
-    and bar.players.any(it => it.is_you and it.is_working and not it.has_bowed_out)
 }
 
 view ColdBench(workshop: Details) {

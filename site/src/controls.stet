@@ -6,11 +6,10 @@ import ../../src/bar_views { BarView }
 import ../../src/bars
 import ./later { Later }
 import ./wording
+import ./your_turn { is_your_turn }
 
 // A player may aim while they wait, to plan ahead.
 pub view Controls(bar: BarView, aim: Int?, on.move) {
-  live is_your_turn = bar.players[bar.seat].is_you
-
   <div class="controls">
     if aim is some(position) {
       section = bar.sections[position]
@@ -19,7 +18,7 @@ pub view Controls(bar: BarView, aim: Int?, on.move) {
         if bar.players[section.seat].is_you and not section.steel.is_quenched {
           <button
             class="quench"
-            disabled={not @is_your_turn}
+            disabled={not is_your_turn(bar)}
             on.click={
               if await is_sure_of_quench(bar, position) {
                 await send(bar, :quench(position))
@@ -33,7 +32,7 @@ pub view Controls(bar: BarView, aim: Int?, on.move) {
         }
         <button
           class="primary"
-          disabled={not @is_your_turn}
+          disabled={not is_your_turn(bar)}
           on.click={
             await send(bar, :torch(position))
             await on.move()
@@ -46,7 +45,7 @@ pub view Controls(bar: BarView, aim: Int?, on.move) {
     } else {
       <p class="goals">{wording.goals(bar)}</p>
       <p class="muted">
-        if @is_your_turn {
+        if is_your_turn(bar) {
           "Pick any section to torch, or one of your own to quench."
         } else {
           "While you wait, pick a section to see what a torch would do."
@@ -103,11 +102,13 @@ view Forecast(bar: BarView, position: Int) {
 
 // Appears once the player with the torch has had their time to think.
 pub view SkipButton(bar: BarView) {
-  if not bar.players[bar.seat].is_you and not bar.players[bar.seat].has_bowed_out {
+  holder = bar.players[bar.seat]
+
+  if not holder.is_you and not holder.has_bowed_out {
     <Later wait={bar.time_to_think}>
       <button class="holds-name" on.click={await send(bar, :skip)}>
         <Icon name={icons.skip_forward}/>
-        "Skip {bar.players[bar.seat].name}'s turn"
+        "Skip {holder.name}'s turn"
       </button>
     </Later>
   }

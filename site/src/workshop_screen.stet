@@ -1,7 +1,6 @@
 // A workshop's screen.
 import icons { Icon }
-import tab
-import ../../src/bar_views { BarView }
+import ../../src/bar_views
 import ../../src/contest_views
 import ../../src/standings
 import ../../src/workshops
@@ -15,6 +14,7 @@ import ./past_bars { PastBars }
 import ./standings_table { StandingsTable }
 import ./toolmakers { Toolmakers }
 import ./verdict { Verdict }
+import ./your_turn { WorkshopTitle, has_moves_to_make }
 
 view WorkshopScreen(id: Text) at "/workshops/{id}" in Shell {
   live workshop = await Server.workshops.details(id)
@@ -22,26 +22,13 @@ view WorkshopScreen(id: Text) at "/workshops/{id}" in Shell {
   live contest = await Server.contest_views.current(id)
   live standings = await Server.standings.list(id)
   live open_contest = if @contest?.status == :open { copy @contest } else { none }
-  live is_your_turn = is_your_turn_on(@latest)
 
-  // A hidden tab doesn't follow changes, so it asks whose turn it is. Chrome slows a loop of bare
-  // timers to once a minute, but not one that waits for a reply between them.
-  task watch_for_turn {
-    run while not tab.visible and not Server.session_ended
-
-    loop {
-      await sleep(3s)
-      fresh = await Server.bar_views.latest(id) catch _ { none }
-      if is_your_turn_on(fresh) != @is_your_turn { Server.refresh() }
-    }
-  }
-
-  <title>"{if @is_your_turn { "Your turn · " } else { "" }}{@workshop.name}"</title>
+  <WorkshopTitle workshop={@workshop} latest={@latest}/>
   <main class="flow">
     <header>
       <h1>{@workshop.name}</h1>
       <div class="row">
-        if @latest is some(bar) and bench.has_moves_to_make(bar) {
+        if @latest is some(bar) and has_moves_to_make(bar) {
           <BowOutButton key={bar.number} bar={bar}/>
         }
         <LeaveButton workshop={@workshop}/>
@@ -72,5 +59,3 @@ view WorkshopScreen(id: Text) at "/workshops/{id}" in Shell {
     if @latest is some(bar) { <PastBars latest={bar}/> }
   </main>
 }
-
-fn is_your_turn_on(latest: BarView?) -> Bool { latest is some(bar) and bench.is_your_turn(bar) }
