@@ -1,6 +1,7 @@
 // The places, points and nerve of a contest's entrants.
 import extra/data_table
 import ../../src/contest_views { Entrant }
+import ./player_name { PlayerName }
 
 pub view ContestTable(entrants: List<Entrant>) {
   live columns = [
@@ -14,8 +15,8 @@ pub view ContestTable(entrants: List<Entrant>) {
   <div class="stack contest-table">
     <data_table.Table table={@table} label="Contest table" cards={false}>
       view cell(entrant, field) {
-        if field == "name" and entrant.is_you {
-          <strong>"{entrant.name} (you)"</strong>
+        if field == "name" {
+          <PlayerName name={entrant.name} is_you={entrant.is_you}/>
         } else {
           "{@table.cell_text(entrant, field)}"
         }

@@ -1,6 +1,7 @@
 // The points that each toolmaker has scored in a workshop.
 import extra/data_table
 import ../../src/standings { Standing }
+import ./player_name { PlayerName }
 
 pub view StandingsTable(standings: List<Standing>, children: view()) {
   live columns = [
@@ -20,8 +21,8 @@ pub view StandingsTable(standings: List<Standing>, children: view()) {
     } else {
       <data_table.Table table={@table} label="Standings" cards={false}>
         view cell(standing, field) {
-          if field == "name" and standing.is_you {
-            <strong>"{standing.name} (you)"</strong>
+          if field == "name" {
+            <PlayerName name={standing.name} is_you={standing.is_you}/>
           } else {
             "{@table.cell_text(standing, field)}"
           }

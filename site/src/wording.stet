@@ -58,17 +58,17 @@ pub fn outcome(bar: BarView) -> Text {
   if winners.size == 1 { "{winners[0]} takes the bar" } else { "{listed(winners)} share the bar" }
 }
 
-// Gives each player's points, highest first.
 pub fn scores(bar: BarView) -> Text {
   if bar.status == :scrapped { return "Nobody scores, and the wanted colors stay secret." }
-  ranked = bar.players.sorted_by(player => -(player.points else 0))
-  "Points: {ranked.map(player => "{player.name} {player.points else 0}").join(", ")}"
+  "Points: {ranking(bar, player => player.points else 0)}"
 }
 
-// Gives each player's nerve, highest first.
-pub fn nerve(bar: BarView) -> Text {
-  ranked = bar.players.sorted_by(player => -(player.nerve else 0))
-  "Nerve: {ranked.map(player => "{player.name} {player.nerve else 0}").join(", ")}"
+pub fn nerve(bar: BarView) -> Text { "Nerve: {ranking(bar, player => player.nerve else 0)}" }
+
+// Gives each player's score, highest first, as in "Bo 2, Ann 1".
+fn ranking(bar: BarView, score: fn(Player) -> Int) -> Text {
+  ranked = bar.players.sorted_by(player => -score(player))
+  ranked.map(player => "{player.name} {score(player)}").join(", ")
 }
 
 pub fn progress(contest: ContestView) -> Text {
