@@ -3,7 +3,7 @@ import tab
 import ../../src/bar_views { BarView }
 import ../../src/workshops { Details }
 
-pub fn is_your_turn(latest: BarView?) -> Bool {
+pub fn is_your_turn(latest: read BarView?) -> Bool {
   latest is some(bar) and has_moves_to_make(bar) and bar.players[bar.seat].is_you
 }
 
