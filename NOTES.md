@@ -32,7 +32,7 @@ Always:
 Also:
 - If everyone else on it is an apprentice, the host may scrap it at once, whoever is watching.
 - The page offers a scrap just when it's allowed.
-- A scrapped bar scores nothing, and its wanted colors are never shown to the others.
+- A scrapped bar's wanted colors are never shown to the others.
 
 ## Bowing out
 Always:
@@ -50,7 +50,6 @@ Also:
   offered while the question is open, the question closes.
 - It isn't a move, so it doesn't put anyone's screen out of date, or start the 90 seconds or the 7 days
   again. The quenches that follow are moves.
-- Their own turn can't be skipped, but they may skip someone else's.
 - Every member sees who has bowed out, during the bar, after it and in its replay.
 
 ## Contests
@@ -101,9 +100,9 @@ Also:
 - Someone who joins during a bar watches it, and is dealt into the next.
 - Nobody leaves or is removed while they're on a bar that's in play, even if they've bowed out of it or
   the host started it at once. Their points stay in the standings after they've gone.
-- Removing a person changes the invitation code, so that they can't come straight back. The host can
-  also change it at any time, so it's shown even in a full workshop. The old code and its link stop
-  working at once.
+- The invitation code is shown even in a full workshop, since the host can change it at any time. When
+  it changes, the old code and its link stop working at once, so nobody who is removed comes straight
+  back.
 - If the host leaves, the person who has been there longest takes over. When the last person leaves,
   the workshop is deleted with its bars and contests.
 - Once the latest bar, in play or ended, has gone 7 days without its start, a move, a skip or a scrap,
